@@ -1,0 +1,152 @@
+// Works out the value of an expression.
+import json
+import ./expressions { Comparison, Expression, Step }
+import ./reader { Found, Reader }
+import ./values { Value }
+
+// The names that an expression can use. A later variable hides an earlier one, or a source.
+pub data Scope { sources: Set<Text>, variables: List<(Text, Found)> = [] }
+
+// A value isn't of the kind that the template needs.
+pub data Misuse { message: Text }
+
+pub fn evaluate(expression: Expression, scope: Scope, edit reader: Reader) -> Found {
+  match expression {
+    :literal(value) => Found.computed(value)
+    :name(name) => {
+      if scope.variables.last_where(variable => variable.0 == name) is some(variable) {
+        return variable.1
+      }
+
+      if not scope.sources.has(name) { fail Misuse { message: "nothing is named {name}" } }
+      reader.open(:source(name))
+    }
+    :chain(start, steps) => {
+      var found = evaluate(start, scope, edit reader)
+      for step in steps { found = apply(step, found, scope, edit reader) }
+      found
+    }
+    :compare(left, comparison, right) => {
+      first = evaluate(left, scope, edit reader)
+      second = evaluate(right, scope, edit reader)
+      Found.computed(:bool(compare(first, comparison, second, edit reader)))
+    }
+    :negation(inner) => Found.computed(:bool(not holds(inner, scope, edit reader)))
+    // These stop at the part that settles the answer, so the later ones aren't read or watched.
+    :all_of(parts) => {
+      for part in parts {
+        if not holds(part, scope, edit reader) { return Found.computed(:bool(false)) }
+      }
+
+      Found.computed(:bool(true))
+    }
+    :any_of(parts) => {
+      for part in parts {
+        if holds(part, scope, edit reader) { return Found.computed(:bool(true)) }
+      }
+
+      Found.computed(:bool(false))
+    }
+  }
+}
+
+pub fn holds(expression: Expression, scope: Scope, edit reader: Reader) -> Bool {
+  found = evaluate(expression, scope, edit reader)
+  reader.is_true(found)
+}
+
+fn apply(step: Step, found: Found, scope: Scope, edit reader: Reader) -> Found {
+  match step {
+    :lookup(expression) => {
+      key = evaluate(expression, scope, edit reader)
+      match reader.read(key) {
+        :single(:text(name)) => found.member(name)
+        :single(:number(number)) if number.int() is some(index) => found.item(index)
+        else => fail misuse(key, "a name or a position", edit reader)
+      }
+    }
+    :default(fallback) => {
+      is_absent = reader.read(found) is :single(:missing | :null)
+      if is_absent { evaluate(fallback, scope, edit reader) } else { found }
+    }
+    :join(expression) => {
+      :list(size) = reader.read(found) else fail misuse(found, "a list", edit reader)
+      separator = evaluate(expression, scope, edit reader)
+      var parts = List<Text>()
+      for index in 0..size { parts.push(printed(found.item(index), edit reader)) }
+      Found.computed(:text(parts.join(printed(separator, edit reader))))
+    }
+    :length => match reader.read(found) {
+      :list(size) => Found.computed(values.from_int(size))
+      :object(keys) => Found.computed(values.from_int(keys.size))
+      :single(_) => fail misuse(found, "a list or an object", edit reader)
+    }
+    :json => Found.computed(:text(as_json(found, edit reader)))
+  }
+}
+
+// A value that's missing or null is never printed as nothing, since that's likely to be a mistake.
+pub fn printed(found: Found, edit reader: Reader) -> Text {
+  match reader.read(found) {
+    :single(:text(text)) => text
+    :single(:number(number)) => number.json()
+    :single(:bool(flag)) => "{flag}"
+    else => fail misuse(found, "a text, a number or a boolean", edit reader)
+  }
+}
+
+fn as_json(found: Found, edit reader: Reader) -> Text {
+  var parts = List<Text>()
+  match reader.read(found) {
+    :single(:missing) => fail misuse(found, "a value", edit reader)
+    :single(:null) => "null"
+    :single(:text(text)) => json.quote(text)
+    :single(_) => printed(found, edit reader)
+    :list(size) => {
+      for index in 0..size { parts.push(as_json(found.item(index), edit reader)) }
+      "[{parts.join(",")}]"
+    }
+    :object(keys) => {
+      for key in keys {
+        parts.push("{json.quote(key)}:{as_json(found.member(key), edit reader)}")
+      }
+
+      "\{{parts.join(",")}\}"
+    }
+  }
+}
+
+fn compare(left: Found, comparison: Comparison, right: Found, edit reader: Reader) -> Bool {
+  :single(first) = reader.read(left) else fail misuse(left, "a single value", edit reader)
+  :single(second) = reader.read(right) else fail misuse(right, "a single value", edit reader)
+  match comparison {
+    :equal => are_equal(first, second)
+    :unequal => not are_equal(first, second)
+    :less => order(first, second) < 0
+    :at_most => order(first, second) <= 0
+    :greater => order(first, second) > 0
+    :at_least => order(first, second) >= 0
+  }
+}
+
+fn are_equal(first: Value, second: Value) -> Bool {
+  match (first, second) {
+    (:missing | :null, :missing | :null) => true
+    (:number(_), :number(_)) => order(first, second) == 0
+    else => first == second
+  }
+}
+
+fn order(first: Value, second: Value) -> Int {
+  match (first, second) {
+    (:number(a), :number(b)) => a.compare(b) else fail Misuse { message: "an exponent is too long" }
+    (:text(a), :text(b)) => if a < b { -1 } else if a == b { 0 } else { 1 }
+    else => fail Misuse {
+      message: "can't order values that are {first.kind()} and {second.kind()}",
+    }
+  }
+}
+
+pub fn misuse(found: Found, wanted: Str, edit reader: Reader) -> Misuse {
+  Misuse { message: "expected {wanted}, but {found.name else "the value"} is {reader.kind(found)}" }
+}

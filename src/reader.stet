@@ -1,0 +1,87 @@
+// A template's only way to its sources, which remembers all that the template reads.
+import json
+import ./expressions
+import ./inputs { Inputs }
+import ./values { Value }
+
+// Something that's read from outside, and may change. A template's value is its text.
+pub type Origin = source(Text) | template(Text)
+
+pub Origin is Shown {
+  fn text(self) -> Text {
+    match self {
+      :source(name) => "source {name}"
+      :template(path) => "template {path}"
+    }
+  }
+}
+
+pub type Reading = value(Value) | unreachable(reason: Text)
+
+// The rendering can't go on without this origin, which is unreachable or hasn't been read yet.
+pub data Lacking { origin: Origin }
+
+// A value, and its name if it's part of a source. Finding one doesn't yet count as reading it, so
+// a template that prints pool.port doesn't depend on the rest of pool.
+pub type Found { value: Value, pub readonly name: Text? }
+
+pub fn Found.computed(take value: Value) -> Found { Found { value, name: none } }
+
+pub fn Found.member(self, key: Str) -> Found {
+  step = if expressions.is_word(key) { ".{key}" } else { "[{json.quote(key)}]" }
+  Found { value: @value.member(key), name: @name.map(name => name + step) }
+}
+
+pub fn Found.item(self, index: Int) -> Found {
+  Found { value: @value.item(index), name: @name.map(name => "{name}[{index}]") }
+}
+
+// What a template learns by reading a value. What's inside a list or an object has to be found and
+// read in its turn.
+pub type Seen = single(Value) | list(size: Size) | object(keys: List<Text>)
+
+pub type Reader {
+  readings: Map<Origin, Reading>,
+  pub readonly origins: Set<Origin> = Set(),
+  pub readonly inputs: Inputs = Inputs {},
+}
+
+pub fn Reader.new(take readings: Map<Origin, Reading>) -> Reader { Reader { readings } }
+
+pub fn Reader.open(edit self, origin: Origin) -> Found {
+  // An origin that couldn't be read has no value at all, so it can't pass for an empty one.
+  claim succeeds == (@readings.get(origin) is some(:value(_)))
+  claim if succeeds { identical(@readings[origin], :value(result.value)) }
+
+  // It's watched whether or not it could be read.
+  claim @origins.has(origin)
+
+  @origins.add(origin)
+  some(:value(value)) = @readings.get(origin) else fail Lacking { origin }
+  Found { value, name: if origin is :source(name) { name } else { "{origin}" } }
+}
+
+pub fn Reader.read(edit self, found: Found) -> Seen {
+  @remember(found)
+  match found.value {
+    :list(items) => :list(items.size)
+    :object(members) => :object(members.keys())
+    :missing | :null | :bool(_) | :number(_) | :text(_) => :single(found.value)
+  }
+}
+
+pub fn Reader.is_true(edit self, found: Found) -> Bool {
+  @remember(found)
+  found.value.is_true()
+}
+
+pub fn Reader.kind(edit self, found: Found) -> Text {
+  @remember(found)
+  found.value.kind()
+}
+
+fn Reader.remember(edit self, found: Found) {
+  if found.name is some(name) and not @inputs.outlines.has(name) {
+    @inputs.outlines[name] = found.value.outline()
+  }
+}
