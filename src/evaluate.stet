@@ -11,6 +11,8 @@ pub data Scope { sources: Set<Text>, variables: List<(Text, Found)> = [] }
 pub data Misuse { message: Text }
 
 pub fn evaluate(expression: Expression, scope: Scope, edit reader: Reader) -> Found {
+  claim if succeeds { Reader.open never failed }
+
   match expression {
     :literal(value) => Found.computed(value)
     :name(name) => {
@@ -51,11 +53,15 @@ pub fn evaluate(expression: Expression, scope: Scope, edit reader: Reader) -> Fo
 }
 
 pub fn holds(expression: Expression, scope: Scope, edit reader: Reader) -> Bool {
+  claim if succeeds { Reader.open never failed }
+
   found = evaluate(expression, scope, edit reader)
   reader.is_true(found)
 }
 
 fn apply(step: Step, found: Found, scope: Scope, edit reader: Reader) -> Found {
+  claim if succeeds { Reader.open never failed }
+
   match step {
     :lookup(expression) => {
       key = evaluate(expression, scope, edit reader)

@@ -1,0 +1,102 @@
+// Fills in a service's templates.
+import ./evaluate { Misuse, Scope }
+import ./inputs { Inputs }
+import ./reader { Found, Lacking, Origin, Reader }
+import ./templates { Mistake, Node, Placed, Repetition }
+import ./values { Value }
+
+// The contents of a service's files, by their names in its folder.
+pub type FileSet = Map<Text, List<u8>>
+
+pub data Rendering { files: FileSet, inputs: Inputs }
+pub data BadTemplate { template: Text, mistake: Mistake }
+
+// `layout` has the template for each file's name, and `sources` the names that they may use.
+pub fn render(layout: Map<Text, Text>, sources: Set<Text>, edit reader: Reader) -> Rendering {
+  // No files come out if any source that they needed was unreachable.
+  claim if succeeds { Reader.open never failed }
+
+  var files = FileSet(), scope = Scope { sources }
+  for name, template in layout {
+    found = reader.open(:template(template))
+    :single(:text(source)) = reader.read(found) else panic("a template is read as a text")
+    var output = ""
+    write(templates.parse(source), edit scope, edit reader, edit output) catch Mistake(mistake) {
+      fail BadTemplate { template, mistake }
+    }
+
+    files[name] = output.into_bytes()
+  }
+
+  Rendering { files, inputs: reader.inputs }
+}
+
+fn write(nodes: [Node], edit scope: Scope, edit reader: Reader, edit output: Text) {
+  claim if succeeds { Reader.open never failed }
+
+  for node in nodes {
+    match node {
+      :text(text) => output.add(text)
+      :print(placed) => output.add(on_line(placed, () => {
+        found = evaluate.evaluate(placed.expression, scope, edit reader)
+        evaluate.printed(found, edit reader)
+      }))
+      :condition(condition) => {
+        body = chosen_body(condition, scope, edit reader)
+        write(body, edit scope, edit reader, edit output)
+      }
+      :repetition(repetition) => repeat(repetition, edit scope, edit reader, edit output)
+    }
+  }
+}
+
+fn chosen_body(condition: templates.Condition, scope: Scope, edit reader: Reader) -> [Node] {
+  from condition
+
+  for branch in condition.branches {
+    if on_line(branch.test, () => evaluate.holds(branch.test.expression, scope, edit reader)) {
+      return branch.body
+    }
+  }
+
+  condition.otherwise
+}
+
+fn repeat(repetition: Repetition, edit scope: Scope, edit reader: Reader, edit output: Text) {
+  claim if succeeds { Reader.open never failed }
+
+  header = repetition.header
+  entries = on_line(header.collection, () => {
+    collection = evaluate.evaluate(header.collection.expression, scope, edit reader)
+    entries_of(collection, edit reader)
+  })
+
+  outer_count = scope.variables.size
+  for index, (key, item) in entries {
+    scope.variables.push(("loop", loop_position(index, entries.size)))
+    scope.variables.push((header.item_name, item))
+    if header.key_name is some(name) { scope.variables.push((name, Found.computed(key))) }
+    write(repetition.body, edit scope, edit reader, edit output)
+    scope.variables.truncate(outer_count)
+  }
+}
+
+fn entries_of(collection: Found, edit reader: Reader) -> List<(Value, Found)> {
+  match reader.read(collection) {
+    :list(size) => List.filled_by(size, index => (values.from_int(index), collection.item(index)))
+    :object(keys) => keys.map(key => (Value.text(key), collection.member(key)))
+    :single(_) => fail evaluate.misuse(collection, "a list or an object", edit reader)
+  }
+}
+
+fn loop_position(index: Size, count: Size) -> Found {
+  var members = Map<Text, Value>()
+  members["first"] = :bool(index == 0)
+  members["index"] = values.from_int(index + 1)
+  members["last"] = :bool(index + 1 == count)
+  Found.computed(:object(Frozen.of(members)))
+}
+
+fn on_line<T: Owned>(placed: Placed, work: fn() -> T fails Misuse | Lacking) -> T {
+  work() catch Misuse(misuse) { fail Mistake { line: placed.line, message: misuse.message } }
+}

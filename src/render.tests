@@ -1,0 +1,92 @@
+import ./reader { Reading }
+
+// The source app can be read, and down can't.
+fn rendering(template: Str, app: Str) -> Rendering {
+  var readings = Map<Origin, Reading>()
+  readings[:template("t")] = :value(:text(template))
+  readings[:source("app")] = :value(values.parse(app))
+  readings[:source("down")] = :unreachable("it's down")
+  var reader = Reader.new(readings)
+  render(Map.of_pairs([("out", "t")]), Set.of(["app", "down"]), edit reader)
+}
+
+fn rendered(template: Str, app: Str) -> Text { rendering(template, app).files["out"].utf8_lossy() }
+
+test "a loop goes through a list in order, and an object by its sorted keys" {
+  template = `{% for k, v in app %}{{ loop.index }}:{{ k }}={{ v }}{% if not loop.last %} {% endif %}{% endfor %}`
+  expect rendered(template, `["x", "y"]`) == "1:0=x 2:1=y"
+  expect rendered(template, `{"b": 1.50, "a": true}`) == "1:a=true 2:b=1.50"
+  expect rendered(template, each("[]", `{}`)) == ""
+}
+
+test "an inner variable hides an outer one until its loop ends" {
+  template = `{% for x in app %}{% for x in x %}{{ x }}{% endfor %}{{ x | length }}{{ loop.first }} {% endfor %}`
+  expect rendered(template, `[["a", "b"], ["c"]]`) == "ab2true c1false "
+}
+
+test "the first branch that's true is taken" {
+  template = `{% if app.a %}A{% elif app.b %}B{% else %}C{% endif %}`
+  expect rendered(template, `{"a": 1, "b": 1}`) == "A"
+  expect rendered(template, `{"b": 1}`) == "B"
+  expect rendered(template, `{}`) == "C"
+}
+
+test "a value is never read as a template" {
+  expect rendered(`{{ app[0] }}`, `["{{ down }}"]`) == `{{ down }}`
+}
+
+test "a loop over a missing list is a mistake, and not an empty loop" {
+  expect rendered("\n" + `{% for x in app.hosts %}{% endfor %}`, `{}`) fails BadTemplate {
+    template: "t",
+    mistake: Mistake { line: 2, message: "expected a list or an object, but app.hosts is missing" },
+  }
+}
+
+test "an unreachable source stops the rendering, but only if it's read" {
+  template = `{% if app.on %}{% for x in down.hosts %}{% endfor %}{% endif %}`
+  expect rendered(template, `{"on": true}`) fails Lacking { origin: :source("down") }
+  expect rendered(template, `{"on": false}`) == ""
+}
+
+test "a branch that isn't taken isn't read" {
+  inputs = rendering(`{% if app.a %}{{ app.b }}{% else %}{{ app.c }}{% endif %}`, `{"c": 1}`).inputs
+  expect inputs.outlines.keys() == ["template t", "app.a", "app.c"]
+}
+
+// There are few enough of these that two sources often agree on what a template reads.
+table Sample  | json: Str {
+  zero        | "0"
+  null        | "null"
+  key         | `"a"`
+  no_items    | "[]"
+  one_item    | "[0]"
+  other_item  | "[1]"
+  one_member  | `{"a": 0}`
+  two_members | `{"a": 0, "b": [1]}`
+}
+
+table Use | template: Str {
+  test    | `{% if app.x %}{{ app.y | json }}{% endif %}`
+  nested  | `{% for k, v in app.x %}{{ k }}{{ v | json }}{% endfor %}`
+  lookup  | `{{ app.x[app.y] | default("-") }}`
+  count   | `{{ app.x | default(app.y) | length }}`
+  join    | `{{ app.x | join(app.y) }}`
+  compare | `{{ app.x == app.y or app.x.a }}`
+}
+
+fn try_rendering(use: Use, x: Sample, y: Sample) -> Rendering? {
+  rendering(use.template, "\{\"x\": {x.json}, \"y\": {y.json}\}") catch BadTemplate(_) { none }
+}
+
+test "the files never differ without a changed value to name" {
+  use = each(Use.all)
+  renderings = Sample.all.flat_map(x => Sample.all.filter_map(y => try_rendering(use, x, y)))
+  expect renderings.any(other => other.files != renderings[0].files)
+  for first in renderings {
+    for second in renderings {
+      is_unchanged = second.inputs.changed_since(first.inputs).is_empty()
+      expect is_unchanged == (first.inputs == second.inputs)
+      if is_unchanged { expect first.files == second.files }
+    }
+  }
+}
