@@ -1,10 +1,43 @@
 // The operator's config file, which names the sources and the services.
 import json { Json }
+import settings
+import time
 import ./expressions
 
 pub data Config is Json { sources: Map<SourceName, Source>, services: Map<ServiceName, Service> }
 
-pub data Source is Json { file: Path }
+pub data Source is Json {
+  file: Path? = none,
+  url: Setting? = none,
+  timeout: Period = Period { length: 10s },
+  max_bytes: Size = 64 << 20,
+}
+  where (file is none) != (url is none), "must have either a file or a url",
+    is_url_or_none(url), "must have an http or https url"
+
+fn is_url_or_none(url: Setting?) -> Bool {
+  if url is some(text) { settings.parse_url(text) is not none } else { true }
+}
+
+pub fn url_of(checked: Setting) -> Url {
+  settings.parse_url(checked) else panic("a URL is checked when the config is read")
+}
+
+// A length of time, written as in "500ms" or "2m".
+pub data Period { length: Duration } where length > 0s
+
+pub Period is Shown {
+  fn text(self) -> Text { "{@length}" }
+}
+
+pub Period is FromText {
+  misfit = "must be a length of time above zero, such as 500ms or 2m"
+
+  fn read(text: Str) -> Period? {
+    length = try time.parse_duration(text)
+    if length > 0s { Period { length } } else { none }
+  }
+}
 
 pub data Service is Json {
   folder: Path,

@@ -2,6 +2,7 @@
 //
 // Fills configuration templates from changing sources, and reloads the services that they're for.
 import cli
+import client
 import io
 import settings
 import ./config { Config }
@@ -47,7 +48,11 @@ fn load_config() -> Config {
 fn main() -> u8 {
   options = cli.read<Options>("confrender") catch e { return cli.report(e) }
   config = load_config() catch e { return io.report(2, "{e}") }
-  match options.command {
-    :preview(name) => preview(config, name)
+
+  // A source that's down is logged once, by the services that it holds up.
+  with Http = client.new_pool(quiet: true) {
+    match options.command {
+      :preview(name) => preview(config, name)
+    }
   }
 }

@@ -1,7 +1,16 @@
 // These tests run the real main on a simulated machine.
-import server/scenarios { CommandResult, remove_file, run_command, write_file }
+import server/scenarios {
+  CommandResult, FakeResponse, PeerRequest, PeerResponse, Peers, peer_address, remove_file,
+  run_command, set_peer, write_file,
+}
 
-with scenarios
+shared type Registry { body: Text = `{"hosts": ["a", "b"]}` }
+
+Registry is Peers {
+  fn respond(edit self, _request: PeerRequest) -> FakeResponse { FakeResponse { body: @body } }
+}
+
+with scenarios, Peers = Registry {}
 
 const config_text = `
   {
@@ -58,9 +67,58 @@ test "a mistake in the config or the command line exits with 2" {
       ("web.conf", "/web.conf"),
       (`"unused"`, `"not"`),
       (`"folder"`, `"foldr"`),
+      (`"file": "app.json"`, ""),
+      (`"file": "app.json"`, `"file": "app.json", "url": "http://a"`),
+      (`"file": "app.json"`, `"url": "ftp://a"`),
+      (`"file": "app.json"`, `"url": "http://a", "timeout": "0s"`),
       (`"web.conf": "web.tmpl"`, ""),
     )
     write_file("confrender.json", config_text.replace(from, to))
     expect run_command("preview web").exit_code == 2
+  })
+}
+
+fn with_endpoint(scene: fn()) {
+  with_tool(() => {
+    source = "\"url\": \"{peer_address("registry")}/hosts\", \"max_bytes\": 100"
+    write_file("confrender.json", config_text.replace(`"file": "app.json"`, source))
+    write_file("web.tmpl", `{% if app.hosts %}{{ app.hosts | join(",") }}{% else %}none{% endif %}`)
+    scene()
+  })
+}
+
+test "a source can be an endpoint, and may really be empty" {
+  with_endpoint(() => {
+    expect run_command("preview web") == CommandResult { stdout: "a,b" }
+    Peers.body = `{}`
+    expect run_command("preview web") == CommandResult { stdout: "none" }
+  })
+}
+
+test "an endpoint that fails in any way is unreachable" {
+  with_endpoint(() => {
+    set_peer(
+      "registry",
+      each<PeerResponse>(
+        :down,
+        :drop,
+        :stall,
+        :status(204),
+        :status(206),
+        :status(302),
+        :status(404),
+        :status(500),
+      ),
+    )
+    result = run_command("preview web")
+    expect result.exit_code == 1 and result.stdout == ""
+    expect result.stderr.starts_with("web: source app is unreachable: ")
+  })
+}
+
+test "an answer that's blank, isn't JSON or is too large is unreachable" {
+  with_endpoint(() => {
+    Peers.body = each<Text>("", "<html>", `{}` + " ".repeat(99))
+    expect run_command("preview web").stderr.starts_with("web: source app is unreachable: ")
   })
 }
