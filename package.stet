@@ -4,3 +4,7 @@ stet 55 sha384:26ddffcae810c9e652173bd82c143449b901fbec22662ef3d37be99e9c436ea6b
 limits src/main.stet
   may read $--config, confrender.json, config
   may connect to config
+  // The config names the services' folders and commands, so they can't be listed here.
+  may edit config
+  may run anything
+  only src/commands may use exec.any_program

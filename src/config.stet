@@ -4,7 +4,11 @@ import settings
 import time
 import ./expressions
 
-pub data Config is Json { sources: Map<SourceName, Source>, services: Map<ServiceName, Service> }
+pub data Config is Json {
+  state_folder: Path,
+  sources: Map<SourceName, Source>,
+  services: Map<ServiceName, Service>,
+}
 
 pub data Source is Json {
   file: Path? = none,
@@ -42,7 +46,13 @@ pub Period is FromText {
 pub data Service is Json {
   folder: Path,
   files: Map<FileName, Path> where not it.is_empty(), "must have at least one file",
+  check: Words,
+  reload: Words,
+  timeout: Period = Period { length: 1m },  // for the checker, and for the reload command
 }
+
+// A program and its arguments.
+pub type Words = List<Text> where it.size > 0, "must begin with a program"
 
 pub type SourceName = Text
   where expressions.is_name(it), "must be letters, digits and _, and not one of a template's words"

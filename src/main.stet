@@ -5,7 +5,9 @@ import cli
 import client
 import io
 import settings
+import tasks
 import ./config { Config }
+import ./deploy { Deployer }
 import ./log
 import ./survey
 
@@ -16,6 +18,7 @@ data Options {
 }
 
 type Command =
+  | once                    // bring every service up to date, and exit
   | preview(service: Text)  // print a service's files, and change nothing
 
 Options is cli.Cli { config as "-c --config FILE", command as "COMMAND" }
@@ -38,6 +41,24 @@ fn preview(config: Config, name: Str) -> u8 {
   }
 }
 
+fn once(config: Config) -> u8 {
+  services = config.services.entry_list()
+  outcomes = tasks.map(services, entry => {
+    var deployer = Deployer.open(config, entry.key, entry.value)
+    match survey.survey(config, entry.value) {
+      :rendered(rendering) => deployer.deploy(rendering)
+      :held(reason) => {
+        log.note(entry.key, reason)
+        :trouble
+      }
+    }
+  }) catch e {
+    return io.report(2, "{e}")
+  }
+
+  if outcomes.all(outcome => outcome is :in_place) { 0 } else { 1 }
+}
+
 fn load_config() -> Config {
   settings.load(() => {
     file = cli.given<Options>().config?.path() else "confrender.json"
@@ -52,6 +73,7 @@ fn main() -> u8 {
   // A source that's down is logged once, by the services that it holds up.
   with Http = client.new_pool(quiet: true) {
     match options.command {
+      :once => once(config)
       :preview(name) => preview(config, name)
     }
   }

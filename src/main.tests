@@ -15,7 +15,12 @@ with scenarios, Peers = Registry {}
 const config_text = `
   {
     "sources": {"app": {"file": "app.json"}, "unused": {"file": "nowhere.json"}},
-    "services": {"web": {"folder": "etc", "files": {"web.conf": "web.tmpl"}}}
+    "state_folder": "state",
+    "services": {
+      "web": {
+        "folder": "etc", "files": {"web.conf": "web.tmpl"}, "check": ["true"], "reload": ["true"]
+      }
+    }
   }
   `
 
@@ -67,6 +72,7 @@ test "a mistake in the config or the command line exits with 2" {
       ("web.conf", "/web.conf"),
       (`"unused"`, `"not"`),
       (`"folder"`, `"foldr"`),
+      (`["true"]`, "[]"),
       (`"file": "app.json"`, ""),
       (`"file": "app.json"`, `"file": "app.json", "url": "http://a"`),
       (`"file": "app.json"`, `"url": "ftp://a"`),

@@ -5,9 +5,23 @@ set -eu
 cat > confrender.json <<'END'
 {
   "sources": {"app": {"file": "app.json"}},
-  "services": {"web": {"folder": "etc", "files": {"web.conf": "web.tmpl"}}}
+  "state_folder": "state",
+  "services": {
+    "web": {
+      "folder": "etc",
+      "files": {"web.conf": "web.tmpl"},
+      "check": ["grep", "-x", "listen [0-9]*", "{staged}/web.conf"],
+      "reload": ["sh", "-c", "cat etc/web.conf >> loads"]
+    }
+  }
 }
 END
 echo '{"port": 80}' > app.json
 echo 'listen {{ app.port }}' > web.tmpl
 test "$("$PROGRAM" preview web)" = 'listen 80'
+
+"$PROGRAM" once
+"$PROGRAM" once
+echo '{"port": "eighty"}' > app.json
+if "$PROGRAM" once; then echo "the checker was ignored"; exit 1; fi
+test "$(cat loads)" = 'listen 80'

@@ -1,0 +1,105 @@
+// A simulated machine with two services, web and mail, for the tests that run main.
+//
+// Each has two files, which hold the same word from the source app. The checker refuses the word
+// "invalid", and a reload fails on "unloadable". The rules that must never be broken are checked
+// here, at every reload.
+import io
+import tasks
+import server/scenarios { main_host, read_file, write_file }
+import ./main
+
+pub shared type World {
+  // Each command that was run, as in "check web a" or "reload web a".
+  pub events: List<Text> = [],
+  // The word that each service is running on.
+  pub running: Map<Text, Text> = Map(),
+  // How long each of these commands takes.
+  pub delays: Map<Text, Duration> = Map(),
+  pub approved: Set<Text> = Set(),
+}
+
+pub port Services {
+  delay(command: Str) -> Duration
+  check(service: Str, first: Str, second: Str) -> Bool
+  reload(service: Str, first: Str, second: Str) -> Bool
+}
+
+pub World is Services {
+  fn delay(self, command: Str) -> Duration { @delays.get(command) else 0s }
+
+  fn check(edit self, service: Str, first: Str, second: Str) -> Bool {
+    expect first == second  // The checker sees a whole set.
+    @events.push("check {service} {first}")
+    if first == "invalid" { return false }
+    @approved.add("{service} {first}")
+    true
+  }
+
+  fn reload(edit self, service: Str, first: Str, second: Str) -> Bool {
+    expect first == second  // The service loads a whole set,
+    expect first == "(none)" or @approved.has("{service} {first}")  // which was checked.
+    @events.push("reload {service} {first}")
+    if first == "unloadable" { return false }
+    @running[service] = first
+    true
+  }
+}
+
+fn word_in(folder: Str, name: Str) -> Text { read_file("{folder}/{name}") else "(none)" }
+
+// Returns the word in a service's installed files.
+pub fn installed(service: Str) -> Text {
+  word = word_in("etc/{service}", "main.conf")
+  expect word_in("etc/{service}", "parts/more.conf") == word
+  word
+}
+
+fn run_program(name: Str) -> u8 {
+  [service, folder] = Env.args() else panic("each command names a service and a folder")
+  _ = tasks.sleep(Services.delay("{name} {service}"))
+  (first, second) = (word_in(folder, "main.conf"), word_in(folder, "parts/more.conf"))
+  passed = match name {
+    "check" => Services.check(service, first, second)
+    "reload" => Services.reload(service, first, second)
+    else => panic("there's no such program")
+  }
+
+  if passed { 0 } else { io.report(1, "bad word") }
+}
+
+const service_config = `
+  "NAME": {
+    "folder": "etc/NAME",
+    "files": {"main.conf": "NAME.tmpl", "parts/more.conf": "NAME.tmpl"},
+    "check": ["check", "NAME", "{staged}"],
+    "reload": ["reload", "NAME", "etc/NAME"]
+  }
+  `
+
+const whole_config = `
+  {"state_folder": "state", "sources": {"app": {"file": "app.json"}}, "services": {SERVICES}}
+  `
+
+pub fn set_words(web: Str, mail: Str = "m", unread: Int = 0) {
+  write_file("app.json", "\{\"web\": \"{web}\", \"mail\": \"{mail}\", \"unread\": {unread}\}")
+}
+
+pub fn edit_config(from: Str, to: Str) {
+  text = read_file("confrender.json") else panic("there's a config")
+  expect text.contains(from)
+  write_file("confrender.json", text.replace(from, to))
+}
+
+// The word for web starts as "a", and nothing is installed yet.
+pub fn with_services(names: [Str], scene: fn()) {
+  scenarios.run(main.main, autostart: false, other_programs: run_program, () => {
+    services = names.map(name => service_config.replace("NAME", name)).join(",")
+    write_file("confrender.json", whole_config.replace("SERVICES", services))
+    for name in names {
+      write_file("{name}.tmpl", `{{ app.NAME }}`.replace("NAME", name))
+    }
+
+    set_words("a")
+    scene()
+  })
+}
