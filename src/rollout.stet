@@ -1,0 +1,122 @@
+// The rules for trying a rendering on a service, and what has to be remembered to keep them.
+import ./commands { Verdict }
+import ./inputs { Inputs }
+import ./render { FileSet, Rendering }
+
+// The next step of a trial.
+pub type Phase =
+  | installing
+  | reloading
+  | probing
+  | withdrawing  // The install failed, so the previous files go back and no reload is needed.
+  | restoring    // The service was asked to load the files, and failed or became unhealthy.
+  | reloading_previous
+
+// A change that has begun and isn't settled. `previous` lacks the files that didn't exist.
+pub data Trial { rendering: Rendering, previous: FileSet, phase: Phase = :installing }
+
+pub type Progress = go_to(Phase) | accepted | withdrawn | rolled_back | stuck
+
+table progress(phase: Phase, verdict: Verdict) -> Progress {
+  :installing                | :passed     => :go_to(:reloading)
+  :installing                | _           => :go_to(:withdrawing)
+  :reloading                 | :passed     => :go_to(:probing)
+  :probing                   | :passed     => :accepted
+  :reloading or :probing     | _           => :go_to(:restoring)
+  :withdrawing               | :passed     => :withdrawn
+  :restoring                 | :passed     => :go_to(:reloading_previous)
+  :withdrawing or :restoring | _           => :stuck
+  :reloading_previous        | :not_run(_) => :stuck
+  // A reload that ran and failed isn't repeated, since that would keep better files from a trial.
+  :reloading_previous        | _           => :rolled_back
+}
+
+pub type Decision = unchanged | already_rejected | attempt
+
+pub type Record {
+  // What the installed files were last rendered from.
+  pub readonly accepted: Inputs? = none,
+  // What the last rendering was made from, if it was rejected.
+  pub readonly rejected: Inputs? = none,
+  pub readonly trial: Trial? = none,
+}
+  // There's never a trial, and so never a reload, of the files that a service already had.
+  claim if @trial is some(trial) { trial.rendering.files != trial.previous }
+  // Files that are being rolled back are already known as rejected.
+  claim if @trial is some(trial) and trial.phase is :restoring | :reloading_previous {
+    identical(@rejected, some(trial.rendering.inputs))
+  }
+
+pub fn Record.new() -> Record { Record {} }
+
+pub fn Record.decide(self, rendering: Rendering, installed: FileSet) -> Decision {
+  claim (result is :unchanged) == (rendering.files == installed)
+  claim (result is :attempt) == (rendering.files != installed and @rejected != rendering.inputs)
+
+  if rendering.files == installed { return :unchanged }
+  if @rejected == rendering.inputs { :already_rejected } else { :attempt }
+}
+
+// Notes that the installed files are what these inputs give.
+pub fn Record.accept(edit self, inputs: Inputs) {
+  require @trial is none
+
+  self = Record { accepted: inputs }
+}
+
+pub fn Record.reject(edit self, inputs: Inputs) {
+  require @trial is none
+
+  @rejected = inputs
+}
+
+pub fn Record.begin(edit self, rendering: Rendering, previous: FileSet) {
+  require @trial is none
+  proved require rendering.files != previous
+
+  self = Record { accepted: @accepted, trial: Trial { rendering, previous } }
+}
+
+// Takes the trial on from a step that ended with this verdict.
+pub fn Record.advance(edit self, verdict: Verdict) -> Progress {
+  require @trial is not none
+
+  // New files are only kept after a health check that passed.
+  claim (result is :accepted)
+    == (old @trial is some(Trial { phase: :probing, .. }) and verdict is :passed)
+
+  // A failed reload or health check starts a rollback,
+  claim if old @trial is some(Trial { phase: :reloading | :probing, .. })
+      and verdict is not :passed {
+    @trial is some(Trial { phase: :restoring, .. })
+  }
+
+  // which goes on until the previous files are back and the service has been asked to load them.
+  claim if old @trial is some(Trial { phase: :restoring, .. }) {
+    @trial is some(after)
+      and after.phase == if verdict is :passed { Phase.reloading_previous } else { Phase.restoring }
+  }
+
+  claim if old @trial is some(Trial { phase: :reloading_previous, .. }) {
+    (@trial is none) == (verdict is not :not_run(_)) and identical(@rejected, old @rejected)
+  }
+
+  // No step changes which files there are to go back to.
+  claim if old @trial is some(before) and @trial is some(after) {
+    identical(after.previous, before.previous) and identical(after.rendering, before.rendering)
+  }
+
+  edit trial = @trial else panic("there's a trial")
+  next = progress(trial.phase, verdict)
+  match next {
+    :go_to(phase) => {
+      trial.phase = phase
+      if phase is :restoring { @rejected = trial.rendering.inputs }
+    }
+    :accepted => self = Record { accepted: trial.rendering.inputs }
+    :withdrawn | :rolled_back => @trial = none
+    :stuck => {}
+  }
+
+  next
+}
