@@ -48,8 +48,18 @@ pub data Service is Json {
   files: Map<FileName, Path> where not it.is_empty(), "must have at least one file",
   check: Words,
   reload: Words,
+  health: Health,
   timeout: Period = Period { length: 1m },  // for the checker, and for the reload command
 }
+
+pub data Health is Json {
+  command: Words? = none,
+  url: Setting? = none,
+  delay: Period = Period { length: 1s },
+  timeout: Period = Period { length: 10s },
+}
+  where (command is none) != (url is none), "must have either a command or a url",
+    is_url_or_none(url), "must have an http or https url"
 
 // A program and its arguments.
 pub type Words = List<Text> where it.size > 0, "must begin with a program"

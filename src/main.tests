@@ -18,7 +18,8 @@ const config_text = `
     "state_folder": "state",
     "services": {
       "web": {
-        "folder": "etc", "files": {"web.conf": "web.tmpl"}, "check": ["true"], "reload": ["true"]
+        "folder": "etc", "files": {"web.conf": "web.tmpl"}, "check": ["true"], "reload": ["true"],
+        "health": {"command": ["true"]}
       }
     }
   }
@@ -73,6 +74,7 @@ test "a mistake in the config or the command line exits with 2" {
       (`"unused"`, `"not"`),
       (`"folder"`, `"foldr"`),
       (`["true"]`, "[]"),
+      (`"command": ["true"]`, ""),
       (`"file": "app.json"`, ""),
       (`"file": "app.json"`, `"file": "app.json", "url": "http://a"`),
       (`"file": "app.json"`, `"url": "ftp://a"`),

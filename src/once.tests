@@ -1,5 +1,8 @@
 // Tests of the once command.
-import server/scenarios { main_host, remove_file, run_command, write_file }
+import tasks
+import server/scenarios {
+  PeerResponse, main_host, peer_address, set_peer, wait, remove_file, run_command, write_file,
+}
 import ./world { Services, World, edit_config, installed, set_words, with_services }
 
 with scenarios, Services = World {}
@@ -75,5 +78,77 @@ test "a service that's slow or refused doesn't hold up another" {
     Services.delays["check web"] = 10s
     expect run_command("once").exit_code == 1
     expect Services.events == ["check mail m", "reload mail m", "check web invalid"]
+  })
+}
+
+test "a failed reload or health check brings the previous files back" {
+  with_web(() => {
+    word = each("sick", "unloadable")
+    set_words(word)
+    expect run_command("once").exit_code == 1
+    expect Services.events == ["check web {word}", "reload web {word}", "reload web a"]
+    expect installed("web") == "a" and Services.running["web"] == "a"
+  })
+}
+
+test "a health check that hangs has failed" {
+  with_web(() => {
+    set_words("b")
+    Services.delays["health web"] = 1h
+    expect run_command("once").exit_code == 1 and installed("web") == "a"
+  })
+}
+
+test "a rollback removes files that weren't there before" {
+  with_services(["web"], () => {
+    set_words("sick")
+    expect run_command("once").exit_code == 1 and installed("web") == "(none)"
+  })
+}
+
+test "if one file can't be written, the others go back and there's no reload" {
+  with_web(() => {
+    set_words("b")
+    Services.delays["check web"] = 2s
+    _ = tasks.all(
+      () => run_command("once"),
+      () => {
+        wait(1s)
+        main_host().edit_disk(disk => disk.denied = ["etc/web/parts/more.conf"])
+      },
+    )
+
+    main_host().edit_disk(disk => disk.denied = [])
+    expect Services.events == ["check web b"] and installed("web") == "a"
+  })
+}
+
+fn use_health_url() {
+  edit_config(`"command": ["health", "web", "etc/web"]`, "\"url\": \"{peer_address("web")}/up\"")
+}
+
+test "a health URL has to answer with success" {
+  with_web(() => {
+    use_health_url()
+    set_peer("web", each<PeerResponse>(:down, :stall, :status(302), :status(503)))
+    set_words("b")
+    expect run_command("once").exit_code == 1 and installed("web") == "a"
+  })
+}
+
+test "a service may take a while to become healthy" {
+  with_web(() => {
+    use_health_url()
+    set_peer("web", :down)
+    set_words("b")
+    (result, _) = tasks.all(
+      () => run_command("once"),
+      () => {
+        wait(2500ms)
+        set_peer("web", :ok)
+      },
+    )
+
+    expect result.exit_code == 0 and installed("web") == "b"
   })
 }

@@ -1,8 +1,8 @@
 // A simulated machine with two services, web and mail, for the tests that run main.
 //
 // Each has two files, which hold the same word from the source app. The checker refuses the word
-// "invalid", and a reload fails on "unloadable". The rules that must never be broken are checked
-// here, at every reload.
+// "invalid", a reload fails on "unloadable", and a service that runs on "sick" is unhealthy. The
+// rules that must never be broken are checked here, at every reload.
 import io
 import tasks
 import server/scenarios { main_host, read_file, write_file }
@@ -22,6 +22,7 @@ pub port Services {
   delay(command: Str) -> Duration
   check(service: Str, first: Str, second: Str) -> Bool
   reload(service: Str, first: Str, second: Str) -> Bool
+  is_healthy(service: Str) -> Bool
 }
 
 pub World is Services {
@@ -43,6 +44,10 @@ pub World is Services {
     @running[service] = first
     true
   }
+
+  fn is_healthy(self, service: Str) -> Bool {
+    @running.get(service) is some(word) and word != "sick"
+  }
 }
 
 fn word_in(folder: Str, name: Str) -> Text { read_file("{folder}/{name}") else "(none)" }
@@ -61,6 +66,7 @@ fn run_program(name: Str) -> u8 {
   passed = match name {
     "check" => Services.check(service, first, second)
     "reload" => Services.reload(service, first, second)
+    "health" => Services.is_healthy(service)
     else => panic("there's no such program")
   }
 
@@ -72,7 +78,8 @@ const service_config = `
     "folder": "etc/NAME",
     "files": {"main.conf": "NAME.tmpl", "parts/more.conf": "NAME.tmpl"},
     "check": ["check", "NAME", "{staged}"],
-    "reload": ["reload", "NAME", "etc/NAME"]
+    "reload": ["reload", "NAME", "etc/NAME"],
+    "health": {"command": ["health", "NAME", "etc/NAME"], "timeout": "3s"}
   }
   `
 

@@ -11,7 +11,8 @@ cat > confrender.json <<'END'
       "folder": "etc",
       "files": {"web.conf": "web.tmpl"},
       "check": ["grep", "-x", "listen [0-9]*", "{staged}/web.conf"],
-      "reload": ["sh", "-c", "cat etc/web.conf >> loads"]
+      "reload": ["sh", "-c", "cat etc/web.conf >> loads"],
+      "health": {"command": ["grep", "-vx", "listen 13", "etc/web.conf"], "delay": "10ms", "timeout": "1s"}
     }
   }
 }
@@ -25,3 +26,8 @@ test "$("$PROGRAM" preview web)" = 'listen 80'
 echo '{"port": "eighty"}' > app.json
 if "$PROGRAM" once; then echo "the checker was ignored"; exit 1; fi
 test "$(cat loads)" = 'listen 80'
+
+echo '{"port": 13}' > app.json
+if "$PROGRAM" once; then echo "the health check was ignored"; exit 1; fi
+test "$(cat etc/web.conf)" = 'listen 80'
+test "$(echo $(cat loads))" = 'listen 80 listen 13 listen 80'
