@@ -3,37 +3,47 @@ import exec
 import io
 import ./config { Words }
 
-// A command that couldn't be started says nothing about the files.
-pub type Verdict = passed | failed(reason: Text) | not_run(reason: Text)
+// A command that couldn't be started says nothing about the files. Nor does one that got SIGKILL
+// from outside, as when memory runs out.
+pub type Verdict = passed | failed(reason: Text) | undecided(reason: Text)
 
 // How much of the end of a failed command's output goes in the log.
 const excerpt_bytes = 400
 
-// Runs a command that only looks at something. Whatever it leaves running is killed.
+// Runs a command that only looks at something. Whatever it leaves running is killed, and if it
+// runs out of time, it has given no answer.
 pub fn ask(words: Words, timeout: Duration, output: Path) -> Verdict {
-  run(words, timeout, output, :tree(0s))
+  status = run(words, timeout, output, :tree(0s))
+  if status is :timed_out { return :undecided("{words[0]} didn't answer in {timeout}") }
+  judge(words[0], status, output)
 }
 
 // Runs a reload command, which may leave a restarted service running.
 pub fn reload(words: Words, timeout: Duration, output: Path) -> Verdict {
-  run(words, timeout, output, :tree_until_exit)
+  judge(words[0], run(words, timeout, output, :tree_until_exit), output)
 }
 
 // The output goes to a file, since a service that inherited a pipe would keep it open.
-fn run(words: Words, timeout: Duration, output: Path, group: exec.ProcessGroup) -> Verdict {
-  program = words[0]
+fn run(words: Words, timeout: Duration, output: Path, group: exec.ProcessGroup) -> exec.ExitStatus {
   options = exec.Start { output: :file(output, :truncate), error: :same_as_output, group }
-  result = exec.run(exec.any_program(program, words[1..]), options, timeout) catch e { e.result }
-  ending: Text = match result.status {
+  result = exec.run(exec.any_program(words[0], words[1..]), options, timeout) catch e { e.result }
+  result.status
+}
+
+fn judge(program: Str, status: exec.ExitStatus, output: Path) -> Verdict {
+  claim (result is :passed) == (status is :exited(0))
+
+  ending: Text = match status {
     :exited(0) => return :passed
     :exited(code) => "exited with {code}"
+    :killed(9) => return :undecided("{program} was killed")
     :killed(signal) => "was killed by signal {signal}"
-    :timed_out => "took more than {timeout}"
+    :timed_out => "ran out of time"
     :needs_terminal => "needed a terminal"
     :too_large => panic("the output has no limit")
-    :canceled => return :not_run("{program} was interrupted")
-    :not_runnable => return :not_run("{program} isn't a program")
-    :failed(cause) => return :not_run("{program} couldn't be started: {cause}")
+    :canceled => return :undecided("{program} was interrupted")
+    :not_runnable => return :undecided("{program} isn't a program")
+    :failed(cause) => return :undecided("{program} couldn't be started: {cause}")
   }
 
   said = excerpt(output) catch e { "(its output can't be read: {e.unquoted()})" }

@@ -85,3 +85,16 @@ fn is_plain_path(path: Str) -> Bool {
 pub fn Service.layout(self) -> Map<Text, Text> {
   Map.of_pairs(@files.map((name, template) => (name, template.display())))
 }
+
+// The settings that can decide whether files are rejected, as text to compare.
+pub fn Service.outline(self) -> Text {
+  json.object()
+    .put("folder", @folder.display())
+    .put("files", @layout())
+    .put("check", @check)
+    .put("reload", @reload)
+    .put("health_command", @health.command)
+    .put("health_url", @health.url.map(url => "{url}"))
+    .put("times", [@timeout, @health.delay, @health.timeout])
+    .finish()
+}

@@ -1,4 +1,6 @@
 // Takes one service from a rendering to running on its files.
+import bytes { Bytes }
+import error
 import io
 import ./commands { Verdict }
 import ./config { Config, Service }
@@ -12,29 +14,101 @@ import ./rollout { Phase, Progress, Record, Trial }
 pub type Outcome = in_place | rejected | trouble
 
 // `workspace` is the service's own part of the state folder.
-pub type Deployer { name: Text, service: Service, workspace: Path, record: Record }
+pub type Deployer {
+  pub readonly name: Text,
+  pub readonly service: Service,
+  workspace: Path,
+  record: Record,
+}
 
+data Saved { folder: Text, record: Record }
+
+Saved is Bytes { is_saved = true }
+
+// The caller has to hold the state folder's lock.
 pub fn Deployer.open(config: Config, name: Str, service: Service) -> Deployer {
   workspace: Path = "{config.state_folder}/{name}"
   io.make_private_folders(workspace)
-  Deployer { name, service, workspace, record: Record.new() }
+  Deployer { name, service, workspace, record: load("{workspace}/record", service) }
+}
+
+fn load(path: Path, service: Service) -> Record {
+  contents = io.read(path) catch io.Error { reason: :missing, .. } { return Record.new() }
+  saved = bytes.try_decode<Saved>(contents) else fail error.other("{path} is damaged")
+  if saved.record.trial is not none and saved.folder != service.folder.display() {
+    fail error.other("a change in {saved.folder} has to be finished before its service is moved")
+  }
+
+  saved.record
+}
+
+fn Deployer.save(self) {
+  io.save("{@workspace}/record", bytes.encode(Saved {
+    folder: @service.folder.display(),
+    record: @record,
+  }))
+}
+
+// Saves the record if it can. A full disk mustn't stop a rollback, so the caller goes on anyway.
+fn Deployer.try_save(self) -> Bool {
+  @save() catch e {
+    log.note(@name, "can't save its record: {e.unquoted()}")
+    return false
+  }
+
+  true
+}
+
+// It's trouble if the outcome can't be saved or a reload is owed, so that those are tried again.
+fn Deployer.conclude(self, outcome: Outcome) -> Outcome {
+  if @try_save() and not @record.owes_reload { outcome } else { :trouble }
+}
+
+pub fn Deployer.has_trial(self) -> Bool { @record.trial is not none }
+
+// Goes on with whatever a kill or a fault interrupted. Returns false if some of it is still left.
+pub fn Deployer.catch_up(edit self) -> Bool {
+  if @has_trial() { return @resume_trial() is not :trouble }
+  if not @record.owes_reload { return true }
+  @reload_previous()
+  @conclude(:rejected) is not :trouble
+}
+
+fn Deployer.resume_trial(edit self) -> Outcome {
+  trial = @record.trial else panic("there's a trial to resume")
+  log.note(@name, "resuming an unfinished change")
+  if trial.phase is :reloading | :probing {
+    // A rollback may have begun that couldn't be recorded, and left some files of each set.
+    installed = @installed(trial.rendering) else return :trouble
+    if installed != trial.rendering.files {
+      log.note(@name, "the files on trial are no longer in place")
+      _ = @record.advance(:failed("they were replaced"))
+    }
+  }
+
+  @run_trial()
+}
+
+fn Deployer.installed(self, rendering: Rendering) -> FileSet? {
+  files.read(@service.folder, rendering.files.keys()) catch e {
+    log.note(@name, "can't read the installed files: {e.unquoted()}")
+    none
+  }
 }
 
 pub fn Deployer.deploy(edit self, rendering: Rendering) -> Outcome {
-  installed = files.read(@service.folder, rendering.files.keys()) catch e {
-    log.note(@name, "can't read the installed files: {e.unquoted()}")
-    return :trouble
-  }
+  require not @has_trial()
 
+  installed = @installed(rendering) else return :trouble
   match @record.decide(rendering, installed) {
     :unchanged => {
       log.note(@name, "the files are unchanged")
       @record.accept(rendering.inputs)
-      return :in_place
+      return @conclude(:in_place)
     }
     :already_rejected => {
       log.note(@name, "these files were rejected, and no input has changed since")
-      return :rejected
+      return @conclude(:rejected)
     }
     :attempt => {}
   }
@@ -44,9 +118,9 @@ pub fn Deployer.deploy(edit self, rendering: Rendering) -> Outcome {
     :failed(reason) => {
       log.note(@name, "the checker rejected the files: {reason}")
       @record.reject(rendering.inputs)
-      return :rejected
+      return @conclude(:rejected)
     }
-    :not_run(reason) => {
+    :undecided(reason) => {
       log.note(@name, "can't check the files: {reason}")
       return :trouble
     }
@@ -60,22 +134,35 @@ fn Deployer.run_trial(edit self) -> Outcome {
   loop {
     trial = @record.trial else panic("a trial lasts until it has an outcome")
     verdict = @take_step(trial)
-    if verdict is :failed(reason) | :not_run(reason) {
+    if verdict is :failed(reason) | :undecided(reason) {
       log.note(@name, "{failure_words(trial.phase)}: {reason}")
     }
 
     match @record.advance(verdict) {
-      :go_to(_) => {}
+      :go_to(_) => _ = @try_save()
       :accepted => {
         log.note(@name, "reloaded, and healthy")
-        return :in_place
+        return @conclude(:in_place)
       }
-      :rolled_back => {
-        log.note(@name, "rolled back to the previous files")
-        return :rejected
+      :restored => {
+        log.note(@name, "restored the previous files")
+        _ = @try_save()
+        @reload_previous()
+        return @conclude(:rejected)
       }
-      :withdrawn | :stuck => return :trouble
+      :withdrawn | :stuck => return @conclude(:trouble)
     }
+  }
+}
+
+fn Deployer.reload_previous(edit self) {
+  match @reload() {
+    :passed => {
+      log.note(@name, "reloaded the previous files")
+      @record.note_reload()
+    }
+    :failed(reason) | :undecided(reason) =>
+      log.note(@name, "can't reload the previous files: {reason}")
   }
 }
 
@@ -84,27 +171,29 @@ table failure_words(phase: Phase) -> Str {
   :reloading                 => "the reload failed"
   :probing                   => "the health check failed"
   :withdrawing or :restoring => "can't restore the previous files"
-  :reloading_previous        => "the reload of the previous files failed"
 }
 
 fn Deployer.take_step(self, trial: Trial) -> Verdict {
   names = trial.rendering.files.keys()
   {
     match trial.phase {
-      :installing => files.put(@service.folder, names, trial.rendering.files)
+      :installing => {
+        @save()  // No file is replaced until its previous contents are safe.
+        files.put(@service.folder, names, trial.rendering.files)
+      }
       :withdrawing | :restoring => files.put(@service.folder, names, trial.previous)
-      :reloading | :reloading_previous => return @reload()
+      :reloading => return @reload()
       :probing => return health.await(@service.health, "{@workspace}/health.log")
     }
   } catch e {
-    return :not_run(e.unquoted())
+    return :undecided(e.unquoted())
   }
 
   :passed
 }
 
 fn Deployer.check(self, candidate: FileSet) -> Verdict {
-  staged = files.stage("{@workspace}/staged", candidate) catch e { return :not_run(e.unquoted()) }
+  staged = files.stage("{@workspace}/staged", candidate) catch e { return :undecided(e.unquoted()) }
   words = @service.check.map(word => word.replace(`{staged}`, staged))
   commands.ask(words, @service.timeout.length, "{@workspace}/check.log")
 }

@@ -3,6 +3,7 @@
 // Fills configuration templates from changing sources, and reloads the services that they're for.
 import cli
 import client
+import error
 import io
 import settings
 import tasks
@@ -41,22 +42,32 @@ fn preview(config: Config, name: Str) -> u8 {
   }
 }
 
-fn once(config: Config) -> u8 {
-  services = config.services.entry_list()
-  outcomes = tasks.map(services, entry => {
-    var deployer = Deployer.open(config, entry.key, entry.value)
-    match survey.survey(config, entry.value) {
-      :rendered(rendering) => deployer.deploy(rendering)
-      :held(reason) => {
-        log.note(entry.key, reason)
-        :trouble
-      }
+// Returns whether the service is up to date.
+fn update_once(config: Config, edit deployer: Deployer) -> Bool {
+  _ = deployer.catch_up()
+  if deployer.has_trial() { return false }
+  match survey.survey(config, deployer.service) {
+    :rendered(rendering) => deployer.deploy(rendering) is :in_place
+    :held(reason) => {
+      log.note(deployer.name, reason)
+      false
     }
-  }) catch e {
-    return io.report(2, "{e}")
+  }
+}
+
+fn once(config: Config) -> u8 {
+  io.make_private_folders(config.state_folder)
+  _lock = io.lock("{config.state_folder}/", 0s) catch io.Error { reason: :busy, .. } {
+    fail error.other("another confrender is using {config.state_folder}")
   }
 
-  if outcomes.all(outcome => outcome is :in_place) { 0 } else { 1 }
+  deployers = config.services.map((name, service) => Deployer.open(config, name, service))
+  results = tasks.map(deployers, opened => {
+    var deployer = copy opened
+    update_once(config, edit deployer)
+  })
+
+  if results.has(false) { 1 } else { 0 }
 }
 
 fn load_config() -> Config {
@@ -73,7 +84,7 @@ fn main() -> u8 {
   // A source that's down is logged once, by the services that it holds up.
   with Http = client.new_pool(quiet: true) {
     match options.command {
-      :once => once(config)
+      :once => once(config) catch e { io.report(2, "{e}") }
       :preview(name) => preview(config, name)
     }
   }

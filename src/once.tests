@@ -1,7 +1,8 @@
 // Tests of the once command.
 import tasks
 import server/scenarios {
-  PeerResponse, main_host, peer_address, set_peer, wait, remove_file, run_command, write_file,
+  PeerResponse, kill, main_host, power_loss, read_file, set_disk_fault, start_command, peer_address,
+  set_peer, wait, remove_file, run_command, write_file,
 }
 import ./world { Services, World, edit_config, installed, set_words, with_services }
 
@@ -54,12 +55,14 @@ test "files that the checker refuses aren't installed" {
   })
 }
 
-test "a checker that hangs refuses the files" {
+test "a checker that hangs is stopped, and has neither passed nor rejected the files" {
   with_web(() => {
     set_words("b")
     Services.delays["check web"] = 1h
-    expect run_command("once").stderr.contains("check took more than")
+    expect run_command("once").stderr.contains("check didn't answer in 60s")
     expect installed("web") == "a"
+    Services.delays.clear()
+    expect run_command("once").exit_code == 0 and installed("web") == "b"
   })
 }
 
@@ -150,5 +153,140 @@ test "a service may take a while to become healthy" {
     )
 
     expect result.exit_code == 0 and installed("web") == "b"
+  })
+}
+
+test "rejected files aren't tried again until a value that they read changes" {
+  with_web(() => {
+    word = each("invalid", "unloadable", "sick")
+    set_words(word)
+    expect run_command("once").exit_code == 1
+    Services.events.clear()
+    set_words(word, unread: 1)
+    expect run_command("once").exit_code == 1 and Services.events.is_empty()
+
+    set_words("b")
+    expect run_command("once").exit_code == 0 and installed("web") == "b"
+  })
+}
+
+test "a template and the service's config are inputs too" {
+  with_web(() => {
+    set_words("invalid")
+    expect run_command("once").exit_code == 1
+    if each(true, false) {
+      write_file("web.tmpl", `{# again #}{{ app.web }}`)
+    } else {
+      edit_config(`"3s"`, `"4s"`)
+    }
+
+    expect run_command("once").exit_code == 1
+    expect Services.events == ["check web invalid", "check web invalid"]
+  })
+}
+
+test "a checker that can't be started rejects nothing" {
+  with_web(() => {
+    set_words("b")
+    Exec.only_scripts = true
+    expect run_command("once").exit_code == 1 and installed("web") == "a"
+    Exec.only_scripts = false
+    expect run_command("once").exit_code == 0 and installed("web") == "b"
+  })
+}
+
+// Starts a run, and returns while it's waiting to check the health of this word.
+fn start_trial(word: Str) -> scenarios.HostProcess {
+  set_words(word)
+  process = start_command("once")
+  wait(500ms)
+  expect Services.running["web"] == word
+  process
+}
+
+test "a trial that's cut off is finished by the next run, with no source and no second reload" {
+  with_web(() => {
+    word = each("b", "sick")
+    _ = start_trial(word)
+    power_loss()
+    remove_file("app.json")
+    _ = run_command("once")
+    expect installed("web") == if word == "b" { "b" } else { "a" }
+    expect Services.running["web"] == installed("web")
+    expect Services.events.count(event => event == "reload web {word}") == 1
+  })
+}
+
+test "a trial whose files were changed meanwhile is rolled back" {
+  with_web(() => {
+    _ = start_trial("b")
+    kill()
+    write_file("etc/web/main.conf", "a")
+    expect run_command("once").exit_code == 1
+    expect installed("web") == "a" and Services.running["web"] == "a"
+  })
+}
+
+test "a rollback's reload is owed until it works" {
+  with_web(() => {
+    process = start_trial("sick")
+    Services.delays["reload web"] = 1h
+    expect process.wait_for_exit(5m) == 1
+    expect installed("web") == "a" and Services.running["web"] == "sick"
+
+    set_words("a")
+    expect run_command("once").exit_code == 1
+    Services.delays.clear()
+    expect run_command("once").exit_code == 0 and Services.running["web"] == "a"
+  })
+}
+
+test "a record that can't be saved doesn't stop a rollback" {
+  with_web(() => {
+    process = start_trial("sick")
+    main_host().edit_disk(disk => disk.denied = ["state/web/record"])
+    expect process.wait_for_exit(1m) == 1
+    expect installed("web") == "a" and Services.running["web"] == "a"
+  })
+}
+
+test "it won't start beside another run, on a damaged record, or with a trial in another folder" {
+  with_web(() => {
+    _ = start_trial("b")
+    expect run_command("once").stderr.contains("another confrender")
+    kill()
+    if each(true, false) {
+      write_file("state/web/record", "")
+    } else {
+      edit_config(`"folder": "etc/web"`, `"folder": "etc/other"`)
+    }
+
+    expect run_command("once").exit_code == 2
+  })
+}
+
+test "whatever fails, the next run leaves the service on a whole set of healthy files" {
+  with_web(() => {
+    word = each("b", "invalid", "unloadable", "sick")
+    set_words(word)
+    faulty = simulate(() => run_command("once"))
+    _ = run_command("once")
+
+    // Even good files are rolled back if a fault hit their reload, or every probe of their health.
+    excuses: [Str] = [
+      "the reload failed: reload ",
+      "the health check failed: health was killed",
+      "the health check failed: health couldn't be started",
+      "the health check failed: health didn't answer",
+    ]
+    is_kept = word == "b" and not excuses.any(excuse => faulty.stderr.contains(excuse))
+    expect installed("web") == if is_kept { "b" } else { "a" }
+    expect Services.running["web"] == installed("web")
+
+    // It's settled now, for good.
+    Services.events.clear()
+    power_loss()
+    expect run_command("once").exit_code == if is_kept { 0 } else { 1 }
+    expect Services.events.is_empty()
   })
 }

@@ -1,4 +1,5 @@
 // The rules for trying a rendering on a service, and what has to be remembered to keep them.
+import bytes { Bytes }
 import ./commands { Verdict }
 import ./inputs { Inputs }
 import ./render { FileSet, Rendering }
@@ -10,25 +11,21 @@ pub type Phase =
   | probing
   | withdrawing  // The install failed, so the previous files go back and no reload is needed.
   | restoring    // The service was asked to load the files, and failed or became unhealthy.
-  | reloading_previous
 
 // A change that has begun and isn't settled. `previous` lacks the files that didn't exist.
 pub data Trial { rendering: Rendering, previous: FileSet, phase: Phase = :installing }
 
-pub type Progress = go_to(Phase) | accepted | withdrawn | rolled_back | stuck
+pub type Progress = go_to(Phase) | accepted | withdrawn | restored | stuck
 
 table progress(phase: Phase, verdict: Verdict) -> Progress {
-  :installing                | :passed     => :go_to(:reloading)
-  :installing                | _           => :go_to(:withdrawing)
-  :reloading                 | :passed     => :go_to(:probing)
-  :probing                   | :passed     => :accepted
-  :reloading or :probing     | _           => :go_to(:restoring)
-  :withdrawing               | :passed     => :withdrawn
-  :restoring                 | :passed     => :go_to(:reloading_previous)
-  :withdrawing or :restoring | _           => :stuck
-  :reloading_previous        | :not_run(_) => :stuck
-  // A reload that ran and failed isn't repeated, since that would keep better files from a trial.
-  :reloading_previous        | _           => :rolled_back
+  :installing                | :passed => :go_to(:reloading)
+  :installing                | _       => :go_to(:withdrawing)
+  :reloading                 | :passed => :go_to(:probing)
+  :probing                   | :passed => :accepted
+  :reloading or :probing     | _       => :go_to(:restoring)
+  :withdrawing               | :passed => :withdrawn
+  :restoring                 | :passed => :restored
+  :withdrawing or :restoring | _       => :stuck
 }
 
 pub type Decision = unchanged | already_rejected | attempt
@@ -39,13 +36,18 @@ pub type Record {
   // What the last rendering was made from, if it was rejected.
   pub readonly rejected: Inputs? = none,
   pub readonly trial: Trial? = none,
+  // The previous files are back, but the service may still be running on rejected ones. This isn't
+  // a phase of the trial, since a reload that keeps failing mustn't keep out better files.
+  pub readonly owes_reload: Bool = false,
 }
   // There's never a trial, and so never a reload, of the files that a service already had.
   claim if @trial is some(trial) { trial.rendering.files != trial.previous }
   // Files that are being rolled back are already known as rejected.
-  claim if @trial is some(trial) and trial.phase is :restoring | :reloading_previous {
-    identical(@rejected, some(trial.rendering.inputs))
+  claim if @trial is some(trial) and trial.phase is :restoring {
+    @rejected == trial.rendering.inputs
   }
+
+pub Record is Bytes
 
 pub fn Record.new() -> Record { Record {} }
 
@@ -61,7 +63,8 @@ pub fn Record.decide(self, rendering: Rendering, installed: FileSet) -> Decision
 pub fn Record.accept(edit self, inputs: Inputs) {
   require @trial is none
 
-  self = Record { accepted: inputs }
+  @accepted = inputs
+  @rejected = none
 }
 
 pub fn Record.reject(edit self, inputs: Inputs) {
@@ -74,8 +77,11 @@ pub fn Record.begin(edit self, rendering: Rendering, previous: FileSet) {
   require @trial is none
   proved require rendering.files != previous
 
-  self = Record { accepted: @accepted, trial: Trial { rendering, previous } }
+  @rejected = none
+  @trial = Trial { rendering, previous }
 }
+
+pub fn Record.note_reload(edit self) { @owes_reload = false }
 
 // Takes the trial on from a step that ended with this verdict.
 pub fn Record.advance(edit self, verdict: Verdict) -> Progress {
@@ -91,14 +97,14 @@ pub fn Record.advance(edit self, verdict: Verdict) -> Progress {
     @trial is some(Trial { phase: :restoring, .. })
   }
 
-  // which goes on until the previous files are back and the service has been asked to load them.
+  // which goes on until the previous files are back, and then owes the service a reload.
   claim if old @trial is some(Trial { phase: :restoring, .. }) {
-    @trial is some(after)
-      and after.phase == if verdict is :passed { Phase.reloading_previous } else { Phase.restoring }
-  }
-
-  claim if old @trial is some(Trial { phase: :reloading_previous, .. }) {
-    (@trial is none) == (verdict is not :not_run(_)) and identical(@rejected, old @rejected)
+    identical(@rejected, old @rejected)
+      and if verdict is :passed {
+        @trial is none and @owes_reload
+      } else {
+        identical(@trial, old @trial)
+      }
   }
 
   // No step changes which files there are to go back to.
@@ -114,7 +120,11 @@ pub fn Record.advance(edit self, verdict: Verdict) -> Progress {
       if phase is :restoring { @rejected = trial.rendering.inputs }
     }
     :accepted => self = Record { accepted: trial.rendering.inputs }
-    :withdrawn | :rolled_back => @trial = none
+    :withdrawn => @trial = none
+    :restored => {
+      @trial = none
+      @owes_reload = true
+    }
     :stuck => {}
   }
 

@@ -13,8 +13,10 @@ pub fn survey(config: Config, service: Service) -> Outlook {
   var readings = Map<Origin, Reading>()
   loop {
     var reader = Reader.new(readings)
-    return :rendered(
-      render.render(service.layout(), Set.of(config.sources.keys()), edit reader)
+    var rendering = render.render(
+      service.layout(),
+      Set.of(config.sources.keys()),
+      edit reader,
     ) catch e {
       match e {
         BadTemplate(bad) => return :held("{bad.template}:{bad.mistake.line}: {bad.mistake.message}")
@@ -28,5 +30,9 @@ pub fn survey(config: Config, service: Service) -> Outlook {
         }
       }
     }
+
+    // Mending a wrong checker or health check has to give rejected files another try.
+    rendering.inputs.outlines["the service's config"] = service.outline()
+    return :rendered(rendering)
   }
 }
