@@ -6,6 +6,7 @@ import ./commands { Verdict }
 import ./config { Config, Service }
 import ./files
 import ./health
+import ./inputs { Inputs }
 import ./log
 import ./render { FileSet, Rendering }
 import ./rollout { Phase, Progress, Record, Trial }
@@ -110,7 +111,7 @@ pub fn Deployer.deploy(edit self, rendering: Rendering) -> Outcome {
       log.note(@name, "these files were rejected, and no input has changed since")
       return @conclude(:rejected)
     }
-    :attempt => {}
+    :attempt => @note_changes("changed", rendering.inputs)
   }
 
   match @check(rendering.files) {
@@ -130,6 +131,17 @@ pub fn Deployer.deploy(edit self, rendering: Rendering) -> Outcome {
   @run_trial()
 }
 
+// Logs only the names of the values, since some may be secrets.
+fn Deployer.note_changes(self, heading: Str, inputs: Inputs) {
+  earlier = @record.accepted else return log.note(@name, "{heading}: the first rendering")
+  names = inputs.changed_since(earlier)
+  if names.is_empty() {
+    log.note(@name, "{heading}: no input, but the installed files were edited")
+  }
+
+  log.note_names(@name, heading, names)
+}
+
 fn Deployer.run_trial(edit self) -> Outcome {
   loop {
     trial = @record.trial else panic("a trial lasts until it has an outcome")
@@ -146,6 +158,7 @@ fn Deployer.run_trial(edit self) -> Outcome {
       }
       :restored => {
         log.note(@name, "restored the previous files")
+        @note_changes("rolled back", @record.rejected else panic("restored files were rejected"))
         _ = @try_save()
         @reload_previous()
         return @conclude(:rejected)

@@ -94,6 +94,37 @@ test "a failed reload or health check brings the previous files back" {
   })
 }
 
+test "the log names the values that changed, and only those" {
+  with_web(() => {
+    set_words("sick", mail: "other", unread: 1)
+    expect run_command("once").stderr == """
+      web: changed: app.web
+      web: the health check failed: health exited with 1: bad word
+      web: restored the previous files
+      web: rolled back: app.web
+      web: reloaded the previous files
+
+      """
+
+    // Changes count from the files that the service has, and not from the rejected ones.
+    write_file("web.tmpl", `{{ app.web }}{# new #}`)
+    set_words("b")
+    expect run_command("once").stderr
+      == "web: changed: template web.tmpl, app.web\nweb: reloaded, and healthy\n"
+  })
+}
+
+test "every changed value is named, however many there are" {
+  with_web(() => {
+    write_file("web.tmpl", `{{ app | join("") }}`)
+    write_file("app.json", "[{List.filled(45, "0").join(",")}]")
+    expect run_command("once").exit_code == 0
+    write_file("app.json", "[{List.filled(45, "1").join(",")}]")
+    log = run_command("once").stderr
+    for index in 0..45 { expect log.count("app[{index}]") == 1 }
+  })
+}
+
 test "a health check that hangs has failed" {
   with_web(() => {
     set_words("b")
