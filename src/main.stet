@@ -11,6 +11,7 @@ import ./config { Config }
 import ./deploy { Deployer }
 import ./log
 import ./survey
+import ./targets
 
 // Fills configuration templates from changing sources, and reloads the services that they're for.
 data Options {
@@ -61,6 +62,7 @@ fn once(config: Config) -> u8 {
     fail error.other("another confrender is using {config.state_folder}")
   }
 
+  targets.prepare(config)
   deployers = config.services.map((name, service) => Deployer.open(config, name, service))
   results = tasks.map(deployers, opened => {
     var deployer = copy opened

@@ -296,6 +296,33 @@ test "it won't start beside another run, on a damaged record, or with a trial in
   })
 }
 
+test "it won't start if a file would overwrite an input, the state or another service's file" {
+  with_services(["web", "mail"], () => {
+    for input in ["app.json", "mail.tmpl"] {
+      write_file("in/{input}", "[]")
+      edit_config(input, "in/{input}")
+    }
+
+    (folder, file) = each(
+      ("in", "app.json"),
+      ("in", "mail.tmpl"),
+      ("state", "web/record"),
+      ("./etc", "mail/main.conf"),
+    )
+    edit_config(`"folder": "etc/web"`, "\"folder\": \"{folder}\"")
+    edit_config(`"main.conf": "web.tmpl"`, "\"{file}\": \"web.tmpl\"")
+    result = run_command("once")
+    expect result.exit_code == 2 and result.stderr.contains(file) and Services.events.is_empty()
+  })
+}
+
+test "it won't start if a service's folder holds the config" {
+  with_web(() => {
+    edit_config(`"folder": "etc/web"`, `"folder": "."`)
+    expect run_command("once").exit_code == 2
+  })
+}
+
 test "whatever fails, the next run leaves the service on a whole set of healthy files" {
   with_web(() => {
     word = each("b", "invalid", "unloadable", "sick")
