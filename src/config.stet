@@ -6,6 +6,7 @@ import ./expressions
 
 pub data Config is Json {
   state_folder: Path,
+  poll: Period = Period { length: 1s },  // for templates, and sources that don't have their own
   sources: Map<SourceName, Source>,
   services: Map<ServiceName, Service>,
 }
@@ -13,6 +14,7 @@ pub data Config is Json {
 pub data Source is Json {
   file: Path? = none,
   url: Setting? = none,
+  poll: Period? = none,
   timeout: Period = Period { length: 10s },
   max_bytes: Size = 64 << 20,
 }

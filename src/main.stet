@@ -10,7 +10,8 @@ import tasks
 import ./config { Config }
 import ./deploy { Deployer }
 import ./log
-import ./survey
+import ./samples { Samples, Shelf }
+import ./survey { Survey }
 import ./targets
 
 // Fills configuration templates from changing sources, and reloads the services that they're for.
@@ -27,7 +28,7 @@ Options is cli.Cli { config as "-c --config FILE", command as "COMMAND" }
 
 fn preview(config: Config, name: Str) -> u8 {
   service = config.services.get(name) else return io.report(2, "there's no service named {name}")
-  match survey.survey(config, service) {
+  match Survey(config, service).outlook {
     :held(reason) => {
       log.note(name, reason)
       1
@@ -47,7 +48,7 @@ fn preview(config: Config, name: Str) -> u8 {
 fn update_once(config: Config, edit deployer: Deployer) -> Bool {
   _ = deployer.catch_up()
   if deployer.has_trial() { return false }
-  match survey.survey(config, deployer.service) {
+  match Survey(config, deployer.service).outlook {
     :rendered(rendering) => deployer.deploy(rendering) is :in_place
     :held(reason) => {
       log.note(deployer.name, reason)
@@ -72,6 +73,13 @@ fn once(config: Config) -> u8 {
   if results.has(false) { 1 } else { 0 }
 }
 
+fn perform(command: Command, config: Config) -> u8 {
+  match command {
+    :once => once(config)
+    :preview(name) => preview(config, name)
+  }
+}
+
 fn load_config() -> Config {
   settings.load(() => {
     file = cli.given<Options>().config?.path() else "confrender.json"
@@ -84,10 +92,7 @@ fn main() -> u8 {
   config = load_config() catch e { return io.report(2, "{e}") }
 
   // A source that's down is logged once, by the services that it holds up.
-  with Http = client.new_pool(quiet: true) {
-    match options.command {
-      :once => once(config) catch e { io.report(2, "{e}") }
-      :preview(name) => preview(config, name)
-    }
+  with Http = client.new_pool(quiet: true), Samples = Shelf.new() {
+    perform(options.command, config) catch e { io.report(2, "{e}") }
   }
 }

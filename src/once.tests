@@ -1,8 +1,8 @@
 // Tests of the once command.
 import tasks
 import server/scenarios {
-  PeerResponse, kill, main_host, power_loss, read_file, set_disk_fault, start_command, peer_address,
-  set_peer, wait, remove_file, run_command, write_file,
+  PeerResponse, kill, checkpoint, main_host, power_loss, read_file, set_disk_fault, start_command,
+  peer_address, set_peer, wait, remove_file, run_command, write_file,
 }
 import ./world { Services, World, edit_config, installed, set_words, with_services }
 
@@ -154,6 +154,18 @@ test "if one file can't be written, the others go back and there's no reload" {
 
     main_host().edit_disk(disk => disk.denied = [])
     expect Services.events == ["check web b"] and installed("web") == "a"
+  })
+}
+
+test "services that read the same endpoint share one call" {
+  with_services(["web", "mail"], () => {
+    edit_config(`"file": "app.json"`, "\"url\": \"{peer_address("registry")}\"")
+    for name in ["web", "mail"] { write_file("{name}.tmpl", `{{ app | length }}`) }
+    set_peer("registry", :slow(2s))
+    since = checkpoint()
+    expect simulate(only: [], () => run_command("once")).exit_code == 0
+    expect since.outgoing_calls("GET").size == 1
+    expect installed("web") == "0" and installed("mail") == "0"
   })
 }
 

@@ -2,58 +2,74 @@
 import io
 import tasks
 import web
-import ./config { Config, Source }
+import ./config { Config, Service, Source }
 import ./reader { Origin, Reading }
 import ./values
 
 // Where an origin is read from.
 pub type Place = source(Source) | template(Path)
 
-pub fn places(config: Config) -> Map<Origin, Place> {
-  var found = Map<Origin, Place>()
-  for name, source in config.sources { found[:source(name)] = :source(source) }
-  for _, service in config.services {
-    for _, path in service.files { found[:template(path.display())] = :template(path) }
+// A place, and how often to read it.
+pub data Feed { place: Place, poll: Duration }
+
+// Returns all the origins that this service could read.
+pub fn feeds(config: Config, service: Service) -> Map<Origin, Feed> {
+  var found = Map<Origin, Feed>()
+  for name, source in config.sources {
+    found[:source(name)] = Feed {
+      place: :source(source),
+      poll: (source.poll else config.poll).length,
+    }
+  }
+
+  for _, path in service.files {
+    found[:template(path.display())] = Feed { place: :template(path), poll: config.poll.length }
   }
 
   found
 }
 
-pub data Unreachable { reason: Text }
+pub type Fetched = contents(List<u8>) | failure(reason: Text)
 
-pub fn read(place: Place) -> Reading {
-  // There's no value without a successful read.
-  claim if result is :value(_) { fetch returned _ }
+pub fn fetch(place: Place) -> Fetched {
+  // A missing file isn't an empty one, and nor is an error page.
+  claim if result is :contents(contents) {
+    (any io.read(_, _) returned whole { whole == contents })
+      or any web.send(_, _) returned :response(response) {
+        response.status == 200 and response.body == contents
+      }
+  }
 
-  contents = fetch(place) catch e { return :unreachable(e.reason) }
+  {
+    match place {
+      :template(path) => Fetched.contents(io.read(path))
+      :source(source) => if source.url is some(address) {
+        download(config.url_of(address), source)
+      } else {
+        path = source.file else panic("a source has a file or a url")
+        :contents(tasks.limit_waits(source.timeout.length, () => io.read(path, source.max_bytes)))
+      }
+    }
+  } catch e {
+    :failure(e.unquoted())
+  }
+}
+
+pub fn interpret(place: Place, fetched: Fetched) -> Reading {
+  claim if fetched is :failure(_) { result is :unreachable(_) }
+
+  contents = match fetched {
+    :contents(contents) => contents
+    :failure(reason) => return :unreachable(reason)
+  }
+
   match place {
     :source(_) => :value(values.parse(contents) catch e { return :unreachable(e.reason) })
     :template(_) => :value(:text(contents.utf8() else return :unreachable("it isn't UTF-8")))
   }
 }
 
-fn fetch(place: Place) -> List<u8> {
-  // A missing file isn't an empty one, and nor is an error page.
-  claim if succeeds {
-    io.read returned _ or web.send returned :response(web.Response { status: 200, .. })
-  }
-
-  {
-    match place {
-      :template(path) => io.read(path)
-      :source(source) => if source.url is some(address) {
-        download(config.url_of(address), source)
-      } else {
-        path = source.file else panic("a source has a file or a url")
-        tasks.limit_waits(source.timeout.length, () => io.read(path, source.max_bytes))
-      }
-    }
-  } catch io.Error(e) {
-    fail Unreachable { reason: e.unquoted() }
-  }
-}
-
-fn download(url: Url, source: Source) -> List<u8> {
+fn download(url: Url, source: Source) -> Fetched {
   request = web.Request {
     headers: [("accept", "application/json")],
     timeout: source.timeout.length,
@@ -63,8 +79,8 @@ fn download(url: Url, source: Source) -> List<u8> {
   }
 
   match web.send(url, request) {
-    :response(response) if response.status == 200 => response.body
-    :response(response) => fail Unreachable { reason: "it answered with status {response.status}" }
-    failure => fail Unreachable { reason: failure.describe() }
+    :response(response) if response.status == 200 => :contents(response.body)
+    :response(response) => :failure("it answered with status {response.status}")
+    failure => :failure(failure.describe())
   }
 }

@@ -1,38 +1,71 @@
-// Renders a service's files from what its sources hold now.
+// Keeps a service's rendering up to date with the sources that it reads.
+import tasks
 import ./config { Config, Service }
-import ./reader { Lacking, Origin, Reader, Reading }
+import ./reader { Lacking, Origin, Reader }
 import ./render { BadTemplate, Rendering }
-import ./sources
+import ./samples { Sample }
+import ./sources { Feed }
 
 // A service that's held keeps the files that it has.
 pub type Outlook = rendered(Rendering) | held(reason: Text)
 
-// Only rendering can tell which sources are needed, so this starts again each time it meets one.
-pub fn survey(config: Config, service: Service) -> Outlook {
-  places = sources.places(config)
-  var readings = Map<Origin, Reading>()
-  loop {
-    var reader = Reader.new(readings)
-    var rendering = render.render(
-      service.layout(),
-      Set.of(config.sources.keys()),
-      edit reader,
-    ) catch e {
-      match e {
-        BadTemplate(bad) => return :held("{bad.template}:{bad.mistake.line}: {bad.mistake.message}")
-        Lacking(Lacking { origin }) => {
-          if readings.get(origin) is some(:unreachable(reason)) {
-            return :held("{origin} is unreachable: {reason}")
-          }
+// `watched` has the origins that the outlook came from, and no others.
+pub type Survey { subject: Subject, pub readonly outlook: Outlook, watched: Map<Origin, Sample> }
 
-          readings[origin] = sources.read(places[origin])
-          continue
+type Subject { service: Service, source_names: Set<Text>, feeds: Map<Origin, Feed> }
+
+// Fails with NoAnswer if the task is canceled.
+pub fn Survey.new(config: Config, service: Service) -> Survey {
+  subject = Subject {
+    service,
+    source_names: Set.of(config.sources.keys()),
+    feeds: sources.feeds(config, service),
+  }
+
+  var watched = Map<Origin, Sample>()
+  outlook = subject.render(edit watched, MonotonicTime.distant_past())
+  Survey { subject, outlook, watched }
+}
+
+// Only rendering can tell which sources are needed, so this starts again each time it meets one.
+fn Subject.render(self, edit watched: Map<Origin, Sample>, since: MonotonicTime) -> Outlook {
+  layout = @service.layout()
+  for _, template in layout {
+    origin = Origin.template(template)
+    if not watched.has(origin) { watched[origin] = @sample(origin, since) }
+  }
+
+  loop {
+    var reader = Reader.new(Map.of_pairs(watched.map((origin, sample) => (origin, sample.reading))))
+    outlook = @rendered(render.render(layout, @source_names, edit reader)) catch e {
+      match e {
+        BadTemplate(bad) => :held("{bad.template}:{bad.mistake.line}: {bad.mistake.message}")
+        Lacking(Lacking { origin }) => match watched.get(origin)?.reading {
+          some(:unreachable(reason)) => :held("{origin} is unreachable: {reason}")
+          some(:value(_)) => panic("an origin that has a value isn't lacking")
+          none => {
+            watched[origin] = @sample(origin, since)
+            continue
+          }
         }
       }
     }
 
-    // Mending a wrong checker or health check has to give rejected files another try.
-    rendering.inputs.outlines["the service's config"] = service.outline()
-    return :rendered(rendering)
+    watched.retain((origin, _) => reader.origins.has(origin))
+    return outlook
   }
+}
+
+fn Subject.rendered(self, take rendering: Rendering) -> Outlook {
+  // Mending a wrong checker or health check has to give rejected files another try.
+  rendering.inputs.outlines["the service's config"] = @service.outline()
+  :rendered(rendering)
+}
+
+fn Subject.sample(self, origin: Origin, since: MonotonicTime) -> Sample {
+  sample = samples.get(origin, @feeds[origin], since)
+
+  // A read that was canceled says nothing about its source.
+  if tasks.is_canceled() { fail NoAnswer {} }
+  sample
 }
