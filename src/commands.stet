@@ -4,7 +4,7 @@ import io
 import ./config { Words }
 
 // A command that couldn't be started says nothing about the files. Nor does one that got SIGKILL
-// from outside, as when memory runs out.
+// or SIGTERM from outside, as when memory runs out or the machine shuts down.
 pub type Verdict = passed | failed(reason: Text) | undecided(reason: Text)
 
 // How much of the end of a failed command's output goes in the log.
@@ -36,7 +36,7 @@ fn judge(program: Str, status: exec.ExitStatus, output: Path) -> Verdict {
   ending: Text = match status {
     :exited(0) => return :passed
     :exited(code) => "exited with {code}"
-    :killed(9) => return :undecided("{program} was killed")
+    :killed(9 | 15) => return :undecided("{program} was killed")
     :killed(signal) => "was killed by signal {signal}"
     :timed_out => "ran out of time"
     :needs_terminal => "needed a terminal"

@@ -7,6 +7,8 @@ import ./expressions
 pub data Config is Json {
   state_folder: Path,
   poll: Period = Period { length: 1s },  // for templates, and sources that don't have their own
+  quiet: Period = Period { length: 2s },
+  retry: Period = Period { length: 30s },  // after trouble that's no fault of the files
   sources: Map<SourceName, Source>,
   services: Map<ServiceName, Service>,
 }

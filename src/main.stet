@@ -6,6 +6,7 @@ import client
 import error
 import io
 import settings
+import sockets
 import tasks
 import ./config { Config }
 import ./deploy { Deployer }
@@ -13,6 +14,7 @@ import ./log
 import ./samples { Samples, Shelf }
 import ./survey { Survey }
 import ./targets
+import ./watch
 
 // Fills configuration templates from changing sources, and reloads the services that they're for.
 data Options {
@@ -21,6 +23,7 @@ data Options {
 }
 
 type Command =
+  | run                     // watch the sources, and keep every service up to date
   | once                    // bring every service up to date, and exit
   | preview(service: Text)  // print a service's files, and change nothing
 
@@ -44,12 +47,12 @@ fn preview(config: Config, name: Str) -> u8 {
   }
 }
 
-// Returns whether the service is up to date.
-fn update_once(config: Config, edit deployer: Deployer) -> Bool {
-  _ = deployer.catch_up()
+// Returns whether the service is up to date. As in a watch, a change that has begun is finished.
+fn update_once(config: Config, take deployer: Deployer) -> Bool {
+  _ = tasks.uncanceled(forever, () => deployer.catch_up())
   if deployer.has_trial() { return false }
   match Survey(config, deployer.service).outlook {
-    :rendered(rendering) => deployer.deploy(rendering) is :in_place
+    :rendered(rendering) => tasks.uncanceled(forever, () => deployer.deploy(rendering)) is :in_place
     :held(reason) => {
       log.note(deployer.name, reason)
       false
@@ -57,7 +60,11 @@ fn update_once(config: Config, edit deployer: Deployer) -> Bool {
   }
 }
 
-fn once(config: Config) -> u8 {
+// Gives each service a task, and returns 0 if `work` returns true in all of them.
+fn for_each_service(
+  config: Config,
+  work: concurrent fn(take Deployer) -> Bool fails NoAnswer,
+) -> u8 {
   io.make_private_folders(config.state_folder)
   _lock = io.lock("{config.state_folder}/", 0s) catch io.Error { reason: :busy, .. } {
     fail error.other("another confrender is using {config.state_folder}")
@@ -65,17 +72,20 @@ fn once(config: Config) -> u8 {
 
   targets.prepare(config)
   deployers = config.services.map((name, service) => Deployer.open(config, name, service))
-  results = tasks.map(deployers, opened => {
-    var deployer = copy opened
-    update_once(config, edit deployer)
+
+  // There's no limit on the wait after a signal, because each command has its own.
+  (results, received) = sockets.until_signal([:int, :term, :hup], forever, () => {
+    tasks.map(deployers, deployer => work(deployer) catch NoAnswer(_) { false })
   })
 
+  if received is some(signal) { Signals.exit_with_signal(signal) }
   if results.has(false) { 1 } else { 0 }
 }
 
 fn perform(command: Command, config: Config) -> u8 {
   match command {
-    :once => once(config)
+    :run => for_each_service(config, deployer => watch.watch(config, deployer))
+    :once => for_each_service(config, deployer => update_once(config, deployer))
     :preview(name) => preview(config, name)
   }
 }

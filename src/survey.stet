@@ -27,6 +27,30 @@ pub fn Survey.new(config: Config, service: Service) -> Survey {
   Survey { subject, outlook, watched }
 }
 
+// Polls the origins whose samples have expired or were begun before `since`, and renders again if
+// any is different. Returns whether it did.
+pub fn Survey.refresh(edit self, since: MonotonicTime) -> Bool {
+  origins = @watched.keys()
+  latest = tasks.map(origins, origin => @subject.sample(origin, since))
+  var is_different = false
+  for index, sample in take latest {
+    edit known = @watched[origins[index]]
+    if known.version != sample.version { is_different = true }
+    known = sample
+  }
+
+  if is_different { @outlook = @subject.render(edit @watched, since) }
+  is_different
+}
+
+pub fn Survey.next_poll(self) -> MonotonicTime {
+  @watched.map((_, sample) => sample.expires).min() else panic("a template is always watched")
+}
+
+pub fn Survey.oldest_reading(self) -> MonotonicTime {
+  @watched.map((_, sample) => sample.began).min() else panic("a template is always watched")
+}
+
 // Only rendering can tell which sources are needed, so this starts again each time it meets one.
 fn Subject.render(self, edit watched: Map<Origin, Sample>, since: MonotonicTime) -> Outlook {
   layout = @service.layout()

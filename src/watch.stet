@@ -1,0 +1,79 @@
+// The task that looks after one service for as long as the program runs.
+import tasks
+import ./config { Config }
+import ./deploy { Deployer }
+import ./log
+import ./quiet { Quiet }
+import ./survey { Outlook, Survey }
+
+type Watcher {
+  deployer: Deployer,
+  quiet: Quiet,
+  retry_delay: Duration,
+  // When to go on with a change that a fault interrupted, if there may be one.
+  retry: MonotonicTime? = none,
+  // Why the service is held, so that it's logged once and not at every poll.
+  hold: Text? = none,
+}
+
+// Fails with NoAnswer when the task is canceled, and doesn't end otherwise.
+pub fn watch(config: Config, take deployer: Deployer) -> never {
+  var watcher = Watcher {
+    deployer,
+    quiet: Quiet(config.quiet.length),
+    retry_delay: config.retry.length,
+  }
+
+  watcher.catch_up()
+  var survey = Survey(config, watcher.deployer.service)
+  watcher.observe(survey.outlook)
+  loop {
+    alarms = [survey.next_poll(), watcher.quiet.due, watcher.retry].filter_map(alarm => alarm)
+    next_alarm = alarms.min() else panic("there's always a poll")
+    if tasks.sleep(max(next_alarm - Clock.monotonic(), 0s)) is not :woke { fail NoAnswer {} }
+    watcher.take_turn(edit survey)
+  }
+}
+
+fn Watcher.take_turn(edit self, edit survey: Survey) {
+  // Nothing is deployed while the service is held, or before its inputs have been quiet.
+  claim before Deployer.deploy(_, _) { last Quiet.is_over returned true }
+
+  if @retry is some(retry) and retry <= Clock.monotonic() { @catch_up() }
+
+  // At the end of a quiet spell, everything is read afresh.
+  since = if @quiet.due is some(due) and due <= Clock.monotonic() {
+    due
+  } else {
+    MonotonicTime.distant_past()
+  }
+
+  if survey.refresh(since) { @observe(survey.outlook) }
+  :rendered(rendering) = survey.outlook else return
+  if not @quiet.is_over(survey.oldest_reading()) { return }
+
+  // A signal lets a change that has begun finish, so that it's never left without its health check.
+  is_settled = not @deployer.has_trial()
+    and tasks.uncanceled(forever, () => @deployer.deploy(rendering)) is not :trouble
+  if not is_settled and @retry is none { @retry = Clock.monotonic() + @retry_delay }
+  @quiet.settle(if is_settled { none } else { @retry })
+}
+
+fn Watcher.catch_up(edit self) {
+  is_done = tasks.uncanceled(forever, () => @deployer.catch_up())
+  @retry = if is_done { none } else { Clock.monotonic() + @retry_delay }
+}
+
+fn Watcher.observe(edit self, outlook: Outlook) {
+  match outlook {
+    :rendered(rendering) => {
+      if @hold.take() is not none { log.note(@deployer.name, "it can be rendered again") }
+      @quiet.observe(rendering.inputs, Clock.monotonic())
+    }
+    :held(reason) => {
+      if @hold != reason { log.note(@deployer.name, reason) }
+      @hold = reason
+      @quiet.observe(none, Clock.monotonic())
+    }
+  }
+}
