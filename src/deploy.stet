@@ -1,6 +1,7 @@
 // Takes one service from a rendering to running on its files.
 import bytes { Bytes }
 import error
+import exec
 import io
 import ./commands { Verdict }
 import ./config { Config, Service }
@@ -100,6 +101,26 @@ fn Deployer.installed(self, rendering: Rendering) -> FileSet? {
 pub fn Deployer.deploy(edit self, rendering: Rendering) -> Outcome {
   require not @has_trial()
 
+  // Nothing is run unless the files differ from those that were read from the service's folder,
+  claim before exec.run(_, _, _, _, _, _) {
+    any files.read(_, _) returned found { found != rendering.files }
+  }
+
+  // or if they were rejected and their inputs are the same.
+  claim if old @record.rejected == rendering.inputs {
+    exec.run never called and files.put never called
+  }
+
+  // A trial is only ever of the files that the checker passed.
+  claim before Record.begin(_, tried, _) {
+    any Deployer.check(_, checked) returned :passed { checked == tried.files }
+  }
+
+  claim before files.put(_, _, _) { Deployer.check returned :passed }
+
+  // The checker's refusal is remembered.
+  claim if Deployer.check returned :failed(_) { @record.rejected == rendering.inputs }
+
   installed = @installed(rendering) else return :trouble
   match @record.decide(rendering, installed) {
     :unchanged => {
@@ -187,6 +208,24 @@ table failure_words(phase: Phase) -> Str {
 }
 
 fn Deployer.take_step(self, trial: Trial) -> Verdict {
+  // New files are only written once the record is saved, and otherwise it's the previous ones.
+  claim before files.put(_, _, wanted) {
+    if trial.phase is :installing {
+      wanted == trial.rendering.files and Deployer.save returned _
+    } else {
+      wanted == trial.previous
+    }
+  }
+
+  // A step passes only if its work was done.
+  claim if result is :passed {
+    match trial.phase {
+      :installing | :withdrawing | :restoring => files.put returned _
+      :reloading => commands.reload returned :passed
+      :probing => health.await returned :passed
+    }
+  }
+
   names = trial.rendering.files.keys()
   {
     match trial.phase {
