@@ -83,8 +83,7 @@ fn apply(step: Step, found: Found, scope: Scope, edit reader: Reader) -> Found {
       Found.computed(:text(parts.join(printed(separator, edit reader))))
     }
     :length => match reader.read(found) {
-      :list(size) => Found.computed(values.from_int(size))
-      :object(keys) => Found.computed(values.from_int(keys.size))
+      :list(size) | :object(size) => Found.computed(values.from_int(size))
       :single(_) => fail misuse(found, "a list or an object", edit reader)
     }
     :json => Found.computed(:text(as_json(found, edit reader)))
@@ -112,8 +111,8 @@ fn as_json(found: Found, edit reader: Reader) -> Text {
       for index in 0..size { parts.push(as_json(found.item(index), edit reader)) }
       "[{parts.join(",")}]"
     }
-    :object(keys) => {
-      for key in keys {
+    :object(_) => {
+      for key in reader.keys(found) {
         parts.push("{json.quote(key)}:{as_json(found.member(key), edit reader)}")
       }
 

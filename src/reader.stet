@@ -38,7 +38,7 @@ pub fn Found.item(self, index: Int) -> Found {
 
 // What a template learns by reading a value. What's inside a list or an object has to be found and
 // read in its turn.
-pub type Seen = single(Value) | list(size: Size) | object(keys: List<Text>)
+pub type Seen = single(Value) | list(size: Size) | object(size: Size)
 
 pub type Reader {
   readings: Map<Origin, Reading>,
@@ -65,9 +65,15 @@ pub fn Reader.read(edit self, found: Found) -> Seen {
   @remember(found)
   match found.value {
     :list(items) => :list(items.size)
-    :object(members) => :object(members.keys())
+    :object(members) => :object(members.size)
     :missing | :null | :bool(_) | :number(_) | :text(_) => :single(found.value)
   }
+}
+
+// Returns an object's keys, in order. Any other value has none.
+pub fn Reader.keys(edit self, found: Found) -> List<Text> {
+  @remember(found)
+  if found.value is :object(members) { members.keys() } else { [] }
 }
 
 pub fn Reader.is_true(edit self, found: Found) -> Bool {

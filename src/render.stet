@@ -84,7 +84,7 @@ fn repeat(repetition: Repetition, edit scope: Scope, edit reader: Reader, edit o
 fn entries_of(collection: Found, edit reader: Reader) -> List<(Value, Found)> {
   match reader.read(collection) {
     :list(size) => List.filled_by(size, index => (values.from_int(index), collection.item(index)))
-    :object(keys) => keys.map(key => (Value.text(key), collection.member(key)))
+    :object(_) => reader.keys(collection).map(key => (Value.text(key), collection.member(key)))
     :single(_) => fail evaluate.misuse(collection, "a list or an object", edit reader)
   }
 }

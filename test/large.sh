@@ -5,8 +5,8 @@ set -eu
 # write_pool COUNT PORT
 write_pool() {
   seq "$1" | awk -v port="$2" '
-    { printf "%s{\"name\": \"host%d\", \"port\": %d}", (NR == 1 ? "[" : ","), NR, port }
-    END { print "]" }' > pool.json
+    { printf "%s\"host%d\": {\"port\": %d}", (NR == 1 ? "{" : ","), NR, port }
+    END { print "}" }' > pool.json
 }
 
 # write_config SERVICE_COUNT
@@ -21,8 +21,8 @@ write_config() {
 }
 
 cat > hosts.tmpl <<'END'
-{% for host in pool %}
-server {{ host.name }}:{{ host.port }} of {{ pool | length }}
+{% for name, host in pool %}
+server {{ name }}:{{ host.port }} of {{ pool | length }}
 {% endfor %}
 END
 
