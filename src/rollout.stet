@@ -76,6 +76,10 @@ pub fn Record.reject(edit self, inputs: Inputs) {
 pub fn Record.begin(edit self, rendering: Rendering, previous: FileSet) {
   require @trial is none
   proved require rendering.files != previous
+  claim @trial is some(trial)
+    and trial.phase is :installing
+    and identical(trial.rendering, rendering)
+    and identical(trial.previous, previous)
 
   @rejected = none
   @trial = Trial { rendering, previous }

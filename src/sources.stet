@@ -57,6 +57,7 @@ pub fn fetch(place: Place) -> Fetched {
 
 pub fn interpret(place: Place, fetched: Fetched) -> Reading {
   claim if fetched is :failure(_) { result is :unreachable(_) }
+  claim if place is :source(_) and result is :value(value) { value is :list(_) | :object(_) }
 
   contents = match fetched {
     :contents(contents) => contents
