@@ -18,3 +18,29 @@
    killed partway, and the log names the values that changed.
 6. A change to a value that my templates read reaches the service after a quiet spell, and not
    before. A change to any other value does nothing.
+
+## Other rules
+- A source is unreachable if its file is missing, its endpoint answers anything but 200 (redirects
+  included), or it isn't a whole JSON object or list. `{}` and `[]` are really empty.
+- A service's inputs are the values that its templates read, the templates, and its own config. So
+  to give rejected files another try, edit a comment in a template.
+- A changed input gives rejected files another try even if it leaves their bytes the same.
+- Inputs that never go quiet are never deployed. `once` doesn't wait for a quiet spell.
+- At the end of a quiet spell, the service's sources are all read again, whatever their `poll`.
+- A checker that can't start, runs out of time, or gets SIGKILL or SIGTERM has rejected nothing, and
+  is tried again. So is an install that fails, which is undone without a reload.
+- A reload command that fails in any way counts as a failed health check.
+- A rollback removes files that didn't exist before. Its own reload is tried until it works, unless
+  newer files are accepted first, and no health check follows it.
+- The log names values, and doesn't show them. It does quote the end of a failed command's output.
+- Changes are named against the last accepted rendering. A list or object is named if its length or
+  keys changed, and a value that's read for the first time isn't named.
+- SIGINT, SIGTERM and SIGHUP end the program once the changes under way are settled. A second Ctrl-C
+  ends it at once.
+- Each file is replaced atomically, but a kill between two of a set leaves them mixed until the next
+  run, which finishes the change first. A command that was running at the kill is run again.
+- A replaced file keeps its mode. One that's a symbolic link isn't replaced, and the install fails.
+- A file that's dropped from the config stays where it is.
+- It won't start if another run has the state folder, if a record there is damaged, or if a rendered
+  file would overwrite an input, the state or another service's file.
+- Tags and brackets can be nested 199 deep, and a source's JSON 100 deep.
