@@ -16,6 +16,9 @@ pub shared type World {
   // How long each of these commands takes.
   pub delays: Map<Text, Duration> = Map(),
   pub approved: Set<Text> = Set(),
+  // How long a service is unhealthy after a reload, and when each one was last reloaded.
+  pub warm_up: Duration = 0s,
+  pub reloaded: Map<Text, MonotonicTime> = Map(),
 }
 
 pub port Services {
@@ -42,11 +45,13 @@ pub World is Services {
     @events.push("reload {service} {first}")
     if first == "unloadable" { return false }
     @running[service] = first
+    @reloaded[service] = Clock.monotonic()
     true
   }
 
   fn is_healthy(self, service: Str) -> Bool {
     @running.get(service) is some(word) and word != "sick"
+      and Clock.monotonic() >= @reloaded[service] + @warm_up
   }
 }
 
