@@ -4,7 +4,7 @@ import server/scenarios {
   PeerResponse, kill, checkpoint, main_host, power_loss, read_file, set_disk_fault, start_command,
   peer_address, set_peer, wait, remove_file, run_command, write_file,
 }
-import ./world { Services, World, edit_config, installed, set_words, with_services }
+import ./world { Services, World, edit_config, installed, set_words, use_health_url, with_services }
 
 with scenarios, Services = World {}
 
@@ -167,10 +167,6 @@ test "services that read the same endpoint share one call" {
     expect since.outgoing_calls("GET").size == 1
     expect installed("web") == "0" and installed("mail") == "0"
   })
-}
-
-fn use_health_url() {
-  edit_config(`"command": ["health", "web", "etc/web"]`, "\"url\": \"{peer_address("web")}/up\"")
 }
 
 test "a health URL has to answer with success" {

@@ -4,8 +4,9 @@
 // "invalid", a reload fails on "unloadable", and a service that runs on "sick" is unhealthy. The
 // rules that must never be broken are checked here, at every reload.
 import io
+import sockets
 import tasks
-import server/scenarios { main_host, read_file, write_file }
+import server/scenarios { main_host, peer_address, read_file, write_file }
 import ./main
 
 pub shared type World {
@@ -19,13 +20,18 @@ pub shared type World {
   // How long a service is unhealthy after a reload, and when each one was last reloaded.
   pub warm_up: Duration = 0s,
   pub reloaded: Map<Text, MonotonicTime> = Map(),
+  // How long the next few probes take. Those after them go by `delays`.
+  pub probe_delays: List<Duration> = [],
 }
+
+// A probe's answer is true of the moment when it was asked, however late it comes.
+pub data Answer { is_healthy: Bool, delay: Duration }
 
 pub port Services {
   delay(command: Str) -> Duration
   check(service: Str, first: Str, second: Str) -> Bool
   reload(service: Str, first: Str, second: Str) -> Bool
-  is_healthy(service: Str) -> Bool
+  probe(service: Str) -> Answer
 }
 
 pub World is Services {
@@ -49,9 +55,17 @@ pub World is Services {
     true
   }
 
-  fn is_healthy(self, service: Str) -> Bool {
-    @running.get(service) is some(word) and word != "sick"
+  fn probe(edit self, service: Str) -> Answer {
+    is_healthy = @running.get(service) is some(word)
+      and word != "sick"
       and Clock.monotonic() >= @reloaded[service] + @warm_up
+    delay = if @probe_delays.is_empty() {
+      @delay("health {service}")
+    } else {
+      @probe_delays.remove(0)
+    }
+
+    Answer { is_healthy, delay }
   }
 }
 
@@ -66,16 +80,28 @@ pub fn installed(service: Str) -> Text {
 
 fn run_program(name: Str) -> u8 {
   [service, folder] = Env.args() else panic("each command names a service and a folder")
-  _ = tasks.sleep(Services.delay("{name} {service}"))
-  (first, second) = (word_in(folder, "main.conf"), word_in(folder, "parts/more.conf"))
   passed = match name {
-    "check" => Services.check(service, first, second)
-    "reload" => Services.reload(service, first, second)
-    "health" => Services.is_healthy(service)
+    "check" | "reload" => {
+      _ = tasks.sleep(Services.delay("{name} {service}"))
+      (first, second) = (word_in(folder, "main.conf"), word_in(folder, "parts/more.conf"))
+      if name == "check" {
+        Services.check(service, first, second)
+      } else {
+        Services.reload(service, first, second)
+      }
+    }
+    "health" => is_healthy(service)
+    "stubborn-health" => sockets.receive_signals([:term], _ => is_healthy(service))
     else => panic("there's no such program")
   }
 
   if passed { 0 } else { io.report(1, "bad word") }
+}
+
+fn is_healthy(service: Str) -> Bool {
+  answer = Services.probe(service)
+  _ = tasks.sleep(answer.delay)
+  answer.is_healthy
 }
 
 const service_config = `
@@ -100,6 +126,10 @@ pub fn edit_config(from: Str, to: Str) {
   text = read_file("confrender.json") else panic("there's a config")
   expect text.contains(from)
   write_file("confrender.json", text.replace(from, to))
+}
+
+pub fn use_health_url() {
+  edit_config(`"command": ["health", "web", "etc/web"]`, "\"url\": \"{peer_address("web")}/up\"")
 }
 
 // The word for web starts as "a", and nothing is installed yet.
