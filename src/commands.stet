@@ -1,5 +1,5 @@
 // Runs the commands that the operator gave for a service.
-import exec
+import exec { StopOptions }
 import io
 import ./config { Words }
 
@@ -11,9 +11,14 @@ pub type Verdict = passed | failed(reason: Text) | undecided(reason: Text)
 const excerpt_bytes = 400
 
 // Runs a command that only looks at something. Whatever it leaves running is killed, and if it
-// runs out of time, it has given no answer.
-pub fn ask(words: Words, timeout: Duration, output: Path) -> Verdict {
-  status = run(words, timeout, output, :tree(0s))
+// runs out of time, it has given no answer, and is ended as `stop` says.
+pub fn ask(
+  words: Words,
+  timeout: Duration,
+  output: Path,
+  stop: StopOptions = StopOptions {},
+) -> Verdict {
+  status = run(words, timeout, output, :tree(0s), stop)
   if status is :timed_out { return :undecided("{words[0]} didn't answer in {timeout}") }
   judge(words[0], status, output)
 }
@@ -24,9 +29,16 @@ pub fn reload(words: Words, timeout: Duration, output: Path) -> Verdict {
 }
 
 // The output goes to a file, since a service that inherited a pipe would keep it open.
-fn run(words: Words, timeout: Duration, output: Path, group: exec.ProcessGroup) -> exec.ExitStatus {
+fn run(
+  words: Words,
+  timeout: Duration,
+  output: Path,
+  group: exec.ProcessGroup,
+  stop: StopOptions = StopOptions {},
+) -> exec.ExitStatus {
   options = exec.Start { output: :file(output, :truncate), error: :same_as_output, group }
-  result = exec.run(exec.any_program(words[0], words[1..]), options, timeout) catch e { e.result }
+  command = exec.any_program(words[0], words[1..])
+  result = exec.run(command, options, timeout, stop: stop) catch e { e.result }
   result.status
 }
 

@@ -165,3 +165,31 @@ test "probes that hang from just before the end of the timeout don't overrun it 
     _ = expect_rollback(2010ms + overrun)
   })
 }
+
+test "a probe that hung before the service was healthy doesn't use up its last chance" {
+  with_change(1s, 2s, _ => {
+    Services.warm_up = 3s
+    Services.probe_delays = [1h]
+    Services.delays["health web"] = 500ms
+    expect_kept(3s + overrun)
+  })
+}
+
+test "the log says that a service stopped answering, or never did" {
+  with_change(1s, 3s, probe => {
+    set_words("sick")
+    Services.delays["health web"] = 1h
+    if each(true, false) {
+      Services.probe_delays = [0s]
+      expect expect_rollback(4s + overrun) == "{probe.unhealthy}; then {silence(probe, 1s)}"
+    } else {
+      expect expect_rollback(4s + overrun) == silence(probe, 3s)
+    }
+  })
+}
+
+table silence(probe: Probe, waited: Duration) -> Text {
+  :command          | _ => "health didn't answer in {waited}"
+  :stubborn_command | _ => "stubborn-health didn't answer in {waited}"
+  :url              | _ => "no response in time"
+}
