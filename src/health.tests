@@ -1,6 +1,9 @@
 // Tests of how long a health check gives a service, and of how long it may take.
 import sim
-import server/scenarios { FakeResponse, PeerRequest, Peers, run_command }
+import server/scenarios {
+  FakeResponse, PeerRequest, Peers, becomes_true, read_file, run_command, set_disk_fault,
+  start_command, wait,
+}
 import ./world { Services, World, edit_config, installed, set_words, use_health_url, with_services }
 
 shared type HealthEndpoint {}
@@ -192,4 +195,20 @@ table silence(probe: Probe, waited: Duration) -> Text {
   :command          | _ => "health didn't answer in {waited}"
   :stubborn_command | _ => "stubborn-health didn't answer in {waited}"
   :url              | _ => "no response in time"
+}
+
+// A slow disk stands in for a large record. At this speed there's time to write one file, but not
+// to wait for the record as well.
+test "saving the record doesn't make a rollback late" {
+  with_change(1s, 1s, _ => {
+    set_words("sick")
+    Services.delays["health web"] = 1h
+    set_disk_fault(:slow(300ms))
+    process = start_command("once")
+    expect becomes_true(1m, () => Services.running["web"] == "sick")
+    limit = Services.reloaded["web"] + 2s + overrun
+    wait(limit - Clock.monotonic())
+    expect read_file("etc/web/main.conf") == "a"
+    expect process.wait_for_exit(1m) == 1
+  })
 }
