@@ -80,7 +80,7 @@ fn Deployer.resume_trial(edit self) -> Outcome {
   trial = @record.trial else panic("there's a trial to resume")
   log.note(@name, "resuming an unfinished change")
   if trial.phase is :reloading | :probing {
-    // A rollback may have begun that couldn't be recorded, and left some files of each set.
+    // A rollback may have begun that wasn't recorded, and left some files of each set.
     installed = @installed(trial.rendering) else return :trouble
     if installed != trial.rendering.files {
       log.note(@name, "the files on trial are no longer in place")
@@ -164,14 +164,18 @@ fn Deployer.note_changes(self, heading: Str, inputs: Inputs) {
 }
 
 fn Deployer.run_trial(edit self) -> Outcome {
+  var last_step_ended = Clock.monotonic()
   loop {
     trial = @record.trial else panic("a trial lasts until it has an outcome")
-    verdict = @take_step(trial)
+    verdict = @take_step(trial, last_step_ended)
+    last_step_ended = Clock.monotonic()
     if verdict is :failed(reason) | :undecided(reason) {
       log.note(@name, "{failure_words(trial.phase)}: {reason}")
     }
 
     match @record.advance(verdict) {
+      // A large record is slow to save, so a rollback doesn't wait for it. See `resume_trial`.
+      :go_to(:restoring) => {}
       :go_to(_) => _ = @try_save()
       :accepted => {
         log.note(@name, "reloaded, and healthy")
@@ -207,7 +211,7 @@ table failure_words(phase: Phase) -> Str {
   :withdrawing or :restoring => "can't restore the previous files"
 }
 
-fn Deployer.take_step(self, trial: Trial) -> Verdict {
+fn Deployer.take_step(self, trial: Trial, last_step_ended: MonotonicTime) -> Verdict {
   // New files are only written once the record is saved, and otherwise it's the previous ones.
   claim before files.put(_, _, wanted) {
     if trial.phase is :installing {
@@ -235,7 +239,7 @@ fn Deployer.take_step(self, trial: Trial) -> Verdict {
       }
       :withdrawing | :restoring => files.put(@service.folder, names, trial.previous)
       :reloading => return @reload()
-      :probing => return health.await(@service.health, "{@workspace}/health.log")
+      :probing => return health.await(@service.health, last_step_ended, "{@workspace}/health.log")
     }
   } catch e {
     return :undecided(e.unquoted())

@@ -13,7 +13,7 @@ const last_probe_time = 1s
 const quick_stop = exec.StopOptions { grace: 100ms, after_kill: 100ms }
 
 // Passes at the first healthy answer, since a service may take a while to come back.
-pub fn await(health: Health, output: Path) -> Verdict {
+pub fn await(health: Health, reloaded: MonotonicTime, output: Path) -> Verdict {
   claim if result is :passed { last probe returned :passed }
 
   // No healthy answer is ignored, or followed by another probe.
@@ -21,7 +21,7 @@ pub fn await(health: Health, output: Path) -> Verdict {
   claim before probe(_, _, _) { not (probe returned :passed) }
 
   // Straight after the reload command, the old settings may still be the ones that answer.
-  _ = tasks.sleep(health.delay.length)
+  _ = tasks.sleep(max(reloaded + health.delay.length - Clock.monotonic(), 0s))
   earlier = probe_for_timeout(health, output)
   if earlier is :passed { return earlier }
 
