@@ -1,25 +1,25 @@
 # Notes
 
 ## Open questions about the spec
-- **What is validated "together"?** Here it's all the files of one service, which are checked,
-  installed and restored as a set. Services don't wait for each other, so one that's broken doesn't
-  hold up the rest. Nothing makes a change all-or-nothing across services.
-- **May an unreachable source's last answer be used?** Here it isn't. A service that reads the source
-  keeps its installed files, even if its other sources change, until the source answers again.
-- **"The same" as what?** Here, as the files that are installed. So a file that was edited by hand
-  counts as different, and is replaced, with a reload, the next time that the service is looked at.
+None.
 
 ## Rules that must always hold
-1. My service is never reloaded when its rendered files are byte for byte those that it has.
-2. A source that can't be reached is never treated as an empty one.
+1. My service is never reloaded when its rendered files are byte for byte those that are installed.
+2. A source that can't be reached is never treated as an empty one, and its last answer isn't used.
 3. A set of files that was rejected isn't tried again until an input changes, even after a restart.
-4. No file is installed unless the service's checker passed the whole set that it belongs to.
+4. No file is installed unless the service's checker passed all of that service's files together.
 5. If a reload makes my service unhealthy, its previous files come back, even if the renderer is
    killed partway, and the log names the values that changed.
 6. A change to a value that my templates read reaches the service after a quiet spell, and not
    before. A change to any other value does nothing.
 
 ## Other rules
+- A service's files are checked, installed and restored as a set. Services don't wait for each
+  other, and nothing makes a change all-or-nothing across them.
+- A service that reads an unreachable source keeps its installed files, even if its other sources
+  change, until that source answers again.
+- A file that was edited by hand counts as different, and is replaced, with a reload, the next time
+  that the service is looked at.
 - A source is unreachable if its file is missing, its endpoint answers anything but 200 (redirects
   included), or it isn't a whole JSON object or list. `{}` and `[]` are really empty.
 - A service's inputs are the values that its templates read, the templates, and its own config. So
