@@ -12,6 +12,10 @@ None.
    killed partway, and the log names the values that changed.
 6. A change to a value that my templates read reaches the service after a quiet spell, and not
    before. A change to any other value does nothing.
+7. My service keeps its new files if it's healthy by the end of the health check's timeout, stays
+   so, and answers each probe within half a second.
+8. If no probe passes, my previous files come back, and that begins no later than two seconds after
+   the timeout ends.
 
 ## Other rules
 - A service's files are checked, installed and restored as a set. Services don't wait for each
@@ -30,6 +34,8 @@ None.
 - A checker that can't start, runs out of time, or gets SIGKILL or SIGTERM has rejected nothing, and
   is tried again. So is an install that fails, which is undone without a reload.
 - A reload command that fails in any way counts as a failed health check.
+- A health command that runs out of time gets SIGTERM, and SIGKILL 100 ms later.
+- A health check that's resumed after a kill starts again, with its whole delay and timeout.
 - A rollback removes files that didn't exist before. Its own reload is tried until it works, unless
   newer files are accepted first, and no health check follows it.
 - The log names values, and doesn't show them. It does quote the end of a failed command's output.

@@ -47,6 +47,23 @@ Paths and commands are relative to the working folder. Times are written as in `
 
 A command is a list of a program and its arguments, and is run without a shell.
 
+## Health checks
+
+These limits are the same for a command and a URL.
+
+- The `timeout` counts from the end of the `delay`, and the service gets all of it, however short it
+  is. With a delay of 1s and a timeout of 2s, it has until 3 seconds after its reload.
+- Probes run one at a time, half a second apart, and the first that passes ends the check. A slow
+  one has the rest of the timeout to answer in.
+- When the timeout ends there's one last probe, which has a second. So a service keeps its new files
+  if it's healthy by then, stays so, and answers each probe within half a second.
+- A check overruns its timeout by two seconds at most, even if its probes hang. If none has passed,
+  the previous files have begun to come back by then.
+- The log gives the service's latest answer as the reason, and says if the last probe got none.
+
+The services share one core. So a check can run late if the disk stalls, or while another service is
+rendering a source of tens of megabytes, which takes seconds.
+
 ## Templates
 
 | Write | For |
@@ -76,6 +93,8 @@ a value that's missing or null is an error, and the service keeps the files that
 - **Rollback.** A trial keeps its files only after a health probe that passed. A failed reload or
   health check leads to restoring the previous files, which ends only when they've been written, and
   then a reload is owed. The loop that takes those steps, and resumes them, is only tested.
+- **Health.** A probe that passes is the check's last, and the check then passes. When the probes
+  are made, and how long the check takes, are only tested.
 - **The changes.** The names worked out for the log are exactly those that both renderings read and
   found different. Printing them is only tested.
 - **Quiet.** A change to the inputs starts the spell again, and the same inputs don't. `run` only
@@ -83,5 +102,5 @@ a value that's missing or null is an error, and the service keeps the files that
 
 Everything else is tested too, including the template language. The tests run the whole program on a
 simulated machine, against a model of the rules, and through kills, power cuts, bad disks and
-commands that hang. The scripts in test/ use real processes, a real endpoint, 100,000 hosts in one
-file and 100 services at once. https isn't tested.
+commands that hang, and they time health checks with generated delays. The scripts in test/ use real
+processes, a real endpoint, 100,000 hosts in one file and 100 services at once. https isn't tested.
