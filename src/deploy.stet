@@ -106,9 +106,9 @@ pub fn Deployer.deploy(edit self, rendering: Rendering) -> Outcome {
     any files.read(_, _) returned found { found != rendering.files }
   }
 
-  // or if they were rejected and their inputs are the same.
+  // or if they were rejected and their inputs are the same. They're then still rejected.
   claim if old @record.rejected == rendering.inputs {
-    exec.run never called and files.put never called
+    exec.run never called and files.put never called and @record.rejected == rendering.inputs
   }
 
   // A trial is only ever of the files that the checker passed.

@@ -4,7 +4,9 @@ import server/scenarios {
   PeerResponse, kill, checkpoint, main_host, power_loss, read_file, set_disk_fault, start_command,
   peer_address, set_peer, wait, remove_file, run_command, write_file,
 }
-import ./world { Services, World, edit_config, installed, set_words, use_health_url, with_services }
+import ./world {
+  Services, World, edit_by_hand, edit_config, installed, set_words, use_health_url, with_services,
+}
 
 with scenarios, Services = World {}
 
@@ -206,6 +208,20 @@ test "rejected files aren't tried again until a value that they read changes" {
 
     set_words("b")
     expect run_command("once").exit_code == 0 and installed("web") == "b"
+  })
+}
+
+test "rejected files are still rejected after they've been put in place by hand" {
+  with_web(() => {
+    word = each("invalid", "sick")
+    set_words(word)
+    expect run_command("once").exit_code == 1
+    Services.events.clear()
+    edit_by_hand("web", word)
+    expect run_command("once").stderr == "web: the files are unchanged\n"
+
+    edit_by_hand("web", "a")
+    expect run_command("once").exit_code == 1 and Services.events.is_empty()
   })
 }
 

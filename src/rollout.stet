@@ -59,12 +59,13 @@ pub fn Record.decide(self, rendering: Rendering, installed: FileSet) -> Decision
   if @rejected == rendering.inputs { :already_rejected } else { :attempt }
 }
 
-// Notes that the installed files are what these inputs give.
+// Notes that the installed files are what these inputs give. If they were rejected, then someone
+// put them there by hand, which changes no input.
 pub fn Record.accept(edit self, inputs: Inputs) {
   require @trial is none
 
   @accepted = inputs
-  @rejected = none
+  if @rejected != inputs { @rejected = none }
 }
 
 pub fn Record.reject(edit self, inputs: Inputs) {
