@@ -35,6 +35,9 @@ None.
 - At the end of a quiet spell, the service's sources are all read again, whatever their `poll`.
 - A checker that can't start, runs out of time, or gets SIGKILL or SIGTERM has rejected nothing, and
   is tried again. So is an install that fails, which is undone without a reload.
+- An install has failed if the record can't be saved both before and after it. A rollback goes on
+  without the record. A check, or a reload of files that are still in place, is made again after a
+  restart if its outcome couldn't be saved.
 - A reload command that fails in any way counts as a failed health check.
 - A health command that runs out of time gets SIGTERM, and SIGKILL 100 ms later.
 - A health check that's resumed after a kill starts again, with its whole delay and timeout.

@@ -176,6 +176,12 @@ fn Deployer.run_trial(edit self) -> Outcome {
     match @record.advance(verdict) {
       // A large record is slow to save, so a rollback doesn't wait for it. See `resume_trial`.
       :go_to(:restoring) => {}
+      // If the saved record still said to install them, a restart would bring back rejected files.
+      :go_to(:reloading) => if not @try_save() {
+        log.note(@name, "taking the files out again, without a reload")
+        @record.withdraw()
+        _ = @try_save()
+      }
       :go_to(_) => _ = @try_save()
       :accepted => {
         log.note(@name, "reloaded, and healthy")

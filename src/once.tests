@@ -305,6 +305,29 @@ test "a record that can't be saved doesn't stop a rollback" {
   })
 }
 
+// Lets the record be saved once, before the install, and then refuses it while the program runs.
+fn lose_record_during_install(word: Str) {
+  set_words(word)
+  set_disk_fault(:slow(100ms))
+  process = start_command("once")
+  while read_file("etc/web/main.conf") != word { wait(10ms) }
+  main_host().edit_disk(disk => disk.denied = ["state/web/record"])
+  expect process.wait_for_exit(1m) == 1
+  main_host().edit_disk(disk => disk.denied = [])
+}
+
+test "files are loaded just once, even if the record stops being saved as they're installed" {
+  with_web(() => {
+    word = each("b", "sick")
+    lose_record_during_install(word)
+    expect Services.events == ["check web {word}"] and installed("web") == "a"
+    _ = run_command("once")
+    expect Services.events.count(event => event == "reload web {word}") == 1
+    expect installed("web") == if word == "b" { "b" } else { "a" }
+    expect Services.running["web"] == installed("web")
+  })
+}
+
 test "it won't start beside another run, on a damaged record, or with a trial in another folder" {
   with_web(() => {
     _ = start_trial("b")

@@ -86,6 +86,14 @@ pub fn Record.begin(edit self, rendering: Rendering, previous: FileSet) {
   @trial = Trial { rendering, previous }
 }
 
+// Gives up on files that are installed, before the service has been asked to load them.
+pub fn Record.withdraw(edit self) {
+  proved require @trial is some(Trial { phase: :reloading, .. })
+
+  edit trial = @trial else panic("there's a trial")
+  trial.phase = :withdrawing
+}
+
 pub fn Record.note_reload(edit self) { @owes_reload = false }
 
 // Takes the trial on from a step that ended with this verdict.
