@@ -10,6 +10,12 @@ pub type Verdict = passed | failed(reason: Text) | undecided(reason: Text)
 // How much of the end of a failed command's output goes in the log.
 const excerpt_bytes = 400
 
+// Whether a command has exited with 0.
+pub spec fn has_succeeded() -> Bool {
+  (any exec.run(_, _, _, _, _, _) returned ending { ending.status is :exited(0) })
+    or any exec.run(_, _, _, _, _, _) failed error { error.result.status is :exited(0) }
+}
+
 // Runs a command that only looks at something. Whatever it leaves running is killed, and if it
 // runs out of time, it has given no answer, and is ended as `stop` says.
 pub fn ask(
@@ -18,6 +24,9 @@ pub fn ask(
   output: Path,
   stop: StopOptions = StopOptions {},
 ) -> Verdict {
+  claim (result is :passed) == has_succeeded()
+  claim before run(given, time, _, _, _) { given == words and time == timeout }
+
   status = run(words, timeout, output, :tree(0s), stop)
   if status is :timed_out { return :undecided("{words[0]} didn't answer in {timeout}") }
   judge(words[0], status, output)
@@ -25,6 +34,9 @@ pub fn ask(
 
 // Runs a reload command, which may leave a restarted service running.
 pub fn reload(words: Words, timeout: Duration, output: Path) -> Verdict {
+  claim (result is :passed) == has_succeeded()
+  claim before run(given, time, _, _, _) { given == words and time == timeout }
+
   judge(words[0], run(words, timeout, output, :tree_until_exit), output)
 }
 
@@ -36,6 +48,10 @@ fn run(
   group: exec.ProcessGroup,
   stop: StopOptions = StopOptions {},
 ) -> exec.ExitStatus {
+  claim before exec.run(command, _, time, _, _, _) {
+    identical(command, exec.any_program(words[0], words[1..])) and time == timeout
+  }
+
   options = exec.Start { output: :file(output, :truncate), error: :same_as_output, group }
   command = exec.any_program(words[0], words[1..])
   result = exec.run(command, options, timeout, stop: stop) catch e { e.result }

@@ -96,6 +96,13 @@ test "the first probe that passes ends the check" {
   })
 }
 
+test "no probe counts until the delay is over, since the old settings may be answering" {
+  with_change(5s, 1s, _ => {
+    expect_kept(5100ms)
+    expect Clock.monotonic() - Services.reloaded["web"] >= 5s
+  })
+}
+
 // These are in milliseconds.
 type Span = Int where 1 <= it <= 4000
 type Prompt = Int where 0 <= it <= 500
