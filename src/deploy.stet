@@ -164,8 +164,95 @@ fn Deployer.note_changes(self, heading: Str, inputs: Inputs) {
 }
 
 fn Deployer.run_trial(edit self) -> Outcome {
+  proved require @has_trial()
+  spec start = (old @record).trial else never
+
+  // The new files are written only as the first step, and after that only the previous ones are.
+  claim before files.put(folder, names, wanted) {
+    identical(folder, (old self).service.folder)
+      and names == start.rendering.files.keys()
+      and (identical(wanted, start.previous)
+        or identical(wanted, start.rendering.files)
+          and start.phase is :installing
+          and Deployer.take_step never returned _)
+  }
+
+  // The service isn't asked to load them until a restart would know that they had been installed,
+  claim before commands.reload(_, _, _) {
+    if start.phase is :installing {
+      was_written(start.rendering.files) and was_saved_at(:reloading)
+    }
+  }
+
+  // and its health only counts after it has loaded them.
+  claim before health.await(_, _, _) { start.phase is :probing or commands.reload returned :passed }
+
+  // A healthy service keeps the new files, and no other does.
+  claim if result is :in_place { health.await returned :passed }
+  claim before files.put(_, _, _) { health.await never returned :passed }
+  claim if health.await returned :passed {
+    @record.trial is none and @record.accepted == start.rendering.inputs
+  }
+
+  // A failure is followed by a rollback.
+  claim not has_failed(start) or (result is not :in_place and is_rolled_back(@record, start))
+  claim before Deployer.reload_previous(_) { was_written(start.previous) }
+  claim before Deployer.note_changes(deployer, _, inputs) {
+    inputs == start.rendering.inputs and deployer.record.accepted == (old @record).accepted
+  }
+
+  // Wherever a kill comes, the saved record has the previous files for as long as they're needed.
+  claim before Deployer.save(saved) {
+    is_trying(saved.record, start) or health.await returned :passed or was_written(start.previous)
+  }
+
+  // A rollback doesn't wait for a save. Each one after it has the rejection, and any reload that's
+  // owed.
+  claim before Deployer.save(saved) {
+    if has_failed(start) {
+      (any Deployer.take_step(_, trial, _) returned _ { trial.phase is :restoring })
+        and saved.record.rejected == start.rendering.inputs
+        and (saved.record.trial is not none
+          or saved.record.owes_reload
+          or Deployer.reload_previous called)
+    }
+  }
+
+  claim result is :trouble or is_saved(@record)
+
+  // Files are only rejected for a failure, and there's only trouble if a write or a reload failed.
+  claim if result is :rejected { has_failed(start) }
+  claim if result is :trouble {
+    start.phase is :withdrawing
+      or Deployer.save failed _
+      or files.put failed _
+      or @record.owes_reload
+  }
+
   var last_step_ended = Clock.monotonic()
   loop {
+    invariant is_trying(@record, start)
+    invariant identical(@service, (old self).service)
+    invariant @record.accepted == (old @record).accepted
+    invariant health.await never returned :passed
+    invariant has_failed(start) == (@record.trial?.phase == :restoring)
+    invariant if @record.trial?.phase == :installing {
+      start.phase is :installing and Deployer.take_step never returned _
+    }
+
+    invariant if @record.trial?.phase == :probing {
+      start.phase is :probing or commands.reload returned :passed
+    }
+
+    invariant if @record.trial?.phase == :withdrawing {
+      start.phase is :withdrawing or Deployer.save failed _ or files.put failed _
+    }
+
+    invariant if start.phase is :installing
+        and @record.trial is some(Trial { phase: :reloading | :probing | :restoring, .. }) {
+      was_written(start.rendering.files) and was_saved_at(:reloading)
+    }
+
     trial = @record.trial else panic("a trial lasts until it has an outcome")
     verdict = @take_step(trial, last_step_ended)
     last_step_ended = Clock.monotonic()
@@ -200,6 +287,10 @@ fn Deployer.run_trial(edit self) -> Outcome {
 }
 
 fn Deployer.reload_previous(edit self) {
+  // The reload is owed until one works.
+  claim commands.reload called
+  claim @record.owes_reload == (old @record.owes_reload and commands.reload never returned :passed)
+
   match @reload() {
     :passed => {
       log.note(@name, "reloaded the previous files")
@@ -226,6 +317,9 @@ fn Deployer.take_step(self, trial: Trial, last_step_ended: MonotonicTime) -> Ver
       wanted == trial.previous
     }
   }
+
+  claim before health.await(health, _, _) { identical(health, @service.health) }
+  claim before commands.reload(words, _, _) { words == @service.reload }
 
   // A step passes only if its work was done.
   claim if result is :passed {
@@ -262,4 +356,46 @@ fn Deployer.check(self, candidate: FileSet) -> Verdict {
 
 fn Deployer.reload(self) -> Verdict {
   commands.reload(@service.reload, @service.timeout.length, "{@workspace}/reload.log")
+}
+
+// The rest are terms for the claims. `start` is a trial as it was when the call began.
+
+// The service was asked to load the files on trial, and failed or didn't become healthy.
+spec fn has_failed(start: Trial) -> Bool {
+  start.phase is :restoring
+    or any Deployer.take_step(_, trial, _) returned verdict {
+      trial.phase is :reloading | :probing and verdict is not :passed
+    }
+}
+
+spec fn was_written(wanted: FileSet) -> Bool {
+  any files.put(_, _, written) returned _ { identical(written, wanted) }
+}
+
+spec fn was_saved_at(phase: Phase) -> Bool {
+  any Deployer.save(saved) returned _ { saved.record.trial?.phase == phase }
+}
+
+spec fn is_saved(record: Record) -> Bool {
+  last Deployer.save(saved) returned _ and identical(saved.record, record)
+}
+
+// The record has this trial, at some phase.
+spec fn is_trying(record: Record, start: Trial) -> Bool {
+  record.trial is some(trial)
+    and identical(trial.rendering, start.rendering)
+    and identical(trial.previous, start.previous)
+}
+
+// The files are rejected. The previous ones are back, the changes are logged and a reload was asked
+// for, unless a write failed, which leaves the rollback to be resumed.
+spec fn is_rolled_back(record: Record, start: Trial) -> Bool {
+  record.rejected == start.rendering.inputs
+    and if record.trial is some(left) {
+      left.phase is :restoring and is_trying(record, start) and files.put failed _
+    } else {
+      was_written(start.previous)
+        and Deployer.note_changes called
+        and Deployer.reload_previous called
+    }
 }
