@@ -29,12 +29,30 @@ Saved is Bytes { is_saved = true }
 
 // The caller has to hold the state folder's lock.
 pub fn Deployer.open(config: Config, name: Str, service: Service) -> Deployer {
+  // It starts from the record that's in the place where it saves.
+  claim if succeeds {
+    any load(path, _) returned record {
+      identical(path, record_path(result.workspace)) and identical(record, result.record)
+    }
+  }
+
   workspace: Path = "{config.state_folder}/{name}"
   io.make_private_folders(workspace)
-  Deployer { name, service, workspace, record: load("{workspace}/record", service) }
+  Deployer { name, service, workspace, record: load(record_path(workspace), service) }
 }
 
+fn record_path(workspace: Path) -> Path { "{workspace}/record" }
+
 fn load(path: Path, service: Service) -> Record {
+  // Only a missing record counts as an empty one. Any other is read back as it was saved.
+  claim if succeeds {
+    io.read failed io.Error { reason: :missing, .. } or any io.read(from, _) returned contents {
+      identical(from, path)
+        and bytes.try_decode<Saved>(contents) is some(saved)
+        and identical(saved.record, result)
+    }
+  }
+
   contents = io.read(path) catch io.Error { reason: :missing, .. } { return Record.new() }
   saved = bytes.try_decode<Saved>(contents) else fail error.other("{path} is damaged")
   if saved.record.trial is not none and saved.folder != service.folder.display() {
@@ -45,10 +63,19 @@ fn load(path: Path, service: Service) -> Record {
 }
 
 fn Deployer.save(self) {
-  io.save("{@workspace}/record", bytes.encode(Saved {
-    folder: @service.folder.display(),
-    record: @record,
-  }))
+  // What it writes is durable, and reads back as the whole record.
+  claim if succeeds {
+    any io.save(path, contents, durable) returned _ {
+      identical(path, record_path(@workspace))
+        and durable
+        and bytes.spells(contents, Saved { folder: @service.folder.display(), record: @record })
+    }
+  }
+
+  io.save(
+    record_path(@workspace),
+    bytes.encode(Saved { folder: @service.folder.display(), record: @record }),
+  )
 }
 
 // Saves the record if it can. A full disk mustn't stop a rollback, so the caller goes on anyway.
@@ -70,6 +97,23 @@ pub fn Deployer.has_trial(self) -> Bool { @record.trial is not none }
 
 // Goes on with whatever a kill or a fault interrupted. Returns false if some of it is still left.
 pub fn Deployer.catch_up(edit self) -> Bool {
+  // An unfinished trial is resumed as the record has it, and a reload that's owed is made.
+  claim if old @has_trial() { Deployer.resume_trial called }
+  claim before Deployer.run_trial(deployer) {
+    old @record.trial is some(start) and is_trying(deployer.record, start)
+  }
+
+  claim if old (not @has_trial() and @record.owes_reload) { commands.reload called }
+  claim if result { not @has_trial() and not @record.owes_reload }
+
+  // With no trial, it installs nothing and forgets no rejection. With nothing owed, it runs
+  // nothing.
+  claim if old (not @has_trial()) {
+    files.put never called and @record.rejected == old @record.rejected and not @has_trial()
+  }
+
+  claim if old (not @has_trial() and not @record.owes_reload) { result and exec.run never called }
+
   if @has_trial() { return @resume_trial() is not :trouble }
   if not @record.owes_reload { return true }
   @reload_previous()
@@ -77,6 +121,28 @@ pub fn Deployer.catch_up(edit self) -> Bool {
 }
 
 fn Deployer.resume_trial(edit self) -> Outcome {
+  proved require @has_trial()
+  spec start = (old @record).trial else never
+
+  // It goes on from the recorded step, but files that may have been half rolled back aren't loaded
+  // or probed. Their rollback is finished instead.
+  claim before Deployer.run_trial(deployer) {
+    is_trying(deployer.record, start)
+      and if start.phase is :reloading | :probing {
+        any files.read(folder, names) returned found {
+          is_about(folder, names, old self, start.rendering)
+            and deployer.record.trial?.phase
+              == if found == start.rendering.files { start.phase } else { :restoring }
+        }
+      } else {
+        deployer.record.trial?.phase == start.phase
+      }
+  }
+
+  // Only files that can't be read put it off, and then the trial is kept.
+  claim Deployer.run_trial called
+    or (files.read failed _ and result is :trouble and identical(@record, old @record))
+
   trial = @record.trial else panic("there's a trial to resume")
   log.note(@name, "resuming an unfinished change")
   if trial.phase is :reloading | :probing {
@@ -169,8 +235,7 @@ fn Deployer.run_trial(edit self) -> Outcome {
 
   // The new files are written only as the first step, and after that only the previous ones are.
   claim before files.put(folder, names, wanted) {
-    identical(folder, (old self).service.folder)
-      and names == start.rendering.files.keys()
+    is_about(folder, names, old self, start.rendering)
       and (identical(wanted, start.previous)
         or identical(wanted, start.rendering.files)
           and start.phase is :installing
@@ -218,7 +283,7 @@ fn Deployer.run_trial(edit self) -> Outcome {
     }
   }
 
-  claim result is :trouble or is_saved(@record)
+  claim result is :trouble or (is_saved(@record) and not @has_trial() and not @record.owes_reload)
 
   // Files are only rejected for a failure, and there's only trouble if a write or a reload failed.
   claim if result is :rejected { has_failed(start) }
@@ -366,6 +431,11 @@ spec fn has_failed(start: Trial) -> Bool {
     or any Deployer.take_step(_, trial, _) returned verdict {
       trial.phase is :reloading | :probing and verdict is not :passed
     }
+}
+
+// These are the rendering's files, in the service's folder.
+spec fn is_about(folder: Path, names: [Text], deployer: Deployer, rendering: Rendering) -> Bool {
+  identical(folder, deployer.service.folder) and names == rendering.files.keys()
 }
 
 spec fn was_written(wanted: FileSet) -> Bool {
