@@ -187,6 +187,34 @@ pub fn Deployer.deploy(edit self, rendering: Rendering) -> Outcome {
   // The checker's refusal is remembered.
   claim if Deployer.check returned :failed(_) { @record.rejected == rendering.inputs }
 
+  // Any other change is tried: it's checked, and if it passes, a trial begins that can go back to
+  // the files that were found.
+  claim before files.read(folder, names) { is_about(folder, names, old self, rendering) }
+  claim Deployer.check called
+    or old @record.rejected == rendering.inputs
+    or is_installed(rendering)
+    or (files.read failed _ and result is :trouble)
+  claim after Deployer.check(_, _) returned :passed { Deployer.run_trial called }
+  claim before Deployer.run_trial(deployer) {
+    any files.read(_, _) returned found {
+      identical(deployer.record.trial, Trial { rendering, previous: found })
+    }
+  }
+
+  // Only trouble is tried again, so any other outcome has to be true, and to outlast a restart.
+  claim if result is :in_place {
+    is_installed(rendering) or Deployer.run_trial returned :in_place
+  }
+
+  claim if result is :rejected {
+    @record.rejected == rendering.inputs
+      and (old @record.rejected == rendering.inputs
+        or Deployer.check returned :failed(_)
+        or Deployer.run_trial returned :rejected)
+  }
+
+  claim result is :trouble or is_settled(@record)
+
   installed = @installed(rendering) else return :trouble
   match @record.decide(rendering, installed) {
     :unchanged => {
@@ -283,7 +311,7 @@ fn Deployer.run_trial(edit self) -> Outcome {
     }
   }
 
-  claim result is :trouble or (is_saved(@record) and not @has_trial() and not @record.owes_reload)
+  claim result is :trouble or is_settled(@record)
 
   // Files are only rejected for a failure, and there's only trouble if a write or a reload failed.
   claim if result is :rejected { has_failed(start) }
@@ -414,6 +442,17 @@ fn Deployer.take_step(self, trial: Trial, last_step_ended: MonotonicTime) -> Ver
 }
 
 fn Deployer.check(self, candidate: FileSet) -> Verdict {
+  // It passes only if the service's checker exited with 0, when given a folder of these files.
+  claim (result is :passed) == commands.has_succeeded()
+  claim before commands.ask(words, _, _, _) {
+    any files.stage(_, given) returned folder {
+      identical(given, candidate)
+        and words == @service.check.map(word => word.replace(`{staged}`, folder))
+    }
+  }
+
+  claim commands.ask called or files.stage failed _
+
   staged = files.stage("{@workspace}/staged", candidate) catch e { return :undecided(e.unquoted()) }
   words = @service.check.map(word => word.replace(`{staged}`, staged))
   commands.ask(words, @service.timeout.length, "{@workspace}/check.log")
@@ -446,8 +485,16 @@ spec fn was_saved_at(phase: Phase) -> Bool {
   any Deployer.save(saved) returned _ { saved.record.trial?.phase == phase }
 }
 
-spec fn is_saved(record: Record) -> Bool {
-  last Deployer.save(saved) returned _ and identical(saved.record, record)
+spec fn is_installed(rendering: Rendering) -> Bool {
+  any files.read(_, _) returned found { found == rendering.files }
+}
+
+// Nothing is left to do, and the record has been saved.
+spec fn is_settled(record: Record) -> Bool {
+  record.trial is none
+    and not record.owes_reload
+    and last Deployer.save(saved) returned _
+    and identical(saved.record, record)
 }
 
 // The record has this trial, at some phase.

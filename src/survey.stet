@@ -30,6 +30,8 @@ pub fn Survey.new(config: Config, service: Service) -> Survey {
 // Polls the origins whose samples have expired or were begun before `since`, and renders again if
 // any is different. Returns whether it did.
 pub fn Survey.refresh(edit self, since: MonotonicTime) -> Bool {
+  claim if succeeds and not result { identical(@outlook, old @outlook) }
+
   origins = @watched.keys()
   latest = tasks.map(origins, origin => @subject.sample(origin, since))
   var is_different = false

@@ -28,6 +28,8 @@ pub fn watch(config: Config, take deployer: Deployer) -> never {
   var survey = Survey(config, watcher.deployer.service)
   watcher.observe(survey.outlook)
   loop {
+    invariant watcher.has_seen(survey.outlook)
+
     alarms = [survey.next_poll(), watcher.quiet.due, watcher.retry].filter_map(alarm => alarm)
     next_alarm = alarms.min() else panic("there's always a poll")
     if tasks.sleep(max(next_alarm - Clock.monotonic(), 0s)) is not :woke { fail NoAnswer {} }
@@ -35,9 +37,35 @@ pub fn watch(config: Config, take deployer: Deployer) -> never {
   }
 }
 
+// The quiet spell that's being timed is this outlook's.
+spec fn Watcher.has_seen(self, outlook: Outlook) -> Bool {
+  if outlook is :rendered(rendering) {
+    @quiet.seen == rendering.inputs
+  } else {
+    @quiet.seen is none
+  }
+}
+
 fn Watcher.take_turn(edit self, edit survey: Survey) {
+  proved require @has_seen(survey.outlook)
+
   // Nothing is deployed while the service is held, or before its inputs have been quiet.
   claim before Deployer.deploy(_, _) { last Quiet.is_over returned true }
+
+  // What's deployed is the rendering whose inputs were quiet.
+  claim before Deployer.deploy(_, rendering) {
+    any Quiet.is_over(timed, _) returned true { timed.seen == rendering.inputs }
+  }
+
+  // Once they have been, it's deployed, and it's due again unless that settled it.
+  claim after Quiet.is_over(_, _) returned true { Deployer.deploy called or @deployer.has_trial() }
+  claim if succeeds and survey.outlook is :rendered(_) { Quiet.is_over called }
+  claim if succeeds and @quiet.due is none and survey.outlook is :rendered(_) {
+    Deployer.deploy returned :in_place | :rejected
+      or (old @quiet.due is none and @quiet.seen == old @quiet.seen)
+  }
+
+  claim if succeeds { @has_seen(survey.outlook) }
 
   if @retry is some(retry) and retry <= Clock.monotonic() { @catch_up() }
 
