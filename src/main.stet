@@ -15,6 +15,24 @@ import ./samples { Samples, Shelf }
 import ./survey { Survey }
 import ./targets
 import ./watch
+import ./commands
+
+// No code goes around the claims in deploy and watch. Only a trial writes a service's files,
+claim never uses files except [
+  files.read,
+  Deployer.run_trial,
+  Deployer.save,
+  Deployer.check,
+  commands.run,
+  io.make_folders,
+  io.make_private_folders,
+  io.lock,
+]
+
+// only a deploy or its resumption runs a trial or a command, and only a watch or `once` deploys.
+claim never uses Deployer.run_trial except [Deployer.deploy, Deployer.catch_up]
+claim never uses programs except [Deployer.deploy, Deployer.catch_up]
+claim never uses Deployer.deploy except [watch.Watcher.take_turn, update_once]
 
 // Fills configuration templates from changing sources, and reloads the services that they're for.
 data Options {
