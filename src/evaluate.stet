@@ -11,7 +11,9 @@ pub data Scope { sources: Set<Text>, variables: List<(Text, Found)> = [] }
 pub data Misuse { message: Text }
 
 pub fn evaluate(expression: Expression, scope: Scope, edit reader: Reader) -> Found {
-  claim if succeeds { Reader.open never failed }
+  claim if succeeds {
+    Reader.open never failed and reader.has_noted_all(old reader)
+  }
 
   match expression {
     :literal(value) => Found.computed(value)
@@ -53,14 +55,18 @@ pub fn evaluate(expression: Expression, scope: Scope, edit reader: Reader) -> Fo
 }
 
 pub fn holds(expression: Expression, scope: Scope, edit reader: Reader) -> Bool {
-  claim if succeeds { Reader.open never failed }
+  claim if succeeds {
+    Reader.open never failed and reader.has_noted_all(old reader)
+  }
 
   found = evaluate(expression, scope, edit reader)
   reader.is_true(found)
 }
 
 fn apply(step: Step, found: Found, scope: Scope, edit reader: Reader) -> Found {
-  claim if succeeds { Reader.open never failed }
+  claim if succeeds {
+    Reader.open never failed and reader.has_noted_all(old reader)
+  }
 
   match step {
     :lookup(expression) => {
@@ -79,7 +85,12 @@ fn apply(step: Step, found: Found, scope: Scope, edit reader: Reader) -> Found {
       :list(size) = reader.read(found) else fail misuse(found, "a list", edit reader)
       separator = evaluate(expression, scope, edit reader)
       var parts = List<Text>()
-      for index in 0..size { parts.push(printed(found.item(index), edit reader)) }
+      for index in 0..size {
+        invariant reader.has_noted_all(old reader)
+
+        parts.push(printed(found.item(index), edit reader))
+      }
+
       Found.computed(:text(parts.join(printed(separator, edit reader))))
     }
     :length => match reader.read(found) {
@@ -92,6 +103,8 @@ fn apply(step: Step, found: Found, scope: Scope, edit reader: Reader) -> Found {
 
 // A value that's missing or null is never printed as nothing, since that's likely to be a mistake.
 pub fn printed(found: Found, edit reader: Reader) -> Text {
+  claim if succeeds { reader.has_noted_all(old reader) }
+
   match reader.read(found) {
     :single(:text(text)) => text
     :single(:number(number)) => number.json()
@@ -101,6 +114,8 @@ pub fn printed(found: Found, edit reader: Reader) -> Text {
 }
 
 fn as_json(found: Found, edit reader: Reader) -> Text {
+  claim if succeeds { reader.has_noted_all(old reader) }
+
   var parts = List<Text>()
   match reader.read(found) {
     :single(:missing) => fail misuse(found, "a value", edit reader)

@@ -28,11 +28,15 @@ pub type Found { value: Value, pub readonly name: Text? }
 pub fn Found.computed(take value: Value) -> Found { Found { value, name: none } }
 
 pub fn Found.member(self, key: Str) -> Found {
+  claim (result.name is none) == (@name is none)
+
   step = if expressions.is_word(key) { ".{key}" } else { "[{json.quote(key)}]" }
   Found { value: @value.member(key), name: @name.map(name => name + step) }
 }
 
 pub fn Found.item(self, index: Int) -> Found {
+  claim (result.name is none) == (@name is none)
+
   Found { value: @value.item(index), name: @name.map(name => "{name}[{index}]") }
 }
 
@@ -41,9 +45,26 @@ pub fn Found.item(self, index: Int) -> Found {
 pub type Seen = single(Value) | list(size: Size) | object(size: Size)
 
 pub type Reader {
-  readings: Map<Origin, Reading>,
+  pub readonly readings: Map<Origin, Reading>,
   pub readonly origins: Set<Origin> = Set(),
   pub readonly inputs: Inputs = Inputs {},
+}
+  // A method that's added later has to note what it gives out too.
+  claim every pub method except [open] { Reader.remember called }
+
+// Every value that's been read since the reader was `earlier` is in its inputs, and every origin
+// that's been opened is in its origins. Nothing that it had then has been lost or changed.
+pub spec fn Reader.has_noted_all(self, earlier: Reader) -> Bool {
+  (every Reader.remember(_, found) returned _ {
+    if found.name is some(name) { @inputs.outlines.has(name) }
+  })
+    and (every Reader.open(_, origin) returned _ { @origins.has(origin) })
+    and (every name, outline in earlier.inputs.outlines { @inputs.outlines.get(name) == outline })
+    and (every origin in earlier.origins { @origins.has(origin) })
+    and (every origin in @origins {
+      earlier.origins.has(origin) or @readings.get(origin) is some(:value(_))
+    })
+    and identical(@readings, earlier.readings)
 }
 
 pub fn Reader.new(take readings: Map<Origin, Reading>) -> Reader { Reader { readings } }
@@ -51,7 +72,9 @@ pub fn Reader.new(take readings: Map<Origin, Reading>) -> Reader { Reader { read
 pub fn Reader.open(edit self, origin: Origin) -> Found {
   // An origin that couldn't be read has no value at all, so it can't pass for an empty one.
   claim succeeds == (@readings.get(origin) is some(:value(_)))
-  claim if succeeds { identical(@readings[origin], :value(result.value)) }
+  claim if succeeds {
+    identical(@readings[origin], :value(result.value)) and result.name is not none
+  }
 
   // It's watched whether or not it could be read.
   claim @origins.has(origin)
@@ -62,6 +85,8 @@ pub fn Reader.open(edit self, origin: Origin) -> Found {
 }
 
 pub fn Reader.read(edit self, found: Found) -> Seen {
+  claim result is not :single(:list(_) | :object(_))
+
   @remember(found)
   match found.value {
     :list(items) => :list(items.size)
@@ -87,6 +112,16 @@ pub fn Reader.kind(edit self, found: Found) -> Text {
 }
 
 fn Reader.remember(edit self, found: Found) {
+  // The value's outline is noted, unless it already was, and nothing else is.
+  claim every name: Text {
+    @inputs.outlines.get(name)
+      == if found.name == name and not (old @inputs).outlines.has(name) {
+        found.value.outline()
+      } else {
+        (old @inputs).outlines.get(name)
+      }
+  }
+
   if found.name is some(name) and not @inputs.outlines.has(name) {
     @inputs.outlines[name] = found.value.outline()
   }

@@ -16,6 +16,11 @@ pub fn render(layout: Map<Text, Text>, sources: Set<Text>, edit reader: Reader) 
   // No files come out if any source that they needed was unreachable.
   claim if succeeds { Reader.open never failed }
 
+  // Its inputs have every value that was read on the way, however deep in a template.
+  claim if succeeds {
+    reader.has_noted_all(old reader) and identical(result.inputs, reader.inputs)
+  }
+
   var files = FileSet(), scope = Scope { sources }
   for name, template in layout {
     found = reader.open(:template(template))
@@ -32,9 +37,13 @@ pub fn render(layout: Map<Text, Text>, sources: Set<Text>, edit reader: Reader) 
 }
 
 fn write(nodes: [Node], edit scope: Scope, edit reader: Reader, edit output: Text) {
-  claim if succeeds { Reader.open never failed }
+  claim if succeeds {
+    Reader.open never failed and reader.has_noted_all(old reader)
+  }
 
   for node in nodes {
+    invariant Reader.open never failed and reader.has_noted_all(old reader)
+
     match node {
       :text(text) => output.add(text)
       :print(placed) => output.add(on_line(placed, () => {
@@ -52,8 +61,11 @@ fn write(nodes: [Node], edit scope: Scope, edit reader: Reader, edit output: Tex
 
 fn chosen_body(condition: templates.Condition, scope: Scope, edit reader: Reader) -> [Node] {
   from condition
+  claim if succeeds { reader.has_noted_all(old reader) }
 
   for branch in condition.branches {
+    invariant reader.has_noted_all(old reader)
+
     if on_line(branch.test, () => evaluate.holds(branch.test.expression, scope, edit reader)) {
       return branch.body
     }
@@ -63,7 +75,9 @@ fn chosen_body(condition: templates.Condition, scope: Scope, edit reader: Reader
 }
 
 fn repeat(repetition: Repetition, edit scope: Scope, edit reader: Reader, edit output: Text) {
-  claim if succeeds { Reader.open never failed }
+  claim if succeeds {
+    Reader.open never failed and reader.has_noted_all(old reader)
+  }
 
   header = repetition.header
   entries = on_line(header.collection, () => {
