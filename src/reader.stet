@@ -2,6 +2,7 @@
 import json
 import ./expressions
 import ./inputs { Inputs }
+import ./names
 import ./values { Value }
 
 // Something that's read from outside, and may change. A template's value is its text.
@@ -27,15 +28,24 @@ pub type Found { value: Value, pub readonly name: Text? }
 
 pub fn Found.computed(take value: Value) -> Found { Found { value, name: none } }
 
+// It's named after the value that it's in, if that has a name. See names.stet.
+spec fn Found.is_inside(self, outer: Found, step: names.Step) -> Bool {
+  if outer.name is some(start) {
+    @name is some(name) and name == start + names.spelled([step])
+  } else {
+    @name is none
+  }
+}
+
 pub fn Found.member(self, key: Str) -> Found {
-  claim (result.name is none) == (@name is none)
+  claim result.is_inside(self, :member(key)) and identical(result.value, @value.member(key))
 
   step = if expressions.is_word(key) { ".{key}" } else { "[{json.quote(key)}]" }
   Found { value: @value.member(key), name: @name.map(name => name + step) }
 }
 
 pub fn Found.item(self, index: Int) -> Found {
-  claim (result.name is none) == (@name is none)
+  claim result.is_inside(self, :item(index)) and identical(result.value, @value.item(index))
 
   Found { value: @value.item(index), name: @name.map(name => "{name}[{index}]") }
 }
@@ -73,7 +83,9 @@ pub fn Reader.open(edit self, origin: Origin) -> Found {
   // An origin that couldn't be read has no value at all, so it can't pass for an empty one.
   claim succeeds == (@readings.get(origin) is some(:value(_)))
   claim if succeeds {
-    identical(@readings[origin], :value(result.value)) and result.name is not none
+    identical(@readings[origin], :value(result.value))
+      and result.name is some(name)
+      and if origin is :source(source) { name == source }
   }
 
   // It's watched whether or not it could be read.
@@ -125,4 +137,16 @@ fn Reader.remember(edit self, found: Found) {
   if found.name is some(name) and not @inputs.outlines.has(name) {
     @inputs.outlines[name] = found.value.outline()
   }
+}
+
+// Nothing calls this. It proves that the outline that's noted has all that the reader gives out, so
+// a new way of reading belongs here too.
+pub fn can_tell_apart(edit reader: Reader, first: Found, second: Found) -> Bool {
+  claim result == (first.value.outline() != second.value.outline())
+
+  proof values.outline_tells_all(first.value, second.value)
+  reader.read(first) != reader.read(second)
+    or reader.keys(first) != reader.keys(second)
+    or reader.is_true(first) != reader.is_true(second)
+    or reader.kind(first) != reader.kind(second)
 }

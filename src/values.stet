@@ -95,3 +95,65 @@ pub fn Value.outline(self) -> Text {
     :object(members) => "\{{members.map((name, _) => json.quote(name)).join(",")}\}"
   }
 }
+
+// A template can't tell these apart without reading a value that's inside them.
+pub spec fn look_alike(first: Value, second: Value) -> Bool {
+  match (first, second) {
+    (:list(a), :list(b)) => a.size == b.size
+    (:object(a), :object(b)) => a.keys() == b.keys()
+    else => identical(first, second)
+  }
+}
+
+// No change that a template could see leaves an outline the same, and no other change alters it.
+pub proof fn outline_tells_all(first: Value, second: Value) {
+  claim (first.outline() == second.outline()) == look_alike(first, second)
+
+  outline_tells_kind(first)
+  outline_tells_kind(second)
+  if first is :list(a) and second is :list(b) { distinct_ints_print_differently(a.size, b.size) }
+  if first is :object(a) and second is :object(b) {
+    prove first.outline() == "\{" + listed(a.keys()) + "\}"
+    prove second.outline() == "\{" + listed(b.keys()) + "\}"
+    listed_apart(a.keys(), b.keys())
+  }
+}
+
+proof fn outline_tells_kind(value: Value) {
+  claim value.outline().size > 0
+  claim match value {
+    :missing => value.outline()[0] == 'm'
+    :null => value.outline()[0] == 'n'
+    :bool(flag) => value.outline()[0] == if flag { 't' } else { 'f' }
+    :number(_) => value.outline()[0] is '-' | '0'..='9'
+    :text(_) => value.outline()[0] == '"'
+    :list(_) => value.outline()[0] == '['
+    :object(_) => value.outline()[0] == '{'
+  }
+
+  if value is :number(number) { json.kind_matches_first_byte(:number(number)) }
+}
+
+spec fn listed(keys: [Text]) -> [u8] { keys.map(key => json.quoted(key)).join(",") }
+
+proof fn listed_from_front(keys: [Text]) {
+  require keys.size > 0
+  claim listed(keys)
+    == json.quoted(keys[0]) + if keys.size == 1 { "" } else { "," + listed(keys[1..]) }
+}
+
+proof fn listed_apart(first: [Text], second: [Text]) {
+  claim if listed(first) == listed(second) { first == second }
+
+  if first.size > 0 { listed_from_front(first) }
+  if second.size > 0 { listed_from_front(second) }
+  if first.size > 0 and second.size > 0 {
+    json.quote_round_trip([], first[0], if first.size == 1 { "" } else { "," + listed(first[1..]) })
+    json.quote_round_trip(
+      [],
+      second[0],
+      if second.size == 1 { "" } else { "," + listed(second[1..]) },
+    )
+    listed_apart(first[1..], second[1..])
+  }
+}
