@@ -74,14 +74,14 @@ table Use | template: Str {
   compare | `{{ app.x == app.y or app.x.a }}`
 }
 
-fn try_rendering(use: Use, x: Sample, y: Sample) -> Rendering? {
-  rendering(use.template, "\{\"x\": {x.json}, \"y\": {y.json}\}") catch BadTemplate(_) { none }
+// Renders the template from every pair of samples that suits it.
+fn renderings_of(template: Str) -> List<Rendering> {
+  Sample.all.flat_map(x => Sample.all.filter_map(y => {
+    rendering(template, "\{\"x\": {x.json}, \"y\": {y.json}\}") catch BadTemplate(_) { none }
+  }))
 }
 
-test "the files never differ without a changed value to name" {
-  use = each(Use.all)
-  renderings = Sample.all.flat_map(x => Sample.all.filter_map(y => try_rendering(use, x, y)))
-  expect renderings.any(other => other.files != renderings[0].files)
+fn expect_changes_named(renderings: [Rendering]) {
   for first in renderings {
     for second in renderings {
       is_unchanged = second.inputs.changed_since(first.inputs).is_empty()
@@ -89,4 +89,63 @@ test "the files never differ without a changed value to name" {
       if is_unchanged { expect first.files == second.files }
     }
   }
+}
+
+test "the files never differ without a changed value to name" {
+  renderings = renderings_of(each(Use.all).template)
+  expect renderings.any(other => other.files != renderings[0].files)
+  expect_changes_named(renderings)
+}
+
+// In a drawn template, v is each member of app in turn, until an inner loop hides it.
+table Operand | text: Str {
+  x           | "app.x"
+  y           | "app.y"
+  variable    | "v"
+  member      | "app.x.a"
+  item        | "app.x[0]"
+  key         | `"a"`
+  zero        | "0"
+}
+
+table Operation | pattern: Str {
+  lookup        | "LEFT[RIGHT]"
+  default       | "LEFT | default(RIGHT)"
+  join          | "LEFT | join(RIGHT)"
+  length        | "LEFT | length"
+  json          | "LEFT | json"
+  equal         | "LEFT == RIGHT"
+  less          | "LEFT < RIGHT"
+  negation      | "not LEFT"
+  both          | "LEFT and RIGHT"
+  either        | "LEFT or RIGHT"
+}
+
+data Formula { start: Operand, steps: List<(Operation, Operand)> where it.size <= 2 }
+
+fn Formula.written(self) -> Text {
+  var text = copy @start.text
+  for (operation, operand) in @steps {
+    text = "({operation.pattern.replace("RIGHT", operand.text).replace("LEFT", text)})"
+  }
+
+  text
+}
+
+table Block  | pattern: Str {
+  print      | `{{ VALUE | default("-") }}BODY`
+  condition  | `{% if VALUE %}1BODY{% else %}0{% endif %}`
+  otherwise  | `{% if VALUE %}1{% else %}0BODY{% endif %}`
+  repetition | `{% for k, v in VALUE %}{{ k }}{{ loop.last }}BODY{% endfor %}`
+}
+
+type Blocks = List<(Block, Formula)> where it.size <= 3
+
+test "a drawn template's files never differ without a changed value to name" (blocks: Blocks) {
+  var template = `{% for v in app %}BODY{% endfor %}`
+  for (block, formula) in blocks {
+    template = template.replace("BODY", block.pattern.replace("VALUE", formula.written()))
+  }
+
+  expect_changes_named(renderings_of(template.replace("BODY", "")))
 }
