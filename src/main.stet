@@ -34,6 +34,9 @@ claim never uses Deployer.run_trial except [Deployer.deploy, Deployer.catch_up]
 claim never uses programs except [Deployer.deploy, Deployer.catch_up]
 claim never uses Deployer.deploy except [watch.Watcher.take_turn, update_once]
 
+// Every sample on the shelf comes from a fetch.
+claim never uses Samples.publish except [samples.get]
+
 // Fills configuration templates from changing sources, and reloads the services that they're for.
 data Options {
   config: cli.File?,  // the config file, if it isn't confrender.json

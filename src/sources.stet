@@ -40,6 +40,22 @@ pub fn fetch(place: Place) -> Fetched {
       }
   }
 
+  // It reads this place and no other, and doesn't follow a redirect.
+  claim before io.read(path, _) {
+    match place {
+      :template(template) => identical(path, template)
+      :source(source) => source.file is some(file) and identical(path, file)
+    }
+  }
+
+  claim before web.send(url, request) {
+    place is :source(source)
+      and source.url is some(address)
+      and identical(url, config.url_of(address))
+      and request.max_redirects == 0
+      and not request.truncate_body
+  }
+
   {
     match place {
       :template(path) => Fetched.contents(io.read(path))
@@ -55,16 +71,25 @@ pub fn fetch(place: Place) -> Fetched {
   }
 }
 
-pub fn interpret(place: Place, fetched: Fetched) -> Reading {
+pub fn interpret(origin: Origin, fetched: Fetched) -> Reading {
   claim if fetched is :failure(_) { result is :unreachable(_) }
-  claim if place is :source(_) and result is :value(value) { value is :list(_) | :object(_) }
+  claim if origin is :source(_) and result is :value(value) { value is :list(_) | :object(_) }
+
+  // A source's value is what its contents say, and it has one whenever they can be parsed.
+  claim if origin is :source(_) and fetched is :contents(contents) {
+    if values.parse(contents) returns value {
+      identical(result, :value(value))
+    } else {
+      result is :unreachable(_)
+    }
+  }
 
   contents = match fetched {
     :contents(contents) => contents
     :failure(reason) => return :unreachable(reason)
   }
 
-  match place {
+  match origin {
     :source(_) => :value(values.parse(contents) catch e { return :unreachable(e.reason) })
     :template(_) => :value(:text(contents.utf8() else return :unreachable("it isn't UTF-8")))
   }

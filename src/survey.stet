@@ -37,7 +37,7 @@ pub fn Survey.refresh(edit self, since: MonotonicTime) -> Bool {
   var is_different = false
   for index, sample in take latest {
     edit known = @watched[origins[index]]
-    if known.version != sample.version { is_different = true }
+    if known.fetched != sample.fetched { is_different = true }
     known = sample
   }
 
