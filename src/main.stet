@@ -70,6 +70,13 @@ fn preview(config: Config, name: Str) -> u8 {
 
 // Returns whether the service is up to date. As in a watch, a change that has begun is finished.
 fn update_once(config: Config, take deployer: Deployer) -> Bool {
+  // It deploys what a new survey rendered, and nothing if the service is held.
+  claim before Deployer.deploy(_, rendering) {
+    any Survey.new(_, _) returned survey { identical(survey.outlook, :rendered(rendering)) }
+  }
+
+  claim if succeeds and result { Deployer.deploy returned :in_place }
+
   _ = tasks.uncanceled(forever, () => deployer.catch_up())
   if deployer.has_trial() { return false }
   match Survey(config, deployer.service).outlook {

@@ -14,6 +14,10 @@ pub data Feed { place: Place, poll: Duration }
 
 // Returns all the origins that this service could read.
 pub fn feeds(config: Config, service: Service) -> Map<Origin, Feed> {
+  claim every name, source in config.sources {
+    result.get(:source(name)) is some(feed) and identical(feed.place, :source(source))
+  }
+
   var found = Map<Origin, Feed>()
   for name, source in config.sources {
     found[:source(name)] = Feed {

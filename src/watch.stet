@@ -57,7 +57,17 @@ fn Watcher.take_turn(edit self, edit survey: Survey) {
     any Quiet.is_over(timed, _) returned true { timed.seen == rendering.inputs }
   }
 
-  // Once they have been, it's deployed, and it's due again unless that settled it.
+  // It comes from this turn's survey, in which everything was read after the spell had ended.
+  claim before Deployer.deploy(_, rendering) {
+    any Survey.refresh(latest, _) returned _ {
+      identical(latest.outlook, :rendered(rendering))
+        and any Quiet.is_over(timed, _) returned true {
+          timed.due is some(due) and due <= latest.oldest_reading()
+        }
+    }
+  }
+
+  // When the spell is over it's deployed, and it's due again unless that settled it.
   claim after Quiet.is_over(_, _) returned true { Deployer.deploy called or @deployer.has_trial() }
   claim if succeeds and survey.outlook is :rendered(_) { Quiet.is_over called }
   claim if succeeds and @quiet.due is none and survey.outlook is :rendered(_) {
