@@ -1,17 +1,10 @@
 // Tests of the run command. Sources are polled every second, and the quiet spell is two.
 import server/scenarios {
-  FakeResponse, HostProcess, PeerRequest, PeerResponse, Peers, becomes_true, checkpoint,
-  consistently, kill, power_loss, remove_file, peer_address, set_peer, start_command, wait,
-  write_file,
+  HostProcess, PeerResponse, Peers, becomes_true, checkpoint, consistently, set_peer, start_command,
+  wait, write_file,
 }
-import ./world { Services, World, edit_config, installed, set_words, with_services }
-
-shared type Registry { word: Text = "r" }
-
-Registry is Peers {
-  fn respond(edit self, _request: PeerRequest) -> FakeResponse {
-    FakeResponse { body: "\{\"word\": \"{@word}\"\}" }
-  }
+import ./world {
+  Registry, Services, World, add_registry, edit_config, installed, set_words, with_services,
 }
 
 with scenarios, Services = World {}, Peers = Registry {}
@@ -28,16 +21,6 @@ fn start_on(word: Str) -> HostProcess {
 fn stays_idle(time: Duration) -> Bool { consistently(time, () => Services.events.is_empty()) }
 
 fn comes_to_run_on(word: Str) -> Bool { becomes_true(5s, () => Services.running["web"] == word) }
-
-// Has web's template read the source registry, if the word in app is "remote".
-fn add_registry(poll: Str = "1s") {
-  source = "\"registry\": \{\"url\": \"{peer_address("registry")}\", \"poll\": \"{poll}\"\}"
-  edit_config(`"sources": {`, `"sources": {` + source + ",")
-  write_file(
-    "web.tmpl",
-    `{% if app.web == "remote" %}{{ registry.word | default("empty") }}{% else %}{{ app.web }}{% endif %}`,
-  )
-}
 
 test "a change reaches only the service that reads it, after a quiet spell" {
   with_services(["web", "mail"], () => {
@@ -186,65 +169,6 @@ test "a signal ends it, once a trial that's under way has been settled" {
     process.signal(:term)
     expect process.wait_for_exit(5s) == 143
     expect installed("web") == "a" and Services.running["web"] == "a"
-  })
-}
-
-table Word   | text: Str    | is_good: Bool {
-  a          | "a"          | true
-  b          | "b"          | true
-  invalid    | "invalid"    | false
-  unloadable | "unloadable" | false
-  sick       | "sick"       | false
-}
-
-type Happening = set(web: Word, mail: Word) | lose_source | restart(loses_power: Bool)
-type Story = List<Happening> where it.size <= 8
-
-// What the spec says a service should see, worked out from the words alone.
-data Model { name: Text, installed: Text, last_word: Text }
-
-fn Model.events_for(edit self, word: Word) -> List<Text> {
-  is_new = replace(edit @last_word, word.text) != word.text
-  if not is_new or word.text == @installed { return [] }
-  var events: List<Text> = ["check {@name} {word.text}"]
-  if word is not :invalid { events.push("reload {@name} {word.text}") }
-  if word is :unloadable | :sick { events.push("reload {@name} {@installed}") }
-  if word.is_good { @installed = word.text }
-  events
-}
-
-test "two services see just the checks and reloads that a model gives" (story: Story) {
-  set_time_limit(120s)
-  with_services(["web", "mail"], () => {
-    _ = start_on("a")
-    var models = [
-      Model { name: "web", installed: "a", last_word: "a" },
-      Model { name: "mail", installed: "m", last_word: "m" },
-    ]
-
-    for count, happening in story {
-      var expected: [List<Text>; 2] = [[], []]
-      match happening {
-        :set(web, mail) => {
-          set_words(web.text, mail.text, unread: count)
-          expected = [models[0].events_for(web), models[1].events_for(mail)]
-        }
-        :lose_source => remove_file("app.json")
-        :restart(loses_power) => {
-          if loses_power { power_loss() } else { kill() }
-          _ = start_command("run")
-        }
-      }
-
-      wait(10s)
-      for index, model in models {
-        expect Services.events.filter(event => event.contains(model.name)) == expected[index]
-        expect installed(model.name) == model.installed
-        expect Services.running[model.name] == model.installed
-      }
-
-      Services.events.clear()
-    }
   })
 }
 

@@ -6,7 +6,9 @@
 import io
 import sockets
 import tasks
-import server/scenarios { main_host, peer_address, read_file, write_file }
+import server/scenarios {
+  FakeResponse, PeerRequest, Peers, main_host, peer_address, read_file, write_file,
+}
 import ./main
 
 pub shared type World {
@@ -135,6 +137,22 @@ pub fn edit_config(from: Str, to: Str) {
   text = read_file("confrender.json") else panic("there's a config")
   expect text.contains(from)
   write_file("confrender.json", text.replace(from, to))
+}
+
+pub shared type Registry { pub word: Text = "r" }
+
+pub Registry is Peers {
+  fn respond(edit self, _request: PeerRequest) -> FakeResponse {
+    FakeResponse { body: "\{\"word\": \"{@word}\"\}" }
+  }
+}
+
+// Has these services' templates read the source registry, if their word in app is "remote".
+pub fn add_registry(names: [Str] = ["web"]) {
+  source = "\"registry\": \{\"url\": \"{peer_address("registry")}\", \"poll\": \"1s\"\}"
+  edit_config(`"sources": {`, `"sources": {` + source + ",")
+  template = `{% if app.NAME == "remote" %}{{ registry.word | default("empty") }}{% else %}{{ app.NAME }}{% endif %}`
+  for name in names { write_file("{name}.tmpl", template.replace("NAME", name)) }
 }
 
 pub fn use_health_url() {
