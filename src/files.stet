@@ -14,6 +14,7 @@ pub fn read(folder: Path, names: [Text]) -> FileSet {
 
   var files = FileSet()
   for at, name in names {
+    // The result has what was found for each name so far, and nothing else.
     invariant every done in names[..at] { was_found(folder, done, files.get(done)) }
     invariant every known, _ in files { names[..at].has(known) }
 

@@ -20,6 +20,7 @@ pub proof fn names_differ(source: Text, steps: [Step], other: Text, other_steps:
     source == other and steps == other_steps
   }
 
+  // A source's name ends where the first step begins.
   words_end_together(source, spelled(steps), other, spelled(other_steps))
   spellings_differ(steps, other_steps)
 }
@@ -29,8 +30,6 @@ pub proof fn names_differ(source: Text, steps: [Step], other: Text, other_steps:
 pub proof fn no_value_is_named_like_a_phrase(source: Text, steps: [Step], word: Text, rest: Text) {
   require expressions.is_word(source), expressions.is_word(word)
   claim source + spelled(steps) != word + " " + rest
-
-  words_end_together(source, spelled(steps), word, " " + rest)
 }
 
 spec fn spelled_step(step: Step) -> [u8] {
@@ -55,6 +54,7 @@ proof fn steps_end_together(first: Step, rest: [u8], second: Step, other_rest: [
     first == second and rest == other_rest
   }
 
+  // A word ends at the next step, and a quoted key at its own closing quote.
   if first is :member(a) and second is :member(b) {
     if expressions.is_word(a) and expressions.is_word(b) {
       words_end_together(a, rest, b, other_rest)
@@ -80,10 +80,4 @@ proof fn words_end_together(first: [u8], rest: [u8], second: [u8], other_rest: [
   require every byte in second { is_in_word(byte) }
   require ends_word(rest), ends_word(other_rest)
   claim if first + rest == second + other_rest { first == second and rest == other_rest }
-
-  if first.size < second.size {
-    prove (second + other_rest)[first.size] == second[first.size]
-  }
-
-  if second.size < first.size { prove (first + rest)[second.size] == first[second.size] }
 }

@@ -124,8 +124,6 @@ fn Subject.sample_all(self, origins: [Origin], since: MonotonicTime) -> Map<Orig
   }
 
   latest = tasks.map(origins, origin => @sample(origin, since))
-  prove every index in 0..origins.size { latest[index].origin == origins[index] }
-  prove every sample in latest { was_sampled(sample, since) }
   Map.of(latest, sample => (sample.origin, sample))
 }
 

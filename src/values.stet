@@ -109,9 +109,11 @@ pub spec fn look_alike(first: Value, second: Value) -> Bool {
 pub proof fn outline_tells_all(first: Value, second: Value) {
   claim (first.outline() == second.outline()) == look_alike(first, second)
 
+  // The first byte of each gives its kind.
   outline_tells_kind(first)
   outline_tells_kind(second)
-  if first is :list(a) and second is :list(b) { distinct_ints_print_differently(a.size, b.size) }
+
+  // An object's outline gives its keys.
   if first is :object(a) and second is :object(b) {
     prove first.outline() == "\{" + listed(a.keys()) + "\}"
     prove second.outline() == "\{" + listed(b.keys()) + "\}"
@@ -130,8 +132,6 @@ proof fn outline_tells_kind(value: Value) {
     :list(_) => value.outline()[0] == '['
     :object(_) => value.outline()[0] == '{'
   }
-
-  if value is :number(number) { json.kind_matches_first_byte(:number(number)) }
 }
 
 spec fn listed(keys: [Text]) -> [u8] { keys.map(key => json.quoted(key)).join(",") }
@@ -145,6 +145,7 @@ proof fn listed_from_front(keys: [Text]) {
 proof fn listed_apart(first: [Text], second: [Text]) {
   claim if listed(first) == listed(second) { first == second }
 
+  // Each list begins with a quoted key, which ends at its own closing quote.
   if first.size > 0 { listed_from_front(first) }
   if second.size > 0 { listed_from_front(second) }
   if first.size > 0 and second.size > 0 {

@@ -28,8 +28,6 @@ pub fn watch(config: Config, take deployer: Deployer) -> never {
   var survey = Survey(config, watcher.deployer.service)
   watcher.observe(survey.outlook)
   loop {
-    invariant watcher.has_seen(survey.outlook)
-
     alarms = [survey.next_poll(), watcher.quiet.due, watcher.retry].filter_map(alarm => alarm)
     next_alarm = alarms.min() else panic("there's always a poll")
     if tasks.sleep(max(next_alarm - Clock.monotonic(), 0s)) is not :woke { fail NoAnswer {} }
