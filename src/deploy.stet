@@ -215,6 +215,9 @@ pub fn Deployer.deploy(edit self, rendering: Rendering) -> Outcome {
 
   claim result is :trouble or is_settled(@record)
 
+  // A reload that's owed from an earlier rollback isn't forgotten.
+  claim if old @record.owes_reload { @record.owes_reload or commands.reload returned :passed }
+
   installed = @installed(rendering) else return :trouble
   match @record.decide(rendering, installed) {
     :unchanged => {
@@ -248,6 +251,10 @@ pub fn Deployer.deploy(edit self, rendering: Rendering) -> Outcome {
 
 // Logs only the names of the values, since some may be secrets.
 fn Deployer.note_changes(self, heading: Str, inputs: Inputs) {
+  claim if @record.accepted is some(accepted) {
+    any log.note_names(_, _, logged) returned _ { logged == inputs.changed_since(accepted) }
+  }
+
   earlier = @record.accepted else return log.note(@name, "{heading}: the first rendering")
   names = inputs.changed_since(earlier)
   if names.is_empty() {
@@ -312,6 +319,9 @@ fn Deployer.run_trial(edit self) -> Outcome {
   }
 
   claim result is :trouble or is_settled(@record)
+  claim if old @record.owes_reload and start.phase is not :probing {
+    @record.owes_reload or commands.reload returned :passed
+  }
 
   // Files are only rejected for a failure, and there's only trouble if a write or a reload failed.
   claim if result is :rejected { has_failed(start) }
@@ -327,6 +337,7 @@ fn Deployer.run_trial(edit self) -> Outcome {
     invariant is_trying(@record, start)
     invariant identical(@service, (old self).service)
     invariant @record.accepted == (old @record).accepted
+    invariant @record.owes_reload == (old @record).owes_reload
     invariant health.await never returned :passed
     invariant has_failed(start) == (@record.trial?.phase == :restoring)
     invariant if @record.trial?.phase == :installing {

@@ -26,6 +26,11 @@ pub fn Survey.new(config: Config, service: Service) -> Survey {
       and is_made_from(result.outlook, result.watched, service)
   }
 
+  claim if succeeds {
+    identical(result.subject.service, service)
+      and identical(result.subject.feeds, sources.feeds(config, service))
+  }
+
   subject = Subject {
     service,
     source_names: Set.of(config.sources.keys()),
@@ -40,6 +45,8 @@ pub fn Survey.new(config: Config, service: Service) -> Survey {
 // Polls the origins whose samples have expired or were begun before `since`, and renders again if
 // any is different. Returns whether it did.
 pub fn Survey.refresh(edit self, since: MonotonicTime) -> Bool {
+  claim identical(@subject, old @subject)
+
   // No sample is kept from before, so a source's last answer can't stand in for a new one.
   claim if succeeds { are_fresh(@watched, since) }
 
