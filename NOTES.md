@@ -29,8 +29,8 @@ None.
 - A service's inputs are the values that its templates read, the templates, and its own config. So
   to give rejected files another try, edit a comment in a template.
 - A changed input gives rejected files another try even if it leaves their bytes the same.
-- Rejected files that are put in place by hand are left there, but are still rejected, so they aren't
-  put back if they're edited again.
+- Rejected files that are put in place by hand are left there, but are still rejected, so they
+  aren't put back if they're edited again.
 - Inputs that never go quiet are never deployed. `once` doesn't wait for a quiet spell.
 - At the end of a quiet spell, the service's sources are all read again, whatever their `poll`.
 - A checker that can't start, runs out of time, or gets SIGKILL or SIGTERM has rejected nothing, and

@@ -45,7 +45,8 @@ Paths and commands are relative to the working folder. Times are written as in `
 | `services.NAME.health.command` or `.url` | | It's healthy if this exits with 0, or answers 2xx |
 | `services.NAME.health.delay`, `.timeout` | 1s, 10s | The wait before the first probe, and how long to go on trying for one that passes |
 
-A command is a list of a program and its arguments, and is run without a shell.
+A command is a list of a program and its arguments, and is run without a shell. For an https URL
+whose certificate comes from your own authority, put that authority's file in `SSL_CERT_FILE`.
 
 ## Health checks
 
@@ -80,27 +81,55 @@ a value that's missing or null is an error, and the service keeps the files that
 
 ## What's proved
 
-- **No needless reload.** Deploying a rendering runs no command unless its files differ from those
-  that were just read from the service's folder. Reading and writing the files is only tested.
-- **Unreachable isn't empty.** A source has contents only if its file was read or its endpoint
-  answered 200, and a value only if those are a JSON list or object. No files are rendered if a
-  template opened a source that has no value. The cache between the two is only tested.
-- **Rejected files wait.** A checker's refusal or a rollback is noted with the rendering's inputs,
-  and deploying with the noted inputs runs no command and installs nothing. That the inputs cover
-  all that a template read, and that the note outlasts a restart, are only tested.
-- **Checked first.** A trial only begins with the files that were given to a check that passed, and
-  they're only written after the record has been saved. Staging them is only tested.
-- **Rollback.** A trial keeps its files only after a health probe that passed. A failed reload or
-  health check leads to restoring the previous files, which ends only when they've been written, and
-  then a reload is owed. The loop that takes those steps, and resumes them, is only tested.
-- **Health.** A probe that passes is the check's last, and the check then passes. When the probes
-  are made, and how long the check takes, are only tested.
-- **The changes.** The names worked out for the log are exactly those that both renderings read and
-  found different. Printing them is only tested.
-- **Quiet.** A change to the inputs starts the spell again, and the same inputs don't. `run` only
-  deploys after finding the spell over. Polling, and timing each reading, are only tested.
+The numbers are those of the rules in NOTES.md. Each proof is about one run of the program, and
+takes the disk, the clock, the network and other programs at their word.
+
+- **No needless reload (1).** Deploying a rendering runs no command unless its files differ from
+  those that were just read from the service's folder. A file that can't be read isn't taken for a
+  missing one. Outside a deploy, a command only runs to finish a trial or a reload that's owed.
+- **Unreachable isn't empty (2).** A source has contents only if its own file was read or its own
+  URL answered 200, and a value only if those parse as a JSON list or object. A failed fetch
+  replaces the last answer that the services share. `run` and `once` only deploy files that were
+  rendered from the values of such fetches, for every source that a template opened. Each poll takes
+  the latest fetch of each, and renders again unless all are the same as before. The JSON parser,
+  and that a fetch is labeled with the time when it really began, are only tested.
+- **Inputs (3 and 6).** A rendering's inputs hold the service's config, and an outline of each value
+  that its templates read, under that value's name. No two values have the same name. Two values
+  have the same outline exactly if reading them tells a template the same. That the rest of the
+  template language learns nothing in another way, so that equal inputs give equal files, is only
+  tested. So is that it reads no more than it needs, and which settings count as the config.
+- **Rejected files wait (3).** A checker's refusal or a rollback is noted with the rendering's
+  inputs. Deploying with the noted inputs runs no command, installs nothing and keeps the note. The
+  note is saved before the files count as settled. A record reads back as it was saved, and only a
+  missing one counts as empty. Surviving a real restart or a power cut is only tested.
+- **Checked first (4).** A trial only begins with the files that were staged, in an emptied folder,
+  for a run of the service's checker that exited with 0. They're only written after the record has
+  been saved, and nothing but a trial installs a file. That the state folder and the services'
+  folders don't overlap is checked at startup, and that check is only tested.
+- **Rollback (5).** After a failed reload or health check, the previous files are written back and a
+  reload is asked for, which is owed until one works. If a write fails, the rollback is kept to be
+  resumed. Every record that's saved has the previous files until they're back or the service is
+  healthy. A resumed trial goes on from its recorded step, but if it had installed its files and
+  they're no longer all in place, it rolls back. That the program does resume at startup and after
+  `retry`, and that a trial ends, are only tested.
+- **The changes (5).** The names worked out for the log are exactly those that both renderings read
+  and found different, and a rollback has them worked out for its files. Printing them is only
+  tested.
+- **Quiet (6).** A change to the inputs starts the spell again, and the same inputs don't. `run`
+  only deploys the rendering whose spell is over, with every input read again since. It then does
+  deploy it, unless an earlier trial is unfinished, and it stays due until that has settled it. A
+  deploy checks any files that are neither installed nor rejected, unless it can't read or stage
+  them, and begins their trial if they pass. That the watch wakes in time to poll and to deploy is
+  only tested.
+- **Health (7 and 8).** A probe passes exactly if its command exits with 0 or its URL answers 2xx.
+  One that passes is the check's last, and the trial's files are then kept. Nothing else makes a
+  trial succeed. A check only fails after the clock has moved on by its whole timeout, and one more
+  probe, which had over half a second, hasn't passed. A rollback doesn't wait for the record to be
+  saved. The delay, the pauses and the two-second limit are only tested.
 
 Everything else is tested too, including the template language. The tests run the whole program on a
-simulated machine, against a model of the rules, and through kills, power cuts, bad disks and
-commands that hang, and they time health checks with generated delays. The scripts in test/ use real
-processes, a real endpoint, 100,000 hosts in one file and 100 services at once. https isn't tested.
+simulated machine, through kills, power cuts, bad disks and commands that hang, and they time health
+checks with generated delays. They compare it with a model of the rules, on drawn stories that have
+hand edits, outages, restarts and changes during a trial. The scripts in test/ use real processes,
+real http and https endpoints, 100,000 hosts in one file and 100 services at once. The https one
+needs the `openssl` command, and is skipped without it.
