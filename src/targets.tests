@@ -39,3 +39,53 @@ test "it won't start if a file would overwrite a source through a linked folder"
     expect run_command("once").exit_code == 2 and read_file("etc/web/real/x") == "[]"
   })
 }
+
+// Ways to name a file. `real_name` is where it is in etc/web, and new/ may not exist yet.
+table Spelling | folder: Str     | name: Str    | real_name: Str {
+  top          | "etc/web"       | "x"          | "x"
+  direct       | "etc/web"       | "real/x"     | "real/x"
+  linked       | "etc/web"       | "link/x"     | "real/x"
+  from_above   | "./etc"         | "web/link/x" | "real/x"
+  from_inside  | "etc/web/real"  | "x"          | "real/x"
+  from_link    | "etc/web/link/" | "x"          | "real/x"
+  below        | "etc/web"       | "real/new/x" | "real/new/x"
+  below_link   | "etc/web"       | "link/new/x" | "real/new/x"
+}
+
+fn Spelling.path(self) -> Text { "{@folder.trim_suffix("/")}/{@name}" }
+
+type Use = source | template | file
+
+const service_config = `
+  {
+    "folder": "FOLDER", "files": {"NAME": "TEMPLATE"},
+    "check": ["no"], "reload": ["no"], "health": {"command": ["no"]}
+  }
+  `
+
+fn service_text(folder: Str, name: Str, template: Str) -> Text {
+  service_config.replace("FOLDER", folder).replace("NAME", name).replace("TEMPLATE", template)
+}
+
+test "it starts exactly if a file and another use are in different places" {
+  (target, other) = (each(Spelling.all), each(Spelling.all))
+  (use, does_exist) = (each(Use.all), each(true, false))
+  with_services([], () => {
+    add_link()
+    if does_exist { write_file("etc/web/{other.real_name}", "\{\{") }
+
+    // No template can be rendered, so a run that starts does nothing, and exits with 1.
+    first = service_text(target.folder, target.name, "none.tmpl")
+    second = match use {
+      :source => service_text("elsewhere", "x", "none.tmpl")
+      :template => service_text("elsewhere", "x", other.path())
+      :file => service_text(other.folder, other.name, "none.tmpl")
+    }
+
+    edit_config(`"services": {`, "\"services\": \{\"first\": {first}, \"second\": {second}")
+    if use is :source { add_source(other.path()) }
+    result = run_command("once")
+    expect result.exit_code == if target.real_name == other.real_name { 2 } else { 1 }
+    expect result.stderr.contains("would overwrite") == (target.real_name == other.real_name)
+  })
+}
