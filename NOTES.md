@@ -53,5 +53,6 @@ None.
 - A replaced file keeps its mode. One that's a symbolic link isn't replaced, and the install fails.
 - A file that's dropped from the config stays where it is.
 - It won't start if another run has the state folder, if a record there is damaged, or if a rendered
-  file would overwrite an input, the state or another service's file.
+  file would overwrite an input (even a missing one), the state or another rendered file. That goes
+  by the links that there are at startup, apart from those that lead to nothing yet.
 - Tags and brackets can be nested 199 deep, and a source's JSON 100 deep.
