@@ -159,6 +159,30 @@ test "if one file can't be written, the others go back and there's no reload" {
   })
 }
 
+// Runs once on `word`, and puts `edited` in web's files while the checker is running.
+fn edit_during_check(word: Str, edited: Str) -> Int {
+  set_words(word)
+  Services.delays["check web"] = 10s
+  process = start_command("once")
+  wait(5s)
+  edit_by_hand("web", edited)
+  process.wait_for_exit(1m) else panic("it ends")
+}
+
+test "a rollback brings back the files that were replaced, even if edited during the check" {
+  with_web(() => {
+    expect edit_during_check("sick", "mended") == 1
+    expect installed("web") == "mended" and Services.running["web"] == "mended"
+  })
+}
+
+test "files that are put in place by hand during their check cause no reload" {
+  with_web(() => {
+    expect edit_during_check("b", "b") == 0
+    expect Services.events == ["check web b"] and installed("web") == "b"
+  })
+}
+
 test "services that read the same endpoint share one call" {
   with_services(["web", "mail"], () => {
     edit_config(`"file": "app.json"`, "\"url\": \"{peer_address("registry")}\"")
