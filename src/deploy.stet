@@ -201,6 +201,15 @@ pub fn Deployer.deploy(edit self, rendering: Rendering) -> Outcome {
     }
   }
 
+  // A checker may be slow, so those were found after it had ended, and differ from the new ones.
+  claim before Deployer.run_trial(deployer) {
+    after Deployer.check(_, _) returned _ {
+      any files.read(_, _) returned found {
+        found != rendering.files and identical(deployer.record.trial?.previous, found)
+      }
+    }
+  }
+
   // Only trouble is tried again, so any other outcome has to be true, and to outlast a restart.
   claim if result is :in_place {
     is_installed(rendering) or Deployer.run_trial returned :in_place
