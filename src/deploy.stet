@@ -194,7 +194,12 @@ pub fn Deployer.deploy(edit self, rendering: Rendering) -> Outcome {
     or old @record.rejected == rendering.inputs
     or is_installed(rendering)
     or (files.read failed _ and result is :trouble)
-  claim after Deployer.check(_, _) returned :passed { Deployer.run_trial called }
+  claim after Deployer.check(_, _) returned :passed {
+    Deployer.run_trial called
+      or is_installed(rendering)
+      or (files.read failed _ and result is :trouble)
+  }
+
   claim before Deployer.run_trial(deployer) {
     any files.read(_, _) returned found {
       identical(deployer.record.trial, Trial { rendering, previous: found })
@@ -229,11 +234,7 @@ pub fn Deployer.deploy(edit self, rendering: Rendering) -> Outcome {
 
   installed = @installed(rendering) else return :trouble
   match @record.decide(rendering, installed) {
-    :unchanged => {
-      log.note(@name, "the files are unchanged")
-      @record.accept(rendering.inputs)
-      return @conclude(:in_place)
-    }
+    :unchanged => return @keep_installed(rendering.inputs)
     :already_rejected => {
       log.note(@name, "these files were rejected, and no input has changed since")
       return @conclude(:rejected)
@@ -254,8 +255,17 @@ pub fn Deployer.deploy(edit self, rendering: Rendering) -> Outcome {
     }
   }
 
-  @record.begin(rendering, installed)
+  // Someone may have edited the files while the checker ran.
+  previous = @installed(rendering) else return :trouble
+  if previous == rendering.files { return @keep_installed(rendering.inputs) }
+  @record.begin(rendering, previous)
   @run_trial()
+}
+
+fn Deployer.keep_installed(edit self, inputs: Inputs) -> Outcome {
+  log.note(@name, "the files are unchanged")
+  @record.accept(inputs)
+  @conclude(:in_place)
 }
 
 // Logs only the names of the values, since some may be secrets.
