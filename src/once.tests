@@ -329,6 +329,20 @@ test "a record that can't be saved doesn't stop a rollback" {
   })
 }
 
+test "a state folder that can't be written to stops neither a health check nor a reload" {
+  with_web(() => {
+    word = each("b", "sick")
+    process = start_trial(word)
+    main_host().edit_disk(disk => {
+      disk.denied = ["state/web/record", "state/web/health.log", "state/web/reload.log"]
+    })
+
+    expect process.wait_for_exit(1m) == 1
+    expect installed("web") == if word == "b" { "b" } else { "a" }
+    expect Services.running["web"] == installed("web")
+  })
+}
+
 // Lets the record be saved once, before the install, and then refuses it while the program runs.
 fn lose_record_during_install(word: Str) {
   set_words(word)
