@@ -1,4 +1,5 @@
 // Tests of the once command.
+import io
 import tasks
 import server/scenarios {
   PeerResponse, kill, checkpoint, main_host, power_loss, read_file, set_disk_fault, start_command,
@@ -338,6 +339,31 @@ test "a state folder that can't be written to stops neither a health check nor a
     })
 
     expect process.wait_for_exit(1m) == 1
+    expect installed("web") == if word == "b" { "b" } else { "a" }
+    expect Services.running["web"] == installed("web")
+  })
+}
+
+type Damage = refused | made_a_folder | removed_with_its_folder
+
+test "whatever befalls the state folder after a reload, the service's health alone decides" {
+  with_web(() => {
+    word = each("b", "sick")
+    Services.warm_up = 2s
+    process = start_trial(word)
+    wait(each(0s, 800ms))  // That's before the first probe, or after it.
+    path: Path = "state/web/{each(io.list_names("state/web"))}"
+    match each(Damage.all) {
+      :refused => main_host().edit_disk(disk => disk.denied = [path.display()])
+      :made_a_folder => {
+        io.remove_tree(path)
+        io.make_folders(path)
+      }
+      :removed_with_its_folder => io.remove_tree("state/web")
+    }
+
+    expect process.wait_for_exit(1m) is not none
+    main_host().edit_disk(disk => disk.denied = [])
     expect installed("web") == if word == "b" { "b" } else { "a" }
     expect Services.running["web"] == installed("web")
   })
