@@ -38,6 +38,7 @@ None.
 - An install has failed if the record can't be saved both before and after it. A rollback goes on
   without the record. A check, or a reload of files that are still in place, is made again after a
   restart if its outcome couldn't be saved.
+- A command whose output can't be written to the state folder is run anyway, and its output is lost.
 - A reload command that fails in any way counts as a failed health check.
 - A health command that runs out of time gets SIGTERM, and SIGKILL 100 ms later.
 - A health check that's resumed after a kill starts again, with its whole delay and timeout.

@@ -27,9 +27,10 @@ pub fn ask(
   claim (result is :passed) == has_succeeded()
   claim before run(given, time, _, _, _) { given == words and time == timeout }
 
-  status = run(words, timeout, output, :tree(0s), stop)
+  kept = if_writable(output)
+  status = run(words, timeout, kept, :tree(0s), stop)
   if status is :timed_out { return :undecided("{words[0]} didn't answer in {timeout}") }
-  judge(words[0], status, output)
+  judge(words[0], status, kept)
 }
 
 // Runs a reload command, which may leave a restarted service running.
@@ -37,14 +38,21 @@ pub fn reload(words: Words, timeout: Duration, output: Path) -> Verdict {
   claim (result is :passed) == has_succeeded()
   claim before run(given, time, _, _, _) { given == words and time == timeout }
 
-  judge(words[0], run(words, timeout, output, :tree_until_exit), output)
+  kept = if_writable(output)
+  judge(words[0], run(words, timeout, kept, :tree_until_exit), kept)
+}
+
+// A disk that's full or broken mustn't stop a command or make it fail, so its output is then lost.
+fn if_writable(output: Path) -> Path? {
+  io.open_to_write(output, durable: false).write_at(0, "\n") catch _ { return none }
+  output
 }
 
 // The output goes to a file, since a service that inherited a pipe would keep it open.
 fn run(
   words: Words,
   timeout: Duration,
-  output: Path,
+  output: Path?,
   group: exec.ProcessGroup,
   stop: StopOptions = StopOptions {},
 ) -> exec.ExitStatus {
@@ -52,13 +60,14 @@ fn run(
     identical(command, exec.any_program(words[0], words[1..])) and time == timeout
   }
 
-  options = exec.Start { output: :file(output, :truncate), error: :same_as_output, group }
+  stream: exec.Stdio = if output is some(path) { :file(path, :truncate) } else { :discard }
+  options = exec.Start { output: stream, error: :same_as_output, group }
   command = exec.any_program(words[0], words[1..])
   result = exec.run(command, options, timeout, stop: stop) catch e { e.result }
   result.status
 }
 
-fn judge(program: Str, status: exec.ExitStatus, output: Path) -> Verdict {
+fn judge(program: Str, status: exec.ExitStatus, output: Path?) -> Verdict {
   claim (result is :passed) == (status is :exited(0))
 
   ending: Text = match status {
@@ -74,7 +83,8 @@ fn judge(program: Str, status: exec.ExitStatus, output: Path) -> Verdict {
     :failed(cause) => return :undecided("{program} couldn't be started: {cause}")
   }
 
-  said = excerpt(output) catch e { "(its output can't be read: {e.unquoted()})" }
+  path = output else return :failed("{program} {ending} (its output couldn't be kept)")
+  said = excerpt(path) catch e { "(its output can't be read: {e.unquoted()})" }
   :failed(if said.is_empty() { "{program} {ending}" } else { "{program} {ending}: {said}" })
 }
 

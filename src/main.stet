@@ -24,6 +24,7 @@ claim never uses files except [
   Deployer.save,
   Deployer.check,
   commands.run,
+  commands.if_writable,
   io.make_folders,
   io.make_private_folders,
   io.lock,
