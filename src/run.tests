@@ -1,4 +1,6 @@
 // Tests of the run command. Sources are polled every second, and the quiet spell is two.
+import file_details
+import io
 import server/scenarios {
   HostProcess, PeerResponse, Peers, becomes_true, checkpoint, consistently, set_peer, start_command,
   wait, write_file,
@@ -155,6 +157,17 @@ test "trouble that's no fault of the files is tried again" {
     wait(10s)
     Exec.only_scripts = false
     expect stays_idle(15s) and becomes_true(10s, () => Services.running["web"] == "b")
+  })
+}
+
+test "a state folder that's removed is made again as a private one, since it holds the values" {
+  with_services(["web"], () => {
+    _ = start_on("a")
+    io.remove_tree("state")
+    set_words("b")
+    expect comes_to_run_on("b")
+    folder = file_details.metadata("state/web", follow: true) else panic("it's made again")
+    expect (folder.mode & 0o077) == 0
   })
 }
 
