@@ -53,6 +53,7 @@ None.
   run, which finishes the change first. A command that was running at the kill is run again.
 - A replaced file keeps its mode. One that's a symbolic link isn't replaced, and the install fails.
 - A file that's dropped from the config stays where it is.
+- The state folder holds the values and the files, so it's made private to the renderer's user.
 - It won't start if another run has the state folder, if a record there is damaged, or if a rendered
   file would overwrite an input (even a missing one), the state or another rendered file. That goes
   by the links that there are at startup, apart from those that lead to nothing yet.

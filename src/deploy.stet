@@ -481,9 +481,15 @@ fn Deployer.check(self, candidate: FileSet) -> Verdict {
     }
   }
 
-  claim commands.ask called or files.stage failed _
+  claim commands.ask called or io.make_private_folders failed _ or files.stage failed _
 
-  staged = files.stage("{@workspace}/staged", candidate) catch e { return :undecided(e.unquoted()) }
+  staged = {
+    io.make_private_folders(@workspace)  // It may have been removed since the program started.
+    files.stage("{@workspace}/staged", candidate)
+  } catch e {
+    return :undecided(e.unquoted())
+  }
+
   words = @service.check.map(word => word.replace(`{staged}`, staged))
   commands.ask(words, @service.timeout.length, "{@workspace}/check.log")
 }
