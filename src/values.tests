@@ -24,6 +24,12 @@ test "zero and empty values are false" {
   expect parse(`[true, 0.1, 1e999, "0", [0], {"a": null}]`).item(each(0..6)).is_true()
 }
 
+test "a number's exponent has no bearing on whether it's true" {
+  (digits, is_true) = each(("0", false), ("-0.00", false), ("10", true), ("-0.01", true))
+  exponent = each("e", "E+", "e-") + "9".repeat(each(1, 15, 16, 30))
+  expect parse("[{digits}{exponent}]").item(0).is_true() == is_true
+}
+
 test "values that a template can tell apart have different outlines" {
   list =
     parse(`[null, "null", true, 1, 1.0, "1", [1], "[1]", [], {}, {"a,b": 1}, {"a": 1, "b": 1}]`)
