@@ -76,11 +76,17 @@ pub fn Value.is_true(self) -> Bool {
   match self {
     :missing | :null => false
     :bool(flag) => flag
-    :number(number) => number.compare(json.Number.from_int(0)) != 0
+    :number(number) => not is_zero(number)
     :text(text) => not text.is_empty()
     :list(items) => not items.is_empty()
     :object(members) => not members.is_empty()
   }
+}
+
+// It goes by the digits, since a number with a very long exponent can't be compared.
+fn is_zero(number: json.Number) -> Bool {
+  (digits, _) = number.source.lower_ascii().cut('e')
+  not digits.bytes.any(c => c is '1'..='9')
 }
 
 // All that a template can learn from this value without reading the values inside it.
