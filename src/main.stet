@@ -8,12 +8,15 @@ import io
 import settings
 import sockets
 import tasks
+import ./background
 import ./config { Config }
 import ./deploy { Deployer }
 import ./log
+import ./render
 import ./samples { Samples, Shelf }
 import ./survey { Survey }
 import ./targets
+import ./values
 import ./watch
 import ./commands
 
@@ -37,6 +40,10 @@ claim never uses Deployer.deploy except [watch.Watcher.take_turn, update_once]
 
 // Every sample on the shelf comes from a fetch.
 claim never uses Samples.publish except [samples.get]
+
+// Parsing a source or rendering may take seconds, so it's never on the core that times the checks.
+claim before values.parse(_) inside background.compute { true }
+claim before render.render(_, _, _) inside background.compute { true }
 
 // Fills configuration templates from changing sources, and reloads the services that they're for.
 data Options {
