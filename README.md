@@ -62,8 +62,9 @@ These limits are the same for a command and a URL.
   the previous files have begun to come back by then.
 - The log gives the service's latest answer as the reason, and says if the last probe got none.
 
-The services share one core. So a check can run late if the disk stalls, or while another service is
-rendering a source of tens of megabytes, which takes seconds.
+Sources are parsed and templates are rendered on other threads, so a slow one doesn't delay a check.
+The rest shares one core. So a check can run late if the disk stalls, or if nothing is reading the
+log. Handling a rendering of a million hosts holds that core for about 0.3s at a time.
 
 ## Templates
 
@@ -126,7 +127,8 @@ takes the disk, the clock, the network and other programs at their word.
   One that passes is the check's last, and the trial's files are then kept. Nothing else makes a
   trial succeed. A check only fails after the clock has moved on by its whole timeout, and one more
   probe, which had over half a second, hasn't passed. A rollback doesn't wait for the record to be
-  saved. The delay, the pauses and the two-second limit are only tested.
+  saved. Sources are only parsed, and templates rendered, in the function that hands work to other
+  threads. The delay, the pauses and the two-second limit are only tested.
 
 Everything else is tested too, including the template language. The tests run the whole program on a
 simulated machine, through kills, power cuts, bad disks and commands that hang, and they time health

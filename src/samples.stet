@@ -3,6 +3,7 @@
 // Nothing polls in the background. A service asks for the origins that it read, and whoever finds a
 // sample too old takes a new one for all. So an origin that nobody reads isn't watched.
 import tasks
+import ./background
 import ./reader { Origin, Reading }
 import ./sources { Feed, Fetched }
 
@@ -96,7 +97,10 @@ pub fn get(origin: Origin, feed: Feed, since: MonotonicTime) -> Sample {
   expires = Clock.monotonic() + feed.poll
   sample = match earlier {
     some(same) if same.fetched == fetched => Sample { ..same, began, expires }
-    else => Sample { origin, fetched, reading: sources.interpret(origin, fetched), began, expires }
+    else => {
+      reading = background.compute(() => sources.interpret(origin, fetched))
+      Sample { origin, fetched, reading, began, expires }
+    }
   }
 
   Samples.publish(sample)

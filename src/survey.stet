@@ -1,5 +1,6 @@
 // Keeps a service's rendering up to date with the sources that it reads.
 import tasks
+import ./background
 import ./config { Config, Service }
 import ./reader { Lacking, Origin, Reader }
 import ./render { BadTemplate, Rendering }
@@ -85,37 +86,53 @@ fn Subject.render(self, edit watched: Map<Origin, Sample>, since: MonotonicTime)
   claim are_in_place(watched)
   claim if succeeds { is_made_from(result, watched, @service) }
   claim if succeeds and result is :rendered(_) { are_reachable(watched) }
-  claim if succeeds {
-    every origin, sample in watched {
-      identical((old watched).get(origin), sample) or was_sampled(sample, since)
-    }
-  }
+  claim if succeeds { are_kept_or_fresh(watched, old watched, since) }
 
-  layout = @service.layout()
-  for _, template in layout {
+  for _, template in @service.layout() {
+    invariant are_in_place(watched) and are_kept_or_fresh(watched, old watched, since)
+
     origin = Origin.template(template)
     if not watched.has(origin) { watched[origin] = @sample(origin, since) }
   }
 
   loop {
-    var reader = Reader.new(Map.of_pairs(watched.map((origin, sample) => (origin, sample.reading))))
-    outlook = @rendered(render.render(layout, @source_names, edit reader)) catch e {
-      match e {
-        BadTemplate(bad) => :held("{bad.template}:{bad.mistake.line}: {bad.mistake.message}")
-        Lacking(Lacking { origin }) => match watched.get(origin)?.reading {
-          some(:unreachable(reason)) => :held("{origin} is unreachable: {reason}")
-          some(:value(_)) => panic("an origin that has a value isn't lacking")
-          none => {
-            watched[origin] = @sample(origin, since)
-            continue
-          }
-        }
+    invariant are_in_place(watched) and are_kept_or_fresh(watched, old watched, since)
+
+    match take background.compute(() => @draft(watched)) {
+      :needs(origin) => watched[origin] = @sample(origin, since)
+      :finished(outlook, used) => {
+        watched = used
+        return outlook
       }
     }
-
-    watched.retain((origin, _) => reader.origins.has(origin))
-    return outlook
   }
+}
+
+// A draft stops at the first origin that has no sample yet.
+type Draft = needs(Origin) | finished(Outlook, used: Map<Origin, Sample>)
+
+fn Subject.draft(self, watched: Map<Origin, Sample>) -> Draft {
+  claim if result is :finished(outlook, used) {
+    is_made_from(outlook, used, @service)
+      and (every origin, sample in used { identical(watched.get(origin), sample) })
+      and if outlook is :rendered(_) { are_reachable(used) }
+  }
+
+  var reader = Reader.new(Map.of_pairs(watched.map((origin, sample) => (origin, sample.reading))))
+  outlook = @rendered(render.render(@service.layout(), @source_names, edit reader)) catch e {
+    match e {
+      BadTemplate(bad) => :held("{bad.template}:{bad.mistake.line}: {bad.mistake.message}")
+      Lacking(Lacking { origin }) => match watched.get(origin)?.reading {
+        some(:unreachable(reason)) => :held("{origin} is unreachable: {reason}")
+        some(:value(_)) => panic("an origin that has a value isn't lacking")
+        none => return :needs(origin)
+      }
+    }
+  }
+
+  var used = watched
+  used.retain((origin, _) => reader.origins.has(origin))
+  :finished(outlook, used)
 }
 
 fn Subject.rendered(self, take rendering: Rendering) -> Outlook {
@@ -161,6 +178,16 @@ spec fn was_sampled(sample: Sample, since: MonotonicTime) -> Bool {
 
 spec fn are_fresh(watched: Map<Origin, Sample>, since: MonotonicTime) -> Bool {
   every _, sample in watched { was_sampled(sample, since) }
+}
+
+spec fn are_kept_or_fresh(
+  watched: Map<Origin, Sample>,
+  earlier: Map<Origin, Sample>,
+  since: MonotonicTime,
+) -> Bool {
+  every origin, sample in watched {
+    identical(earlier.get(origin), sample) or was_sampled(sample, since)
+  }
 }
 
 // Any files were rendered from these samples' readings. Every origin that was opened is among them,
