@@ -105,24 +105,25 @@ takes the disk, the clock, the network and other programs at their word.
   missing one counts as empty. Surviving a real restart or a power cut is only tested.
 - **Checked first (4).** A trial only begins with the files that were staged, in an emptied folder,
   for a run of the service's checker that exited with 0. They're only written after the record has
-  been saved, and nothing but a trial installs a file. That the state folder and the services'
-  folders don't overlap is checked at startup, and that check is only tested.
+  been saved, and nothing but a trial installs a file: a check only stages into one folder, and a
+  save only writes the record. That those and the commands' output are in the state folder, and the
+  startup check that no rendered file is, are only tested.
 - **Rollback (5).** The previous files are those that were read after the checker had ended. After a
-  failed reload or health check, they're written back and a reload is asked for, which is owed until
-  one works. If a write fails, the rollback is kept to be resumed. Every record that's saved has the
-  previous files until they're back or the service is healthy. A resumed trial goes on from its
-  recorded step, but if it had installed its files and they're no longer all in place, it rolls
-  back. That the program does resume at startup and after `retry`, and that a trial ends, are only
-  tested.
+  failed reload or health check, they're written back and the service's reload command is asked for,
+  which is owed until one works. If a write fails, the rollback is kept to be resumed. Every record
+  that's saved has the previous files until they're back or the service is healthy. A resumed trial
+  goes on from its recorded step, but if it had installed its files and they're no longer all in
+  place, it rolls back. That the program does resume at startup and after `retry`, and that a trial
+  ends, are only tested.
 - **The changes (5).** The names worked out for the log are exactly those that both renderings read
   and found different, and a rollback has them worked out for its files. Printing them is only
   tested.
-- **Quiet (6).** A change to the inputs starts the spell again, and the same inputs don't. `run`
-  only deploys the rendering whose spell is over, with every input read again since. It then does
-  deploy it, unless an earlier trial is unfinished, and it stays due until that has settled it. A
-  deploy checks any files that are neither installed nor rejected, unless it can't read or stage
-  them, and begins their trial if they pass and still aren't installed. That the watch wakes in time
-  to poll and to deploy is only tested.
+- **Quiet (6).** A change to the inputs starts the spell again, from when it's seen and for as long
+  as the config says. The same inputs don't. `run` only deploys the rendering whose spell is over,
+  with every input read again since. It then does deploy it, unless an earlier trial is unfinished,
+  and it stays due until that has settled it. A deploy checks any files that are neither installed
+  nor rejected, unless it can't read or stage them, and begins their trial if they pass and still
+  aren't installed. That the watch wakes in time to poll and to deploy is only tested.
 - **Health (7 and 8).** A probe passes exactly if its command exits with 0 or its URL answers 2xx.
   One that passes is the check's last, and the trial's files are then kept. Nothing else makes a
   trial succeed. A check only fails after the clock has moved on by its whole timeout, and one more

@@ -36,12 +36,15 @@ pub fn Deployer.open(config: Config, name: Str, service: Service) -> Deployer {
     }
   }
 
+  claim if succeeds { identical(result.service, service) }
+
   workspace: Path = "{config.state_folder}/{name}"
   io.make_private_folders(workspace)
   Deployer { name, service, workspace, record: load(record_path(workspace), service) }
 }
 
 fn record_path(workspace: Path) -> Path { "{workspace}/record" }
+fn staging_path(workspace: Path) -> Path { "{workspace}/staged" }
 
 fn load(path: Path, service: Service) -> Record {
   // Only a missing record counts as an empty one. Any other is read back as it was saved.
@@ -71,6 +74,10 @@ fn Deployer.save(self) {
         and bytes.spells(contents, Saved { folder: @service.folder.display(), record: @record })
     }
   }
+
+  // It writes nothing else.
+  claim before io.save(path, _, _) { identical(path, record_path(@workspace)) }
+  claim never uses files except [io.save]
 
   io.save(
     record_path(@workspace),
@@ -412,6 +419,7 @@ fn Deployer.run_trial(edit self) -> Outcome {
 fn Deployer.reload_previous(edit self) {
   // The reload is owed until one works.
   claim commands.reload called
+  claim before commands.reload(words, _, _) { words == (old self).service.reload }
   claim @record.owes_reload == (old @record.owes_reload and commands.reload never returned :passed)
 
   match @reload() {
@@ -481,11 +489,15 @@ fn Deployer.check(self, candidate: FileSet) -> Verdict {
     }
   }
 
+  // Unchecked files go nowhere but the state folder.
+  claim before files.stage(folder, _) { identical(folder, staging_path(@workspace)) }
+  claim never uses files except [io.make_private_folders, files.stage, commands.ask]
+
   claim commands.ask called or io.make_private_folders failed _ or files.stage failed _
 
   staged = {
     io.make_private_folders(@workspace)  // It may have been removed since the program started.
-    files.stage("{@workspace}/staged", candidate)
+    files.stage(staging_path(@workspace), candidate)
   } catch e {
     return :undecided(e.unquoted())
   }

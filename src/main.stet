@@ -83,6 +83,7 @@ fn update_once(config: Config, take deployer: Deployer) -> Bool {
     any Survey.new(_, _) returned survey { identical(survey.outlook, :rendered(rendering)) }
   }
 
+  claim before Survey.new(_, service) { identical(service, deployer.service) }
   claim if succeeds and result { Deployer.deploy returned :in_place }
 
   _ = tasks.uncanceled(forever, () => deployer.catch_up())

@@ -18,6 +18,11 @@ type Watcher {
 
 // Fails with NoAnswer when the task is canceled, and doesn't end otherwise.
 pub fn watch(config: Config, take deployer: Deployer) -> never {
+  // It watches the deployer's own service, and a quiet spell is as long as the config says.
+  claim before Survey.new(_, service) { identical(service, deployer.service) }
+  claim before Quiet.new(spell) { spell == config.quiet.length }
+  claim never uses Quiet.observe except [Watcher.observe]
+
   var watcher = Watcher {
     deployer,
     quiet: Quiet(config.quiet.length),
@@ -101,6 +106,9 @@ fn Watcher.catch_up(edit self) {
 }
 
 fn Watcher.observe(edit self, outlook: Outlook) {
+  // A spell counts from the moment when the change is seen.
+  claim before Quiet.observe(_, _, start) { last Clock.monotonic returned now and start == now }
+
   match outlook {
     :rendered(rendering) => {
       if @hold.take() is not none { log.note(@deployer.name, "it can be rendered again") }
