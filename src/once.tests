@@ -188,7 +188,11 @@ test "services that read the same endpoint share one call" {
   with_services(["web", "mail"], () => {
     edit_config(`"file": "app.json"`, "\"url\": \"{peer_address("registry")}\"")
     for name in ["web", "mail"] { write_file("{name}.tmpl", `{{ app | length }}`) }
-    set_peer("registry", :slow(2s))
+
+    // The call outlasts the poll. Both are long, since a simulation may hold a task for seconds,
+    // and one that finds the answer older than the poll is right to ask again.
+    edit_config(`"url"`, `"poll": "1m", "timeout": "5m", "url"`)
+    set_peer("registry", :slow(2m))
     since = checkpoint()
     expect simulate(only: [], () => run_command("once")).exit_code == 0
     expect since.outgoing_calls("GET").size == 1
