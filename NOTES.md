@@ -1,7 +1,19 @@
 # Notes
 
 ## Open questions about the spec
-None.
+- **What if a service is renamed or dropped from the config while a kill has left its trial
+  unfinished?** Here the trial is forgotten. Its files stay without a health check, and a renamed
+  service finds them unchanged, so rule 5 doesn't protect it. The renderer could refuse to start
+  instead, as it does if the service's folder has moved, but then dropping a service could fail.
+- **Should a source's keys have a limit on their length?** Here they don't. A value's name has all
+  the keys above it, so one of 20,000 bytes over 20,000 values that a template reads takes 800 MB,
+  from a source of 80 KB. A hostile source could so end the renderer. A limit would refuse it.
+- **May the log show keys?** Here it does, as part of a name, even a key that came from another
+  value. So `users[app.token]` can put the token in the log. Hiding it would make names less exact.
+- **Who may read a new file?** Here the umask decides, which usually lets everyone, even if it
+  replaces a private file that was removed. A service could have a `mode` setting instead.
+- **May rules 1 and 3 give way when the record can't be saved?** Here they do, across a restart: see
+  the rule on saving below. Taking an unknown outcome for a rejection would hold up good files.
 
 ## Rules that must always hold
 1. My service is never reloaded when its rendered files are byte for byte those that are installed.
@@ -42,9 +54,11 @@ None.
 - A reload command that fails in any way counts as a failed health check.
 - A health command that runs out of time gets SIGTERM, and SIGKILL 100 ms later.
 - A health check that's resumed after a kill starts again, with its whole delay and timeout.
+- A rollback goes back to the files as they were when the checker ended, with any edits by hand.
 - A rollback removes files that didn't exist before. Its own reload is tried until it works, unless
   newer files are accepted first, and no health check follows it.
-- The log names values, and doesn't show them. It does quote the end of a failed command's output.
+- The log names values, and doesn't show them. It does have the keys in their names, and the end of
+  a failed command's output.
 - Changes are named against the last accepted rendering. A list or object is named if its length or
   keys changed, and a value that's read for the first time isn't named.
 - SIGINT, SIGTERM and SIGHUP end the program once the changes under way are settled. A second Ctrl-C

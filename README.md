@@ -135,5 +135,5 @@ Everything else is tested too, including the template language. The tests run th
 simulated machine, through kills, power cuts, bad disks and commands that hang, and they time health
 checks with generated delays. They compare it with a model of the rules, on drawn stories that have
 hand edits, outages, restarts and changes during a trial. The scripts in test/ use real processes,
-real http and https endpoints, 100,000 hosts in one file and 100 services at once. The https one
-needs the `openssl` command, and is skipped without it.
+real http and https endpoints, 100,000 hosts in one file, 100 services at once and a rollback beside
+a slow rendering. The https one needs the `openssl` command, and is skipped without it.
