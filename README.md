@@ -122,8 +122,9 @@ takes the disk, the clock, the network and other programs at their word.
   as the config says. The same inputs don't. `run` only deploys the rendering whose spell is over,
   with every input read again since. It then does deploy it, unless an earlier trial is unfinished,
   and it stays due until that has settled it. A deploy checks any files that are neither installed
-  nor rejected, unless it can't read or stage them, and begins their trial if they pass and still
-  aren't installed. That the watch wakes in time to poll and to deploy is only tested.
+  nor rejected, unless it can't read or stage them, and begins their trial if they pass and a second
+  read finds that they still aren't installed. That the watch wakes in time to poll and to deploy is
+  only tested.
 - **Health (7 and 8).** A probe passes exactly if its command exits with 0 or its URL answers 2xx.
   One that passes is the check's last, and the trial's files are then kept. Nothing else makes a
   trial succeed. A check only fails after the clock has moved on by its whole timeout, and one more
