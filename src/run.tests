@@ -196,13 +196,20 @@ test "whatever fails while two services change at once, both end up on the lates
       wait(8s)
     })
 
-    if process.exit_code() is not none { _ = start_command("run") }
+    var is_first_run = process.exit_code() is none
+    if not is_first_run { _ = start_command("run") }
     Peers.word = "s"
     set_words("remote", mail: "n")
-    expect becomes_true(
-      5m,
-      () => Services.running["web"] == "s" and Services.running["mail"] == "n",
-    )
+    expect becomes_true(5m, () => {
+      // After a SIGTERM it settles its trials, so it may end well after the faults have.
+      if is_first_run and process.exit_code() == 143 {
+        is_first_run = false
+        _ = start_command("run")
+      }
+
+      Services.running["web"] == "s" and Services.running["mail"] == "n"
+    })
+
     wait(5s)
     expect installed("web") == "s" and installed("mail") == "n"
     expect not Services.approved.has("web empty")
