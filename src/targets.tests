@@ -1,8 +1,8 @@
-// Tests that no rendered file overwrites a file that has another use, however its path is spelled.
+// Tests that no file with another use is overwritten or deleted, however its path is spelled.
 import file_details
 import io
-import server/scenarios { read_file, run_command, write_file }
-import ./world { Services, World, edit_config, with_services }
+import server/scenarios { kill, read_file, run_command, start_command, wait, write_file }
+import ./world { Services, World, edit_config, installed, set_words, with_services }
 
 with scenarios, Services = World {}
 
@@ -37,6 +37,57 @@ test "it won't start if a file would overwrite a source through a linked folder"
     add_source("etc/web/real/x")
     add_file("web", "link/x")
     expect run_command("once").exit_code == 2 and read_file("etc/web/real/x") == "[]"
+  })
+}
+
+fn expect_refusal(path: Str) {
+  Services.events.clear()
+  result = run_command(each("once", "run"))
+  expect result.exit_code == 2 and result.stderr.contains(path) and Services.events.is_empty()
+}
+
+test "it won't start with a source in a service's part of the state folder" {
+  with_services(["web"], () => {
+    path = each("state/web/staged/app.json", "state/web/check.log")
+    write_file(path, `{"web": "a"}`)
+    edit_config("app.json", path)
+    expect_refusal(path)
+    expect read_file(path) == `{"web": "a"}` and installed("web") == "(none)"
+  })
+}
+
+test "it won't start if a source is a link to a file that it has yet to render" {
+  with_services(["web"], () => {
+    file_details.make_symlink("etc/web/main.conf", "link.json")
+    add_source("link.json")
+    expect_refusal("link.json")
+    expect installed("web") == "(none)"
+  })
+}
+
+test "it won't start if a command's output would go to a hard link to an input" {
+  with_services(["web"], () => {
+    path: Path = each<Path>("app.json", "web.tmpl", "confrender.json")
+    contents = read_file(path.display())
+    io.make_private_folders("state/web")
+    file_details.make_hard_link(path, "state/web/check.log")
+    expect_refusal(path.display())
+    expect read_file(path.display()) == contents
+  })
+}
+
+test "it won't start if an unfinished change would roll back a file that's now a source" {
+  with_services(["web"], () => {
+    add_file("web", "old.json")
+    set_words("sick")
+    _ = start_command("once")
+    wait(500ms)
+    kill()
+    edit_config(`, "old.json": "web.tmpl"`, "")
+    write_file("etc/web/old.json", "[]")
+    add_source("etc/web/old.json")
+    expect_refusal("etc/web/old.json")
+    expect read_file("etc/web/old.json") == "[]"
   })
 }
 
