@@ -1,7 +1,8 @@
 // Tests that no file with another use is overwritten or deleted, however its path is spelled.
 import file_details
 import io
-import server/scenarios { kill, read_file, run_command, start_command, wait, write_file }
+import system
+import server/scenarios { kill, main_host, read_file, run_command, start_command, wait, write_file }
 import ./world { Services, World, edit_config, installed, set_words, with_services }
 
 with scenarios, Services = World {}
@@ -138,5 +139,116 @@ test "it starts exactly if a file and another use are in different places" {
     result = run_command("once")
     expect result.exit_code == if target.real_name == other.real_name { 2 } else { 1 }
     expect result.stderr.contains("would overwrite") == (target.real_name == other.real_name)
+  })
+}
+
+// Where an input may really be. `is_taken` says that the renderer writes there, or may.
+table Place      | folder: Str            | name: Str   | is_taken: Bool {
+  rendered       | "etc/web"              | "main.conf" | true
+  rendered_below | "etc/web/parts"        | "more.conf" | true
+  workspace      | "state"                | "web"       | true
+  record         | "state/web"            | "record"    | true
+  output         | "state/web"            | "check.log" | true
+  staged         | "state/web/staged"     | "x"         | true
+  unused         | "state/web/deep/below" | "x"         | true
+  beside_files   | "etc/web/parts"        | "x"         | false
+  in_state       | "state"                | "x"         | false
+  longer_name    | "state/web2/staged"    | "x"         | false
+  elsewhere      | "data"                 | "main.conf" | false
+}
+
+type Way = direct | roundabout | absolute | link | absolute_link | two_links | linked_folder | up
+
+// Makes the links that this way needs, and returns a path that leads to the place.
+fn Way.path_to(self, place: Place) -> Text {
+  real = "{place.folder}/{place.name}"
+  io.make_folders("in/sub")
+  match self {
+    :direct => real
+    :roundabout => "./in/..//{real}"
+    :absolute => "/here/{real}"
+    :link => link("in/a", "../{real}")
+    :absolute_link => link("in/a", "/here/{real}")
+    :two_links => link("a", link("in/b", "../{real}"))
+    :linked_folder => link("in/a", "../{place.folder}") + "/{place.name}"
+    :up => link("a", "in/sub") + "/../../{real}"
+  }
+}
+
+fn link(at: Str, target: Str) -> Text {
+  file_details.make_symlink(system.any_path(target), system.any_path(at))
+  at
+}
+
+test "an input is never touched, and it starts exactly if the input's place is free" {
+  set_time_limit(120s)
+  (place, way) = (each(Place.all), each(Way.all))
+  (is_template, does_exist) = (each(true, false), each(true, false))
+  with_services(["web"], () => {
+    (real, path) = ("{place.folder}/{place.name}", way.path_to(place))
+    if does_exist { write_file(real, "[]") }
+    if is_template {
+      edit_config(`"services": {`, `"services": {"idle": ` + service_text("idle", "x", path) + ",")
+    } else {
+      add_source(path)
+    }
+
+    result = run_command("once")
+    expect read_file(real) == if does_exist { "[]" } else { none }
+    expect (result.exit_code == 2) == place.is_taken
+    if place.is_taken {
+      expect result.stderr.contains(path) and Services.events.is_empty()
+    }
+
+    if not place.is_taken { expect installed("web") == "a" }
+  })
+}
+
+test "a link on the way to an input is as safe as the input" {
+  with_services(["web"], () => {
+    place = each(Place.all.filter(place => place is not :workspace))
+    io.make_folders(system.any_path(place.folder))
+    add_source(link("a", link("{place.folder}/{place.name}", "/here/app.json")))
+    result = run_command("once")
+    expect (result.exit_code == 2 and result.stderr.contains("the source other")) == place.is_taken
+    expect io.read_text("a") == read_file("app.json")
+  })
+}
+
+test "the state folder and a service's part of it count wherever they really are" {
+  with_services(["web"], () => {
+    write_file("real/part/staged/app.json", `{"web": "a"}`)
+    _ = link("state", "real")
+    _ = link("real/web", "part")
+    path = "{each("real", "state")}/{each("part", "web")}/staged/app.json"
+    edit_config("app.json", path)
+    expect_refusal(path)
+  })
+}
+
+test "on a disk that ignores case, so does the check" {
+  with_services(["web"], () => {
+    main_host().edit_disk(disk => disk.ignores_case = true)
+    path = each("state/web/check.log", "etc/web/main.conf")
+    write_file(path, "[]")
+    add_source(path.upper_ascii())
+    expect_refusal(path.upper_ascii())
+  })
+}
+
+test "it won't start with its config in a service's part of the state folder" {
+  with_services(["web"], () => {
+    path = each(Way.all).path_to(:staged)
+    write_file("state/web/staged/x", read_file("confrender.json") else panic("there's a config"))
+    result = run_command("--config {path} once")
+    expect result.exit_code == 2 and result.stderr.contains(path)
+    expect read_file("state/web/staged/x") == read_file("confrender.json")
+  })
+}
+
+test "links that go round in a circle are harmless" {
+  with_services(["web"], () => {
+    add_source(link("a", link("b", "a")) + each("", "/x"))
+    expect run_command("once").exit_code == 0
   })
 }
