@@ -14,6 +14,10 @@
   replaces a private file that was removed. A service could have a `mode` setting instead.
 - **May rules 1 and 3 give way when the record can't be saved?** Here they do, across a restart: see
   the rule on saving below. Taking an unknown outcome for a rejection would hold up good files.
+- **May the renderer be allowed to read any file?** Here it is, in package.stet, since rule 9 has it
+  look at links that the config doesn't name. So a source or a template in a service's folder or the
+  state folder may be a link that leads out of it, and whoever can write there chooses what's read.
+  Narrower limits would deny that, but would hide some links from the startup check.
 
 ## Rules that must always hold
 1. My service is never reloaded when its rendered files are byte for byte those that are installed.
@@ -28,6 +32,8 @@
    so, and answers each probe within half a second.
 8. If no probe passes, my previous files come back, and that begins no later than two seconds after
    the timeout ends.
+9. The renderer never overwrites or deletes a source, a template or its config, going by the links
+   that there are at startup.
 
 ## Other rules
 - A service's files are checked, installed and restored as a set. Services don't wait for each
@@ -69,6 +75,11 @@
 - A file that's dropped from the config stays where it is.
 - The state folder holds the values and the files, so it's made private to the renderer's user.
 - It won't start if another run has the state folder, if a record there is damaged, or if a rendered
-  file would overwrite an input (even a missing one), the state or another rendered file. That goes
-  by the links that there are at startup, apart from those that lead to nothing yet.
+  file would overwrite an input (even a missing one), the state or another rendered file. The files
+  of an unfinished change count as rendered files, even if the config has dropped them.
+- A link on the way to an input counts as that input, and so does a hard link to it that's directly
+  in a service's part of the state folder.
+- It won't start if the disk fails while it's following a path. One that it has no right to look at,
+  or whose links go round in a circle, is no obstacle.
+- The config can't be anywhere in the state folder.
 - Tags and brackets can be nested 199 deep, and a source's JSON 100 deep.

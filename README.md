@@ -48,6 +48,13 @@ Paths and commands are relative to the working folder. Times are written as in `
 A command is a list of a program and its arguments, and is run without a shell. For an https URL
 whose certificate comes from your own authority, put that authority's file in `SSL_CERT_FILE`.
 
+## The state folder
+
+Each service has its own part of it, such as state/web, whose contents are replaced without warning.
+So `run` and `once` won't start if a source, a template or the config is in there, or is a file that
+they'd render. That's so however its path is spelled, and whether or not it exists yet. Sources and
+templates can be elsewhere in the state folder.
+
 ## Health checks
 
 These limits are the same for a command and a URL.

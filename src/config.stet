@@ -13,6 +13,9 @@ pub data Config is Json {
   services: Map<ServiceName, Service>,
 }
 
+// A service's own part of the state folder.
+pub fn Config.workspace(self, service: Str) -> Path { "{@state_folder}/{service}" }
+
 pub data Source is Json {
   file: Path? = none,
   url: Setting? = none,

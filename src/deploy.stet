@@ -38,7 +38,7 @@ pub fn Deployer.open(config: Config, name: Str, service: Service) -> Deployer {
 
   claim if succeeds { identical(result.service, service) }
 
-  workspace: Path = "{config.state_folder}/{name}"
+  workspace = config.workspace(name)
   io.make_private_folders(workspace)
   Deployer { name, service, workspace, record: load(record_path(workspace), service) }
 }
@@ -101,6 +101,12 @@ fn Deployer.conclude(self, outcome: Outcome) -> Outcome {
 }
 
 pub fn Deployer.has_trial(self) -> Bool { @record.trial is not none }
+
+// The files that an unfinished trial may still write or remove, though the config has dropped them.
+pub fn Deployer.dropped_files(self) -> List<Text> {
+  trial = @record.trial else return []
+  trial.rendering.files.keys().filter(name => not @service.files.has(name))
+}
 
 // Goes on with whatever a kill or a fault interrupted. Returns false if some of it is still left.
 pub fn Deployer.catch_up(edit self) -> Bool {

@@ -58,6 +58,8 @@ type Command =
 
 Options is cli.Cli { config as "-c --config FILE", command as "COMMAND" }
 
+fn Options.config_file(self) -> Path { @config?.path() else "confrender.json" }
+
 fn preview(config: Config, name: Str) -> u8 {
   service = config.services.get(name) else return io.report(2, "there's no service named {name}")
   match Survey(config, service).outlook {
@@ -100,6 +102,7 @@ fn update_once(config: Config, take deployer: Deployer) -> Bool {
 // Gives each service a task, and returns 0 if `work` returns true in all of them.
 fn for_each_service(
   config: Config,
+  config_file: Path,
   work: concurrent fn(take Deployer) -> Bool fails NoAnswer,
 ) -> u8 {
   io.make_private_folders(config.state_folder)
@@ -107,8 +110,12 @@ fn for_each_service(
     fail error.other("another confrender is using {config.state_folder}")
   }
 
-  targets.prepare(config)
+  var uses = targets.prepare(config, config_file)
   deployers = config.services.map((name, service) => Deployer.open(config, name, service))
+  for deployer in deployers {
+    writer = "an unfinished change of the service {deployer.name}"
+    uses.add_files(writer, deployer.service.folder, deployer.dropped_files())
+  }
 
   // There's no limit on the wait after a signal, because each command has its own.
   (results, received) = sockets.until_signal([:int, :term, :hup], forever, () => {
@@ -119,19 +126,17 @@ fn for_each_service(
   if results.has(false) { 1 } else { 0 }
 }
 
-fn perform(command: Command, config: Config) -> u8 {
-  match command {
-    :run => for_each_service(config, deployer => watch.watch(config, deployer))
-    :once => for_each_service(config, deployer => update_once(config, deployer))
+fn perform(options: Options, config: Config) -> u8 {
+  file = options.config_file()
+  match options.command {
+    :run => for_each_service(config, file, deployer => watch.watch(config, deployer))
+    :once => for_each_service(config, file, deployer => update_once(config, deployer))
     :preview(name) => preview(config, name)
   }
 }
 
 fn load_config() -> Config {
-  settings.load(() => {
-    file = cli.given<Options>().config?.path() else "confrender.json"
-    settings.read_json<Config>(file)
-  })
+  settings.load(() => settings.read_json<Config>(cli.given<Options>().config_file()))
 }
 
 fn main() -> u8 {
@@ -140,6 +145,6 @@ fn main() -> u8 {
 
   // A source that's down is logged once, by the services that it holds up.
   with Http = client.new_pool(quiet: true), Samples = Shelf.new() {
-    perform(options.command, config) catch e { io.report(2, "{e}") }
+    perform(options, config) catch e { io.report(2, "{e}") }
   }
 }

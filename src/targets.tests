@@ -186,7 +186,7 @@ test "an input is never touched, and it starts exactly if the input's place is f
   (is_template, does_exist) = (each(true, false), each(true, false))
   with_services(["web"], () => {
     (real, path) = ("{place.folder}/{place.name}", way.path_to(place))
-    if does_exist { write_file(real, "[]") }
+    if does_exist { write_file(real, `{{`) }  // As a template it's broken, so idle runs nothing.
     if is_template {
       edit_config(`"services": {`, `"services": {"idle": ` + service_text("idle", "x", path) + ",")
     } else {
@@ -194,7 +194,7 @@ test "an input is never touched, and it starts exactly if the input's place is f
     }
 
     result = run_command("once")
-    expect read_file(real) == if does_exist { "[]" } else { none }
+    expect read_file(real) == if does_exist { `{{` } else { none }
     expect (result.exit_code == 2) == place.is_taken
     if place.is_taken {
       expect result.stderr.contains(path) and Services.events.is_empty()

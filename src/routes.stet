@@ -1,0 +1,73 @@
+// Works out where a path leads, by the links that there are now, even if nothing is there yet.
+import file_details
+import io
+import system
+
+// The links that a path goes through, and where it ends. Each is an absolute path with no link
+// above it and no slash at its end, so the root is "".
+pub data Route { links: List<Text> = [], end: Text }
+
+// Linux follows no more, so a longer route leads nowhere.
+const max_links = 40
+
+pub fn follow(path: Path) -> Route {
+  // It may look at any name on the machine, so it reads no file's contents.
+  claim never uses files except [io.real_path, file_details.link_target]
+
+  spelling = path.display()
+  start = if spelling.starts_with("/") { "" } else { io.real_path(".").trim_suffix("/") }
+  var route = Route { end: start }, ahead = names_backward(spelling)
+  while route.links.size <= max_links and ahead.pop() is some(name) {
+    if name == ".." {
+      route.end = route.end.cut_last('/').0
+      continue
+    }
+
+    // The folders above the working one may be closed to this user.
+    place = "{route.end}/{name}"
+    match look_at(if start.is_empty() { place } else { place.trim_prefix("{start}/") }) {
+      :link(target) => {
+        route.links.push(place)
+        ahead.append(names_backward(target))
+        if target.starts_with("/") { route.end = "" }
+      }
+      :real(real) => route.end = real
+      :nothing => route.end = place
+    }
+  }
+
+  route
+}
+
+// Whether one place on a route is the other, or is below it.
+pub fn is_within(place: Str, folder: Str) -> Bool { "{place}/".starts_with("{folder}/") }
+
+fn names_backward(path: Str) -> List<Text> {
+  var names = List<Text>()
+  for name in path.split('/') {
+    if name is not "" | "." { names.push(name) }
+  }
+
+  names.reversed()
+}
+
+// `real` has the disk's own spelling, since some disks ignore case.
+type Sight = link(target: Text) | real(Text) | nothing
+
+fn look_at(place: Str) -> Sight {
+  path = system.any_path(place)
+  {
+    target = file_details.link_target(path) catch io.Error { reason: :invalid, .. } {
+      return :real(io.real_path(path))
+    }
+
+    Sight.link(system.decode_file_name(target))
+  } catch e {
+    if is_dead_end(e) { :nothing } else { fail e }
+  }
+}
+
+// Nothing can be read or written by this path. A disk's failure leaves that unknown.
+pub fn is_dead_end(error: io.Error) -> Bool {
+  error.reason is :missing | :not_folder | :denied | :invalid
+}
