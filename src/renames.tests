@@ -1,5 +1,10 @@
 // Tests that no edit to the config abandons a change that's unfinished.
-import server/scenarios { kill, run_command, start_command, wait }
+import file_details
+import io
+import system
+import server/scenarios {
+  kill, read_file, remove_file, run_command, start_command, wait, write_file,
+}
 import ./world { Services, World, edit_config, installed, set_words, with_services }
 
 with scenarios, Services = World {}
@@ -62,5 +67,103 @@ test "a service can't be renamed while a rollback's reload is owed" {
     expect run_command("once").exit_code == 0 and Services.running["web"] == "a"
     rename("web", "site")
     expect run_command("once").exit_code == 0
+  })
+}
+
+// What web is doing at this time, if its word is "sick", and its check and reloads take a second.
+table Stage | time: Duration | is_unfinished: Bool {
+  checking  | 500ms          | false
+  reloading | 1500ms         | true
+  probing   | 4s             | true
+  owing     | 6500ms         | true
+  settled   | 10s            | false
+}
+
+type Edit = rename | drop | swap_names | move | change_timeout | rename_other
+
+fn Edit.make(self) {
+  match self {
+    :rename => rename("web", "site")
+    :drop => {
+      config = read_file("confrender.json") else panic("there's a config")
+      (start, some(services)) = config.cut_text(`"web": {`) else panic("web comes first")
+      rest = services.cut_text(`"mail": {`).1 else panic("mail comes next")
+      write_file("confrender.json", start + `"mail": {` + rest)
+    }
+    :swap_names => for (from, to) in [("web", "x"), ("mail", "web"), ("x", "mail")] {
+      rename(from, to)
+    }
+    :move => edit_config(`"folder": "etc/web"`, `"folder": "etc/new"`)
+    :change_timeout => edit_config(`"3s"`, `"4s"`)
+    :rename_other => rename("mail", "post")
+  }
+}
+
+test "wherever a kill comes, an edited config is either refused or sees the change through" {
+  (stage, change) = (each(Stage.all), each(Edit.all))
+  with_both(() => {
+    for command in ["check web", "reload web"] { Services.delays[command] = 1s }
+    kill_after(stage.time, "sick")
+    config = read_file("confrender.json") else panic("there's a config")
+    change.make()
+    remove_file("app.json")  // So no new change can put web right by chance.
+    Services.events.clear()
+    is_refused = run_command("once").exit_code == 2
+    expect is_refused == match change {
+      :rename | :drop | :swap_names => stage.is_unfinished
+      :move => stage is :reloading | :probing
+      :change_timeout | :rename_other => false
+    }
+
+    if is_refused {
+      expect Services.events.is_empty()
+      write_file("confrender.json", config)
+      expect run_command("once").exit_code == 1
+    }
+
+    expect installed("web") == "a" and Services.running["web"] == "a"
+  })
+}
+
+test "a former service's record that can't be read is refused, until its folder is deleted" {
+  with_both(() => {
+    Edit.drop.make()
+    remove_file("state/web/record")
+    write_file(each("state/web/record", "state/web/record/x"), each("", "junk"))
+    expect_refusal("once")
+    expect run_command("preview mail").stdout == "n"
+    io.remove_tree("state/web")
+    expect run_command("once").exit_code == 0 and installed("mail") == "n"
+  })
+}
+
+test "anything else in the state folder is ignored" {
+  with_both(() => {
+    kill_after(2s, "sick")
+    io.make_folders("state/empty")
+    io.make_folders("state/web.bak")
+    io.copy_file("state/web/record", "state/web.bak/record")
+    for path in ["state/file", "state/record", "state/notes/x", "out/record"] {
+      write_file(path, "junk")
+    }
+
+    for name, target in ["web", "../out", "nowhere", "link3", "file"] {
+      file_details.make_symlink(system.any_path(target), "state/link{name}")
+    }
+
+    write_file("state/data/record", `{"web": "a", "mail": "m"}`)
+    edit_config("app.json", "state/data/record")
+    expect run_command("once").exit_code == 0 and Services.running["web"] == "a"
+  })
+}
+
+test "a service's part of the state folder counts even if it's a link" {
+  with_both(() => {
+    io.make_folders("state/all")
+    io.rename("state/web", "state/all/web")
+    file_details.make_symlink("all/web", "state/web")
+    kill_after(2s, "sick")
+    rename("web", "site")
+    expect_refusal("once")
   })
 }
