@@ -1,10 +1,9 @@
 # Notes
 
 ## Open questions about the spec
-- **What if a service is renamed or dropped from the config while a kill has left its trial
-  unfinished?** Here the trial is forgotten. Its files stay without a health check, and a renamed
-  service finds them unchanged, so rule 5 doesn't protect it. The renderer could refuse to start
-  instead, as it does if the service's folder has moved, but then dropping a service could fail.
+- **What if `state_folder` itself is changed while a change is unfinished?** Nothing leads from the
+  new folder to the old one, so rule 10 can't hold then, and README.md warns of it. A marker in each
+  service's folder would show it, but the renderer puts only rendered files there.
 - **Should a source's keys have a limit on their length?** Here they don't. A value's name has all
   the keys above it, so one of 20,000 bytes over 20,000 values that a template reads takes 800 MB,
   from a source of 80 KB. A hostile source could so end the renderer. A limit would refuse it.
@@ -34,6 +33,7 @@
    the timeout ends.
 9. The renderer never overwrites or deletes a source, a template or its config, going by the links
    that there are at startup.
+10. No edit to my config silently abandons a change that's unfinished.
 
 ## Other rules
 - A service's files are checked, installed and restored as a set. Services don't wait for each
@@ -77,6 +77,10 @@
 - It won't start if another run has the state folder, if a record there is damaged, or if a rendered
   file would overwrite an input (even a missing one), the state or another rendered file. The files
   of an unfinished change count as rendered files, even if the config has dropped them.
+- A service is known by its name. Its folder can't be changed during a trial. It can while a reload
+  is owed, which is then made with the new settings, unless another service has the old folder.
+- A former service is any folder in the state folder that has a service's kind of name, and has a
+  `record` that isn't an input. One that can't be read counts as damaged.
 - A link on the way to an input counts as that input, and so does a hard link to it that's directly
   in a service's part of the state folder.
 - It won't start if the disk fails while it's following a path. One that it has no right to look at,

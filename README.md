@@ -55,6 +55,11 @@ So `run` and `once` won't start if a source, a template or the config is in ther
 they'd render. That's so however its path is spelled, and whether or not it exists yet. Sources and
 templates can be elsewhere in the state folder.
 
+Nor will they start if a service that isn't in the config has an unfinished change, an owed reload or
+a damaged record there. Put it back in the config until it's settled, or delete its part, which
+leaves its files as they are. A settled service can be renamed or dropped, and a renamed one counts
+as new. If you change `state_folder`, move the folder too, or an unfinished change is forgotten.
+
 ## Health checks
 
 These limits are the same for a command and a URL.

@@ -23,16 +23,17 @@ pub type Deployer {
   record: Record,
 }
 
-data Saved { folder: Text, record: Record }
+pub data Saved { folder: Text, record: Record }
 
-Saved is Bytes { is_saved = true }
+pub Saved is Bytes { is_saved = true }
 
 // The caller has to hold the state folder's lock.
 pub fn Deployer.open(config: Config, name: Str, service: Service) -> Deployer {
   // It starts from the record that's in the place where it saves.
   claim if succeeds {
-    any load(path, _) returned record {
-      identical(path, record_path(result.workspace)) and identical(record, result.record)
+    any load(workspace) returned found {
+      identical(workspace, result.workspace)
+        and identical(found?.record else Record.new(), result.record)
     }
   }
 
@@ -40,29 +41,36 @@ pub fn Deployer.open(config: Config, name: Str, service: Service) -> Deployer {
 
   workspace = config.workspace(name)
   io.make_private_folders(workspace)
-  Deployer { name, service, workspace, record: load(record_path(workspace), service) }
-}
-
-fn record_path(workspace: Path) -> Path { "{workspace}/record" }
-fn staging_path(workspace: Path) -> Path { "{workspace}/staged" }
-
-fn load(path: Path, service: Service) -> Record {
-  // Only a missing record counts as an empty one. Any other is read back as it was saved.
-  claim if succeeds {
-    io.read failed io.Error { reason: :missing, .. } or any io.read(from, _) returned contents {
-      identical(from, path)
-        and bytes.try_decode<Saved>(contents) is some(saved)
-        and identical(saved.record, result)
+  saved = load(workspace) else return Deployer { name, service, workspace, record: Record.new() }
+  if saved.folder != service.folder.display() {
+    // A reload can be made after a move, unless it's another service that now has this name.
+    is_renamed = config.services.any((_, other) => other.folder.display() == saved.folder)
+    if saved.record.trial is not none or (saved.record.owes_reload and is_renamed) {
+      fail error.other("a change in {saved.folder} has to be finished before its service is moved")
     }
   }
 
-  contents = io.read(path) catch io.Error { reason: :missing, .. } { return Record.new() }
-  saved = bytes.try_decode<Saved>(contents) else fail error.other("{path} is damaged")
-  if saved.record.trial is not none and saved.folder != service.folder.display() {
-    fail error.other("a change in {saved.folder} has to be finished before its service is moved")
+  Deployer { name, service, workspace, record: saved.record }
+}
+
+pub fn record_path(workspace: Path) -> Path { "{workspace}/record" }
+fn staging_path(workspace: Path) -> Path { "{workspace}/staged" }
+
+pub fn load(workspace: Path) -> Saved? {
+  // Only a missing record counts as none. Any other is read back as it was saved.
+  claim before io.read(path, _) { identical(path, record_path(workspace)) }
+  claim if succeeds {
+    if result is some(saved) {
+      any io.read(_, _) returned contents { identical(bytes.try_decode<Saved>(contents), saved) }
+    } else {
+      io.read failed io.Error { reason: :missing, .. }
+    }
   }
 
-  saved.record
+  path = record_path(workspace)
+  contents = io.read(path) catch io.Error { reason: :missing, .. } { return none }
+  saved = bytes.try_decode<Saved>(contents) else fail error.other("{path} is damaged")
+  saved
 }
 
 fn Deployer.save(self) {

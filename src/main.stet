@@ -11,6 +11,7 @@ import tasks
 import ./background
 import ./config { Config }
 import ./deploy { Deployer }
+import ./former
 import ./log
 import ./render
 import ./samples { Samples, Shelf }
@@ -37,6 +38,9 @@ claim never uses files except [
 claim never uses Deployer.run_trial except [Deployer.deploy, Deployer.catch_up]
 claim never uses programs except [Deployer.deploy, Deployer.catch_up]
 claim never uses Deployer.deploy except [watch.Watcher.take_turn, update_once]
+
+// No service is taken up until the startup checks have passed.
+claim before Deployer.open(_, _, _) { targets.prepare returned _ and former.check returned _ }
 
 // Every sample on the shelf comes from a fetch.
 claim never uses Samples.publish except [samples.get]
@@ -111,6 +115,7 @@ fn for_each_service(
   }
 
   var uses = targets.prepare(config, config_file)
+  former.check(config, uses)
   deployers = config.services.map((name, service) => Deployer.open(config, name, service))
   for deployer in deployers {
     writer = "an unfinished change of the service {deployer.name}"

@@ -131,7 +131,7 @@ test "a former service's record that can't be read is refused, until its folder 
     remove_file("state/web/record")
     write_file(each("state/web/record", "state/web/record/x"), each("", "junk"))
     expect_refusal("once")
-    expect run_command("preview mail").stdout == "n"
+    expect run_command("preview mail").stdout == "==> main.conf <==\nn==> parts/more.conf <==\nn"
     io.remove_tree("state/web")
     expect run_command("once").exit_code == 0 and installed("mail") == "n"
   })

@@ -65,6 +65,8 @@ fn Uses.input_in(self, workspace: Path) -> Text? {
   entries.filter_map(entry => @identities.get((entry.stat.device, entry.stat.inode))).first()
 }
 
+pub fn Uses.has(self, path: Path) -> Bool { @owners.has(routes.follow(path).end) }
+
 // Notes that `writer` may replace or remove these files, and fails if one has another use.
 pub fn Uses.add_files(edit self, writer: Str, folder: Path, files: [Text]) {
   for file in files {
