@@ -137,6 +137,21 @@ test "neither time, an outage nor an unread value gives rejected files another t
   })
 }
 
+test "a service that reads too much keeps its files, and recovers when its source is mended" {
+  with_services(["web", "mail"], () => {
+    write_file("web.tmpl", `{% if app.big | default(0) | json %}{{ app.web }}{% endif %}`)
+    process = start_on("a")
+    big = "\{\"{"k".repeat(40_000)}\": [{List.filled(20_000, "1").join(",")}]\}"
+    write_file("app.json", "\{\"web\": \"b\", \"mail\": \"n\", \"big\": {big}\}")
+    wait(10s)
+    expect Services.events == ["check mail n", "reload mail n"] and installed("web") == "a"
+    expect process.stderr().count("256 MiB") == 1
+
+    set_words("b")
+    expect comes_to_run_on("b")
+  })
+}
+
 test "a change that comes during a trial waits for it" {
   with_services(["web"], () => {
     _ = start_on("a")

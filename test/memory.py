@@ -1,0 +1,49 @@
+#!/usr/bin/env python3
+# Measures the memory that the built program, $PROGRAM, takes for a source with a long key.
+import json
+import os
+import subprocess
+from pathlib import Path
+
+MB = 10**6
+LOOP = "{% for key, numbers in app %}{% for n in numbers %}BODY{% endfor %}{% endfor %}"
+
+
+def run(command, source, template):
+    """Returns the exit code, the log and the most bytes that were in use."""
+    Path("app.json").write_text(json.dumps(source))
+    Path("web.tmpl").write_text(template)
+    with open("log", "w") as log:
+        child = subprocess.Popen([os.environ["PROGRAM"], *command.split()], stderr=log)
+    _, status, usage = os.wait4(child.pid, 0)
+    unit = 1 if os.uname().sysname == "Darwin" else 1024
+    return os.waitstatus_to_exitcode(status), Path("log").read_text(), usage.ru_maxrss * unit
+
+
+def expect_error(command, source, template):
+    code, log, peak = run(command, source, template)
+    assert peak < 1000 * MB, f"{template} took {peak // MB} MB"
+    assert code == 1 and "256 MiB" in log and log.count("\n") == 1 and len(log) < 120, log[:200]
+
+
+def expect_output(source, template, output):
+    code, log, peak = run("once", source, template)
+    assert peak < 100 * MB, f"{template} took {peak // MB} MB"
+    assert code == 0 and Path("etc/conf").read_text() == output, log[:200]
+
+
+Path("confrender.json").write_text(json.dumps({
+    "state_folder": "state",
+    "sources": {"app": {"file": "app.json"}},
+    "services": {"web": {
+        "folder": "etc",
+        "files": {"conf": "web.tmpl"},
+        "check": ["true"],
+        "reload": ["true"],
+        "health": {"command": ["true"], "delay": "1ms"},
+    }},
+}))
+
+source = {"k" * 40_000: [1] * 20_000}
+expect_error("once", source, LOOP.replace("BODY", "{{ n }}"))
+expect_output(source, LOOP.replace("BODY", "x"), "x" * 20_000)
