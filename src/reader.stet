@@ -54,11 +54,16 @@ pub fn Found.item(self, index: Int) -> Found {
 // read in its turn.
 pub type Seen = single(Value) | list(size: Size) | object(size: Size)
 
+// What a name counts for. A template isn't one of the values that it reads.
+fn counted_size(name: Str) -> Size { if name.starts_with("template ") { 0 } else { name.size } }
+
 pub type Reader {
   pub readonly readings: Map<Origin, Reading>,
   pub readonly origins: Set<Origin> = Set(),
   pub readonly inputs: Inputs = Inputs {},
 }
+  // However the values were read, their names come to 256 MiB at most.
+  claim @inputs.outlines.keys().sum(name => counted_size(name)) <= 256 * 1024 * 1024
   // A method that's added later has to note what it gives out too.
   claim every pub method except [open] { Reader.remember called }
 

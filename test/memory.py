@@ -44,6 +44,24 @@ Path("confrender.json").write_text(json.dumps({
     }},
 }))
 
-source = {"k" * 40_000: [1] * 20_000}
-expect_error("once", source, LOOP.replace("BODY", "{{ n }}"))
-expect_output(source, LOOP.replace("BODY", "x"), "x" * 20_000)
+# Every way of reading the values under a long key.
+READERS = [
+    LOOP.replace("BODY", "{{ n }}"),
+    LOOP.replace("BODY", "{% if n %}{% endif %}"),
+    LOOP.replace("BODY", "{{ n.missing | default(0) }}"),
+    "{{ app | json }}",
+]
+JOIN = '{% for numbers in app %}{{ numbers | join(",") }}{% endfor %}'
+
+for scale in [1, 10]:
+    key, count = "k" * 40_000 * scale, 20_000 * scale
+    numbers, members = [1] * count, {f"m{index}": 1 for index in range(count)}
+    for template in READERS + [JOIN]:
+        expect_error("once", {key: numbers}, template)
+    for template in READERS:
+        expect_error("preview web", {key: members}, template)
+    for inside in [numbers, members]:
+        expect_output({key: inside}, LOOP.replace("BODY", "x"), "x" * count)
+
+# A long key alone is no error.
+expect_output({"k" * 1_000_000: [1, 2, 3]}, LOOP.replace("BODY", "{{ n }}"), "123")
