@@ -4,9 +4,9 @@
 - **What if `state_folder` itself is changed while a change is unfinished?** Nothing leads from the
   new folder to the old one, so rule 10 can't hold then, and README.md warns of it. A marker in each
   service's folder would show it, but the renderer puts only rendered files there.
-- **Should a source's keys have a limit on their length?** Here they don't. A value's name has all
-  the keys above it, so one of 20,000 bytes over 20,000 values that a template reads takes 800 MB,
-  from a source of 80 KB. A hostile source could so end the renderer. A limit would refuse it.
+- **Should a rendered file's size have a limit?** Here it doesn't. Rule 11 holds for the names, but a
+  template that prints a long key or text for each item of a long list gets as large a file as it
+  asks for. If it doesn't also read items under that key, it could still end the renderer.
 - **May the log show keys?** Here it does, as part of a name, even a key that came from another
   value. So `users[app.token]` can put the token in the log. Hiding it would make names less exact.
 - **Who may read a new file?** Here the umask decides, which usually lets everyone, even if it
@@ -34,6 +34,7 @@
 9. The renderer never overwrites or deletes a source, a template or its config, going by the links
    that there are at startup.
 10. No edit to my config silently abandons a change that's unfinished.
+11. Long keys in one source can't end the renderer for my other services.
 
 ## Other rules
 - A service's files are checked, installed and restored as a set. Services don't wait for each
@@ -86,4 +87,6 @@
 - It won't start if the disk fails while it's following a path. One that it has no right to look at,
   or whose links go round in a circle, is no obstacle.
 - The config can't be anywhere in the state folder.
+- A name's size is its bytes as the log spells it. A missing value's name counts toward the 256 MiB,
+  and a template's own doesn't. The limit is for each rendering, of all of a service's files.
 - Tags and brackets can be nested 199 deep, and a source's JSON 100 deep.

@@ -92,6 +92,10 @@ log. Handling a rendering of a million hosts holds that core for about 0.3s at a
 A `{% tag %}` or a comment that's alone on its line takes the line with it. Printing or looping over
 a value that's missing or null is an error, and the service keeps the files that it has.
 
+So is reading values whose names, each counted once, come to more than 256 MiB. A name has all the
+keys above its value, as in `pool.hosts[0].port`. A loop doesn't read an item that its body doesn't
+use. A service that's just under that limit takes about 1 GB to deploy. A file's size has no limit.
+
 ## What's proved
 
 The numbers are those of the rules in NOTES.md. Each proof is about one run of the program, and

@@ -54,16 +54,26 @@ pub fn Found.item(self, index: Int) -> Found {
 // read in its turn.
 pub type Seen = single(Value) | list(size: Size) | object(size: Size)
 
+// Each name has all the keys above its value, so a small source can have very many bytes of them.
+pub const max_name_mib = 256
+
+// The names of the values that were read would come to more than that.
+pub data TooMuchRead {}
+
 // What a name counts for. A template isn't one of the values that it reads.
-fn counted_size(name: Str) -> Size { if name.starts_with("template ") { 0 } else { name.size } }
+fn counted_size(name: Str) -> Size {
+  if name.starts_with("template ") { 0 } else { name.size }
+}
 
 pub type Reader {
   pub readonly readings: Map<Origin, Reading>,
   pub readonly origins: Set<Origin> = Set(),
   pub readonly inputs: Inputs = Inputs {},
+  name_bytes: Size = 0,
 }
+  claim @name_bytes == @inputs.outlines.keys().sum(name => counted_size(name))
   // However the values were read, their names come to 256 MiB at most.
-  claim @inputs.outlines.keys().sum(name => counted_size(name)) <= 256 * 1024 * 1024
+  claim @name_bytes <= 256 * 1024 * 1024
   // A method that's added later has to note what it gives out too.
   claim every pub method except [open] { Reader.remember called }
 
@@ -102,7 +112,7 @@ pub fn Reader.open(edit self, origin: Origin) -> Found {
 }
 
 pub fn Reader.read(edit self, found: Found) -> Seen {
-  claim result is not :single(:list(_) | :object(_))
+  claim if succeeds { result is not :single(:list(_) | :object(_)) }
 
   @remember(found)
   match found.value {
@@ -132,14 +142,23 @@ fn Reader.remember(edit self, found: Found) {
   // The value's outline is noted, unless it already was, and nothing else is.
   claim every name: Text {
     @inputs.outlines.get(name)
-      == if found.name == name and not (old @inputs).outlines.has(name) {
+      == if succeeds and found.name == name and not (old @inputs).outlines.has(name) {
         found.value.outline()
       } else {
         (old @inputs).outlines.get(name)
       }
   }
 
+  // It's only refused if its name is a new one, and there's no room for that.
+  claim fails
+    == (found.name is some(name)
+      and not (old @inputs).outlines.has(name)
+      and old @name_bytes + counted_size(name) > 256 * 1024 * 1024)
+
   if found.name is some(name) and not @inputs.outlines.has(name) {
+    total = @name_bytes + counted_size(name)
+    if total > (max_name_mib << 20) { fail TooMuchRead {} }
+    @name_bytes = total
     @inputs.outlines[name] = found.value.outline()
   }
 }
@@ -147,7 +166,7 @@ fn Reader.remember(edit self, found: Found) {
 // Nothing calls this. It proves that the outline that's noted has all that the reader gives out, so
 // a new way of reading belongs here too.
 pub fn can_tell_apart(edit reader: Reader, first: Found, second: Found) -> Bool {
-  claim result == (first.value.outline() != second.value.outline())
+  claim if succeeds { result == (first.value.outline() != second.value.outline()) }
 
   proof values.outline_tells_all(first.value, second.value)
   reader.read(first) != reader.read(second)

@@ -1,7 +1,7 @@
 // Fills in a service's templates.
 import ./evaluate { Misuse, Scope }
 import ./inputs { Inputs }
-import ./reader { Found, Lacking, Origin, Reader }
+import ./reader { Found, Lacking, Origin, Reader, TooMuchRead, max_name_mib }
 import ./templates { Mistake, Node, Placed, Repetition }
 import ./values { Value }
 
@@ -24,7 +24,8 @@ pub fn render(layout: Map<Text, Text>, sources: Set<Text>, edit reader: Reader) 
   var files = FileSet(), scope = Scope { sources }
   for name, template in layout {
     found = reader.open(:template(template))
-    :single(:text(source)) = reader.read(found) else panic("a template is read as a text")
+    seen = reader.read(found) catch TooMuchRead(_) { panic("a template's name isn't counted") }
+    :single(:text(source)) = seen else panic("a template is read as a text")
     var output = ""
     write(templates.parse(source), edit scope, edit reader, edit output) catch Mistake(mistake) {
       fail BadTemplate { template, mistake }
@@ -80,14 +81,18 @@ fn repeat(repetition: Repetition, edit scope: Scope, edit reader: Reader, edit o
   }
 
   header = repetition.header
-  entries = on_line(header.collection, () => {
-    collection = evaluate.evaluate(header.collection.expression, scope, edit reader)
-    entries_of(collection, edit reader)
+  (collection, keys) = on_line(header.collection, () => {
+    found = evaluate.evaluate(header.collection.expression, scope, edit reader)
+    (found, keys_of(found, edit reader))
   })
 
   outer_count = scope.variables.size
-  for index, (key, item) in entries {
-    scope.variables.push(("loop", loop_position(index, entries.size)))
+  for index, key in keys {
+    invariant Reader.open never failed and reader.has_noted_all(old reader)
+
+    // Items are found one at a time, since each has a name, which may be long.
+    item = if key is :text(member) { collection.member(member) } else { collection.item(index) }
+    scope.variables.push(("loop", loop_position(index, keys.size)))
     scope.variables.push((header.item_name, item))
     if header.key_name is some(name) { scope.variables.push((name, Found.computed(key))) }
     write(repetition.body, edit scope, edit reader, edit output)
@@ -95,10 +100,11 @@ fn repeat(repetition: Repetition, edit scope: Scope, edit reader: Reader, edit o
   }
 }
 
-fn entries_of(collection: Found, edit reader: Reader) -> List<(Value, Found)> {
+// A list's keys are its positions.
+fn keys_of(collection: Found, edit reader: Reader) -> List<Value> {
   match reader.read(collection) {
-    :list(size) => List.filled_by(size, index => (values.from_int(index), collection.item(index)))
-    :object(_) => reader.keys(collection).map(key => (Value.text(key), collection.member(key)))
+    :list(size) => List.filled_by(size, index => values.from_int(index))
+    :object(_) => reader.keys(collection).map(key => Value.text(key))
     :single(_) => fail evaluate.misuse(collection, "a list or an object", edit reader)
   }
 }
@@ -111,6 +117,14 @@ fn loop_position(index: Size, count: Size) -> Found {
   Found.computed(:object(Frozen.of(members)))
 }
 
-fn on_line<T: Owned>(placed: Placed, work: fn() -> T fails Misuse | Lacking) -> T {
-  work() catch Misuse(misuse) { fail Mistake { line: placed.line, message: misuse.message } }
+fn on_line<T: Owned>(placed: Placed, work: fn() -> T fails Misuse | Lacking | TooMuchRead) -> T {
+  work() catch e {
+    message = match e {
+      Misuse(misuse) => misuse.message
+      TooMuchRead(_) => "the names of the values that were read exceed {max_name_mib} MiB"
+      Lacking(lacking) => fail lacking
+    }
+
+    fail Mistake { line: placed.line, message }
+  }
 }

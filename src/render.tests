@@ -53,6 +53,27 @@ test "a branch that isn't taken isn't read" {
   expect inputs.outlines.keys() == ["template t", "app.a", "app.c"]
 }
 
+test "the names of the values that are read may come to 256 MiB exactly, each counted once" {
+  // The names are app, app.KEY, and app.KEY[0] to app.KEY[999], and then app.PADDING.
+  key = "k".repeat(268_000)
+  so_far = 3 + 1001 * (4 + key.size) + 10 * 3 + 90 * 4 + 900 * 5
+  excess = each(0, 1)
+  padding = "p".repeat(256 * 1024 * 1024 - so_far - 4 + excess)
+  app = "\{\"{key}\": [{List.filled(1000, "1").join(",")}], \"{padding}\": 2\}"
+  template = `{{ app | json == "" }}` + "\n" + `{{ app | json == "" }}`
+  if excess == 0 {
+    expect rendered(template, app) == "false\nfalse"
+  } else {
+    expect rendered(template, app) fails BadTemplate {
+      template: "t",
+      mistake: Mistake {
+        line: 1,
+        message: "the names of the values that were read exceed 256 MiB",
+      },
+    }
+  }
+}
+
 // There are few enough of these that two sources often agree on what a template reads.
 table Sample  | json: Str {
   zero        | "0"

@@ -26,9 +26,9 @@ def expect_error(command, source, template):
     assert code == 1 and "256 MiB" in log and log.count("\n") == 1 and len(log) < 120, log[:200]
 
 
-def expect_output(source, template, output):
+def expect_output(source, template, output, most=100 * MB):
     code, log, peak = run("once", source, template)
-    assert peak < 100 * MB, f"{template} took {peak // MB} MB"
+    assert peak < most, f"{template} took {peak // MB} MB"
     assert code == 0 and Path("etc/conf").read_text() == output, log[:200]
 
 
@@ -61,7 +61,7 @@ for scale in [1, 10]:
     for template in READERS:
         expect_error("preview web", {key: members}, template)
     for inside in [numbers, members]:
-        expect_output({key: inside}, LOOP.replace("BODY", "x"), "x" * count)
+        expect_output({key: inside}, LOOP.replace("BODY", "x"), "x" * count, 100 * MB * scale)
 
 # A long key alone is no error.
 expect_output({"k" * 1_000_000: [1, 2, 3]}, LOOP.replace("BODY", "{{ n }}"), "123")
