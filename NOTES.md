@@ -7,12 +7,6 @@
 - **Should a rendered file's size have a limit?** Here it doesn't. Rule 11 holds for the names, but a
   template that prints a long key or text for each item of a long list gets as large a file as it
   asks for. If it doesn't also read items under that key, it could still end the renderer.
-- **May the log show keys?** Here it does, as part of a name, even a key that came from another
-  value. So `users[app.token]` can put the token in the log. Hiding it would make names less exact.
-- **Who may read a new file?** Here the umask decides, which usually lets everyone, even if it
-  replaces a private file that was removed. A service could have a `mode` setting instead.
-- **May rules 1 and 3 give way when the record can't be saved?** Here they do, across a restart: see
-  the rule on saving below. Taking an unknown outcome for a rejection would hold up good files.
 - **May the renderer be allowed to read any file?** Here it is, in package.stet, since rule 9 has it
   look at links that the config doesn't name. So a source or a template in a service's folder or the
   state folder may be a link that leads out of it, and whoever can write there chooses what's read.
@@ -35,6 +29,8 @@
    that there are at startup.
 10. No edit to my config silently abandons a change that's unfinished.
 11. Long keys in one source can't end the renderer for my other services.
+
+There's one exception to 1 and 3: an outcome that couldn't be saved may be repeated after a restart.
 
 ## Other rules
 - A service's files are checked, installed and restored as a set. Services don't wait for each
@@ -64,15 +60,16 @@
 - A rollback goes back to the files as they were when the checker ended, with any edits by hand.
 - A rollback removes files that didn't exist before. Its own reload is tried until it works, unless
   newer files are accepted first, and no health check follows it.
-- The log names values, and doesn't show them. It does have the keys in their names, and the end of
-  a failed command's output.
+- The log names values, and doesn't show them. It may show the keys in their names, even one that
+  came from another value, and it has the end of a failed command's output.
 - Changes are named against the last accepted rendering. A list or object is named if its length or
   keys changed, and a value that's read for the first time isn't named.
 - SIGINT, SIGTERM and SIGHUP end the program once the changes under way are settled. A second Ctrl-C
   ends it at once.
 - Each file is replaced atomically, but a kill between two of a set leaves them mixed until the next
   run, which finishes the change first. A command that was running at the kill is run again.
-- A replaced file keeps its mode. One that's a symbolic link isn't replaced, and the install fails.
+- The umask decides a new file's mode, even if a private file of that name was removed. A replaced
+  file keeps its mode. One that's a symbolic link isn't replaced, and the install fails.
 - A file that's dropped from the config stays where it is.
 - The state folder holds the values and the files, so it's made private to the renderer's user.
 - It won't start if another run has the state folder, if a record there is damaged, or if a rendered

@@ -96,6 +96,9 @@ So is reading values whose names, each counted once, come to more than 256 MiB. 
 keys above its value, as in `pool.hosts[0].port`. A loop doesn't read an item that its body doesn't
 use. A service that's just under that limit takes about 1 GB to deploy. A file's size has no limit.
 
+**The log may show keys,** since they're part of a value's name. That includes a key that came from
+another value, so `users[app.token]` can put the token in the log. Don't use a secret as a key.
+
 ## What's proved
 
 The numbers are those of the rules in NOTES.md. Each proof is about one run of the program, and

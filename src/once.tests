@@ -117,6 +117,19 @@ test "the log names the values that changed, and only those" {
   })
 }
 
+test "the log shows a key that came from another value, and not the value under it" {
+  with_web(() => {
+    write_file("web.tmpl", `{{ app.users[app.token] }}`)
+    for word in ["b", "c"] {
+      write_file("app.json", `{"token": "t0k3n", "users": {"t0k3n": "WORD"}}`.replace("WORD", word))
+      log = run_command("once").stderr
+      if word == "c" {
+        expect log == "web: changed: app.users.t0k3n\nweb: reloaded, and healthy\n"
+      }
+    }
+  })
+}
+
 test "every changed value is named, however many there are" {
   with_web(() => {
     write_file("web.tmpl", `{{ app | join("") }}`)

@@ -31,3 +31,13 @@ echo '{"port": 13}' > app.json
 if "$PROGRAM" once; then echo "the health check was ignored"; exit 1; fi
 test "$(cat etc/web.conf)" = 'listen 80'
 test "$(echo $(cat loads))" = 'listen 80 listen 13 listen 80'
+
+# The umask decides a new file's mode, and a replaced file keeps its own.
+mode() { ls -l etc/web.conf | cut -c1-10; }
+rm etc/web.conf
+echo '{"port": 81}' > app.json
+(umask 027 && "$PROGRAM" once)
+test "$(mode)" = '-rw-r-----'
+echo '{"port": 82}' > app.json
+(umask 022 && "$PROGRAM" once)
+test "$(mode)" = '-rw-r-----'
