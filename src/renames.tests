@@ -167,3 +167,14 @@ test "a service's part of the state folder counts even if it's a link" {
     expect_refusal("once")
   })
 }
+
+test "a failing disk hides no former service" {
+  with_both(() => {
+    kill_after(2s, "sick")
+    rename("web", "site")
+    set_words("b")
+    Services.events.clear()
+    result = simulate(() => run_command("once"))
+    expect result.exit_code != 0 and Services.events.is_empty()
+  })
+}

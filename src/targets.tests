@@ -252,3 +252,12 @@ test "links that go round in a circle are harmless" {
     expect run_command("once").exit_code == 0
   })
 }
+
+test "a failing disk hides no link from the check" {
+  with_services(["web"], () => {
+    write_file("state/web/staged/x", "[]")
+    add_source(Way.two_links.path_to(:staged))
+    _ = simulate(() => run_command("once"))
+    expect read_file("state/web/staged/x") == "[]" and Services.events.is_empty()
+  })
+}
