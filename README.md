@@ -150,10 +150,17 @@ takes the disk, the clock, the network and other programs at their word.
   probe, which had over half a second, hasn't passed. A rollback doesn't wait for the record to be
   saved. Sources are only parsed, and templates rendered, in the function that hands work to other
   threads. The delay, the pauses and the two-second limit are only tested.
+- **Startup (9 and 10).** No service is taken up until the checks of the paths and of former services
+  have passed. The second only passes if each record that it looked for was missing, or had no trial
+  and no owed reload. Which folders it looks in, and all that the first refuses, are only tested.
+- **Long keys (11).** The limit is checked each time that a value is read. The count is of each name
+  in the inputs, once, and a read fails exactly if its name is new and would take that over 256 MiB.
+  That only a template's own name is left out, and the memory that it all takes, are only tested.
 
 Everything else is tested too, including the template language. The tests run the whole program on a
 simulated machine, through kills, power cuts, bad disks and commands that hang, and they time health
 checks with generated delays. They compare it with a model of the rules, on drawn stories that have
 hand edits, outages, restarts and changes during a trial. The scripts in test/ use real processes,
-real http and https endpoints, 100,000 hosts in one file, 100 services at once and a rollback beside
-a slow rendering. The https one needs the `openssl` command, and is skipped without it.
+real http and https endpoints, 100,000 hosts in one file, 100 services at once, a rollback beside a
+slow rendering, and keys of 400 KB, whose memory they measure. The https one needs the `openssl`
+command, and is skipped without it.
