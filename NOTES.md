@@ -4,8 +4,8 @@
 - **What if `state_folder` itself is changed while a change is unfinished?** Nothing leads from the
   new folder to the old one, so rule 10 can't hold then, and README.md warns of it. A marker in each
   service's folder would show it, but the renderer puts only rendered files there.
-- **Should a rendered file's size have a limit?** Here it doesn't. Rule 11 holds for the names, but a
-  template that prints a long key or text for each item of a long list gets as large a file as it
+- **Should a rendered file's size have a limit?** Here it doesn't. Rule 11 holds for the names, but
+  a template that prints a long key or text for each item of a long list gets as large a file as it
   asks for. If it doesn't also read items under that key, it could still end the renderer.
 - **May the renderer be allowed to read any file?** Here it is, in package.stet, since rule 9 has it
   look at links that the config doesn't name. So a source or a template in a service's folder or the

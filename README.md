@@ -55,8 +55,8 @@ So `run` and `once` won't start if a source, a template or the config is in ther
 they'd render. That's so however its path is spelled, and whether or not it exists yet. Sources and
 templates can be elsewhere in the state folder.
 
-Nor will they start if a service that isn't in the config has an unfinished change, an owed reload or
-a damaged record there. Put it back in the config until it's settled, or delete its part, which
+Nor will they start if a service that isn't in the config has an unfinished change, an owed reload
+or a damaged record there. Put it back in the config until it's settled, or delete its part, which
 leaves its files as they are. A settled service can be renamed or dropped, and a renamed one counts
 as new. If you change `state_folder`, move the folder too, or an unfinished change is forgotten.
 
@@ -150,9 +150,10 @@ takes the disk, the clock, the network and other programs at their word.
   probe, which had over half a second, hasn't passed. A rollback doesn't wait for the record to be
   saved. Sources are only parsed, and templates rendered, in the function that hands work to other
   threads. The delay, the pauses and the two-second limit are only tested.
-- **Startup (9 and 10).** No service is taken up until the checks of the paths and of former services
-  have passed. The second only passes if each record that it looked for was missing, or had no trial
-  and no owed reload. Which folders it looks in, and all that the first refuses, are only tested.
+- **Startup (9 and 10).** No service is taken up until the check of the paths and the check of former
+  services have passed. The second only passes if each record that it looked for was missing, or had
+  no trial and no owed reload. Which folders it looks in, what the first refuses, and the check of
+  an unfinished change's files are only tested.
 - **Long keys (11).** The limit is checked each time that a value is read. The count is of each name
   in the inputs, once, and a read fails exactly if its name is new and would take that over 256 MiB.
   That only a template's own name is left out, and the memory that it all takes, are only tested.
