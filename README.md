@@ -150,9 +150,9 @@ takes the disk, the clock, the network and other programs at their word.
   probe, which had over half a second, hasn't passed. A rollback doesn't wait for the record to be
   saved. Sources are only parsed, and templates rendered, in the function that hands work to other
   threads. The delay, the pauses and the two-second limit are only tested.
-- **Startup (9 and 10).** No service is taken up until the check of the paths and the check of former
-  services have passed. The second only passes if each record that it looked for was missing, or had
-  no trial and no owed reload. Which folders it looks in, what the first refuses, and the check of
+- **Startup (9 and 10).** No service is taken up until the checks of paths and of former services
+  have passed. The second only passes if each record that it looked for was missing, or had neither
+  a trial nor an owed reload. Which folders it looks in, what the first refuses, and the check of
   an unfinished change's files are only tested.
 - **Long keys (11).** The limit is checked each time that a value is read. The count is of each name
   in the inputs, once, and a read fails exactly if its name is new and would take that over 256 MiB.

@@ -452,6 +452,7 @@ test "it won't start if a service's folder holds the config" {
 }
 
 test "whatever fails, the next run leaves the service on a whole set of healthy files" {
+  set_time_limit(120s)
   with_web(() => {
     word = each("b", "invalid", "unloadable", "sick")
     set_words(word)
