@@ -1,16 +1,9 @@
 # Notes
 
 ## Open questions about the spec
-- **What if `state_folder` itself is changed while a change is unfinished?** Nothing leads from the
-  new folder to the old one, so rule 10 can't hold then, and README.md warns of it. A marker in each
-  service's folder would show it, but the renderer puts only rendered files there.
-- **Should a rendered file's size have a limit?** Here it doesn't. Rule 11 holds for the names, but
-  a template that prints a long key or text for each item of a long list gets as large a file as it
-  asks for. If it doesn't also read items under that key, it could still end the renderer.
-- **May the renderer be allowed to read any file?** Here it is, in package.stet, since rule 9 has it
-  look at links that the config doesn't name. So a source or a template in a service's folder or the
-  state folder may be a link that leads out of it, and whoever can write there chooses what's read.
-  Narrower limits would deny that, but would hide some links from the startup check.
+- **Should the lists that filters make have a limit?** Here only their texts do, as the ticket gives
+  no other. A `pick` that makes a new list of all the hosts for each host, as in
+  `pool | pick(pool | reverse)`, takes memory by the square of their number.
 
 ## Rules that must always hold
 1. My service is never reloaded when its rendered files are byte for byte those that are installed.
@@ -29,8 +22,13 @@
    that there are at startup.
 10. No edit to my config silently abandons a change that's unfinished.
 11. Long keys in one source can't end the renderer for my other services.
+12. Reordering a list that my templates read only through `by` does nothing. It causes no reload,
+    doesn't restart a quiet spell, and gives rejected files no new try, even after a restart.
+13. No symbolic link in a service's folder or the state folder can bring a file from outside it into
+    my rendered files.
 
 There's one exception to 1 and 3: an outcome that couldn't be saved may be repeated after a restart.
+There's one to 10: changing `state_folder` itself may forget an unfinished change.
 
 ## Other rules
 - A service's files are checked, installed and restored as a set. Services don't wait for each
@@ -64,6 +62,13 @@ There's one exception to 1 and 3: an outcome that couldn't be saved may be repea
   came from another value, and it has the end of a failed command's output.
 - Changes are named against the last accepted rendering. A list or object is named if its length or
   keys changed, and a value that's read for the first time isn't named.
+- After `by`, a list is named if an identity comes, goes or is spelled differently, as when 80
+  becomes 80.0. Those two are still equal identities. `by(it)` names an item as in `tags[="a"]`.
+- A mistake in a list that `by` is given names no position, so a reordering doesn't log it again.
+- `pick` doesn't read a result until it's used, and a result may be missing or null. A filter's
+  expressions aren't worked out for an empty list, but the form of `by`'s is always checked.
+- `unique` refuses a list or an object, as `==` does. It, `sort` and `by` refuse a number whose
+  exponent has over 15 digits. Both hold even for a single item.
 - SIGINT, SIGTERM and SIGHUP end the program once the changes under way are settled. A second Ctrl-C
   ends it at once.
 - Each file is replaced atomically, but a kill between two of a set leaves them mixed until the next
@@ -86,4 +91,11 @@ There's one exception to 1 and 3: an outcome that couldn't be saved may be repea
 - The config can't be anywhere in the state folder.
 - A name's size is its bytes as the log spells it. A missing value's name counts toward the 256 MiB,
   and a template's own doesn't. The limit is for each rendering, of all of a service's files.
+- A service's files may come to 256 MiB together. So may the text that one `join` or `json` gives,
+  and the results of one use of a list filter, for all of its items, whether or not they're kept.
+- A result counts for its text or its digits, or for those in a list or an object that a filter
+  made. A result of `pick` counts for its name if that's longer, apart from its own list's name.
+- A source or a template is unreachable if a link on its way is in any service's folder or the state
+  folder, and either that link or the whole path ends outside that folder. With one such folder
+  inside another, both count. It's checked at every read, even by `preview`. A hard link isn't.
 - Tags and brackets can be nested 199 deep, and a source's JSON 100 deep.
