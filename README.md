@@ -60,6 +60,12 @@ or a damaged record there. Put it back in the config until it's settled, or dele
 leaves its files as they are. A settled service can be renamed or dropped, and a renamed one counts
 as new. If you change `state_folder`, move the folder too, or an unfinished change is forgotten.
 
+## Links
+
+A source or a template is unreachable if a symbolic link on its way leads out of a service's folder,
+or the state folder, that the link is in. That's checked at every read, so it includes a link that's
+made while the renderer runs. Other links work, and the startup check may look at any link.
+
 ## Health checks
 
 These limits are the same for a command and a URL.

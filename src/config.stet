@@ -16,6 +16,11 @@ pub data Config is Json {
 // A service's own part of the state folder.
 pub fn Config.workspace(self, service: Str) -> Path { "{@state_folder}/{service}" }
 
+// The folders that others may write to, which no link in them may lead out of.
+pub fn Config.fenced_folders(self) -> List<Path> {
+  [@state_folder] + @services.map((_, service) => service.folder)
+}
+
 pub data Source is Json {
   file: Path? = none,
   url: Setting? = none,

@@ -5,7 +5,18 @@ import system
 
 // The links that a path goes through, and where it ends. Each is an absolute path with no link
 // above it and no slash at its end, so the root is "".
-pub data Route { links: List<Text> = [], end: Text }
+pub data Route {
+  links: List<Text> = [],
+  end: Text,
+  // Every place on the way, link or not.
+  places: List<Text> = [],
+  // Where each link ends, by way of any others.
+  landings: List<Landing> = [],
+  // This user may not look at one of the places, so there could be more links.
+  is_partial: Bool = false,
+}
+
+pub data Landing { link: Text, end: Text }
 
 // Linux follows no more, so a longer route leads nowhere.
 const max_links = 40
@@ -17,7 +28,16 @@ pub fn follow(path: Path) -> Route {
   spelling = path.display()
   start = if spelling.starts_with("/") { "" } else { io.real_path(".").trim_suffix("/") }
   var route = Route { end: start }, ahead = names_backward(spelling)
-  while route.links.size <= max_links and ahead.pop() is some(name) {
+
+  // The links that are being followed, each with the number of names that come after it.
+  var unfinished = List<(Text, Size)>()
+  while route.links.size <= max_links {
+    while unfinished.last() is some((link, left)) and left == ahead.size {
+      route.landings.push(Landing { link, end: route.end })
+      _ = unfinished.pop()
+    }
+
+    name = ahead.pop() else break
     if name == ".." {
       route.end = route.end.cut_last('/').0
       continue
@@ -25,14 +45,21 @@ pub fn follow(path: Path) -> Route {
 
     // The folders above the working one may be closed to this user.
     place = "{route.end}/{name}"
-    match look_at(if start.is_empty() { place } else { place.trim_prefix("{start}/") }) {
+    route.places.push(place)
+    shortest = if start.is_empty() { place } else { place.trim_prefix("{start}/") }
+    match look_at(shortest, route.end) {
       :link(target) => {
         route.links.push(place)
+        unfinished.push((place, ahead.size))
         ahead.append(names_backward(target))
         if target.starts_with("/") { route.end = "" }
       }
       :real(real) => route.end = real
       :nothing => route.end = place
+      :hidden => {
+        route.end = place
+        route.is_partial = true
+      }
     }
   }
 
@@ -52,13 +79,18 @@ fn names_backward(path: Str) -> List<Text> {
 }
 
 // `real` has the disk's own spelling, since some disks ignore case.
-type Sight = link(target: Text) | real(Text) | nothing
+type Sight = link(target: Text) | real(Text) | nothing | hidden
 
-fn look_at(place: Str) -> Sight {
+fn look_at(place: Str, parent: Str) -> Sight {
   path = system.any_path(place)
   {
-    target = file_details.link_target(path) catch io.Error { reason: :invalid, .. } {
-      return :real(io.real_path(path))
+    target = file_details.link_target(path) catch e {
+      if e.reason is :denied and not is_within(parent, "/proc") { return :hidden }
+      if e.reason is not :invalid | :denied { fail e }
+
+      // It may be a link after all: one that was made just now, or one of those in /proc.
+      real = io.real_path(path)
+      return if real.cut_last('/').0 == parent { :real(real) } else { :link(real) }
     }
 
     Sight.link(system.decode_file_name(target))

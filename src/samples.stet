@@ -80,8 +80,10 @@ pub fn get(origin: Origin, feed: Feed, since: MonotonicTime) -> Sample {
   }
 
   claim before Samples.publish(sample) {
-    any sources.fetch(place) returned fetched {
-      identical(place, feed.place) and sample.fetched.value == fetched
+    any sources.fetch(place, fenced) returned fetched {
+      identical(place, feed.place)
+        and identical(fenced, feed.fenced.value[..])
+        and sample.fetched.value == fetched
     }
   }
 
@@ -93,7 +95,7 @@ pub fn get(origin: Origin, feed: Feed, since: MonotonicTime) -> Sample {
   }
 
   began = Clock.monotonic()
-  fetched = Frozen.of(sources.fetch(feed.place))
+  fetched = Frozen.of(sources.fetch(feed.place, feed.fenced))
   expires = Clock.monotonic() + feed.poll
   sample = match earlier {
     some(same) if same.fetched == fetched => Sample { ..same, began, expires }

@@ -3,14 +3,15 @@ import io
 import tasks
 import web
 import ./config { Config, Service, Source }
+import ./fences { Escape }
 import ./reader { Origin, Reading }
 import ./values
 
 // Where an origin is read from.
 pub type Place = source(Source) | template(Path)
 
-// A place, and how often to read it.
-pub data Feed { place: Place, poll: Duration }
+// A place, how often to read it, and the folders that a link on the way mustn't lead out of.
+pub data Feed { place: Place, poll: Duration, fenced: Frozen<List<Path>> }
 
 // Returns all the origins that this service could read.
 pub fn feeds(config: Config, service: Service) -> Map<Origin, Feed> {
@@ -18,16 +19,24 @@ pub fn feeds(config: Config, service: Service) -> Map<Origin, Feed> {
     result.get(:source(name)) is some(feed) and identical(feed.place, :source(source))
   }
 
+  claim every _, feed in result { identical(feed.fenced.value, config.fenced_folders()) }
+
+  fenced = Frozen.of(config.fenced_folders())
   var found = Map<Origin, Feed>()
   for name, source in config.sources {
     found[:source(name)] = Feed {
       place: :source(source),
       poll: (source.poll else config.poll).length,
+      fenced,
     }
   }
 
   for _, path in service.files {
-    found[:template(path.display())] = Feed { place: :template(path), poll: config.poll.length }
+    found[:template(path.display())] = Feed {
+      place: :template(path),
+      poll: config.poll.length,
+      fenced,
+    }
   }
 
   found
@@ -35,18 +44,19 @@ pub fn feeds(config: Config, service: Service) -> Map<Origin, Feed> {
 
 pub type Fetched = contents(List<u8>) | failure(reason: Text)
 
-pub fn fetch(place: Place) -> Fetched {
+pub fn fetch(place: Place, fenced: [Path]) -> Fetched {
   // A missing file isn't an empty one, and nor is an error page.
   claim if result is :contents(contents) {
-    (any io.read(_, _) returned whole { whole == contents })
+    (any fences.read(_, _, _) returned whole { whole == contents })
       or any web.send(_, _) returned :response(response) {
         response.status == 200 and response.body == contents
       }
   }
 
   // It reads this place and no other, and doesn't follow a redirect.
-  claim before io.read(path, _) {
-    match place {
+  claim never uses files except [fences.read]
+  claim before fences.read(path, folders, _) {
+    identical(folders, fenced) and match place {
       :template(template) => identical(path, template)
       :source(source) => source.file is some(file) and identical(path, file)
     }
@@ -62,16 +72,24 @@ pub fn fetch(place: Place) -> Fetched {
 
   {
     match place {
-      :template(path) => Fetched.contents(io.read(path))
+      :template(path) => Fetched.contents(fences.read(path, fenced))
       :source(source) => if source.url is some(address) {
         download(config.url_of(address), source)
       } else {
         path = source.file else panic("a source has a file or a url")
-        :contents(tasks.limit_waits(source.timeout.length, () => io.read(path, source.max_bytes)))
+        :contents(
+          tasks.limit_waits(
+            source.timeout.length,
+            () => fences.read(path, fenced, source.max_bytes),
+          )
+        )
       }
     }
   } catch e {
-    :failure(e.unquoted())
+    :failure(match e {
+      io.Error(error) => error.unquoted()
+      Escape(escape) => "the link {escape.link} leads out of {escape.folder}"
+    })
   }
 }
 

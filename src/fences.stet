@@ -1,0 +1,80 @@
+// Reads a source or a template, unless a link on its way leads out of a fenced folder that it's in.
+//
+// Whoever can write to such a folder can swap a link in at any moment. So a path that enters one is
+// never checked and then read: what's read is the place that was checked, by no link at all.
+import io
+import system
+import ./routes { Route, is_within }
+
+pub data Escape { link: Text, folder: Text }
+
+pub fn read(path: Path, fenced: [Path], max_bytes: Int = system.no_limit) -> List<u8> {
+  // Most paths have no link, which spares finding every service's folder at each poll.
+  {
+    (top, below) = from_top(path.display().trim_prefix("./"))
+    top.read(below, max_bytes)
+  } catch e {
+    if e.reason is not :link | :invalid | :not_file | :denied { fail io.error(path, e.reason) }
+    read_by_route(path, fenced, max_bytes)
+  }
+}
+
+fn read_by_route(path: Path, fenced: [Path], max_bytes: Int) -> List<u8> {
+  route = routes.follow(path)
+  folders = fenced.map(folder => real_place(folder))
+  if escape_from(route, folders) is some(escape) { fail escape }
+  if route.is_partial { fail io.error(path, :denied) }
+
+  // The system can follow links that have no target to spell, such as /dev/stdin to a pipe.
+  if not enters(route, folders) { return io.read(path, max_bytes) }
+
+  _ = io.real_path(path)  // A route goes on past a name that's missing, where this fails.
+  (top, below) = from_top(route.end.trim_prefix("{io.real_path(".")}/"))
+  top.read(below, max_bytes) catch e {
+    if e.reason is not :not_file { fail io.error(path, e.reason) }
+
+    // A pipe can only be opened by its path, so it has to turn out to be the one that was checked.
+    pipe = io.open(path)
+    checked = top.stat(below) else fail io.error(path, :changed)
+    if not pipe.stat().is_same_file(checked) { fail io.error(path, :changed) }
+    pipe.read_all(max_bytes)
+  }
+}
+
+fn escape_from(route: Route, folders: [Text]) -> Escape? {
+  for folder in folders {
+    for landing in route.landings {
+      if is_within(landing.link, folder) and not is_within(landing.end, folder) {
+        return Escape { link: landing.link, folder }
+      }
+    }
+
+    // A link that stays inside still chooses where a `..` after it leads.
+    for link in route.links {
+      if is_within(link, folder) and not is_within(route.end, folder) {
+        return Escape { link, folder }
+      }
+    }
+  }
+
+  none
+}
+
+fn enters(route: Route, folders: [Text]) -> Bool {
+  route.places.any(place => folders.any(folder => is_within(place, folder)))
+}
+
+// Where a folder is, or would be. The first way is the quicker.
+fn real_place(folder: Path) -> Text {
+  real = io.real_path(folder) catch e {
+    if routes.is_dead_end(e) { routes.follow(folder).end } else { fail e }
+  }
+
+  real.trim_suffix("/")
+}
+
+// Returns the folder that a path starts from, which follows no link, and the rest of the path.
+fn from_top(spelling: Str) -> (io.Folder, Text) {
+  top: Path = if spelling.starts_with("/") { "/" } else { "." }
+  (io.Folder.open_to_read(top), spelling.trim_prefix("/"))
+}
