@@ -100,7 +100,9 @@ a value that's missing or null is an error, and the service keeps the files that
 
 So is reading values whose names, each counted once, come to more than 256 MiB. A name has all the
 keys above its value, as in `pool.hosts[0].port`. A loop doesn't read an item that its body doesn't
-use. A service that's just under that limit takes about 1 GB to deploy. A file's size has no limit.
+use. A service that's just under that limit takes about 1 GB to deploy.
+
+A service's files are limited to 256 MiB together, and so are the texts that one filter works out.
 
 **The log may show keys,** since they're part of a value's name. That includes a key that came from
 another value, so `users[app.token]` can put the token in the log. Don't use a secret as a key.

@@ -1,7 +1,7 @@
 // Works out the value of an expression.
-import json
 import ./expressions { Comparison, Expression, Step }
 import ./reader { Found, Reader }
+import ./texts { Writer }
 import ./values { Value }
 
 // The names that an expression can use. A later variable hides an earlier one, or a source.
@@ -84,20 +84,28 @@ fn apply(step: Step, found: Found, scope: Scope, edit reader: Reader) -> Found {
     :join(expression) => {
       :list(size) = reader.read(found) else fail misuse(found, "a list", edit reader)
       separator = evaluate(expression, scope, edit reader)
-      var parts = List<Text>()
+      var parts = List<Text>(), total = 0
       for index in 0..size {
         invariant reader.has_noted_all(old reader)
 
-        parts.push(printed(found.item(index), edit reader))
+        part = printed(found.item(index), edit reader)
+        total = texts.limited(total + part.size)
+        parts.push(part)
       }
 
-      Found.computed(:text(parts.join(printed(separator, edit reader))))
+      between = printed(separator, edit reader)
+      _ = texts.limited(total + between.size * max(size - 1, 0))
+      Found.computed(:text(parts.join(between)))
     }
     :length => match reader.read(found) {
       :list(size) | :object(size) => Found.computed(values.from_int(size))
       :single(_) => fail misuse(found, "a list or an object", edit reader)
     }
-    :json => Found.computed(:text(as_json(found, edit reader)))
+    :json => {
+      var output = Writer.new()
+      write_json(found, edit reader, edit output)
+      Found.computed(:text(output.finish()))
+    }
   }
 }
 
@@ -113,25 +121,33 @@ pub fn printed(found: Found, edit reader: Reader) -> Text {
   }
 }
 
-fn as_json(found: Found, edit reader: Reader) -> Text {
+fn write_json(found: Found, edit reader: Reader, edit output: Writer) {
   claim if succeeds { reader.has_noted_all(old reader) }
 
-  var parts = List<Text>()
   match reader.read(found) {
     :single(:missing) => fail misuse(found, "a value", edit reader)
-    :single(:null) => "null"
-    :single(:text(text)) => json.quote(text)
-    :single(_) => printed(found, edit reader)
+    :single(:null) => output.add("null")
+    :single(:text(text)) => output.add_quoted(text)
+    :single(_) => output.add(printed(found, edit reader))
     :list(size) => {
-      for index in 0..size { parts.push(as_json(found.item(index), edit reader)) }
-      "[{parts.join(",")}]"
-    }
-    :object(_) => {
-      for key in reader.keys(found) {
-        parts.push("{json.quote(key)}:{as_json(found.member(key), edit reader)}")
+      output.add("[")
+      for index in 0..size {
+        if index > 0 { output.add(",") }
+        write_json(found.item(index), edit reader, edit output)
       }
 
-      "\{{parts.join(",")}\}"
+      output.add("]")
+    }
+    :object(_) => {
+      output.add(`{`)
+      for index, key in reader.keys(found) {
+        if index > 0 { output.add(",") }
+        output.add_quoted(key)
+        output.add(":")
+        write_json(found.member(key), edit reader, edit output)
+      }
+
+      output.add(`}`)
     }
   }
 }

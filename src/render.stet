@@ -3,6 +3,7 @@ import ./evaluate { Misuse, Scope }
 import ./inputs { Inputs }
 import ./reader { Found, Lacking, Origin, Reader, TooMuchRead, max_name_mib }
 import ./templates { Mistake, Node, Placed, Repetition }
+import ./texts { TooMuchText, Writer, max_text_mib }
 import ./values { Value }
 
 // The contents of a service's files, by their names in its folder.
@@ -21,23 +22,26 @@ pub fn render(layout: Map<Text, Text>, sources: Set<Text>, edit reader: Reader) 
     reader.has_noted_all(old reader) and identical(result.inputs, reader.inputs)
   }
 
-  var files = FileSet(), scope = Scope { sources }
+  claim if succeeds {
+    result.files.values().sum(file => file.size) <= 256 * 1024 * 1024
+  }
+
+  var files = FileSet(), scope = Scope { sources }, output = Writer.new()
   for name, template in layout {
     found = reader.open(:template(template))
     seen = reader.read(found) catch TooMuchRead(_) { panic("a template's name isn't counted") }
     :single(:text(source)) = seen else panic("a template is read as a text")
-    var output = ""
     write(templates.parse(source), edit scope, edit reader, edit output) catch Mistake(mistake) {
       fail BadTemplate { template, mistake }
     }
 
-    files[name] = output.into_bytes()
+    files[name] = output.finish().into_bytes()
   }
 
   Rendering { files, inputs: reader.inputs }
 }
 
-fn write(nodes: [Node], edit scope: Scope, edit reader: Reader, edit output: Text) {
+fn write(nodes: [Node], edit scope: Scope, edit reader: Reader, edit output: Writer) {
   claim if succeeds {
     Reader.open never failed and reader.has_noted_all(old reader)
   }
@@ -46,17 +50,27 @@ fn write(nodes: [Node], edit scope: Scope, edit reader: Reader, edit output: Tex
     invariant Reader.open never failed and reader.has_noted_all(old reader)
 
     match node {
-      :text(text) => output.add(text)
-      :print(placed) => output.add(on_line(placed, () => {
-        found = evaluate.evaluate(placed.expression, scope, edit reader)
-        evaluate.printed(found, edit reader)
-      }))
+      :text(text, line) => add(text, line, edit output)
+      :print(placed) => {
+        text = on_line(placed, () => {
+          found = evaluate.evaluate(placed.expression, scope, edit reader)
+          evaluate.printed(found, edit reader)
+        })
+
+        add(text, placed.line, edit output)
+      }
       :condition(condition) => {
         body = chosen_body(condition, scope, edit reader)
         write(body, edit scope, edit reader, edit output)
       }
       :repetition(repetition) => repeat(repetition, edit scope, edit reader, edit output)
     }
+  }
+}
+
+fn add(text: Str, line: Int, edit output: Writer) {
+  output.add(text) catch TooMuchText(_) {
+    fail Mistake { line, message: "the service's files exceed {max_text_mib} MiB" }
   }
 }
 
@@ -75,7 +89,7 @@ fn chosen_body(condition: templates.Condition, scope: Scope, edit reader: Reader
   condition.otherwise
 }
 
-fn repeat(repetition: Repetition, edit scope: Scope, edit reader: Reader, edit output: Text) {
+fn repeat(repetition: Repetition, edit scope: Scope, edit reader: Reader, edit output: Writer) {
   claim if succeeds {
     Reader.open never failed and reader.has_noted_all(old reader)
   }
@@ -117,11 +131,15 @@ fn loop_position(index: Size, count: Size) -> Found {
   Found.computed(:object(Frozen.of(members)))
 }
 
-fn on_line<T: Owned>(placed: Placed, work: fn() -> T fails Misuse | Lacking | TooMuchRead) -> T {
+fn on_line<T: Owned>(
+  placed: Placed,
+  work: fn() -> T fails Misuse | Lacking | TooMuchRead | TooMuchText,
+) -> T {
   work() catch e {
     message = match e {
       Misuse(misuse) => misuse.message
       TooMuchRead(_) => "the names of the values that were read exceed {max_name_mib} MiB"
+      TooMuchText(_) => "the texts that a filter works out exceed {max_text_mib} MiB"
       Lacking(lacking) => fail lacking
     }
 

@@ -74,6 +74,45 @@ test "the names of the values that are read may come to 256 MiB exactly, each co
   }
 }
 
+// The source has 256 numbers with 271 digits in all, and a text that's `size` bytes long.
+fn with_long_text(size: Int) -> Text {
+  "\{\"items\": [{"1,".repeat(255)}{"1".repeat(16)}], \"long\": \"{"x".repeat(size)}\"\}"
+}
+
+test "a service's files may come to 256 MiB exactly, all together" {
+  (last, line) = each(("", 0), ("x", 1), (`{# a` + "\n" + `#}{{ 1 }}`, 2))
+  var readings = Map<Origin, Reading>()
+  readings[:template("t")] = :value(:text(`{% for n in app.items %}{{ app.long }}{% endfor %}`))
+  readings[:template("u")] = :value(:text(last))
+  readings[:source("app")] = :value(values.parse(with_long_text(512 * 1024)))
+  var reader = Reader.new(readings)
+  layout = Map<Text, Text>.of_pairs([("a", "t"), ("b", "t"), ("c", "u")])
+  if last.is_empty() {
+    expect render(layout, Set.of(["app"]), edit reader).files["b"].size == 128 * 1024 * 1024
+  } else {
+    expect render(layout, Set.of(["app"]), edit reader) fails BadTemplate {
+      template: "u",
+      mistake: Mistake { line: at, message: "the service's files exceed 256 MiB" },
+    } and at == line
+  }
+}
+
+fn expect_too_much_text(template: Str, app: Str) {
+  expect rendered(template, app) fails BadTemplate {
+    mistake: Mistake { line: 1, message: "the texts that a filter works out exceed 256 MiB" },
+    ..,
+  }
+}
+
+test "the text that join or json gives has the same limit, even if it isn't printed" {
+  size = 1_052_687
+  expect 271 + 255 * size == 256 * 1024 * 1024
+  template = `{% if app.items | join(app.long) %}yes{% endif %}`
+  expect rendered(template, with_long_text(size)) == "yes"
+  expect_too_much_text(template, with_long_text(size + 1))
+  expect_too_much_text(template.replace(")", ") | json"), with_long_text(size))
+}
+
 // There are few enough of these that two sources often agree on what a template reads.
 table Sample  | json: Str {
   zero        | "0"

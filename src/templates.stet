@@ -2,7 +2,11 @@
 import scan { Scanner }
 import ./expressions { Expression, name_bytes }
 
-pub type Node = text(Text) | print(Placed) | condition(Condition) | repetition(Repetition)
+pub type Node =
+  | text(Text, line: Int)
+  | print(Placed)
+  | condition(Condition)
+  | repetition(Repetition)
 
 // An expression, and the line that it's on.
 pub data Placed { expression: Expression, line: Int }
@@ -65,7 +69,10 @@ fn cut_into_pieces(source: Str) -> Deque<Piece> {
       if eat_blank_line_end(edit input, source) { text = text.trim_suffix(indent) }
     }
 
-    if not text.is_empty() { pieces.push_back(Piece { tag: :text(text), line }) }
+    if not text.is_empty() {
+      pieces.push_back(Piece { tag: :text(text), line: lines.line_at(text_start) })
+    }
+
     is_last = tag is :end_of_file
     pieces.push_back(Piece { tag, line })
     if is_last { return pieces }
@@ -149,7 +156,7 @@ fn parse_body(edit pieces: Deque<Piece>) -> (List<Node>, Piece) {
   loop {
     piece = pieces.pop_front() else panic("nothing is read after the end of the file")
     match piece.tag {
-      :text(text) => nodes.push(:text(text))
+      :text(text) => nodes.push(:text(text, piece.line))
       :print(placed) => nodes.push(:print(placed))
       :comment => {}
       :begin_if(test) => nodes.push(:condition(parse_condition(edit pieces, test)))

@@ -2,7 +2,7 @@
 fn shape(nodes: [Node]) -> Text {
   nodes
     .map(node => match node {
-      :text(text) => text
+      :text(text, _) => text
       :print(_) => "$"
       :repetition(repetition) => "for({shape(repetition.body)})"
       :condition(condition) => {

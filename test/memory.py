@@ -65,3 +65,16 @@ for scale in [1, 10]:
 
 # A long key alone is no error.
 expect_output({"k" * 1_000_000: [1, 2, 3]}, LOOP.replace("BODY", "{{ n }}"), "123")
+
+# A long key that's printed or joined for each item, or quoted until it has grown.
+PRINTERS = [
+    LOOP.replace("BODY", "{{ key }}"),
+    "{% for key, numbers in app %}{{ numbers | join(key) }}{% endfor %}",
+    "{% for key, numbers in app %}{{ key" + " | json" * 30 + " == 1 }}{% endfor %}",
+]
+for scale in [1, 10]:
+    for template in PRINTERS:
+        expect_error("once", {"k" * 40_000 * scale: [1] * 20_000 * scale}, template)
+
+# Each of these bytes takes six as JSON.
+expect_error("once", [[1] * 20_000, "\x01" * 10_000], "{{ app[0] | join(app[1]) | json }}")
