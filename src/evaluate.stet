@@ -1,5 +1,6 @@
 // Works out the value of an expression.
 import ./expressions { Comparison, Expression, Step }
+import ./filters
 import ./reader { Found, Reader }
 import ./texts { Writer }
 import ./values { Value }
@@ -10,7 +11,7 @@ pub data Scope { sources: Set<Text>, variables: List<(Text, Found)> = [] }
 // A value isn't of the kind that the template needs.
 pub data Misuse { message: Text }
 
-pub fn evaluate(expression: Expression, scope: Scope, edit reader: Reader) -> Found {
+pub fn evaluate(expression: Expression, edit scope: Scope, edit reader: Reader) -> Found {
   claim if succeeds {
     Reader.open never failed and reader.has_noted_all(old reader)
   }
@@ -26,27 +27,27 @@ pub fn evaluate(expression: Expression, scope: Scope, edit reader: Reader) -> Fo
       reader.open(:source(name))
     }
     :chain(start, steps) => {
-      var found = evaluate(start, scope, edit reader)
-      for step in steps { found = apply(step, found, scope, edit reader) }
+      var found = evaluate(start, edit scope, edit reader)
+      for step in steps { found = apply(step, found, edit scope, edit reader) }
       found
     }
     :compare(left, comparison, right) => {
-      first = evaluate(left, scope, edit reader)
-      second = evaluate(right, scope, edit reader)
+      first = evaluate(left, edit scope, edit reader)
+      second = evaluate(right, edit scope, edit reader)
       Found.computed(:bool(compare(first, comparison, second, edit reader)))
     }
-    :negation(inner) => Found.computed(:bool(not holds(inner, scope, edit reader)))
+    :negation(inner) => Found.computed(:bool(not holds(inner, edit scope, edit reader)))
     // These stop at the part that settles the answer, so the later ones aren't read or watched.
     :all_of(parts) => {
       for part in parts {
-        if not holds(part, scope, edit reader) { return Found.computed(:bool(false)) }
+        if not holds(part, edit scope, edit reader) { return Found.computed(:bool(false)) }
       }
 
       Found.computed(:bool(true))
     }
     :any_of(parts) => {
       for part in parts {
-        if holds(part, scope, edit reader) { return Found.computed(:bool(true)) }
+        if holds(part, edit scope, edit reader) { return Found.computed(:bool(true)) }
       }
 
       Found.computed(:bool(false))
@@ -54,23 +55,23 @@ pub fn evaluate(expression: Expression, scope: Scope, edit reader: Reader) -> Fo
   }
 }
 
-pub fn holds(expression: Expression, scope: Scope, edit reader: Reader) -> Bool {
+pub fn holds(expression: Expression, edit scope: Scope, edit reader: Reader) -> Bool {
   claim if succeeds {
     Reader.open never failed and reader.has_noted_all(old reader)
   }
 
-  found = evaluate(expression, scope, edit reader)
+  found = evaluate(expression, edit scope, edit reader)
   reader.is_true(found)
 }
 
-fn apply(step: Step, found: Found, scope: Scope, edit reader: Reader) -> Found {
+fn apply(step: Step, found: Found, edit scope: Scope, edit reader: Reader) -> Found {
   claim if succeeds {
     Reader.open never failed and reader.has_noted_all(old reader)
   }
 
   match step {
     :lookup(expression) => {
-      key = evaluate(expression, scope, edit reader)
+      key = evaluate(expression, edit scope, edit reader)
       match reader.read(key) {
         :single(:text(name)) => found.member(name)
         :single(:number(number)) if number.int() is some(index) => found.item(index)
@@ -79,11 +80,11 @@ fn apply(step: Step, found: Found, scope: Scope, edit reader: Reader) -> Found {
     }
     :default(fallback) => {
       is_absent = reader.read(found) is :single(:missing | :null)
-      if is_absent { evaluate(fallback, scope, edit reader) } else { found }
+      if is_absent { evaluate(fallback, edit scope, edit reader) } else { found }
     }
     :join(expression) => {
       :list(size) = reader.read(found) else fail misuse(found, "a list", edit reader)
-      separator = evaluate(expression, scope, edit reader)
+      separator = evaluate(expression, edit scope, edit reader)
       var parts = List<Text>(), total = 0
       for index in 0..size {
         invariant reader.has_noted_all(old reader)
@@ -106,6 +107,7 @@ fn apply(step: Step, found: Found, scope: Scope, edit reader: Reader) -> Found {
       write_json(found, edit reader, edit output)
       Found.computed(:text(output.finish()))
     }
+    :list_filter(filter) => filters.apply(filter, found, edit scope, edit reader)
   }
 }
 
@@ -184,5 +186,6 @@ fn order(first: Value, second: Value) -> Int {
 }
 
 pub fn misuse(found: Found, wanted: Str, edit reader: Reader) -> Misuse {
-  Misuse { message: "expected {wanted}, but {found.name else "the value"} is {reader.kind(found)}" }
+  name = found.spelling() else "the value"
+  Misuse { message: "expected {wanted}, but {name} is {reader.kind(found)}" }
 }

@@ -15,7 +15,8 @@ fn print_with(text: Str, edit reader: Reader) -> Text {
   var input = scan.new(text)
   expression = expressions.parse(edit input)
   input.expect_end()
-  found = evaluate(expression, Scope { sources: Set.of(["app", "down"]) }, edit reader)
+  var scope = Scope { sources: Set.of(["app", "down"]) }
+  found = evaluate(expression, edit scope, edit reader)
   printed(found, edit reader)
 }
 

@@ -14,7 +14,16 @@ pub type Expression =
   | any_of(List<Expression>)
 
 // A lookup or a filter.
-pub type Step = lookup(Expression) | default(Expression) | join(Expression) | length | json
+pub type Step =
+  | lookup(Expression)
+  | default(Expression)
+  | join(Expression)
+  | length
+  | json
+  | list_filter(ListFilter)
+
+// These work out their expressions for each item of a list, which they call `it`.
+pub type ListFilter = where(Expression) | reverse | pick(Expression)
 
 // A symbol comes before any that it begins with.
 pub table Comparison | symbol: Str {
@@ -90,7 +99,10 @@ fn parse_step(edit input: Scanner) -> Step? {
     "join" => :join(parse_argument(edit input))
     "length" => :length
     "json" => :json
-    else => fail input.error("expected default, join, length or json")
+    "where" => :list_filter(:where(parse_argument(edit input)))
+    "reverse" => :list_filter(:reverse)
+    "pick" => :list_filter(:pick(parse_argument(edit input)))
+    else => fail input.error("expected default, join, length, json, where, reverse or pick")
   }
 }
 

@@ -33,6 +33,10 @@ test "mistakes are refused" {
     "a |",
     "a | upper",
     "a | join",
+    "a | where",
+    "a | where(b, c)",
+    "a | pick()",
+    "a | reverse()",
     `"a`,
     `"\q"`,
     "1.",

@@ -1,7 +1,17 @@
-// Proves that no two values have the same name. If they did, the inputs would only hold the first
-// that was read, and a change to the other would be missed.
+// The names of values, and a proof that no two have the same one. If they did, the inputs would
+// only hold the first that was read, and a change to the other would be missed.
 import json
 import ./expressions { name_bytes }
+
+// A filter holds all of a list's items at once. They share the list's name, which may be long, as
+// the `stem` of their own.
+pub data Name { stem: Frozen<Text>? = none, rest: Text }
+
+pub fn Name.text(self) -> Text {
+  if @stem is some(stem) { stem.value + @rest } else { @rest }
+}
+
+pub fn Name.then(self, step: Str) -> Name { Name { stem: @stem, rest: @rest + step } }
 
 pub type Step = member(Text) | item(Int)
 

@@ -2,7 +2,7 @@
 import json
 import ./expressions
 import ./inputs { Inputs }
-import ./names
+import ./names { Name }
 import ./values { Value }
 
 // Something that's read from outside, and may change. A template's value is its text.
@@ -24,30 +24,83 @@ pub data Lacking { origin: Origin }
 
 // A value, and its name if it's part of a source. Finding one doesn't yet count as reading it, so
 // a template that prints pool.port doesn't depend on the rest of pool.
-pub type Found { value: Value, pub readonly name: Text? }
+pub type Found { content: Content, name: Name? = none }
+  claim @name is none or @content is :plain(_)
 
-pub fn Found.computed(take value: Value) -> Found { Found { value, name: none } }
+// A list or an object that a filter made has no name, but what's inside it keeps the names that it
+// had. Its shape only depends on what the filter read. `bytes` is what its parts hold.
+type Content =
+  | plain(Value)
+  | made_list(Frozen<List<Found>>, bytes: Int)
+  | made_object(Frozen<Map<Text, Found>>, bytes: Int)
 
-// It's named after the value that it's in, if that has a name. See names.stet.
-spec fn Found.is_inside(self, outer: Found, step: names.Step) -> Bool {
-  if outer.name is some(start) {
-    @name is some(name) and name == start + names.spelled([step])
-  } else {
-    @name is none
+pub fn Found.computed(take value: Value) -> Found { Found { content: :plain(value) } }
+
+pub fn Found.list(take items: List<Found>) -> Found {
+  bytes = items.sum(item => item.held_bytes())
+  Found { content: :made_list(Frozen.of(items), bytes) }
+}
+
+// The keys have to be in order.
+pub fn Found.object(take members: Map<Text, Found>) -> Found {
+  bytes = members.map((key, member) => key.size + member.held_bytes()).sum()
+  Found { content: :made_object(Frozen.of(members), bytes) }
+}
+
+pub fn Found.spelling(self) -> Text? { @name.map(name => name.text()) }
+
+fn Found.outline(self) -> Text {
+  :plain(value) = @content else panic("only a source's values are noted, and no filter made those")
+  value.outline()
+}
+
+// What this counts for, toward a filter's limit. A source's own list or object is only shared.
+pub fn Found.text_bytes(self) -> Int {
+  match @content {
+    :plain(:text(text)) => text.size
+    :plain(:number(number)) => number.source.size
+    :plain(_) => 0
+    :made_list(_, bytes) | :made_object(_, bytes) => bytes
   }
 }
 
-pub fn Found.member(self, key: Str) -> Found {
-  claim result.is_inside(self, :member(key)) and identical(result.value, @value.member(key))
+// The same, for one that's kept with its name, since a long key can be in that too.
+pub fn Found.held_bytes(self) -> Int { max(@text_bytes(), @name?.rest.size else 0) }
 
-  step = if expressions.is_word(key) { ".{key}" } else { "[{json.quote(key)}]" }
-  Found { value: @value.member(key), name: @name.map(name => name + step) }
+// It has this value, and is named after the one that it's in, if that has a name. See names.stet.
+spec fn Found.is_inside(self, outer: Found, step: names.Step, value: Value) -> Bool {
+  identical(@content, :plain(value))
+    and if outer.name is some(start) {
+      @name is some(name) and name.text() == start.text() + names.spelled([step])
+    } else {
+      @name is none
+    }
+}
+
+pub fn Found.member(self, key: Str) -> Found {
+  claim if @content is :plain(value) { result.is_inside(self, :member(key), value.member(key)) }
+
+  match @content {
+    :plain(value) => {
+      step = if expressions.is_word(key) { ".{key}" } else { "[{json.quote(key)}]" }
+      Found { content: :plain(value.member(key)), name: @name.map(name => name.then(step)) }
+    }
+    :made_object(members, _) => members.get(key) else Found.computed(:missing)
+    :made_list(_, _) => Found.computed(:missing)
+  }
 }
 
 pub fn Found.item(self, index: Int) -> Found {
-  claim result.is_inside(self, :item(index)) and identical(result.value, @value.item(index))
+  claim if @content is :plain(value) { result.is_inside(self, :item(index), value.item(index)) }
 
-  Found { value: @value.item(index), name: @name.map(name => "{name}[{index}]") }
+  match @content {
+    :plain(value) => Found {
+      content: :plain(value.item(index)),
+      name: @name.map(name => name.then("[{index}]")),
+    }
+    :made_list(items, _) => items.get(index) else Found.computed(:missing)
+    :made_object(_, _) => Found.computed(:missing)
+  }
 }
 
 // What a template learns by reading a value. What's inside a list or an object has to be found and
@@ -70,6 +123,8 @@ pub type Reader {
   pub readonly origins: Set<Origin> = Set(),
   pub readonly inputs: Inputs = Inputs {},
   name_bytes: Size = 0,
+  // The names of the lists and objects that filters have taken apart. See `Name`.
+  stems: Map<Frozen<Text>, Frozen<Text>> = Map(),
 }
   claim @name_bytes == @inputs.outlines.keys().sum(name => counted_size(name))
   // However the values were read, their names come to 256 MiB at most.
@@ -81,7 +136,7 @@ pub type Reader {
 // that's been opened is in its origins. Nothing that it had then has been lost or changed.
 pub spec fn Reader.has_noted_all(self, earlier: Reader) -> Bool {
   (every Reader.remember(_, found) returned _ {
-    if found.name is some(name) { @inputs.outlines.has(name) }
+    if found.spelling() is some(name) { @inputs.outlines.has(name) }
   })
     and (every Reader.open(_, origin) returned _ { @origins.has(origin) })
     and (every name, outline in earlier.inputs.outlines { @inputs.outlines.get(name) == outline })
@@ -98,9 +153,10 @@ pub fn Reader.open(edit self, origin: Origin) -> Found {
   // An origin that couldn't be read has no value at all, so it can't pass for an empty one.
   claim succeeds == (@readings.get(origin) is some(:value(_)))
   claim if succeeds {
-    identical(@readings[origin], :value(result.value))
+    result.content is :plain(value)
+      and identical(@readings[origin], :value(value))
       and result.name is some(name)
-      and if origin is :source(source) { name == source }
+      and if origin is :source(source) { name.text() == source }
   }
 
   // It's watched whether or not it could be read.
@@ -108,42 +164,70 @@ pub fn Reader.open(edit self, origin: Origin) -> Found {
 
   @origins.add(origin)
   some(:value(value)) = @readings.get(origin) else fail Lacking { origin }
-  Found { value, name: if origin is :source(name) { name } else { "{origin}" } }
+  name = Name { rest: if origin is :source(source) { source } else { "{origin}" } }
+  Found { content: :plain(value), name }
 }
 
 pub fn Reader.read(edit self, found: Found) -> Seen {
   claim if succeeds { result is not :single(:list(_) | :object(_)) }
 
   @remember(found)
-  match found.value {
-    :list(items) => :list(items.size)
-    :object(members) => :object(members.size)
-    :missing | :null | :bool(_) | :number(_) | :text(_) => :single(found.value)
+  match found.content {
+    :plain(:list(items)) => :list(items.size)
+    :plain(:object(members)) => :object(members.size)
+    :plain(value) => :single(value)
+    :made_list(items, _) => :list(items.size)
+    :made_object(members, _) => :object(members.size)
   }
 }
 
 // Returns an object's keys, in order. Any other value has none.
 pub fn Reader.keys(edit self, found: Found) -> List<Text> {
   @remember(found)
-  if found.value is :object(members) { members.keys() } else { [] }
+  match found.content {
+    :plain(:object(members)) => members.keys()
+    :made_object(members, _) => members.keys()
+    :plain(_) | :made_list(_, _) => []
+  }
+}
+
+// Returns the same list or object, with a name that the values inside it will share.
+pub fn Reader.share_name(edit self, found: Found) -> Found {
+  claim if succeeds {
+    identical(result.content, found.content) and result.spelling() == found.spelling()
+  }
+
+  @remember(found)
+  text = found.spelling() else return found
+  fresh = Frozen.of(text)
+  stem = @stems.get_or_insert(fresh, fresh)
+  Found { content: found.content, name: Name { stem, rest: "" } }
 }
 
 pub fn Reader.is_true(edit self, found: Found) -> Bool {
   @remember(found)
-  found.value.is_true()
+  match found.content {
+    :plain(value) => value.is_true()
+    :made_list(items, _) => not items.is_empty()
+    :made_object(members, _) => not members.is_empty()
+  }
 }
 
 pub fn Reader.kind(edit self, found: Found) -> Text {
   @remember(found)
-  found.value.kind()
+  match found.content {
+    :plain(value) => value.kind()
+    :made_list(_, _) => "a list"
+    :made_object(_, _) => "an object"
+  }
 }
 
 fn Reader.remember(edit self, found: Found) {
   // The value's outline is noted, unless it already was, and nothing else is.
   claim every name: Text {
     @inputs.outlines.get(name)
-      == if succeeds and found.name == name and not (old @inputs).outlines.has(name) {
-        found.value.outline()
+      == if succeeds and found.spelling() == name and not (old @inputs).outlines.has(name) {
+        found.outline()
       } else {
         (old @inputs).outlines.get(name)
       }
@@ -151,24 +235,28 @@ fn Reader.remember(edit self, found: Found) {
 
   // It's only refused if its name is a new one, and there's no room for that.
   claim fails
-    == (found.name is some(name)
+    == (found.spelling() is some(name)
       and not (old @inputs).outlines.has(name)
       and old @name_bytes + counted_size(name) > 256 * 1024 * 1024)
 
-  if found.name is some(name) and not @inputs.outlines.has(name) {
+  if found.spelling() is some(name) and not @inputs.outlines.has(name) {
     total = @name_bytes + counted_size(name)
     if total > (max_name_mib << 20) { fail TooMuchRead {} }
     @name_bytes = total
-    @inputs.outlines[name] = found.value.outline()
+    @inputs.outlines[name] = found.outline()
   }
 }
 
 // Nothing calls this. It proves that the outline that's noted has all that the reader gives out, so
 // a new way of reading belongs here too.
 pub fn can_tell_apart(edit reader: Reader, first: Found, second: Found) -> Bool {
-  claim if succeeds { result == (first.value.outline() != second.value.outline()) }
+  require first.name is not none and second.name is not none
+  claim if succeeds { result == (first.outline() != second.outline()) }
 
-  proof values.outline_tells_all(first.value, second.value)
+  if first.content is :plain(a) and second.content is :plain(b) {
+    proof values.outline_tells_all(a, b)
+  }
+
   reader.read(first) != reader.read(second)
     or reader.keys(first) != reader.keys(second)
     or reader.is_true(first) != reader.is_true(second)

@@ -53,14 +53,14 @@ fn write(nodes: [Node], edit scope: Scope, edit reader: Reader, edit output: Wri
       :text(text, line) => add(text, line, edit output)
       :print(placed) => {
         text = on_line(placed, () => {
-          found = evaluate.evaluate(placed.expression, scope, edit reader)
+          found = evaluate.evaluate(placed.expression, edit scope, edit reader)
           evaluate.printed(found, edit reader)
         })
 
         add(text, placed.line, edit output)
       }
       :condition(condition) => {
-        body = chosen_body(condition, scope, edit reader)
+        body = chosen_body(condition, edit scope, edit reader)
         write(body, edit scope, edit reader, edit output)
       }
       :repetition(repetition) => repeat(repetition, edit scope, edit reader, edit output)
@@ -74,14 +74,14 @@ fn add(text: Str, line: Int, edit output: Writer) {
   }
 }
 
-fn chosen_body(condition: templates.Condition, scope: Scope, edit reader: Reader) -> [Node] {
+fn chosen_body(condition: templates.Condition, edit scope: Scope, edit reader: Reader) -> [Node] {
   from condition
   claim if succeeds { reader.has_noted_all(old reader) }
 
   for branch in condition.branches {
     invariant reader.has_noted_all(old reader)
 
-    if on_line(branch.test, () => evaluate.holds(branch.test.expression, scope, edit reader)) {
+    if on_line(branch.test, () => evaluate.holds(branch.test.expression, edit scope, edit reader)) {
       return branch.body
     }
   }
@@ -96,7 +96,7 @@ fn repeat(repetition: Repetition, edit scope: Scope, edit reader: Reader, edit o
 
   header = repetition.header
   (collection, keys) = on_line(header.collection, () => {
-    found = evaluate.evaluate(header.collection.expression, scope, edit reader)
+    found = evaluate.evaluate(header.collection.expression, edit scope, edit reader)
     (found, keys_of(found, edit reader))
   })
 
