@@ -175,7 +175,7 @@ fn are_equal(first: Value, second: Value) -> Bool {
   }
 }
 
-fn order(first: Value, second: Value) -> Int {
+pub fn order(first: Value, second: Value) -> Int {
   match (first, second) {
     (:number(a), :number(b)) => a.compare(b) else fail Misuse { message: "an exponent is too long" }
     (:text(a), :text(b)) => if a < b { -1 } else if a == b { 0 } else { 1 }

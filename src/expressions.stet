@@ -23,7 +23,13 @@ pub type Step =
   | list_filter(ListFilter)
 
 // These work out their expressions for each item of a list, which they call `it`.
-pub type ListFilter = where(Expression) | reverse | pick(Expression)
+pub type ListFilter =
+  | where(Expression)
+  | sort(List<Expression>)
+  | reverse
+  | pick(Expression)
+  | unique(Expression)
+  | group(Expression)
 
 // A symbol comes before any that it begins with.
 pub table Comparison | symbol: Str {
@@ -100,15 +106,28 @@ fn parse_step(edit input: Scanner) -> Step? {
     "length" => :length
     "json" => :json
     "where" => :list_filter(:where(parse_argument(edit input)))
+    "sort" => :list_filter(:sort(parse_arguments(edit input)))
     "reverse" => :list_filter(:reverse)
     "pick" => :list_filter(:pick(parse_argument(edit input)))
-    else => fail input.error("expected default, join, length, json, where, reverse or pick")
+    "unique" => :list_filter(:unique(parse_argument(edit input)))
+    "group" => :list_filter(:group(parse_argument(edit input)))
+    else => fail input.error(
+      "expected default, join, length, json, where, sort, reverse, pick, unique or group"
+    )
   }
 }
 
 fn parse_argument(edit input: Scanner) -> Expression {
   input.expect_token("(")
   parse_until(edit input, ")")
+}
+
+fn parse_arguments(edit input: Scanner) -> List<Expression> {
+  input.expect_token("(")
+  var arguments: List<Expression> = [parse(edit input)]
+  while input.eat_token(",") { arguments.push(parse(edit input)) }
+  input.expect_token(")")
+  arguments
 }
 
 pub fn parse_until(edit input: Scanner, closer: Str) -> Expression {

@@ -37,6 +37,10 @@ test "mistakes are refused" {
     "a | where(b, c)",
     "a | pick()",
     "a | reverse()",
+    "a | sort()",
+    "a | sort(b,)",
+    "a | unique(b, c)",
+    "a | group",
     `"a`,
     `"\q"`,
     "1.",

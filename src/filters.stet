@@ -2,6 +2,7 @@
 import ./evaluate { Scope, misuse }
 import ./expressions { Expression, ListFilter }
 import ./reader { Found, Reader }
+import ./sorting { Row }
 import ./texts
 
 pub fn apply(filter: ListFilter, input: Found, edit scope: Scope, edit reader: Reader) -> Found {
@@ -23,11 +24,21 @@ pub fn apply(filter: ListFilter, input: Found, edit scope: Scope, edit reader: R
       }
       :single(_) => fail misuse(input, "a list or an object", edit reader)
     }
+    :sort(expressions) => {
+      items = items_of(input, edit reader)
+      items.at(sorting.ascending(rows_of(items, expressions, :ordering, edit scope, edit reader)))
+    }
     :reverse => {
       items = items_of(input, edit reader)
       items.at(List.filled_by(items.size, at => items.size - 1 - at))
     }
     :pick(expression) => pick(items_of(input, edit reader), expression, edit scope, edit reader)
+    :unique(expression) => {
+      items = items_of(input, edit reader)
+      rows = rows_of(items, [expression], :equality, edit scope, edit reader)
+      items.at(sorting.first_of_each(rows))
+    }
+    :group(expression) => group(items_of(input, edit reader), expression, edit scope, edit reader)
   }
 }
 
@@ -87,4 +98,64 @@ fn pick(items: Items, expression: Expression, edit scope: Scope, edit reader: Re
   }
 
   Found.list(results)
+}
+
+type Purpose = ordering | equality
+
+// Reads each item's results, which have to suit `<` or `==`.
+fn rows_of(
+  items: Items,
+  expressions: [Expression],
+  purpose: Purpose,
+  edit scope: Scope,
+  edit reader: Reader,
+) -> List<Row> {
+  claim if succeeds {
+    Reader.open never failed and reader.has_noted_all(old reader)
+  }
+
+  var rows = List<Row>(), total = 0
+  for at in 0..items.size {
+    var row = Row()
+    for column, expression in expressions {
+      found = result_for(items.list.item(at), expression, edit scope, edit reader)
+      total = texts.limited(total + found.text_bytes())
+      :single(value) = reader.read(found) else fail misuse(found, "a single value", edit reader)
+      if purpose is :ordering {
+        if value is not :number(_) | :text(_) {
+          fail misuse(found, "a number or a text", edit reader)
+        }
+
+        if rows.first() is some(first) and first[column].kind() != value.kind() {
+          fail misuse(found, "{first[column].kind()}, as for the first item", edit reader)
+        }
+      }
+
+      row.push(value)
+    }
+
+    rows.push(row)
+  }
+
+  rows
+}
+
+fn group(items: Items, expression: Expression, edit scope: Scope, edit reader: Reader) -> Found {
+  claim if succeeds {
+    Reader.open never failed and reader.has_noted_all(old reader)
+  }
+
+  var groups = Map<Text, List<Int>>(), total = 0
+  for at in 0..items.size {
+    found = result_for(items.list.item(at), expression, edit scope, edit reader)
+    total = texts.limited(total + found.text_bytes())
+    key = evaluate.printed(found, edit reader)
+    groups.get_or_insert(key, []).push(at)
+  }
+
+  var entries = groups.into_list()
+  entries.sort_with((a, b) => a.0 < b.0)
+  var members = Map<Text, Found>()
+  for (key, positions) in take entries { members[key] = items.at(positions) }
+  Found.object(members)
 }

@@ -58,6 +58,51 @@ test "reverse turns a list round, and pick gives each item's result" {
   expect json_of("pool | pick(it.a) | pick(it | default(0))", `[{"a": 1}, {}]`) == "[1,0]"
 }
 
+test "sort ascends by each expression in turn, and ties keep their order" {
+  names = `| pick(it.name) | join(" ")`
+  expect json_of("pool.hosts | sort(it.weight) {names}") == `"beta delta gamma alpha eps"`
+  expect json_of("pool.hosts | sort(it.weight, it.name) {names}") == `"beta alpha delta gamma eps"`
+  expect json_of("pool.hosts | sort(it.weight) | reverse {names}") == `"eps alpha gamma delta beta"`
+  expect json_of("pool | sort(it)", "[1e1, 9, -0, 10, 0, -2.5]") == "[-2.5,-0,0,9,1e1,10]"
+  expect json_of("pool | sort(it)", `["é", "a", "9", "B", "10", ""]`) == `["","10","9","B","a","é"]`
+  expect json_of("pool | sort(it)", "[9007199254740993, 9007199254740992]")
+    == "[9007199254740992,9007199254740993]"
+}
+
+test "each of sort's expressions gives only numbers or only texts, even for a single item" {
+  (pool, kind) = each(("[true]", "a boolean"), ("[null]", "null"))
+  expect mistake_in("pool | sort(it)", pool) == "expected a number or a text, but pool[0] is {kind}"
+  expect mistake_in("pool | sort(1, it.a)", "[1]")
+    == "expected a number or a text, but pool[0].a is missing"
+  expect mistake_in("pool | sort(it[0], it[1])", `[[1, 1], [2, "1"]]`)
+    == "expected a number, as for the first item, but pool[1][1] is a text"
+}
+
+test "unique keeps the first of any items whose results are equal" {
+  expect json_of("pool.hosts | unique(it.zone) | pick(it.name)") == `["delta","beta"]`
+  expect json_of("it.mixed | unique(it)") == `[1,"1",true,null]`
+  expect json_of("pool | unique(it)", `[0, false, -0.0, "", true, 0e5]`) == `[0,false,"",true]`
+  expect json_of("pool | unique(it.a)", `[{}, {"a": null}]`) == `[{}]`
+}
+
+test "what can't be compared is a mistake, even for a single item" {
+  expression = each("pool | sort(it)", "pool | unique(it)")
+  expect mistake_in(expression, "[[]]") == "expected a single value, but pool[0] is a list"
+  expect mistake_in(expression, "[1e1234567890123456]") == "an exponent is too long"
+}
+
+test "group gives an object, by the results as they're printed" {
+  template = `{% for zone, members in pool.hosts | group(it.zone) %}{{ zone }} ({{ members | length }}): {{ members | pick(it.port) | join(",") }};{% endfor %}`
+  expect rendered(template) == "east (3): 82,83,85;west (2): 84,81;"
+  expect json_of("pool.hosts | pick(it.weight) | group(it)")
+    == `{"10":[10,10,10],"100":[100],"9":[9]}`
+  expect json_of("pool | group(it)", `[1, true, "1", 1.0]`)
+    == `{"1":[1,"1"],"1.0":[1.0],"true":[true]}`
+  expect json_of("pool.hosts | group(it.zone) | where(it | length > 2) | length") == "1"
+  expect mistake_in("pool | group(it)", "[null]")
+    == "expected a text, a number or a boolean, but pool[0] is null"
+}
+
 test "a result works wherever a list or an object does" {
   (list, object) = ("(pool.hosts | pick(it.port) | where(it > 83))", "(it.flags | where(it))")
   expect json_of("{list}[1]") == "85" and json_of("{object}.b") == "2"
@@ -78,6 +123,9 @@ test "a result may be empty, and is then false" {
     ("pool.hosts | where(false)", "[]"),
     ("it.flags | where(false)", `{}`),
     ("it.empty | reverse", "[]"),
+    ("it.empty | sort(it)", "[]"),
+    ("it.empty | unique(it)", "[]"),
+    ("it.empty | group(it)", `{}`),
     ("it.empty | pick(down.x)", "[]"),
   )
   expect json_of(empty) == json and json_of("(not {empty})") == "true"
@@ -94,7 +142,7 @@ test "it hides a source or a variable only in a filter's expressions" {
 }
 
 test "a filter that's given the wrong kind of value is a mistake" {
-  filter = each("reverse", "pick(it)")
+  filter = each("reverse", "pick(it)", "sort(it)", "unique(it)", "group(it)")
   expect mistake_in("it.flags | {filter}") == "expected a list, but it.flags is an object"
   expect mistake_in("it.no | {filter}") == "expected a list, but it.no is missing"
   expect mistake_in("it.zone | where(it)") == "expected a list or an object, but it.zone is a text"
@@ -109,6 +157,8 @@ test "a filter reads only what it needs, and items keep their names" {
   expect names_read("pool | where(it.up) | pick(it.port)", pool)
     == "pool pool[0].up pool[1].up pool[1].port"
   expect names_read("(pool | reverse | pick(it.port))[0]", pool) == "pool pool[1].port"
+  expect names_read("(pool | sort(it.port) | unique(1) | group(1))[\"1\"][0].up", pool)
+    == "pool pool[0].port pool[1].port pool[0].up"
   expect names_read("pool[0] | where(it) | length", pool) == "pool[0] pool[0].port pool[0].up"
 }
 
@@ -118,7 +168,7 @@ test "no filter takes an unreachable source for an empty one" {
 }
 
 test "the texts that a filter works out may come to 256 MiB exactly" {
-  (filter, excess) = (each("where", "pick"), each(0, 1))
+  (filter, excess) = (each("where", "pick", "sort", "unique", "group"), each(0, 1))
   pool = "[[{"1,".repeat(255 + excess)}1], \"{"x".repeat(1024 * 1024)}\"]"
   expect mistake_in("pool[0] | {filter}(pool[1]) | length", pool)
     == if excess == 0 {
