@@ -1,6 +1,7 @@
 // The expressions inside a template's tags.
 import json
 import scan { Scanner }
+import ./names { FixedPath }
 import ./values { Value }
 
 // Runs of operators are lists, so an expression is only as deep as its brackets and `not`s.
@@ -30,6 +31,7 @@ pub type ListFilter =
   | pick(Expression)
   | unique(Expression)
   | group(Expression)
+  | by(List<FixedPath>)
 
 // A symbol comes before any that it begins with.
 pub table Comparison | symbol: Str {
@@ -111,10 +113,29 @@ fn parse_step(edit input: Scanner) -> Step? {
     "pick" => :list_filter(:pick(parse_argument(edit input)))
     "unique" => :list_filter(:unique(parse_argument(edit input)))
     "group" => :list_filter(:group(parse_argument(edit input)))
+    "by" => :list_filter(:by(parse_arguments(edit input).map(argument => {
+      fixed_path(argument)
+        else fail input.error("by takes only it, or a fixed path such as it.name")
+    })))
     else => fail input.error(
-      "expected default, join, length, json, where, sort, reverse, pick, unique or group"
+      "expected default, join, length, json, where, sort, reverse, pick, unique, group or by"
     )
   }
+}
+
+fn fixed_path(expression: Expression) -> FixedPath? {
+  if expression is :name("it") { return [] }
+  :chain(start, steps) = expression else return none
+  var path = try fixed_path(start)
+  for step in steps {
+    path.push(match step {
+      :lookup(:literal(:text(key))) => :member(key)
+      :lookup(:literal(:number(number))) => :item(try number.int())
+      else => return none
+    })
+  }
+
+  path
 }
 
 fn parse_argument(edit input: Scanner) -> Expression {

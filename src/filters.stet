@@ -1,5 +1,5 @@
 // The filters that select, order and group a list's items.
-import ./evaluate { Scope, misuse }
+import ./evaluate { Misuse, Scope, misuse }
 import ./expressions { Expression, ListFilter }
 import ./reader { Found, Reader }
 import ./sorting { Row }
@@ -39,6 +39,11 @@ pub fn apply(filter: ListFilter, input: Found, edit scope: Scope, edit reader: R
       items.at(sorting.first_of_each(rows))
     }
     :group(expression) => group(items_of(input, edit reader), expression, edit scope, edit reader)
+    :by(paths) => {
+      if reader.read(input) is not :list(_) { fail misuse(input, "a list", edit reader) }
+      reader.identify(input, paths)
+        else fail Misuse { message: "by takes a source's own list, and not one that a filter made" }
+    }
   }
 }
 

@@ -103,6 +103,68 @@ test "group gives an object, by the results as they're printed" {
     == "expected a text, a number or a boolean, but pool[0] is null"
 }
 
+test "by sorts as sort does" {
+  template = `{% for h in pool.hosts | by(it.name) | where(it.up and it.zone == local.zone) %}{{ loop.index }} {{ h.name }}:{{ h.port }}{% if not loop.last %},{% endif %}{% endfor %}`
+  expect rendered(template) == "1 beta:82,2 eps:85"
+  expect json_of("(pool.hosts | by(it.zone, it.port))[1].name") == `"gamma"`
+  expect json_of("pool | by(it)", "[10, 9]") == "[9,10]"
+}
+
+test "after by, an item is named by its identity, at any depth" {
+  pool = `[{"node": {"address": "10.0.0.1"}, "port": 80, "weight": 1, "x-y": ["a\"b"]}]`
+  (expression, name) = each(
+    ("pool | by(it.node.address, it.port)", `pool[node.address="10.0.0.1",port=80].weight`),
+    (`pool | by((it["node"]).address)`, `pool[node.address="10.0.0.1"].weight`),
+    (`pool | by(it["x-y"][0]) | reverse`, `pool[["x-y"][0]="a\"b"].weight`),
+  )
+  expect names_read("{expression} | pick(it.weight)", pool).ends_with(" {name}")
+  expect names_read(`pool | by(it.port) | pick(it["x-y"] | by(it))`, pool)
+    .ends_with(` pool[port=80]["x-y"][="a\"b"]`)
+}
+
+test "by takes only a source's own list, and only fixed paths" {
+  made = each("where(true)", "reverse", "pick(it)", "sort(1)", "unique(it.name)", "by(it.name)")
+  expect mistake_in("pool.hosts | {made} | by(it.name)")
+    == "by takes a source's own list, and not one that a filter made"
+  expect mistake_in("(pool.hosts | group(it.zone)).east | by(it.name)").starts_with("by takes a")
+  expect json_of("(pool | where(true)).no | default(pool.hosts) | by(it.name) | length") == "5"
+  expect json_of("(pool | where(true)).hosts | by(it.name) | length") == "5"
+
+  loose = each("1", "local.zone", "it[local.zone]", "it[0.5]", "it | length", "it.a == 1", "not it")
+  expect mistake_in("it.empty | by(it, {loose})")
+    == "by takes only it, or a fixed path such as it.name"
+}
+
+test "a mistake in the identities names the list, and is the same in any order" {
+  (first, second, message) = each(
+    (`{"a": 1, "b": 1}`, `{"a": 1, "b": 2}`, "two items of pool have the identity [a=1]"),
+    (`{"a": 1}`, `{"a": "1"}`, "but in pool, it.a is a number or a text"),
+    (`{"a": 1}`, `{}`, "but in pool, it.a is a number or missing"),
+    (`{"a": true}`, `{"a": []}`, "but in pool, it.a is a boolean or a list"),
+  )
+  pool = each("[{first}, {second}]", "[{second}, {first}]")
+  expect mistake_in("pool | by(it.a)", pool).ends_with(message)
+  expect mistake_in("pool | by(it)", "[1, 2, 1.0]").starts_with("two items of pool ")
+  expect mistake_in("pool | by(it)", "[true]").ends_with("it is a boolean")
+}
+
+fn changes(template: Str, pool: Str) -> Text {
+  rendering(template, pool).inputs.changed_since(rendering(template).inputs).join(", ")
+}
+
+test "when a host comes or goes, the list is named once, and no host that's unchanged" {
+  template = tag("pool.hosts | by(it.name)")
+    + each("", tag("pool.hosts | length"), tag("pool.hosts | by(it.name, it.zone) | length"))
+  (from, to) = each(
+    (`[`, `[{"name": "aleph", "zone": "west"},`),
+    (`{"name": "beta", "zone": "east", "weight": 9, "port": 82, "up": true},`, ""),
+    ("beta", "zeta"),
+  )
+  pool = hosts.replace(from, to)
+  expect changes(template, pool) == "pool.hosts"
+  expect changes(template, pool.replace("85", "86")) == `pool.hosts, pool.hosts[name="eps"].port`
+}
+
 test "a result works wherever a list or an object does" {
   (list, object) = ("(pool.hosts | pick(it.port) | where(it > 83))", "(it.flags | where(it))")
   expect json_of("{list}[1]") == "85" and json_of("{object}.b") == "2"
@@ -125,6 +187,7 @@ test "a result may be empty, and is then false" {
     ("it.empty | reverse", "[]"),
     ("it.empty | sort(it)", "[]"),
     ("it.empty | unique(it)", "[]"),
+    ("it.empty | by(it.name)", "[]"),
     ("it.empty | group(it)", `{}`),
     ("it.empty | pick(down.x)", "[]"),
   )
@@ -142,7 +205,7 @@ test "it hides a source or a variable only in a filter's expressions" {
 }
 
 test "a filter that's given the wrong kind of value is a mistake" {
-  filter = each("reverse", "pick(it)", "sort(it)", "unique(it)", "group(it)")
+  filter = each("reverse", "pick(it)", "sort(it)", "unique(it)", "group(it)", "by(it)")
   expect mistake_in("it.flags | {filter}") == "expected a list, but it.flags is an object"
   expect mistake_in("it.no | {filter}") == "expected a list, but it.no is missing"
   expect mistake_in("it.zone | where(it)") == "expected a list or an object, but it.zone is a text"

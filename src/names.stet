@@ -2,6 +2,7 @@
 // only hold the first that was read, and a change to the other would be missed.
 import json
 import ./expressions { name_bytes }
+import ./values { Value }
 
 // A filter holds all of a list's items at once. They share the list's name, which may be long, as
 // the `stem` of their own.
@@ -14,6 +15,31 @@ pub fn Name.text(self) -> Text {
 pub fn Name.then(self, step: Str) -> Name { Name { stem: @stem, rest: @rest + step } }
 
 pub type Step = member(Text) | item(Int)
+
+// The way from an item to a value in it, as in it.node.address.
+pub type FixedPath = List<Step>
+
+// One of the numbers or texts that together identify an item, and where it is in that item.
+pub data Mark { path: FixedPath, value: Value }
+
+pub fn member_text(key: Str) -> Text {
+  if expressions.is_word(key) { ".{key}" } else { "[{json.quote(key)}]" }
+}
+
+pub fn path_text(path: FixedPath) -> Text {
+  path
+    .map(step => match step {
+      :member(key) => member_text(key)
+      :item(index) => "[{index}]"
+    })
+    .join("")
+}
+
+// What stands for an item's position after `by`, such as [node.address="10.0.0.1",port=80].
+pub fn identity_text(marks: [Mark]) -> Text {
+  parts = marks.map(mark => "{path_text(mark.path).trim_prefix(".")}={mark.value.outline()}")
+  "[{parts.join(",")}]"
+}
 
 // What follows a source's name, in the name of the value that these steps lead to.
 pub spec fn spelled(steps: [Step]) -> [u8] {

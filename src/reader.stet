@@ -1,8 +1,7 @@
 // A template's only way to its sources, which remembers all that the template reads.
-import json
-import ./expressions
+import ./identities
 import ./inputs { Inputs }
-import ./names { Name }
+import ./names { FixedPath, Name }
 import ./values { Value }
 
 // Something that's read from outside, and may change. A template's value is its text.
@@ -57,9 +56,7 @@ fn Found.outline(self) -> Text {
 // What this counts for, toward a filter's limit. A source's own list or object is only shared.
 pub fn Found.text_bytes(self) -> Int {
   match @content {
-    :plain(:text(text)) => text.size
-    :plain(:number(number)) => number.source.size
-    :plain(_) => 0
+    :plain(value) => value.text_bytes()
     :made_list(_, bytes) | :made_object(_, bytes) => bytes
   }
 }
@@ -82,8 +79,8 @@ pub fn Found.member(self, key: Str) -> Found {
 
   match @content {
     :plain(value) => {
-      step = if expressions.is_word(key) { ".{key}" } else { "[{json.quote(key)}]" }
-      Found { content: :plain(value.member(key)), name: @name.map(name => name.then(step)) }
+      name = @name.map(outer => outer.then(names.member_text(key)))
+      Found { content: :plain(value.member(key)), name }
     }
     :made_object(members, _) => members.get(key) else Found.computed(:missing)
     :made_list(_, _) => Found.computed(:missing)
@@ -202,6 +199,23 @@ pub fn Reader.share_name(edit self, found: Found) -> Found {
   fresh = Frozen.of(text)
   stem = @stems.get_or_insert(fresh, fresh)
   Found { content: found.content, name: Name { stem, rest: "" } }
+}
+
+// Sorts a source's own list by what's at these paths in its items, and names them by that. Returns
+// none for any other value. The identities are noted together, in order, and no position is.
+pub fn Reader.identify(edit self, found: Found, paths: [FixedPath]) -> Found? {
+  list = try @share_name(found).name
+  :plain(:list(items)) = found.content else return none
+  identified = identities.identify(list.text(), items, paths)
+  @remember(Found {
+    content: :plain(:text(identified.map(each => each.step).join(""))),
+    name: Name { rest: inputs.roster_name(list.text(), paths.map(path => names.path_text(path))) },
+  })
+
+  Found.list(identified.map(each => Found {
+    content: :plain(each.item),
+    name: list.then(each.step),
+  }))
 }
 
 pub fn Reader.is_true(edit self, found: Found) -> Bool {

@@ -71,6 +71,15 @@ pub fn Value.item(self, index: Int) -> Value {
   items.get(index) else :missing
 }
 
+// The size of a text, or of a number as it's written.
+pub fn Value.text_bytes(self) -> Size {
+  match self {
+    :text(text) => text.size
+    :number(number) => number.source.size
+    :missing | :null | :bool(_) | :list(_) | :object(_) => 0
+  }
+}
+
 // Whether a condition takes this value as true.
 pub fn Value.is_true(self) -> Bool {
   match self {
