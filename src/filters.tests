@@ -1,3 +1,4 @@
+import random
 import ./reader { Lacking, Origin, Reading }
 import ./render { BadTemplate, Rendering }
 import ./values
@@ -12,19 +13,19 @@ const hosts = `
   ]}
   `
 
-const other = `
+const local = `
   {
     "zone": "east", "empty": [], "mixed": [1, "1", 1.0, true, null, "1", null],
     "flags": {"b": 2, "a": true, "c": 0, "d": null}
   }
   `
 
-// The sources local and it are both `other`, and down can't be read.
+// The sources local and it both hold `local`, and down can't be read.
 fn rendering(template: Str, pool: Str = hosts) -> Rendering {
   var readings = Map<Origin, Reading>()
   readings[:template("t")] = :value(:text(template))
   readings[:source("pool")] = :value(values.parse(pool))
-  for name in ["local", "it"] { readings[:source(name)] = :value(values.parse(other)) }
+  for name in ["local", "it"] { readings[:source(name)] = :value(values.parse(local)) }
   var reader = Reader.new(readings)
   render.render(Map.of_pairs([("out", "t")]), Set.of(["pool", "local", "it", "down"]), edit reader)
 }
@@ -239,4 +240,89 @@ test "the texts that a filter works out may come to 256 MiB exactly" {
     } else {
       "the texts that a filter works out exceed 256 MiB"
     }
+}
+
+// A plain model of the filters, from the ticket's words, on hosts that often tie.
+type Small = Int where 0 <= it <= 3
+
+data Host { zone: Small, weight: Small, is_spelled_long: Bool }
+
+// A host and its `id`, which is its position in the drawn list.
+type Entry = (Int, Host)
+
+type Stage = keep_heavy | sort_weight | sort_both | turn_round | unique_weight | zone_one | pick_it
+
+fn Stage.written(self) -> Str {
+  match self {
+    :keep_heavy => "where(it.weight > 9)"
+    :sort_weight => "sort(it.weight)"
+    :sort_both => "sort(it.zone, it.weight)"
+    :turn_round => "reverse"
+    :unique_weight => "unique(it.weight)"
+    :zone_one => `group(it.zone)["z1"] | default(local.empty)`
+    :pick_it => "pick(it)"
+  }
+}
+
+fn inserted_in_order(entries: [Entry], key: fn(Entry) -> Int) -> List<Entry> {
+  var sorted = List<Entry>()
+  for entry in entries {
+    sorted.insert(sorted.count(other => key(other) <= key(entry)), entry)
+  }
+
+  sorted
+}
+
+fn Stage.applied(self, entries: [Entry]) -> List<Entry> {
+  match self {
+    :keep_heavy => entries.filter(entry => 8 + entry.1.weight > 9)
+    :sort_weight => inserted_in_order(entries, entry => entry.1.weight)
+    :sort_both => inserted_in_order(entries, entry => entry.1.zone * 4 + entry.1.weight)
+    :turn_round => entries.reversed()
+    :unique_weight => entries.filter(entry => {
+      entries.first_where(other => other.1.weight == entry.1.weight)?.0 == entry.0
+    })
+    :zone_one => entries.filter(entry => entry.1.zone == 1)
+    :pick_it => copy entries
+  }
+}
+
+fn pool_of(entries: [Entry]) -> Text {
+  items = entries.map(((id, host)) => {
+    weight = "{8 + host.weight}{if host.is_spelled_long { ".0" } else { "" }}"
+    "\{\"id\": {id}, \"zone\": \"z{host.zone}\", \"weight\": {weight}\}"
+  })
+
+  "[{items.join(",")}]"
+}
+
+fn numbered(drawn: [Host]) -> List<Entry> { List.filled_by(drawn.size, id => (id, drawn[id])) }
+
+fn ids_through(stages: [Stage]) -> Text {
+  stages.map(stage => " | {stage.written()}").join("") + " | pick(it.id)"
+}
+
+fn expected_ids(entries: [Entry], stages: [Stage]) -> Text {
+  var left = copy entries
+  for stage in stages { left = stage.applied(left) }
+  "[{left.map(entry => "{entry.0}").join(",")}]"
+}
+
+test "a chain of filters agrees with the model" (drawn: List<Host>, stages: List<Stage>) {
+  entries = numbered(drawn)
+  expect json_of("pool" + ids_through(stages), pool_of(entries)) == expected_ids(entries, stages)
+}
+
+test "after by, no order changes the files or the inputs" (
+  drawn: List<Host>,
+  stages: List<Stage>,
+  seed: u64,
+) {
+  entries = numbered(drawn)
+  var shuffled = copy entries, rng = random.new(seed)
+  rng.shuffle(edit shuffled)
+  template = tag("pool | by(it.weight, it.id)" + ids_through(stages))
+  expect rendering(template, pool_of(shuffled)) == rendering(template, pool_of(entries))
+  expect rendered(template, pool_of(shuffled))
+    == expected_ids(Stage.sort_weight.applied(entries), stages)
 }

@@ -121,6 +121,8 @@ table Sample  | json: Str {
   no_items    | "[]"
   one_item    | "[0]"
   other_item  | "[1]"
+  two_items   | "[0, 1]"
+  swapped     | "[1, 0]"
   one_member  | `{"a": 0}`
   two_members | `{"a": 0, "b": [1]}`
 }
@@ -132,6 +134,9 @@ table Use | template: Str {
   count   | `{{ app.x | default(app.y) | length }}`
   join    | `{{ app.x | join(app.y) }}`
   compare | `{{ app.x == app.y or app.x.a }}`
+  select  | `{{ app.x | where(it and app.y) | json }}`
+  reorder | `{{ app.x | sort(it) | reverse | unique(it) | pick(app.y) | group(it) | json }}`
+  roster  | `{{ app.x | by(it) | length }}{{ app.y | by(it) | json }}`
 }
 
 // Renders the template from every pair of samples that suits it.
@@ -179,6 +184,13 @@ table Operation | pattern: Str {
   negation      | "not LEFT"
   both          | "LEFT and RIGHT"
   either        | "LEFT or RIGHT"
+  selection     | "LEFT | where(it != RIGHT)"
+  sort          | "LEFT | sort(RIGHT, it)"
+  reversal      | "LEFT | reverse"
+  pick          | "LEFT | pick(it | default(RIGHT))"
+  unique        | "LEFT | unique(it)"
+  group         | "LEFT | group(it)"
+  identity      | "LEFT | by(it)"
 }
 
 data Formula { start: Operand, steps: List<(Operation, Operand)> where it.size <= 2 }
