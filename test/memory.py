@@ -78,3 +78,26 @@ for scale in [1, 10]:
 
 # Each of these bytes takes six as JSON.
 expect_error("once", [[1] * 20_000, "\x01" * 10_000], "{{ app[0] | join(app[1]) | json }}")
+
+# The list filters, under a long key. They hold no name for an item that they don't read.
+FILTER = "{% for key, numbers in app %}{{ numbers | BODY | length }}{% endfor %}"
+source = {"k" * 400_000: list(range(200_000))}
+for body in ["reverse | where(true) | sort(1) | pick(it.missing)", "by(it) | pick(it)"]:
+    expect_output(source, FILTER.replace("BODY", body), "200000", 300 * MB)
+for body in ["unique(1)", "group(1)"]:
+    expect_output(source, FILTER.replace("BODY", body), "1", 300 * MB)
+
+# Each of these reads the items, or works out the key for each, in a result or in its name.
+for name in ["where", "sort", "unique", "group"]:
+    for value in ["it", "key"]:
+        expect_error("once", source, FILTER.replace("BODY", f"{name}({value})"))
+for value in ["key", "key | json", "it[key]", "numbers", "app | where(true)"]:
+    expect_error("once", source, FILTER.replace("BODY", f"pick({value})"))
+
+# A filter that's inside another counts for both, and the lists that it reads share their names.
+source = {"k" * 400_000: [1, 2], "many": [1] * 200_000}
+MANY = FILTER.replace("numbers | BODY", "app.many | BODY")
+for value in ["numbers | pick(key)", "numbers | group(key)"]:
+    expect_error("once", source, MANY.replace("BODY", f"pick({value})"))
+source["many"] = [1] * 2_000
+expect_output(source, MANY.replace("BODY", "pick((app[key] | reverse)[0])"), "20002000")
