@@ -44,7 +44,7 @@ pub table Comparison | symbol: Str {
 }
 
 pub const name_bytes = ascii_set_where(c => c is 'a'..='z' | 'A'..='Z' | '0'..='9' | '_')
-const number_bytes = ascii_set("0123456789+-.eE")
+pub const number_bytes = ascii_set("0123456789+-.eE")
 const keywords: List<Text> = ["and", "or", "not", "in", "true", "false", "null", "loop"]
 
 // Deeper nesting is refused, so that a mistake in a template can't overflow the stack.

@@ -9,6 +9,14 @@ import ./routes { Route, is_within }
 pub data Escape { link: Text, folder: Text }
 
 pub fn read(path: Path, fenced: [Path], max_bytes: Int = system.no_limit) -> List<u8> {
+  claim if succeeds { was_read(result) }
+
+  // Any read that may follow a link is left to `read_by_route`, which is given every folder.
+  claim never uses files except [io.Folder.open_to_read, io.Folder.read, read_by_route]
+  claim before read_by_route(given, folders, _) {
+    identical(given, path) and identical(folders, fenced)
+  }
+
   // Most paths have no link, which spares finding every service's folder at each poll.
   {
     (top, below) = from_top(path.display().trim_prefix("./"))
@@ -20,6 +28,20 @@ pub fn read(path: Path, fenced: [Path], max_bytes: Int = system.no_limit) -> Lis
 }
 
 fn read_by_route(path: Path, fenced: [Path], max_bytes: Int) -> List<u8> {
+  claim if succeeds { was_read(result) }
+
+  // Nothing is read until this path's route has been found to have no way out of any folder.
+  claim if succeeds {
+    any routes.follow(followed) returned route {
+      identical(followed, path) and any escape_from(checked, folders) returned none {
+        identical(checked, route) and folders.size == fenced.size
+      }
+    }
+  }
+
+  // The system only follows the links if none of the route is in those folders.
+  claim before io.read(given, _) { identical(given, path) and enters returned false }
+
   route = routes.follow(path)
   folders = fenced.map(folder => real_place(folder))
   if escape_from(route, folders) is some(escape) { fail escape }
@@ -42,6 +64,17 @@ fn read_by_route(path: Path, fenced: [Path], max_bytes: Int) -> List<u8> {
 }
 
 fn escape_from(route: Route, folders: [Text]) -> Escape? {
+  // A route is refused exactly if one of its links is in a folder and it, or the route, ends
+  // outside.
+  claim (result is none) == every folder in folders {
+    (every landing in route.landings {
+      if is_within(landing.link, folder) { is_within(landing.end, folder) }
+    })
+      and every link in route.links {
+        if is_within(link, folder) { is_within(route.end, folder) }
+      }
+  }
+
   for folder in folders {
     for landing in route.landings {
       if is_within(landing.link, folder) and not is_within(landing.end, folder) {
@@ -77,4 +110,10 @@ fn real_place(folder: Path) -> Text {
 fn from_top(spelling: Str) -> (io.Folder, Text) {
   top: Path = if spelling.starts_with("/") { "/" } else { "." }
   (io.Folder.open_to_read(top), spelling.trim_prefix("/"))
+}
+
+spec fn was_read(contents: [u8]) -> Bool {
+  (any io.Folder.read(_, _, _) returned whole { whole == contents })
+    or (any io.read(_, _) returned whole { whole == contents })
+    or any io.File.read_all(_, _) returned whole { whole == contents }
 }

@@ -26,6 +26,14 @@ pub fn Inputs.changed_since(self, earlier: Inputs) -> List<Text> {
 
   var names = Set<Text>()
   for name, outline in @outlines {
+    invariant every done, _ in @outlines {
+      if not _rest.has(done) and @differs_from(earlier, done) { names.has(logged_name(done)) }
+    }
+
+    invariant every logged in names {
+      any done, _ in @outlines { @differs_from(earlier, done) and logged == logged_name(done) }
+    }
+
     if earlier.outlines.get(name) is some(before) and before != outline {
       _ = names.add(logged_name(name))
     }

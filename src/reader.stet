@@ -68,7 +68,7 @@ pub fn Found.held_bytes(self) -> Int { max(@text_bytes(), @name?.rest.size else 
 spec fn Found.is_inside(self, outer: Found, step: names.Step, value: Value) -> Bool {
   identical(@content, :plain(value))
     and if outer.name is some(start) {
-      @name is some(name) and name.text() == start.text() + names.spelled([step])
+      @name is some(name) and name.spelled() == start.spelled() + names.spelled([step])
     } else {
       @name is none
     }
@@ -126,6 +126,7 @@ pub type Reader {
   claim @name_bytes == @inputs.outlines.keys().sum(name => counted_size(name))
   // However the values were read, their names come to 256 MiB at most.
   claim @name_bytes <= 256 * 1024 * 1024
+  claim every text, stem in @stems { stem == text }
   // A method that's added later has to note what it gives out too.
   claim every pub method except [open] { Reader.remember called }
 
@@ -264,8 +265,9 @@ fn Reader.remember(edit self, found: Found) {
 // Nothing calls this. It proves that the outline that's noted has all that the reader gives out, so
 // a new way of reading belongs here too.
 pub fn can_tell_apart(edit reader: Reader, first: Found, second: Found) -> Bool {
-  require first.name is not none and second.name is not none
-  claim if succeeds { result == (first.outline() != second.outline()) }
+  claim if succeeds and first.content is :plain(a) and second.content is :plain(b) {
+    result == (a.outline() != b.outline())
+  }
 
   if first.content is :plain(a) and second.content is :plain(b) {
     proof values.outline_tells_all(a, b)

@@ -28,6 +28,8 @@ pub fn render(layout: Map<Text, Text>, sources: Set<Text>, edit reader: Reader) 
 
   var files = FileSet(), scope = Scope { sources }, output = Writer.new()
   for name, template in layout {
+    invariant files.values().sum(file => file.size) <= output.finished
+
     found = reader.open(:template(template))
     seen = reader.read(found) catch TooMuchRead(_) { panic("a template's name isn't counted") }
     :single(:text(source)) = seen else panic("a template is read as a text")
@@ -42,6 +44,7 @@ pub fn render(layout: Map<Text, Text>, sources: Set<Text>, edit reader: Reader) 
 }
 
 fn write(nodes: [Node], edit scope: Scope, edit reader: Reader, edit output: Writer) {
+  claim output.finished == old output.finished
   claim if succeeds {
     Reader.open never failed and reader.has_noted_all(old reader)
   }
@@ -51,14 +54,7 @@ fn write(nodes: [Node], edit scope: Scope, edit reader: Reader, edit output: Wri
 
     match node {
       :text(text, line) => add(text, line, edit output)
-      :print(placed) => {
-        text = on_line(placed, () => {
-          found = evaluate.evaluate(placed.expression, edit scope, edit reader)
-          evaluate.printed(found, edit reader)
-        })
-
-        add(text, placed.line, edit output)
-      }
+      :print(placed) => add(printed(placed, edit scope, edit reader), placed.line, edit output)
       :condition(condition) => {
         body = chosen_body(condition, edit scope, edit reader)
         write(body, edit scope, edit reader, edit output)
@@ -66,6 +62,17 @@ fn write(nodes: [Node], edit scope: Scope, edit reader: Reader, edit output: Wri
       :repetition(repetition) => repeat(repetition, edit scope, edit reader, edit output)
     }
   }
+}
+
+fn printed(placed: Placed, edit scope: Scope, edit reader: Reader) -> Text {
+  claim if succeeds {
+    Reader.open never failed and reader.has_noted_all(old reader)
+  }
+
+  on_line(placed, () => {
+    found = evaluate.evaluate(placed.expression, edit scope, edit reader)
+    evaluate.printed(found, edit reader)
+  })
 }
 
 fn add(text: Str, line: Int, edit output: Writer) {
@@ -76,10 +83,12 @@ fn add(text: Str, line: Int, edit output: Writer) {
 
 fn chosen_body(condition: templates.Condition, edit scope: Scope, edit reader: Reader) -> [Node] {
   from condition
-  claim if succeeds { reader.has_noted_all(old reader) }
+  claim if succeeds {
+    Reader.open never failed and reader.has_noted_all(old reader)
+  }
 
   for branch in condition.branches {
-    invariant reader.has_noted_all(old reader)
+    invariant Reader.open never failed and reader.has_noted_all(old reader)
 
     if on_line(branch.test, () => evaluate.holds(branch.test.expression, edit scope, edit reader)) {
       return branch.body
@@ -90,6 +99,7 @@ fn chosen_body(condition: templates.Condition, edit scope: Scope, edit reader: R
 }
 
 fn repeat(repetition: Repetition, edit scope: Scope, edit reader: Reader, edit output: Writer) {
+  claim output.finished == old output.finished
   claim if succeeds {
     Reader.open never failed and reader.has_noted_all(old reader)
   }
