@@ -187,8 +187,6 @@ proof fn hops_end_together(first: Hop, rest: [u8], second: Hop, other_rest: [u8]
 proof fn identity_begins(marks: [Mark]) {
   require marks.size > 0
   claim spelled_marks(marks).size > 0 and spelled_marks(marks)[0] is not '"' | '-' | '0'..='9'
-
-  path_begins(marks[0].path, spelled_value(marks[0].value) + after_first(marks))
 }
 
 proof fn path_begins(path: [Step], rest: [u8]) {
@@ -222,7 +220,7 @@ proof fn undotted_paths_end_together(first: [Step], rest: [u8], second: [Step], 
     first == second and rest == other_rest
   }
 
-  // The first byte tells whether a dot was left out.
+  // The first byte of each tells whether its dot was left out.
   path_begins(first, rest)
   path_begins(second, other_rest)
   paths_end_together(first, rest, second, other_rest)
