@@ -1,9 +1,12 @@
 # Notes
 
 ## Open questions about the spec
-- **Should the lists that filters make have a limit?** Here only their texts do, as the ticket gives
-  no other. A `pick` that makes a new list of all the hosts for each host, as in
-  `pool | pick(pool | reverse)`, takes memory by the square of their number.
+- **Should the lists that filters make have a limit?** Here only their texts and names do, as the
+  ticket gives no other. A `pick` that makes a new list of all the items for each item, as in
+  `pool | pick(pool | reverse)`, can take about 4 GB before those reach 256 MiB.
+- **Does a text that `pick` gives count toward its limit if nothing uses it?** Here it does, since
+  `pick` has worked it out. So a value that's otherwise unread can hold its service, by growing
+  until the results are over 256 MiB. Short of that, a change to it does nothing, as rule 6 says.
 
 ## Rules that must always hold
 1. My service is never reloaded when its rendered files are byte for byte those that are installed.
@@ -91,10 +94,12 @@ There's one to 10: changing `state_folder` itself may forget an unfinished chang
 - The config can't be anywhere in the state folder.
 - A name's size is its bytes as the log spells it. A missing value's name counts toward the 256 MiB,
   and a template's own doesn't. The limit is for each rendering, of all of a service's files.
+  Each way that `by` identifies a list's items counts as one more name: the list's, with the paths.
 - A service's files may come to 256 MiB together. So may the text that one `join` or `json` gives,
   and the results of one use of a list filter, for all of its items, whether or not they're kept.
-- A result counts for its text or its digits, or for those in a list or an object that a filter
-  made. A result of `pick` counts for its name if that's longer, apart from its own list's name.
+- A result counts for its text or its digits, or for what's in a list or an object that a filter
+  made. An item of one, or a result of `pick`, counts for its name if that's longer, leaving out the
+  name of the list that it came from.
 - A source or a template is unreachable if a link on its way is in any service's folder or the state
   folder, and either that link or the whole path ends outside that folder. With one such folder
   inside another, both count. It's checked at every read, even by `preview`. A hard link isn't.

@@ -93,6 +93,7 @@ log. Handling a rendering of a million hosts holds that core for about 0.3s at a
 | `{% for item in list %}`, `{% for key, item in object %}`, `{% endfor %}` | A loop, with `loop.index` from 1, `loop.first` and `loop.last`. Keys come sorted |
 | `==`, `!=`, `<`, `<=`, `>`, `>=`, `not`, `and`, `or`, `( )` | Tests, of values and of literals written as in JSON |
 | `\| default(80)`, `\| join(", ")`, `\| length`, `\| json` | Filters. Use `json` to quote a value that you don't trust |
+| `\| where(it.up) \| sort(it.name)` | List filters, as below |
 | `{# a comment #}`, `{{ "{{" }}` | Nothing, and two braces |
 
 A `{% tag %}` or a comment that's alone on its line takes the line with it. Printing or looping over
@@ -103,9 +104,39 @@ keys above its value, as in `pool.hosts[0].port`. A loop doesn't read an item th
 use. A service that's just under that limit takes about 1 GB to deploy.
 
 A service's files are limited to 256 MiB together, and so are the texts that one filter works out.
+More is an error. Files that are just under that limit take about 1 GB to deploy too.
 
 **The log may show keys,** since they're part of a value's name. That includes a key that came from
 another value, so `users[app.token]` can put the token in the log. Don't use a secret as a key.
+
+## List filters
+
+Each takes a list, and works out its expressions for every item, which they call `it`. Only there
+does `it` hide a source or a variable of that name. The results work wherever a list or an object
+does, and may be empty.
+
+| Write | For |
+|-|-|
+| `where(it.up and it.zone == local.zone)` | The items that pass. It also takes an object, whose passing members keep their keys |
+| `sort(it.weight, it.name)` | The items, ascending as `<` does. Ties keep their order. Each expression must give only numbers or only texts |
+| `reverse` | The items, last first |
+| `pick(it.name)` | Each item's result |
+| `unique(it.zone)` | The first of any items whose results are `==` |
+| `group(it.zone)` | An object with a list of items, in order, for each result as it's printed |
+| `by(it.name)` | The same as `sort`, and it says that those values together identify an item. Each is `it` or a fixed path in it. It takes a source's own list, at any depth, so it comes before these others. Two items with equal identities are an error |
+
+    {% for zone, hosts in pool.hosts | by(it.name) | where(it.up) | group(it.zone) %}
+    {{ zone }}: {{ hosts | pick(it.address) | join(" ") }}
+    {% endfor %}
+
+A filter reads only what it needs, so a change to the port of a host that `where` dropped does
+nothing. In the log, an item keeps its position in the source. After `by` its identity replaces
+that, as in `pool.hosts[name="beta"].port`, and a host that comes or goes is logged as `pool.hosts`.
+**The log may show identities,** as it does keys.
+
+If your registry answers in no fixed order, read its list only through `by`. A reordering then does
+nothing. With `sort` alone the files stay the same, but it still counts as a change: it restarts the
+quiet spell, and gives rejected files another try.
 
 ## What's proved
 
@@ -115,17 +146,20 @@ takes the disk, the clock, the network and other programs at their word.
 - **No needless reload (1).** Deploying a rendering runs no command unless its files differ from
   those that were just read from the service's folder. A file that can't be read isn't taken for a
   missing one. Outside a deploy, a command only runs to finish a trial or a reload that's owed.
-- **Unreachable isn't empty (2).** A source has contents only if its own file was read or its own
-  URL answered 200, and a value only if those parse as a JSON list or object. A failed fetch
+- **Unreachable isn't empty (2).** A source has contents only if a read of its path gave them or its
+  own URL answered 200, and a value only if those parse as a JSON list or object. A failed fetch
   replaces the last answer that the services share. `run` and `once` only deploy files that were
   rendered from the values of such fetches, for every source that a template opened. Each poll takes
   the latest fetch of each, and renders again unless all are the same as before. The JSON parser,
-  and that a fetch is labeled with the time when it really began, are only tested.
-- **Inputs (3 and 6).** A rendering's inputs hold the service's config, and an outline of each value
-  that its templates read, under that value's name. No two values have the same name. Two values
-  have the same outline exactly if reading them tells a template the same. That the rest of the
-  template language learns nothing in another way, so that equal inputs give equal files, is only
-  tested. So is that it reads no more than it needs, and which settings count as the config.
+  finding the file that a path leads to, and that a fetch is labeled with the time when it really
+  began, are only tested.
+- **Inputs (3, 6 and 12).** A rendering's inputs hold the service's config, and an outline of each
+  value that its templates read, even in a filter, under that value's name. No two ways to a value,
+  by keys, positions or identities, are spelled the same. Two values have the same outline exactly
+  if reading them tells a template the same. That the rest of the template language learns nothing
+  in another way, so that equal inputs give equal files, is only tested. So is that it reads no more
+  than it needs, and which settings count as the config. So is all else about `by`: that it gives
+  each item its own identity, and that no reordering changes the inputs.
 - **Rejected files wait (3).** A checker's refusal or a rollback is noted with the rendering's
   inputs. Deploying with the noted inputs runs no command, installs nothing and keeps the note. The
   note is saved before the files count as settled. A record reads back as it was saved, and only a
@@ -143,8 +177,8 @@ takes the disk, the clock, the network and other programs at their word.
   place, it rolls back. That the program does resume at startup and after `retry`, and that a trial
   ends, are only tested.
 - **The changes (5).** The names worked out for the log are exactly those that both renderings read
-  and found different, and a rollback has them worked out for its files. Printing them is only
-  tested.
+  and found different, with a list's identities under the list's name, and a rollback has them
+  worked out for its files. Finding that name, and printing them, are only tested.
 - **Quiet (6).** A change to the inputs starts the spell again, from when it's seen and for as long
   as the config says. The same inputs don't. `run` only deploys the rendering whose spell is over,
   with every input read again since. It then does deploy it, unless an earlier trial is unfinished,
@@ -165,11 +199,21 @@ takes the disk, the clock, the network and other programs at their word.
 - **Long keys (11).** The limit is checked each time that a value is read. The count is of each name
   in the inputs, once, and a read fails exactly if its name is new and would take that over 256 MiB.
   That only a template's own name is left out, and the memory that it all takes, are only tested.
+- **Size (11).** A rendering's files come to 256 MiB at most, together. That's checked each time
+  that they grow, and an addition is refused exactly if it would take them over. What counts toward
+  a filter's limit is only tested.
+- **Links (13).** A source's or a template's file is only used if it was read by a call that follows
+  no link, or its route was found to have no way out. That's so exactly if each link on it that's in
+  a service's folder or the state folder ends in that folder, and the route does too. Finding the
+  links and the folders, telling what's in one, and that what's read is the place that was checked,
+  are only tested.
 
-Everything else is tested too, including the template language. The tests run the whole program on a
-simulated machine, through kills, power cuts, bad disks and commands that hang, and they time health
-checks with generated delays. They compare it with a model of the rules, on drawn stories that have
-hand edits, outages, restarts and changes during a trial. The scripts in test/ use real processes,
-real http and https endpoints, 100,000 hosts in one file, 100 services at once, a rollback beside a
-slow rendering, and keys of 400 KB, whose memory they measure. The https one needs the `openssl`
-command, and is skipped without it.
+Everything else is tested too, including the template language. The list filters are compared with a
+model, and it's only proved that sorting loses and doubles no position. The tests run the whole
+program on a simulated machine, through kills, power cuts, bad disks and commands that hang, and
+they time health checks with generated delays. They compare it with a model of the rules, on drawn
+stories that have hand edits, outages, restarts and changes during a trial. The scripts in test/ use
+real processes, real http and https endpoints, 100,000 hosts in one file and through all seven list
+filters, 100 services at once, links that are swapped during a read, a rollback beside a slow
+rendering, and keys of 400 KB, whose memory they measure. The https one needs the `openssl` command,
+and is skipped without it.

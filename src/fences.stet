@@ -30,7 +30,7 @@ pub fn read(path: Path, fenced: [Path], max_bytes: Int = system.no_limit) -> Lis
 fn read_by_route(path: Path, fenced: [Path], max_bytes: Int) -> List<u8> {
   claim if succeeds { was_read(result) }
 
-  // Nothing is read until this path's route has been found to have no way out of any folder.
+  // There are only contents if this path's route was found to have no way out of any folder.
   claim if succeeds {
     any routes.follow(followed) returned route {
       identical(followed, path) and any escape_from(checked, folders) returned none {

@@ -146,6 +146,8 @@ test "a mistake in the identities names the list, and is the same in any order" 
   pool = each("[{first}, {second}]", "[{second}, {first}]")
   expect mistake_in("pool | by(it.a)", pool).ends_with(message)
   expect mistake_in("pool | by(it)", "[1, 2, 1.0]").starts_with("two items of pool ")
+  expect mistake_in("pool.hosts | by(it.zone, it.weight)")
+    == `two items of pool.hosts have the identity [zone="west",weight=10]`
   expect mistake_in("pool | by(it)", "[true]").ends_with("it is a boolean")
 }
 
