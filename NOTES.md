@@ -1,12 +1,11 @@
 # Notes
 
 ## Open questions about the spec
-- **Should the lists that filters make have a limit?** Here only their texts and names do, as the
-  ticket gives no other. A `pick` that makes a new list of all the items for each item, as in
-  `pool | pick(pool | reverse)`, can take about 4 GB before those reach 256 MiB.
-- **Does a text that `pick` gives count toward its limit if nothing uses it?** Here it does, since
-  `pick` has worked it out. So a value that's otherwise unread can hold its service, by growing
-  until the results are over 256 MiB. Short of that, a change to it does nothing, as rule 6 says.
+- **Should a change of mode alone be checked?** Rule 1 forbids a reload for it, so here it's a
+  chmod, with no checker and no health check. A mode that locks the service out isn't noticed.
+- **Should a new mode wait for the new contents that it came with?** Here it does in two cases. If
+  it was rolled back with them, it stays rolled back (rules 3 and 5). And it doesn't let more users
+  read or write the older contents, which may hold a password that the new ones don't (rule 14).
 
 ## Rules that must always hold
 1. My service is never reloaded when its rendered files are byte for byte those that are installed.
@@ -29,8 +28,13 @@
     doesn't restart a quiet spell, and gives rejected files no new try, even after a restart.
 13. No symbolic link in a service's folder or the state folder can bring a file from outside it into
     my rendered files.
+14. New contents are never open to more users than their mode allows, even for a moment, and even if
+    the renderer is killed.
+15. Once a service's change is accepted, each of its files that I gave a mode has exactly that mode.
 
 There's one exception to 1 and 3: an outcome that couldn't be saved may be repeated after a restart.
+There's one to 6: a text that `pick` gives counts toward its limit even if nothing uses it, so a
+value that's otherwise unread can hold its service by growing until the results are over 256 MiB.
 There's one to 10: changing `state_folder` itself may forget an unfinished change.
 
 ## Other rules
@@ -76,10 +80,19 @@ There's one to 10: changing `state_folder` itself may forget an unfinished chang
   ends it at once.
 - Each file is replaced atomically, but a kill between two of a set leaves them mixed until the next
   run, which finishes the change first. A command that was running at the kill is run again.
-- The umask decides a new file's mode, even if a private file of that name was removed. A replaced
-  file keeps its mode. One that's a symbolic link isn't replaced, and the install fails.
+- With no entry in `modes`, the umask decides a new file's mode, even if a private file of that name
+  was removed, and a replaced file keeps its mode.
+- A file that's a symbolic link isn't replaced, and the install fails. Nor is it given a mode.
+- A mode is put right by chmod, so the file's other hard links get it too. A file that's about to be
+  replaced first loses any access that its new mode doesn't give. Both need the right to chmod it.
+- A mode that can't be set, as on a disk that ignores modes, is trouble that's tried again.
+- `modes` is part of a service's config, so a new mode gives rejected files another try. Writing
+  "600" for "0600", or the entries in another order, doesn't.
+- A rollback gives each file that has an entry its previous mode, less any set-ID or sticky bit.
+- An unfinished change is resumed with the config's modes, and its own where an entry has gone.
 - A file that's dropped from the config stays where it is.
-- The state folder holds the values and the files, so it's made private to the renderer's user.
+- The state folder holds the values and the files, so it's made private to the renderer's user. So
+  is each record, even in a folder that was there already.
 - It won't start if another run has the state folder, if a record there is damaged, or if a rendered
   file would overwrite an input (even a missing one), the state or another rendered file. The files
   of an unfinished change count as rendered files, even if the config has dropped them.
@@ -99,7 +112,7 @@ There's one to 10: changing `state_folder` itself may forget an unfinished chang
   and the results of one use of a list filter, for all of its items, whether or not they're kept.
 - A result counts for its text or its digits, or for what's in a list or an object that a filter
   made. An item of one, or a result of `pick`, counts for its name if that's longer, leaving out the
-  name of the list that it came from.
+  name of the list that it came from. The lists that filters make have no limit of their own.
 - A source or a template is unreachable if a link on its way is in any service's folder or the state
   folder, and either that link or the whole path ends outside that folder. With one such folder
   inside another, both count. It's checked at every read, even by `preview`. A hard link isn't.
