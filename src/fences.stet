@@ -19,7 +19,7 @@ pub fn read(path: Path, fenced: [Path], max_bytes: Int = system.no_limit) -> Lis
 
   // Most paths have no link, which spares finding every service's folder at each poll.
   {
-    (top, below) = from_top(path.display().trim_prefix("./"))
+    (top, below) = from_top(path.display())
     top.read(below, max_bytes)
   } catch e {
     if e.reason is not :link | :invalid | :not_file | :denied { fail io.error(path, e.reason) }
@@ -109,7 +109,7 @@ fn real_place(folder: Path) -> Text {
 // Returns the folder that a path starts from, which follows no link, and the rest of the path.
 fn from_top(spelling: Str) -> (io.Folder, Text) {
   top: Path = if spelling.starts_with("/") { "/" } else { "." }
-  (io.Folder.open_to_read(top), spelling.trim_prefix("/"))
+  (io.Folder.open_to_read(top), spelling.strip_prefix("/") else spelling.trim_prefix("./"))
 }
 
 spec fn was_read(contents: [u8]) -> Bool {

@@ -126,3 +126,14 @@ test "a failing disk lets no link lead out" {
     expect Services.events.is_empty() and installed("web") == "(none)"
   })
 }
+
+test "a path with no link leads to its own file, however it's spelled" {
+  with_services(["web"], () => {
+    folder = each<Str>("outside", "etc/web")
+    write_file("{folder}/x", harmless)
+    write_file("/{folder}/x", secret)
+    spelling = each<Str>("F/x", "./F/x", ".//F/x", "././F//x", "../here/F/x", "//here/F/./x")
+    edit_config("app.json", spelling.replace("F", folder))
+    expect run_command("once").exit_code == 0 and installed("web") == "a"
+  })
+}
