@@ -151,8 +151,13 @@ takes the disk, the clock, the network and other programs at their word.
   replaces the last answer that the services share. `run` and `once` only deploy files that were
   rendered from the values of such fetches, for every source that a template opened. Each poll takes
   the latest fetch of each, and renders again unless all are the same as before. The JSON parser,
-  finding the file that a path leads to, and that a fetch is labeled with the time when it really
-  began, are only tested.
+  and that a fetch is labeled with the time when it really began, are only tested.
+- **The right file (2 and 13).** A source's or a template's contents come from a read of its own
+  path: by that path, or by the same names from the root or the working folder. If a path enters a
+  service's folder or the state folder, and has a link, a `..` or a stray `.` or `/`, they may
+  instead come from the place where it leads. With no link, that place is checked against the
+  system's answer at every read. With one, it's the end of the route that was checked for a way out,
+  and working out that route is only tested.
 - **Inputs (3, 6 and 12).** A rendering's inputs hold the service's config, and an outline of each
   value that its templates read, even in a filter, under that value's name. No two ways to a value,
   by keys, positions or identities, are spelled the same. Two values have the same outline exactly
@@ -205,8 +210,7 @@ takes the disk, the clock, the network and other programs at their word.
 - **Links (13).** A source's or a template's file is only used if it was read by a call that follows
   no link, or its route was found to have no way out. That's so exactly if each link on it that's in
   a service's folder or the state folder ends in that folder, and the route does too. Finding the
-  links and the folders, telling what's in one, and that what's read is the place that was checked,
-  are only tested.
+  links and the folders, and telling what's in one, are only tested.
 
 Everything else is tested too, including the template language. The list filters are compared with a
 model, and it's only proved that sorting loses and doubles no position. The tests run the whole

@@ -8,8 +8,11 @@ import ./routes { Route, is_within }
 
 pub data Escape { link: Text, folder: Text }
 
+const root: Path = "/"
+const here: Path = "."
+
 pub fn read(path: Path, fenced: [Path], max_bytes: Int = system.no_limit) -> List<u8> {
-  claim if succeeds { was_read(result) }
+  claim if succeeds { is_from(path, result) }
 
   // Any read that may follow a link is left to `read_by_route`, which is given every folder.
   claim never uses files except [io.Folder.open_to_read, io.Folder.read, read_by_route]
@@ -28,7 +31,7 @@ pub fn read(path: Path, fenced: [Path], max_bytes: Int = system.no_limit) -> Lis
 }
 
 fn read_by_route(path: Path, fenced: [Path], max_bytes: Int) -> List<u8> {
-  claim if succeeds { was_read(result) }
+  claim if succeeds { is_from(path, result) }
 
   // There are only contents if this path's route was found to have no way out of any folder.
   claim if succeeds {
@@ -50,8 +53,12 @@ fn read_by_route(path: Path, fenced: [Path], max_bytes: Int) -> List<u8> {
   // The system can follow links that have no target to spell, such as /dev/stdin to a pipe.
   if not enters(route, folders) { return io.read(path, max_bytes) }
 
-  _ = io.real_path(path)  // A route goes on past a name that's missing, where this fails.
-  (top, below) = from_top(route.end.trim_prefix("{io.real_path(".")}/"))
+  // A route goes on past a name that's missing, where this fails. A link may be swapped at any
+  // time, but without one, the system has to agree on where the path leads.
+  real = io.real_path(path)
+  if route.links.is_empty() and real != route.end { fail io.error(path, :changed) }
+
+  (top, below) = from_top(route.end.trim_prefix("{io.real_path(here)}/"))
   top.read(below, max_bytes) catch e {
     if e.reason is not :not_file { fail io.error(path, e.reason) }
 
@@ -108,12 +115,53 @@ fn real_place(folder: Path) -> Text {
 
 // Returns the folder that a path starts from, which follows no link, and the rest of the path.
 fn from_top(spelling: Str) -> (io.Folder, Text) {
-  top: Path = if spelling.starts_with("/") { "/" } else { "." }
+  top = if spelling.starts_with("/") { root } else { here }
   (io.Folder.open_to_read(top), spelling.strip_prefix("/") else spelling.trim_prefix("./"))
 }
 
-spec fn was_read(contents: [u8]) -> Bool {
-  (any io.Folder.read(_, _, _) returned whole { whole == contents })
-    or (any io.read(_, _) returned whole { whole == contents })
-    or any io.File.read_all(_, _) returned whole { whole == contents }
+// These contents were read by this path, or at the place where it leads. That's where the system
+// says, unless the path was found to have a link. Then it's the end of the route that was checked.
+pub spec fn is_from(path: Path, contents: [u8]) -> Bool {
+  was_read_by(path, contents)
+    or was_read_at(path.display(), contents)
+    or (any io.real_path(asked) returned real {
+      identical(asked, path) and was_read_at_real(real, contents)
+    })
+    or any routes.follow(followed) returned route {
+      identical(followed, path)
+        and not route.links.is_empty()
+        and was_read_at_real(route.end, contents)
+    }
+}
+
+spec fn was_read_by(path: Path, contents: [u8]) -> Bool {
+  (any io.read(given, _) returned whole { identical(given, path) and whole == contents })
+    or any io.open(given) returned opened {
+      identical(given, path) and any io.File.read_all(file, _) returned whole {
+        identical(file, opened) and whole == contents
+      }
+    }
+}
+
+// They were read below the root or the working folder, by the names that are in this spelling.
+spec fn was_read_at(spelling: Str, contents: [u8]) -> Bool {
+  any io.Folder.read(folder, below, _) returned whole {
+    whole == contents and any io.Folder.open_to_read(top) returned opened {
+      identical(opened, folder)
+        and if spelling.starts_with("/") {
+          identical(top, root) and spelling == "/" + below
+        } else {
+          identical(top, here) and (spelling == below or spelling == "./" + below)
+        }
+    }
+  }
+}
+
+// An absolute place may also be reached from the working folder, if it's below that.
+spec fn was_read_at_real(place: Str, contents: [u8]) -> Bool {
+  was_read_at(place, contents) or any io.real_path(asked) returned working {
+    identical(asked, here)
+      and place.strip_prefix("{working}/") is some(below)
+      and was_read_at(below, contents)
+  }
 }

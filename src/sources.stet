@@ -19,6 +19,10 @@ pub fn feeds(config: Config, service: Service) -> Map<Origin, Feed> {
     result.get(:source(name)) is some(feed) and identical(feed.place, :source(source))
   }
 
+  claim every origin, feed in result {
+    if origin is :template(name) { feed.place is :template(path) and path.display() == name }
+  }
+
   claim every _, feed in result { identical(feed.fenced.value, config.fenced_folders()) }
 
   fenced = Frozen.of(config.fenced_folders())
@@ -47,7 +51,9 @@ pub type Fetched = contents(List<u8>) | failure(reason: Text)
 pub fn fetch(place: Place, fenced: [Path]) -> Fetched {
   // A missing file isn't an empty one, and nor is an error page.
   claim if result is :contents(contents) {
-    (any fences.read(_, _, _) returned whole { whole == contents })
+    (any fences.read(path, _, _) returned whole {
+      whole == contents and fences.is_from(path, contents)
+    })
       or any web.send(_, _) returned :response(response) {
         response.status == 200 and response.body == contents
       }
