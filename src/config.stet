@@ -3,6 +3,7 @@ import json { Json }
 import settings
 import time
 import ./expressions
+import ./modes { Mode, Modes }
 
 pub data Config is Json {
   state_folder: Path,
@@ -58,11 +59,12 @@ pub Period is FromText {
 pub data Service is Json {
   folder: Path,
   files: Map<FileName, Path> where not it.is_empty(), "must have at least one file",
+  modes: Map<Text, ModeSetting> = Map(),
   check: Words,
   reload: Words,
   health: Health,
   timeout: Period = Period { length: 1m },  // for the checker, and for the reload command
-}
+} where modes.all((name, _) => files.has(name)), "modes must only name paths that are in files"
 
 pub data Health is Json {
   command: Words? = none,
@@ -72,6 +74,14 @@ pub data Health is Json {
 }
   where (command is none) != (url is none), "must have either a command or a url",
     is_url_or_none(url), "must have an http or https url"
+
+// This takes any JSON, so that a number such as 600 gets the same advice as a bad text.
+type ModeSetting = json.Tree
+  where mode_in(it) is not none, `modes must be texts of octal digits from "600" to "777"`
+
+fn mode_in(setting: json.Tree) -> Mode? {
+  if setting is :text(text) { modes.parse(text) } else { none }
+}
 
 // A program and its arguments.
 pub type Words = List<Text> where it.size > 0, "must begin with a program"
@@ -98,9 +108,21 @@ pub fn Service.layout(self) -> Map<Text, Text> {
   Map.of_pairs(@files.map((name, template) => (name, template.display())))
 }
 
+// The modes that were given, in the order of the files.
+pub fn Service.file_modes(self) -> Modes {
+  var given = Modes()
+  for name, _ in @files {
+    if @modes.get(name) is some(setting) {
+      given[name] = mode_in(setting) else panic("a mode is checked when the config is read")
+    }
+  }
+
+  given
+}
+
 // The settings that can decide whether files are rejected, as text to compare.
 pub fn Service.outline(self) -> Text {
-  json.object()
+  outline = json.object()
     .put("folder", @folder.display())
     .put("files", @layout())
     .put("check", @check)
@@ -108,5 +130,7 @@ pub fn Service.outline(self) -> Text {
     .put("health_command", @health.command)
     .put("health_url", @health.url.map(url => "{url}"))
     .put("times", [@timeout, @health.delay, @health.timeout])
-    .finish()
+
+  // A rejection that was recorded before there were modes still has to match.
+  if @modes.is_empty() { outline.finish() } else { outline.put("modes", @file_modes()).finish() }
 }

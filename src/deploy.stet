@@ -74,20 +74,20 @@ pub fn load(workspace: Path) -> Saved? {
 }
 
 fn Deployer.save(self) {
-  // What it writes is durable, and reads back as the whole record.
+  // What it writes is durable, and reads back as the whole record. That's private, since a file's
+  // contents may be.
   claim if succeeds {
-    any io.save(path, contents, durable) returned _ {
+    any io.save_private(path, contents) returned _ {
       identical(path, record_path(@workspace))
-        and durable
         and bytes.spells(contents, Saved { folder: @service.folder.display(), record: @record })
     }
   }
 
   // It writes nothing else.
-  claim before io.save(path, _, _) { identical(path, record_path(@workspace)) }
-  claim never uses files except [io.save]
+  claim before io.save_private(path, _) { identical(path, record_path(@workspace)) }
+  claim never uses files except [io.save_private]
 
-  io.save(
+  io.save_private(
     record_path(@workspace),
     bytes.encode(Saved { folder: @service.folder.display(), record: @record }),
   )
@@ -203,7 +203,7 @@ pub fn Deployer.deploy(edit self, rendering: Rendering) -> Outcome {
     any Deployer.check(_, checked) returned :passed { checked == tried.files }
   }
 
-  claim before files.put(_, _, _) { Deployer.check returned :passed }
+  claim before files.put(_, _, _, _) { Deployer.check returned :passed }
 
   // The checker's refusal is remembered.
   claim if Deployer.check returned :failed(_) { @record.rejected == rendering.inputs }
@@ -309,7 +309,7 @@ fn Deployer.run_trial(edit self) -> Outcome {
   spec start = (old @record).trial else never
 
   // The new files are written only as the first step, and after that only the previous ones are.
-  claim before files.put(folder, names, wanted) {
+  claim before files.put(folder, names, wanted, _) {
     is_about(folder, names, old self, start.rendering)
       and (identical(wanted, start.previous)
         or identical(wanted, start.rendering.files)
@@ -329,7 +329,7 @@ fn Deployer.run_trial(edit self) -> Outcome {
 
   // A healthy service keeps the new files, and no other does.
   claim if result is :in_place { health.await returned :passed }
-  claim before files.put(_, _, _) { health.await never returned :passed }
+  claim before files.put(_, _, _, _) { health.await never returned :passed }
   claim if health.await returned :passed {
     @record.trial is none and @record.accepted == start.rendering.inputs
   }
@@ -455,7 +455,7 @@ table failure_words(phase: Phase) -> Str {
 
 fn Deployer.take_step(self, trial: Trial, last_step_ended: MonotonicTime) -> Verdict {
   // New files are only written once the record is saved, and otherwise it's the previous ones.
-  claim before files.put(_, _, wanted) {
+  claim before files.put(_, _, wanted, _) {
     if trial.phase is :installing {
       wanted == trial.rendering.files and Deployer.save returned _
     } else {
@@ -480,9 +480,9 @@ fn Deployer.take_step(self, trial: Trial, last_step_ended: MonotonicTime) -> Ver
     match trial.phase {
       :installing => {
         @save()  // No file is replaced until its previous contents are safe.
-        files.put(@service.folder, names, trial.rendering.files)
+        files.put(@service.folder, names, trial.rendering.files, @service.file_modes())
       }
-      :withdrawing | :restoring => files.put(@service.folder, names, trial.previous)
+      :withdrawing | :restoring => files.put(@service.folder, names, trial.previous, Map())
       :reloading => return @reload()
       :probing => return health.await(@service.health, last_step_ended, "{@workspace}/health.log")
     }
@@ -497,21 +497,21 @@ fn Deployer.check(self, candidate: FileSet) -> Verdict {
   // It passes only if the service's checker exited with 0, when given a folder of these files.
   claim (result is :passed) == commands.has_succeeded()
   claim before commands.ask(words, _, _, _) {
-    any files.stage(_, given) returned folder {
+    any files.stage(_, given, _) returned folder {
       identical(given, candidate)
         and words == @service.check.map(word => word.replace(`{staged}`, folder))
     }
   }
 
   // Unchecked files go nowhere but the state folder.
-  claim before files.stage(folder, _) { identical(folder, staging_path(@workspace)) }
+  claim before files.stage(folder, _, _) { identical(folder, staging_path(@workspace)) }
   claim never uses files except [io.make_private_folders, files.stage, commands.ask]
 
   claim commands.ask called or io.make_private_folders failed _ or files.stage failed _
 
   staged = {
     io.make_private_folders(@workspace)  // It may have been removed since the program started.
-    files.stage(staging_path(@workspace), candidate)
+    files.stage(staging_path(@workspace), candidate, @service.file_modes())
   } catch e {
     return :undecided(e.unquoted())
   }
@@ -540,7 +540,7 @@ spec fn is_about(folder: Path, names: [Text], deployer: Deployer, rendering: Ren
 }
 
 spec fn was_written(wanted: FileSet) -> Bool {
-  any files.put(_, _, written) returned _ { identical(written, wanted) }
+  any files.put(_, _, written, _) returned _ { identical(written, wanted) }
 }
 
 spec fn was_saved_at(phase: Phase) -> Bool {

@@ -1,5 +1,9 @@
 // Reads and writes a set of files in a folder.
+import file_changes { PendingFile, SaveOptions }
+import file_details
 import io
+import system { FsError, OpenFile }
+import ./modes { Mode, Modes, is_wider }
 import ./render { FileSet }
 
 // Returns those of the named files that exist.
@@ -26,7 +30,7 @@ pub fn read(folder: Path, names: [Text]) -> FileSet {
 
 // Makes each named file as it is in `wanted`, and removes one that isn't there. A file that's
 // already right isn't written, so this can be repeated, and can undo a write that was refused.
-pub fn put(folder: Path, names: [Text], wanted: FileSet) {
+pub fn put(folder: Path, names: [Text], wanted: FileSet, modes: Modes) {
   // It touches only the named files, and gives each only its wanted contents.
   claim before io.save(path, contents, durable) {
     durable and any name in names { is_at(path, folder, name) and wanted.get(name) == contents }
@@ -46,11 +50,15 @@ pub fn put(folder: Path, names: [Text], wanted: FileSet) {
   for name in names {
     path = path_in(folder, name)
     if read_one(folder, name) == wanted.get(name) {
+      if modes.get(name) is some(mode) and mode_of(folder, name) is some(found) and found != mode {
+        set_mode(folder, name, mode)
+      }
+
       // An earlier attempt may have been cut off between its rename and its sync.
       if io.exists(parent_in(folder, name)) { io.sync(parent_in(folder, name)) }
     } else if wanted.get(name) is some(contents) {
       io.make_folders(parent_in(folder, name))
-      io.save(path, contents)
+      save(folder, name, contents, modes.get(name), durable: true)
     } else {
       io.remove(path)
     }
@@ -58,7 +66,7 @@ pub fn put(folder: Path, names: [Text], wanted: FileSet) {
 }
 
 // Makes `folder` hold these files and nothing else, and returns its absolute path.
-pub fn stage(folder: Path, files: FileSet) -> Text {
+pub fn stage(folder: Path, files: FileSet, modes: Modes) -> Text {
   claim before io.save(path, contents, _) {
     (any io.remove_tree(cleared, _) returned _ { identical(cleared, folder) })
       and any name, wanted in files { is_at(path, folder, name) and contents == wanted }
@@ -75,10 +83,58 @@ pub fn stage(folder: Path, files: FileSet) -> Text {
   io.remove_tree(folder, durable: false)
   for name, contents in files {
     io.make_folders(parent_in(folder, name), durable: false)
-    io.save(path_in(folder, name), contents, durable: false)
+    save(folder, name, contents, modes.get(name), durable: false)
   }
 
   io.real_path(folder)
+}
+
+// Returns none for a missing file. It has any set-ID or sticky bit too, and follows no link.
+pub fn mode_of(folder: Path, name: Str) -> Int? {
+  path = path_in(folder, name)
+  found = try file_details.metadata(path, follow: false)
+  if found.kind is not :file { fail io.error(path, :not_file) }
+  found.mode
+}
+
+pub fn set_mode(folder: Path, name: Str, mode: Mode) {
+  path = path_in(folder, name)
+  file_details.chmod(path, mode)
+  if mode_of(folder, name) != mode { fail io.error(path, :unsupported) }  // Some disks ignore it.
+  io.sync(path)
+}
+
+fn save(folder: Path, name: Str, contents: [u8], mode: Mode?, durable: Bool) {
+  if mode is some(exact) {
+    save_with_mode(folder, name, contents, exact, durable)
+  } else {
+    io.save(path_in(folder, name), contents, durable)
+  }
+}
+
+// The contents go into a draft, which inherits the old file's owner, group and permissions. Whoever
+// opens it while it's empty can read it later, so the old file has to lose any wider access first.
+fn save_with_mode(folder: Path, name: Str, contents: [u8], mode: Mode, durable: Bool) {
+  path = path_in(folder, name)
+  if mode_of(folder, name) is some(found) and is_wider(found, mode) {
+    file_details.chmod(path, found & mode)
+  }
+
+  parent = io.Folder.open_to_edit(parent_in(folder, name))
+  last_name = name.cut_last('/').1 else name
+  options = SaveOptions { mode: 0o600, overwrite: :read_only }
+  file_changes.with_uncommitted_file_in(parent, last_name, options, draft => {
+    fill(draft.file, contents, mode) catch FsError(reason) { fail io.error(path, reason) }
+    if durable { draft.commit() } else { draft.commit_unsynced() }
+  })
+}
+
+fn fill(draft: OpenFile, contents: [u8], mode: Mode) {
+  // Someone may have just widened the old file, and some disks ignore modes.
+  if is_wider(file_details.metadata_of(draft).mode, mode) { fail FsError.unsupported }
+  file_details.set_metadata(draft, mode: mode)
+  if file_details.metadata_of(draft).mode != mode { fail FsError.unsupported }
+  draft.write_at(0, contents)
 }
 
 fn read_one(folder: Path, name: Str) -> List<u8>? {

@@ -1,0 +1,134 @@
+// Tests of the setting modes, through the whole program. It's given for web's main.conf.
+import file_details
+import system
+import server/scenarios { main_host, read_file, remove_file, run_command, write_file }
+import ./world { Services, World, edit_config, installed, set_words, with_services }
+
+with scenarios, Services = World {}
+
+const conf = "etc/web/main.conf"
+const unset = "etc/web/parts/more.conf"
+
+fn mode(path: Str) -> Text {
+  found = file_details.metadata(system.any_path(path), follow: false) else return "missing"
+  found.mode.to_radix(8, 3)
+}
+
+fn chmod(path: Str, to: Int) { file_details.chmod(system.any_path(path), to) }
+
+// Replaces the whole setting.
+fn set_modes(modes: Str) {
+  text = read_file("confrender.json") else panic("there's a config")
+  (before, some(rest)) = text.cut_text(`"folder": "etc/web",`) else panic("it has web")
+  (_, some(after)) = rest.cut_text(`"files"`) else panic("web has files")
+  write_file(
+    "confrender.json",
+    before + `"folder": "etc/web", "modes": ` + modes + `, "files"` + after,
+  )
+}
+
+fn set_mode(text: Str) { set_modes("\{\"main.conf\": \"{text}\"\}") }
+
+fn once() -> Int { run_command("once").exit_code }
+
+// Runs a scene in which web is already running on the word "a", with this mode.
+fn with_web(given: Str?, scene: fn()) {
+  with_services(["web"], () => {
+    if given is some(text) { set_mode(text) }
+    expect once() == 0
+    Services.events.clear()
+    scene()
+  })
+}
+
+test "a mode is three octal digits that begin with 6 or 7, with or without a 0" {
+  for number in 0..10_000 {
+    for text in ["{number}", number.zero_pad(3), number.zero_pad(4), number.zero_pad(5)] {
+      is_valid = 600 <= number <= 777 and text.size <= 4 and not text.has('8') and not text.has('9')
+      expect parse(text)?.to_radix(8, 3) == if is_valid { "{number}" } else { none }
+    }
+  }
+}
+
+test "a bad mode, or a path that isn't in files, is a mistake in the config" {
+  with_services(["web"], () => {
+    if each(true, false) {
+      set_mode(each("0400", "4755", "", "60", "00600", "+600", " 600", "0o600", "680", "6é", "rw-"))
+    } else {
+      set_modes(
+        each(
+          `{"main.cnf": "600"}`,
+          `{"./main.conf": "600"}`,
+          `{"parts": "700"}`,
+          `{"main.conf": 600}`,
+          `{"main.conf": null}`,
+          `["600"]`,
+        )
+      )
+    }
+
+    result = run_command(each("once", "run", "preview web"))
+    expect result.exit_code == 2 and result.stdout == "" and result.stderr.contains("modes")
+  })
+}
+
+test "a file and the checker's copy have exactly their mode, whatever the umask or the old mode" {
+  with_services(["web"], () => {
+    main_host().edit_disk(disk => disk.default_umask = 0o027)
+    if each<Int?>(none, 0o400, 0o644, 0o4777) is some(earlier) {
+      write_file(conf, "old")
+      chmod(conf, earlier)
+    }
+
+    given = each("600", "666", "755")
+    set_modes(`{"main.conf": "0MODE", "parts/more.conf": "MODE"}`.replace("MODE", given))
+    expect once() == 0 and installed("web") == "a"
+    for path in [conf, unset, "state/web/staged/main.conf", "state/web/staged/parts/more.conf"] {
+      expect mode(path) == given
+    }
+
+    expect mode("etc/web/parts") == "750"
+  })
+}
+
+test "a deleted file comes back with its mode, and one with no entry keeps its own" {
+  with_web("600", () => {
+    expect mode(unset) == "644"
+    chmod(unset, 0o604)
+    remove_file(conf)
+    set_words("b")
+    expect once() == 0 and mode(conf) == "600" and mode(unset) == "604"
+  })
+}
+
+test "the record is private, even in a folder that isn't" {
+  with_web("600", () => {
+    for folder in ["state", "state/web"] { chmod(folder, 0o755) }
+    chmod("state/web/record", 0o644)
+    set_words("b")
+    expect once() == 0 and mode("state/web/record") == "600"
+  })
+}
+
+test "preview prints the same, and changes no mode" {
+  with_web(none, () => {
+    before = run_command("preview web")
+    set_mode("0700")
+    expect run_command("preview web") == before and mode(conf) == "644"
+  })
+}
+
+test "a new mode gives rejected files another try, and a new spelling doesn't" {
+  with_web(none, () => {
+    set_words("invalid")
+    for (modes, checks) in [
+      (`{}`, 1),
+      (`{"main.conf": "600", "parts/more.conf": "640"}`, 2),
+      (`{"parts/more.conf": "640", "main.conf": "0600"}`, 2),
+      (`{"parts/more.conf": "640", "main.conf": "0700"}`, 3),
+    ] {
+      set_modes(modes)
+      expect once() == 1 and Services.events.size == checks
+    }
+  })
+}
