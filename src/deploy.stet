@@ -9,6 +9,7 @@ import ./files
 import ./health
 import ./inputs { Inputs }
 import ./log
+import ./modes { Modes }
 import ./render { FileSet, Rendering }
 import ./rollout { Phase, Progress, Record, Trial }
 
@@ -185,6 +186,13 @@ fn Deployer.installed(self, rendering: Rendering) -> FileSet? {
   }
 }
 
+fn Deployer.installed_modes(self, rendering: Rendering) -> Modes? {
+  files.read_modes(@service.folder, rendering.files.keys()) catch e {
+    log.note(@name, "can't read the installed files' modes: {e.unquoted()}")
+    none
+  }
+}
+
 pub fn Deployer.deploy(edit self, rendering: Rendering) -> Outcome {
   require not @has_trial()
 
@@ -199,8 +207,8 @@ pub fn Deployer.deploy(edit self, rendering: Rendering) -> Outcome {
   }
 
   // A trial is only ever of the files that the checker passed.
-  claim before Record.begin(_, tried, _) {
-    any Deployer.check(_, checked) returned :passed { checked == tried.files }
+  claim before Record.begin(_, tried) {
+    any Deployer.check(_, checked) returned :passed { checked == tried.rendering.files }
   }
 
   claim before files.put(_, _, _, _) { Deployer.check returned :passed }
@@ -218,12 +226,19 @@ pub fn Deployer.deploy(edit self, rendering: Rendering) -> Outcome {
   claim after Deployer.check(_, _) returned :passed {
     Deployer.run_trial called
       or is_installed(rendering)
-      or (files.read failed _ and result is :trouble)
+      or ((files.read failed _ or files.read_modes failed _) and result is :trouble)
   }
 
   claim before Deployer.run_trial(deployer) {
-    any files.read(_, _) returned found {
-      identical(deployer.record.trial, Trial { rendering, previous: found })
+    any files.read(_, _) returned previous {
+      any files.read_modes(folder, names) returned previous_modes {
+        is_about(folder, names, old self, rendering) and identical(deployer.record.trial, Trial {
+          rendering,
+          previous,
+          modes: (old self).service.file_modes(),
+          previous_modes,
+        })
+      }
     }
   }
 
@@ -279,7 +294,8 @@ pub fn Deployer.deploy(edit self, rendering: Rendering) -> Outcome {
   // Someone may have edited the files while the checker ran.
   previous = @installed(rendering) else return :trouble
   if previous == rendering.files { return @keep_installed(rendering.inputs) }
-  @record.begin(rendering, previous)
+  previous_modes = @installed_modes(rendering) else return :trouble
+  @record.begin(Trial { rendering, previous, modes: @service.file_modes(), previous_modes })
   @run_trial()
 }
 
@@ -476,13 +492,15 @@ fn Deployer.take_step(self, trial: Trial, last_step_ended: MonotonicTime) -> Ver
   }
 
   names = trial.rendering.files.keys()
+  given = @service.file_modes()
   {
     match trial.phase {
       :installing => {
         @save()  // No file is replaced until its previous contents are safe.
-        files.put(@service.folder, names, trial.rendering.files, @service.file_modes())
+        files.put(@service.folder, names, trial.rendering.files, trial.modes_to_install(given))
       }
-      :withdrawing | :restoring => files.put(@service.folder, names, trial.previous, Map())
+      :withdrawing | :restoring =>
+        files.put(@service.folder, names, trial.previous, trial.modes_to_restore(given))
       :reloading => return @reload()
       :probing => return health.await(@service.health, last_step_ended, "{@workspace}/health.log")
     }
@@ -561,9 +579,7 @@ spec fn is_settled(record: Record) -> Bool {
 
 // The record has this trial, at some phase.
 spec fn is_trying(record: Record, start: Trial) -> Bool {
-  record.trial is some(trial)
-    and identical(trial.rendering, start.rendering)
-    and identical(trial.previous, start.previous)
+  record.trial is some(trial) and identical(trial, Trial { ..start, phase: trial.phase })
 }
 
 // The files are rejected. The previous ones are back, the changes are logged and a reload was asked

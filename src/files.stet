@@ -89,6 +89,17 @@ pub fn stage(folder: Path, files: FileSet, modes: Modes) -> Text {
   io.real_path(folder)
 }
 
+// Returns the modes of those of the named files that exist, and aren't links.
+pub fn read_modes(folder: Path, names: [Text]) -> Modes {
+  var found = Modes()
+  for name in names {
+    mode = mode_of(folder, name) catch io.Error { reason: :not_file, .. } { none }
+    if mode is some(bits) { found[name] = bits & 0o777 }
+  }
+
+  found
+}
+
 // Returns none for a missing file. It has any set-ID or sticky bit too, and follows no link.
 pub fn mode_of(folder: Path, name: Str) -> Int? {
   path = path_in(folder, name)

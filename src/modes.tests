@@ -1,7 +1,10 @@
 // Tests of the setting modes, through the whole program. It's given for web's main.conf.
 import file_details
 import system
-import server/scenarios { main_host, read_file, remove_file, run_command, write_file }
+import server/scenarios {
+  kill, main_host, power_loss, read_file, read_file_bytes, remove_file, run_command, set_disk_fault,
+  start_command, wait, write_file,
+}
 import ./world { Services, World, edit_config, installed, set_words, with_services }
 
 with scenarios, Services = World {}
@@ -130,5 +133,70 @@ test "a new mode gives rejected files another try, and a new spelling doesn't" {
       set_modes(modes)
       expect once() == 1 and Services.events.size == checks
     }
+  })
+}
+
+test "a rollback brings back the previous mode, even after a kill" {
+  (earlier, later) = each<(Int, Str)>((0o600, "644"), (0o644, "600"), (0o440, "755"))
+  with_web(none, () => {
+    chmod(conf, earlier)
+    set_mode(later)
+    set_words("sick")
+    process = start_command("once")
+    wait(500ms)
+    expect Services.running["web"] == "sick" and mode(conf) == later
+    chmod(unset, 0o604)
+    if each(true, false) {
+      power_loss()
+      chmod(unset, 0o604)
+      expect once() == 1
+    } else {
+      expect process.wait_for_exit(1m) == 1
+    }
+
+    expect installed("web") == "a" and mode(conf) == earlier.to_radix(8, 3) and mode(unset) == "604"
+  })
+}
+
+test "a file whose contents stay the same changes its mode with the rest, and goes back with them" {
+  with_web("755", () => {
+    write_file("same.tmpl", "same")
+    edit_config(`"files": {`, `"files": {"start": "same.tmpl", `)
+    set_modes(`{"start": "755"}`)
+    expect once() == 0
+    word = each("b", "sick")
+    set_words(word)
+    set_modes(`{"start": "640"}`)
+    _ = once()
+    expect mode("etc/web/start") == if word == "b" { "640" } else { "755" }
+  })
+}
+
+// Kills a run that has recorded its trial of this word, and hasn't yet installed anything.
+fn kill_before_install(word: Str) {
+  earlier = read_file_bytes("state/web/record")
+  set_words(word)
+  set_disk_fault(:slow(100ms))
+  _ = start_command("once")
+  while read_file_bytes("state/web/record") == earlier { wait(10ms) }
+  kill()
+  set_disk_fault(:ok)
+  expect read_file(conf) != word
+}
+
+test "an install that's resumed has the config's mode, or its own if the entry has gone" {
+  (before, after, expected) =
+    each<(Str?, Str?, Str)>((none, "600", "600"), ("640", "600", "600"), ("640", none, "640"))
+  with_web(before, () => {
+    chmod(conf, 0o604)
+    word = each("b", "sick")
+    kill_before_install(word)
+    if after is some(text) { set_mode(text) } else { set_modes(`{}`) }
+    remove_file("app.json")
+    process = start_command("once")
+    wait(500ms)
+    expect Services.running["web"] == word and mode(conf) == expected
+    expect process.wait_for_exit(1m) == 1
+    expect mode(conf) == if word == "b" { expected } else { "604" }
   })
 }

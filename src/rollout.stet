@@ -2,6 +2,7 @@
 import bytes { Bytes }
 import ./commands { Verdict }
 import ./inputs { Inputs }
+import ./modes { Modes }
 import ./render { FileSet, Rendering }
 
 // The next step of a trial.
@@ -13,7 +14,27 @@ pub type Phase =
   | restoring    // The service was asked to load the files, and failed or became unhealthy.
 
 // A change that has begun and isn't settled. `previous` lacks the files that didn't exist.
-pub data Trial { rendering: Rendering, previous: FileSet, phase: Phase = :installing }
+pub data Trial {
+  rendering: Rendering,
+  previous: FileSet,
+  phase: Phase = :installing,
+  modes: Modes = Map(),  // as the config had them when it began
+  previous_modes: Modes = Map(),
+}
+
+// The config may have been edited since the trial began, and then its entries come first.
+pub fn Trial.modes_to_install(self, given: Modes) -> Modes {
+  var both = @modes
+  for name, mode in given { both[name] = mode }
+  both
+}
+
+// A file with no entry keeps whatever mode it has.
+pub fn Trial.modes_to_restore(self, given: Modes) -> Modes {
+  var restored = @previous_modes
+  restored.retain((name, _) => @modes.has(name) or given.has(name))
+  restored
+}
 
 pub type Progress = go_to(Phase) | accepted | withdrawn | restored | stuck
 
@@ -74,16 +95,13 @@ pub fn Record.reject(edit self, inputs: Inputs) {
   @rejected = inputs
 }
 
-pub fn Record.begin(edit self, rendering: Rendering, previous: FileSet) {
+pub fn Record.begin(edit self, trial: Trial) {
   require @trial is none
-  proved require rendering.files != previous
-  claim @trial is some(trial)
-    and trial.phase is :installing
-    and identical(trial.rendering, rendering)
-    and identical(trial.previous, previous)
+  proved require trial.rendering.files != trial.previous and trial.phase is :installing
+  claim identical(@trial, trial)
 
   @rejected = none
-  @trial = Trial { rendering, previous }
+  @trial = trial
 }
 
 // Gives up on files that are installed, before the service has been asked to load them.
@@ -122,7 +140,7 @@ pub fn Record.advance(edit self, verdict: Verdict) -> Progress {
 
   // No step changes which files there are to go back to.
   claim if old @trial is some(before) and @trial is some(after) {
-    identical(after.previous, before.previous) and identical(after.rendering, before.rendering)
+    identical(after, Trial { ..before, phase: after.phase })
   }
 
   edit trial = @trial else panic("there's a trial")

@@ -7,7 +7,7 @@ fn rendering(contents: Str, input: Str) -> Rendering {
 
 fn on_trial() -> Record {
   var record = Record.new()
-  record.begin(rendering("new", "1"), FileSet())
+  record.begin(Trial { rendering: rendering("new", "1"), previous: FileSet() })
   record
 }
 
