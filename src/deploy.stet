@@ -9,7 +9,7 @@ import ./files
 import ./health
 import ./inputs { Inputs }
 import ./log
-import ./modes { Modes }
+import ./modes { Mode, Modes }
 import ./render { FileSet, Rendering }
 import ./rollout { Phase, Progress, Record, Trial }
 
@@ -22,6 +22,8 @@ pub type Deployer {
   pub readonly service: Service,
   workspace: Path,
   record: Record,
+  // What's still wrong with the modes, so that it's logged once and not at every poll.
+  mode_problems: Set<Text> = Set(),
 }
 
 pub data Saved { folder: Text, record: Record }
@@ -295,14 +297,55 @@ pub fn Deployer.deploy(edit self, rendering: Rendering) -> Outcome {
   previous = @installed(rendering) else return :trouble
   if previous == rendering.files { return @keep_installed(rendering.inputs) }
   previous_modes = @installed_modes(rendering) else return :trouble
-  @record.begin(Trial { rendering, previous, modes: @service.file_modes(), previous_modes })
+  trial = Trial { rendering, previous, modes: @service.file_modes(), previous_modes }
+  changed_modes = trial.changed_modes(trial.modes).map((name, _) => "the mode of {name}")
+  log.note_names(@name, "changed", changed_modes)
+  @record.begin(trial)
   @run_trial()
 }
 
 fn Deployer.keep_installed(edit self, inputs: Inputs) -> Outcome {
   log.note(@name, "the files are unchanged")
   @record.accept(inputs)
-  @conclude(:in_place)
+  @conclude_accepted()
+}
+
+// The modes are looked at last, since a command may have changed one, or the config may have.
+fn Deployer.conclude_accepted(edit self) -> Outcome {
+  @record.accept_modes(@service.file_modes())
+  are_modes_right = @mend_modes()
+  @conclude(if are_modes_right { :in_place } else { :trouble })
+}
+
+// Puts the installed files' modes right, and returns false if any is left wrong. Their bytes stay
+// the same, so there's no reload.
+pub fn Deployer.mend_modes(edit self) -> Bool {
+  if @has_trial() { return false }
+  var problems = Set<Text>()
+  for name, given in @service.file_modes() {
+    problem = @mend_mode(name, given) catch e { "can't be set: {e.unquoted()}" }
+    if problem is some(words) { _ = problems.add("the mode of {name} {words}") }
+  }
+
+  for problem in problems.difference(@mode_problems) { log.note(@name, problem) }
+  @mode_problems = problems
+  @mode_problems.is_empty()
+}
+
+fn Deployer.mend_mode(self, name: Str, given: Mode) -> Text? {
+  found = try files.mode_of(@service.folder, name)
+  var mode = found
+  if @record.modes.due(name, given, found) is some(due) and due != found {
+    files.set_mode(@service.folder, name, due)
+    log.note(
+      @name,
+      "the mode of {name} was {modes.spelled(found)}, and is now {modes.spelled(due)}",
+    )
+    mode = due
+  }
+
+  if mode == given { return none }
+  "stays {modes.spelled(mode)} until a change is accepted"
 }
 
 // Logs only the names of the values, since some may be secrets.
@@ -420,6 +463,7 @@ fn Deployer.run_trial(edit self) -> Outcome {
       log.note(@name, "{failure_words(trial.phase)}: {reason}")
     }
 
+    new_modes = trial.changed_modes(@service.file_modes())
     match @record.advance(verdict) {
       // A large record is slow to save, so a rollback doesn't wait for it. See `resume_trial`.
       :go_to(:restoring) => {}
@@ -432,10 +476,11 @@ fn Deployer.run_trial(edit self) -> Outcome {
       :go_to(_) => _ = @try_save()
       :accepted => {
         log.note(@name, "reloaded, and healthy")
-        return @conclude(:in_place)
+        return @conclude_accepted()
       }
       :restored => {
         log.note(@name, "restored the previous files")
+        @record.reject_modes(new_modes)
         @note_changes("rolled back", @record.rejected else panic("restored files were rejected"))
         _ = @try_save()
         @reload_previous()

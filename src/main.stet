@@ -24,6 +24,7 @@ import ./commands
 // No code goes around the claims in deploy and watch. Only a trial writes a service's files,
 claim never uses files except [
   files.read,
+  Deployer.mend_modes,
   Deployer.run_trial,
   Deployer.save,
   Deployer.check,
@@ -94,13 +95,16 @@ fn update_once(config: Config, take deployer: Deployer) -> Bool {
 
   _ = tasks.uncanceled(forever, () => deployer.catch_up())
   if deployer.has_trial() { return false }
-  match Survey(config, deployer.service).outlook {
+  is_in_place = match Survey(config, deployer.service).outlook {
     :rendered(rendering) => tasks.uncanceled(forever, () => deployer.deploy(rendering)) is :in_place
     :held(reason) => {
       log.note(deployer.name, reason)
       false
     }
   }
+
+  if not is_in_place { _ = tasks.uncanceled(forever, () => deployer.mend_modes()) }
+  is_in_place
 }
 
 // Gives each service a task, and returns 0 if `work` returns true in all of them.

@@ -1,9 +1,10 @@
 // Tests of the setting modes, through the whole program. It's given for web's main.conf.
 import file_details
+import io
 import system
 import server/scenarios {
-  kill, main_host, power_loss, read_file, read_file_bytes, remove_file, run_command, set_disk_fault,
-  start_command, wait, write_file,
+  CommandResult, becomes_true, consistently, kill, main_host, power_loss, read_file,
+  read_file_bytes, remove_file, run_command, set_disk_fault, start_command, wait, write_file,
 }
 import ./world { Services, World, edit_config, installed, set_words, with_services }
 
@@ -198,5 +199,160 @@ test "an install that's resumed has the config's mode, or its own if the entry h
     expect Services.running["web"] == word and mode(conf) == expected
     expect process.wait_for_exit(1m) == 1
     expect mode(conf) == if word == "b" { expected } else { "604" }
+  })
+}
+
+test "another mode is put right and named, and no command is run for it" {
+  (before, found, after) = each<(Str?, Int, Str)>(
+    (none, 0o644, "600"),
+    ("600", 0o600, "755"),
+    ("600", 0o644, "600"),
+    ("755", 0o4755, "755"),
+  )
+  with_web(before, () => {
+    chmod(conf, found)
+    set_mode(after)
+    expect run_command("once") == CommandResult {
+      stderr: "web: the files are unchanged\n"
+        + "web: the mode of main.conf was {spelled(found)}, and is now {after}\n",
+    }
+
+    expect mode(conf) == after and Services.events.is_empty()
+    expect run_command("once").stderr == "web: the files are unchanged\n"
+  })
+}
+
+test "a mode that changes with the contents is named too" {
+  with_web("600", () => {
+    chmod(conf, 0o644)
+    set_words("b")
+    expect run_command("once").stderr
+      == "web: changed: app.web\nweb: changed: the mode of main.conf\nweb: reloaded, and healthy\n"
+  })
+}
+
+test "a mode that changes during a trial is right when the change is accepted" {
+  with_web("600", () => {
+    set_words("b")
+    process = start_command("once")
+    wait(500ms)
+    expected = if each(true, false) {
+      chmod(conf, 0o644)
+      "600"
+    } else {
+      kill()
+      set_mode("640")
+      remove_file("app.json")
+      expect once() == 1
+      "640"
+    }
+
+    _ = process.wait_for_exit(1m)
+    expect mode(conf) == expected and Services.events == ["check web b", "reload web b"]
+  })
+}
+
+test "a chmod is undone even if the new files are rejected, or the source is unreachable" {
+  with_web("750", () => {
+    if each<Str?>(none, "invalid", "sick") is some(word) {
+      set_words(word)
+    } else {
+      remove_file("app.json")
+    }
+
+    for found in [0o666, 0o600, 0o000] {
+      chmod(conf, found)
+      expect once() == 1 and mode(conf) == "750" and installed("web") == "a"
+    }
+  })
+}
+
+test "while its contents are held up, a new mode lets no more users read the older ones" {
+  (before, after, meanwhile) = each<(Str, Str, Str)>(
+    ("644", "600", "600"),
+    ("644", "755", "755"),
+    ("600", "644", "600"),
+    ("640", "604", "600"),
+  )
+  with_web(before, () => {
+    set_mode(after)
+    if each(true, false) { set_words("invalid") } else { remove_file("app.json") }
+    for _ in 0..2 {
+      result = run_command("once")
+      expect result.exit_code == 1 and mode(conf) == meanwhile
+      expect result.stderr.contains("the mode of main.conf stays") == (meanwhile != after)
+    }
+
+    set_words("b")
+    expect once() == 0 and mode(conf) == after
+  })
+}
+
+test "a mode that was rolled back waits with its files, until a change is accepted" {
+  with_web("755", () => {
+    set_mode("600")
+    set_words("sick")
+    _ = start_command("run")
+    wait(1m)
+    kill()
+    expect once() == 1 and mode(conf) == "755"
+    expect Services.events == ["check web sick", "reload web sick", "reload web a"]
+    set_words(each("a", "b"))
+    expect once() == 0 and mode(conf) == "600"
+  })
+}
+
+test "run undoes a chmod at its next poll, and logs one that it can't undo just once" {
+  with_web("600", () => {
+    process = start_command("run")
+    wait(5s)
+    if each(true, false) { remove_file("app.json") }
+    chmod(conf, 0o644)
+    expect becomes_true(1100ms, () => mode(conf) == "600")
+
+    remove_file(conf)
+    file_details.make_symlink("parts/more.conf", "etc/web/main.conf")
+    expect consistently(20s, () => mode(unset) == "644" and Services.events.is_empty())
+    expect process.stderr().count("the mode of main.conf can't be set") == 1
+  })
+}
+
+test "a mode that can't be set is trouble" {
+  with_services(["web"], () => {
+    main_host().edit_disk(disk => disk.fixed_mode = 0o700)
+    expect once() == 0
+    Services.events.clear()
+    set_mode("600")
+    result = run_command("once")
+    expect result.exit_code == 1 and result.stderr.contains("the mode of main.conf can't be set")
+    expect Services.events.is_empty()
+  })
+}
+
+test "whatever fails, new contents are private, and the files end with the mode that goes with them" {
+  set_time_limit(120s)
+  with_web(none, () => {
+    word = each("b", "sick")
+    set_mode("600")
+    set_words(word)
+    io.remove_tree("state/web/staged")  // A power cut could bring back the last run's drafts.
+    faulty = simulate(() => run_command("once"))
+    for folder in ["etc/web", "state/web/staged"] {
+      if not io.exists(system.any_path(folder)) { continue }
+      for name in io.list_names(system.any_path(folder)) {
+        path = "{folder}/{name}"
+        if name.contains("main.conf") and read_file(path) == word { expect mode(path) == "600" }
+      }
+    }
+
+    // A run that ends in trouble puts the mode right, and a later trial then goes back to that.
+    left = mode(conf)
+    later = run_command("once")
+    had_trial = faulty.stderr.contains("restored the previous") or later.stderr.contains("resuming")
+    is_in_place = later.exit_code == 0
+    expect installed("web") == if is_in_place { "b" } else { "a" }
+    expect Services.running["web"] == installed("web")
+    power_loss()
+    expect mode(conf) == if is_in_place { "600" } else if had_trial { "644" } else { left }
   })
 }

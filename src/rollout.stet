@@ -2,7 +2,7 @@
 import bytes { Bytes }
 import ./commands { Verdict }
 import ./inputs { Inputs }
-import ./modes { Modes }
+import ./modes { ModeHistory, Modes }
 import ./render { FileSet, Rendering }
 
 // The next step of a trial.
@@ -20,6 +20,13 @@ pub data Trial {
   phase: Phase = :installing,
   modes: Modes = Map(),  // as the config had them when it began
   previous_modes: Modes = Map(),
+}
+
+// The modes to install that an existing file didn't have already.
+pub fn Trial.changed_modes(self, given: Modes) -> Modes {
+  var changed = @modes_to_install(given)
+  changed.retain((name, mode) => @previous_modes.get(name) is some(earlier) and earlier != mode)
+  changed
 }
 
 // The config may have been edited since the trial began, and then its entries come first.
@@ -60,6 +67,7 @@ pub type Record {
   // The previous files are back, but the service may still be running on rejected ones. This isn't
   // a phase of the trial, since a reload that keeps failing mustn't keep out better files.
   pub readonly owes_reload: Bool = false,
+  pub readonly modes: ModeHistory = ModeHistory {},
 }
   // There's never a trial, and so never a reload, of the files that a service already had.
   claim if @trial is some(trial) { trial.rendering.files != trial.previous }
@@ -88,6 +96,10 @@ pub fn Record.accept(edit self, inputs: Inputs) {
   @accepted = inputs
   if @rejected != inputs { @rejected = none }
 }
+
+pub fn Record.accept_modes(edit self, given: Modes) { @modes = ModeHistory { accepted: given } }
+
+pub fn Record.reject_modes(edit self, tried: Modes) { @modes.rolled_back = tried }
 
 pub fn Record.reject(edit self, inputs: Inputs) {
   require @trial is none

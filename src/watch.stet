@@ -37,6 +37,11 @@ pub fn watch(config: Config, take deployer: Deployer) -> never {
     next_alarm = alarms.min() else panic("there's always a poll")
     if tasks.sleep(max(next_alarm - Clock.monotonic(), 0s)) is not :woke { fail NoAnswer {} }
     watcher.take_turn(edit survey)
+
+    // A change that's about to be tried brings its own modes, and may have to take them back.
+    if watcher.quiet.due is none or watcher.retry is not none {
+      _ = tasks.uncanceled(forever, () => watcher.deployer.mend_modes())
+    }
   }
 }
 
