@@ -110,6 +110,12 @@ pub fn Service.layout(self) -> Map<Text, Text> {
 
 // The modes that were given, in the order of the files.
 pub fn Service.file_modes(self) -> Modes {
+  claim every name, _ in @files {
+    result.get(name) == if @modes.get(name) is some(setting) { mode_in(setting) } else { none }
+  }
+
+  claim every name, _ in result { @files.has(name) }
+
   var given = Modes()
   for name, _ in @files {
     if @modes.get(name) is some(setting) {

@@ -266,6 +266,7 @@ pub fn Deployer.deploy(edit self, rendering: Rendering) -> Outcome {
   }
 
   claim result is :trouble or is_settled(@record)
+  claim if result is :in_place { are_modes_right((old self).service) }
 
   // A reload that's owed from an earlier rollback isn't forgotten.
   claim if old @record.owes_reload { @record.owes_reload or commands.reload returned :passed }
@@ -313,13 +314,27 @@ fn Deployer.keep_installed(edit self, inputs: Inputs) -> Outcome {
 // The modes are looked at last, since a command may have changed one, or the config may have.
 fn Deployer.conclude_accepted(edit self) -> Outcome {
   @record.accept_modes(@service.file_modes())
-  are_modes_right = @mend_modes()
-  @conclude(if are_modes_right { :in_place } else { :trouble })
+  is_mended = @mend_modes()
+  @conclude(if is_mended { :in_place } else { :trouble })
 }
 
 // Puts the installed files' modes right, and returns false if any is left wrong. Their bytes stay
 // the same, so there's no reload.
 pub fn Deployer.mend_modes(edit self) -> Bool {
+  claim if result { are_modes_right(@service) }
+  claim identical(@record, old @record) and identical(@service, old @service)
+
+  // It changes nothing but the modes of files that have an entry, and leaves a trial's alone.
+  claim never uses files except [files.mode_of, files.set_mode]
+  claim before files.set_mode(folder, name, mode) {
+    not (old self).has_trial()
+      and identical(folder, (old self).service.folder)
+      and (old self).service.file_modes().get(name) is some(given)
+      and any files.mode_of(_, file) returned some(found) {
+        file == name and (old self).record.modes.due(name, given, found) == mode
+      }
+  }
+
   if @has_trial() { return false }
   var problems = Set<Text>()
   for name, given in @service.file_modes() {
@@ -393,6 +408,11 @@ fn Deployer.run_trial(edit self) -> Outcome {
     @record.trial is none and @record.accepted == start.rendering.inputs
   }
 
+  // They have their modes after the last command has run.
+  claim after health.await(_, _, _) returned :passed {
+    result is :trouble or are_modes_right((old self).service)
+  }
+
   // A failure is followed by a rollback.
   claim not has_failed(start) or (result is not :in_place and is_rolled_back(@record, start))
   claim before Deployer.reload_previous(_) { was_written(start.previous) }
@@ -422,13 +442,15 @@ fn Deployer.run_trial(edit self) -> Outcome {
     @record.owes_reload or commands.reload returned :passed
   }
 
-  // Files are only rejected for a failure, and there's only trouble if a write or a reload failed.
+  // Files are only rejected for a failure, and there's only trouble if a write, a reload or a
+  // change of mode failed.
   claim if result is :rejected { has_failed(start) }
   claim if result is :trouble {
     start.phase is :withdrawing
       or Deployer.save failed _
       or files.put failed _
       or @record.owes_reload
+      or Deployer.mend_modes returned false
   }
 
   var last_step_ended = Clock.monotonic()
@@ -516,11 +538,13 @@ table failure_words(phase: Phase) -> Str {
 
 fn Deployer.take_step(self, trial: Trial, last_step_ended: MonotonicTime) -> Verdict {
   // New files are only written once the record is saved, and otherwise it's the previous ones.
-  claim before files.put(_, _, wanted, _) {
+  claim before files.put(_, _, wanted, with_modes) {
     if trial.phase is :installing {
-      wanted == trial.rendering.files and Deployer.save returned _
+      wanted == trial.rendering.files
+        and Deployer.save returned _
+        and with_modes == trial.modes_to_install(@service.file_modes())
     } else {
-      wanted == trial.previous
+      wanted == trial.previous and with_modes == trial.modes_to_restore(@service.file_modes())
     }
   }
 
@@ -568,6 +592,7 @@ fn Deployer.check(self, candidate: FileSet) -> Verdict {
 
   // Unchecked files go nowhere but the state folder.
   claim before files.stage(folder, _, _) { identical(folder, staging_path(@workspace)) }
+  claim before files.stage(_, _, with_modes) { with_modes == @service.file_modes() }
   claim never uses files except [io.make_private_folders, files.stage, commands.ask]
 
   claim commands.ask called or io.make_private_folders failed _ or files.stage failed _
@@ -612,6 +637,10 @@ spec fn was_saved_at(phase: Phase) -> Bool {
 
 spec fn is_installed(rendering: Rendering) -> Bool {
   any files.read(_, _) returned found { found == rendering.files }
+}
+
+spec fn are_modes_right(service: Service) -> Bool {
+  every name, mode in service.file_modes() { files.has_mode(service.folder, name, mode) }
 }
 
 // Nothing is left to do, and the record has been saved.

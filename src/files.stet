@@ -32,8 +32,20 @@ pub fn read(folder: Path, names: [Text]) -> FileSet {
 // already right isn't written, so this can be repeated, and can undo a write that was refused.
 pub fn put(folder: Path, names: [Text], wanted: FileSet, modes: Modes) {
   // It touches only the named files, and gives each only its wanted contents.
-  claim before io.save(path, contents, durable) {
-    durable and any name in names { is_at(path, folder, name) and wanted.get(name) == contents }
+  claim never uses files except [files.read, save, set_mode, io.remove, io.make_folders, io.sync]
+  claim before save(place, name, contents, mode, durable) {
+    identical(place, folder)
+      and names.has(name)
+      and durable
+      and wanted.get(name) == contents
+      and modes.get(name) == mode
+  }
+
+  claim before set_mode(place, name, mode) {
+    identical(place, folder)
+      and names.has(name)
+      and modes.get(name) == mode
+      and was_found(folder, name, wanted.get(name))
   }
 
   claim before io.remove(path, durable) {
@@ -43,7 +55,9 @@ pub fn put(folder: Path, names: [Text], wanted: FileSet, modes: Modes) {
   // None is left out.
   claim if succeeds {
     every name in names {
-      was_found(folder, name, wanted.get(name)) or was_changed(folder, name)
+      was_changed(folder, name)
+        or was_found(folder, name, wanted.get(name))
+          and if modes.get(name) is some(mode) { has_mode(folder, name, mode) }
     }
   }
 
@@ -67,9 +81,12 @@ pub fn put(folder: Path, names: [Text], wanted: FileSet, modes: Modes) {
 
 // Makes `folder` hold these files and nothing else, and returns its absolute path.
 pub fn stage(folder: Path, files: FileSet, modes: Modes) -> Text {
-  claim before io.save(path, contents, _) {
+  claim never uses files except [files.read, save, io.remove_tree, io.make_folders]
+  claim before save(place, name, contents, mode, _) {
     (any io.remove_tree(cleared, _) returned _ { identical(cleared, folder) })
-      and any name, wanted in files { is_at(path, folder, name) and contents == wanted }
+      and identical(place, folder)
+      and files.get(name) == contents
+      and modes.get(name) == mode
   }
 
   claim if succeeds {
@@ -102,6 +119,12 @@ pub fn read_modes(folder: Path, names: [Text]) -> Modes {
 
 // Returns none for a missing file. It has any set-ID or sticky bit too, and follows no link.
 pub fn mode_of(folder: Path, name: Str) -> Int? {
+  claim if succeeds {
+    any file_details.metadata(path, _) returned found {
+      is_at(path, folder, name) and result == found?.mode
+    }
+  }
+
   path = path_in(folder, name)
   found = try file_details.metadata(path, follow: false)
   if found.kind is not :file { fail io.error(path, :not_file) }
@@ -109,6 +132,10 @@ pub fn mode_of(folder: Path, name: Str) -> Int? {
 }
 
 pub fn set_mode(folder: Path, name: Str, mode: Mode) {
+  claim never uses files except [files.read, file_details.chmod, io.sync]
+  claim before file_details.chmod(path, given) { is_at(path, folder, name) and given == mode }
+  claim if succeeds { has_mode(folder, name, mode) }
+
   path = path_in(folder, name)
   file_details.chmod(path, mode)
   if mode_of(folder, name) != mode { fail io.error(path, :unsupported) }  // Some disks ignore it.
@@ -116,6 +143,22 @@ pub fn set_mode(folder: Path, name: Str, mode: Mode) {
 }
 
 fn save(folder: Path, name: Str, contents: [u8], mode: Mode?, durable: Bool) {
+  // A file that has a mode is only written in the way that keeps to it.
+  claim never uses files except [io.save, save_with_mode]
+  claim before io.save(path, given, is_durable) {
+    mode is none and is_at(path, folder, name) and given == contents and is_durable == durable
+  }
+
+  claim before save_with_mode(place, file, given, exact, is_durable) {
+    mode == exact
+      and identical(place, folder)
+      and file == name
+      and given == contents
+      and is_durable == durable
+  }
+
+  claim if succeeds { io.save returned _ or save_with_mode returned _ }
+
   if mode is some(exact) {
     save_with_mode(folder, name, contents, exact, durable)
   } else {
@@ -126,6 +169,33 @@ fn save(folder: Path, name: Str, contents: [u8], mode: Mode?, durable: Bool) {
 // The contents go into a draft, which inherits the old file's owner, group and permissions. Whoever
 // opens it while it's empty can read it later, so the old file has to lose any wider access first.
 fn save_with_mode(folder: Path, name: Str, contents: [u8], mode: Mode, durable: Bool) {
+  // The old file only ever loses access.
+  claim before file_details.chmod(path, narrowed) {
+    is_at(path, folder, name)
+      and any mode_of(_, _) returned some(found) { narrowed == (found & mode) }
+  }
+
+  // The draft is for this name, and is only put in place once it has these contents and this mode.
+  claim before io.Folder.open_to_edit(path) {
+    if name.cut_last('/') is (parent, some(_)) {
+      is_at(path, folder, parent)
+    } else {
+      identical(path, folder)
+    }
+  }
+
+  claim before file_changes.with_uncommitted_file_in(parent, last_name, _, _) {
+    last_name == (name.cut_last('/').1 else name)
+      and any io.Folder.open_to_edit(_) returned opened { identical(opened, parent) }
+  }
+
+  claim before fill(_, given, exact) { given == contents and exact == mode }
+  claim before PendingFile.commit(_) { fill returned _ }
+  claim before PendingFile.commit_unsynced(_) { fill returned _ and not durable }
+  claim if succeeds {
+    PendingFile.commit returned _ or PendingFile.commit_unsynced returned _
+  }
+
   path = path_in(folder, name)
   if mode_of(folder, name) is some(found) and is_wider(found, mode) {
     file_details.chmod(path, found & mode)
@@ -141,12 +211,27 @@ fn save_with_mode(folder: Path, name: Str, contents: [u8], mode: Mode, durable: 
 }
 
 fn fill(draft: OpenFile, contents: [u8], mode: Mode) {
+  // Nothing is written unless the draft has exactly this mode, and wasn't more open before.
+  claim before OpenFile.write_at(file, at, written) {
+    identical(file, draft)
+      and at == 0
+      and written == contents
+      and (every draft_mode(_) returned found { (found & 0o077 & ~mode) == 0 })
+      and last draft_mode returned found
+      and found == mode
+  }
+
+  claim before file_details.set_metadata(_, _, _, _, _, _, _) { draft_mode returned _ }
+  claim if succeeds { OpenFile.write_at returned _ }
+
   // Someone may have just widened the old file, and some disks ignore modes.
-  if is_wider(file_details.metadata_of(draft).mode, mode) { fail FsError.unsupported }
+  if is_wider(draft_mode(draft), mode) { fail FsError.unsupported }
   file_details.set_metadata(draft, mode: mode)
-  if file_details.metadata_of(draft).mode != mode { fail FsError.unsupported }
+  if draft_mode(draft) != mode { fail FsError.unsupported }
   draft.write_at(0, contents)
 }
+
+fn draft_mode(draft: OpenFile) -> Int { file_details.metadata_of(draft).mode }
 
 fn read_one(folder: Path, name: Str) -> List<u8>? {
   // A file that can't be read isn't taken for a missing one.
@@ -182,6 +267,13 @@ spec fn was_found(folder: Path, name: Str, contents: List<u8>?) -> Bool {
 }
 
 spec fn was_changed(folder: Path, name: Str) -> Bool {
-  (any io.save(path, _, _) returned _ { is_at(path, folder, name) })
+  (any save(place, file, _, _, _) returned _ { identical(place, folder) and file == name })
     or any io.remove(path, _) returned _ { is_at(path, folder, name) }
+}
+
+// The file was found to have exactly this mode, or to be missing.
+pub spec fn has_mode(folder: Path, name: Str, mode: Mode) -> Bool {
+  any mode_of(place, file) returned found {
+    identical(place, folder) and file == name and (found is none or found == mode)
+  }
 }

@@ -31,6 +31,8 @@ pub fn Trial.changed_modes(self, given: Modes) -> Modes {
 
 // The config may have been edited since the trial began, and then its entries come first.
 pub fn Trial.modes_to_install(self, given: Modes) -> Modes {
+  claim every name: Text { result.get(name) == (given.get(name) else @modes.get(name)) }
+
   var both = @modes
   for name, mode in given { both[name] = mode }
   both
@@ -38,6 +40,11 @@ pub fn Trial.modes_to_install(self, given: Modes) -> Modes {
 
 // A file with no entry keeps whatever mode it has.
 pub fn Trial.modes_to_restore(self, given: Modes) -> Modes {
+  claim every name: Text {
+    result.get(name)
+      == if @modes.has(name) or given.has(name) { @previous_modes.get(name) } else { none }
+  }
+
   var restored = @previous_modes
   restored.retain((name, _) => @modes.has(name) or given.has(name))
   restored
