@@ -391,6 +391,12 @@ fn Deployer.run_trial(edit self) -> Outcome {
           and Deployer.take_step never returned _)
   }
 
+  claim before files.put(_, _, wanted, with_modes) {
+    given = (old self).service.file_modes()
+    identical(wanted, start.previous) and with_modes == start.modes_to_restore(given)
+      or identical(wanted, start.rendering.files) and with_modes == start.modes_to_install(given)
+  }
+
   // The service isn't asked to load them until a restart would know that they had been installed,
   claim before commands.reload(_, _, _) {
     if start.phase is :installing {
