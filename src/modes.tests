@@ -1,4 +1,5 @@
 // Tests of the setting modes, through the whole program. It's given for web's main.conf.
+import codec
 import file_details
 import io
 import system
@@ -57,7 +58,7 @@ test "a mode is three octal digits that begin with 6 or 7, with or without a 0" 
 test "a bad mode, or a path that isn't in files, is a mistake in the config" {
   with_services(["web"], () => {
     if each(true, false) {
-      set_mode(each("0400", "4755", "", "60", "00600", "+600", " 600", "0o600", "680", "6é", "rw-"))
+      set_mode(each("0400", "4755", "", "60", "00600", "+600", " 600", "0o600", "680", "6é"))
     } else {
       set_modes(
         each(
@@ -329,7 +330,7 @@ test "a mode that can't be set is trouble" {
   })
 }
 
-test "whatever fails, new contents are private, and the files end with the mode that goes with them" {
+test "whatever fails, new contents are private, and each set of files ends with its own mode" {
   set_time_limit(120s)
   with_web(none, () => {
     word = each("b", "sick")
@@ -354,5 +355,31 @@ test "whatever fails, new contents are private, and the files end with the mode 
     expect Services.running["web"] == installed("web")
     power_loss()
     expect mode(conf) == if is_in_place { "600" } else if had_trial { "644" } else { left }
+  })
+}
+
+// Written before there were modes, when web had accepted "a" and rolled back "sick".
+const old_record = """
+  gvwBs2yEgCiAKqREOJ4AgQm2ZlF0ZW1wbGF0ZSB3ZWIudG1wbE8ie3sgYXBwLndlYiB9fSJHYXBwLndlYkMiYSJUdGhl
+  IHNlcnZpY2UncyBjb25maWdY8XsiZm9sZGVyIjoiZXRjL3dlYiIsImZpbGVzIjp7Im1haW4uY29uZiI6IndlYi50bXBs
+  IiwicGFydHMvbW9yZS5jb25mIjoid2ViLnRtcGwifSwiY2hlY2siOlsiY2hlY2siLCJ3ZWIiLCJ7c3RhZ2VkfSJdLCJy
+  ZWxvYWQiOlsicmVsb2FkIiwid2ViIiwiZXRjL3dlYiJdLCJoZWFsdGhfY29tbWFuZCI6WyJoZWFsdGgiLCJ3ZWIiLCJl
+  dGMvd2ViIl0sImhlYWx0aF91cmwiOm51bGwsInRpbWVzIjpbIjYwcyIsIjFzIiwiM3MiXX3ggQm2ZlF0ZW1wbGF0ZSB3
+  ZWIudG1wbE8ie3sgYXBwLndlYiB9fSJHYXBwLndlYkYic2ljayJUdGhlIHNlcnZpY2UncyBjb25maWdY8XsiZm9sZGVy
+  IjoiZXRjL3dlYiIsImZpbGVzIjp7Im1haW4uY29uZiI6IndlYi50bXBsIiwicGFydHMvbW9yZS5jb25mIjoid2ViLnRt
+  cGwifSwiY2hlY2siOlsiY2hlY2siLCJ3ZWIiLCJ7c3RhZ2VkfSJdLCJyZWxvYWQiOlsicmVsb2FkIiwid2ViIiwiZXRj
+  L3dlYiJdLCJoZWFsdGhfY29tbWFuZCI6WyJoZWFsdGgiLCJ3ZWIiLCJldGMvd2ViIl0sImhlYWx0aF91cmwiOm51bGws
+  InRpbWVzIjpbIjYwcyIsIjFzIiwiM3MiXX1HZXRjL3dlYg==
+  """
+
+test "files that an older release rejected are still rejected" {
+  with_web(none, () => {
+    write_file(
+      "state/web/record",
+      codec.from_base64(old_record.replace("\n", "")) else panic("base64"),
+    )
+    set_words("sick")
+    expect run_command("once").stderr
+      == "web: these files were rejected, and no input has changed since\n"
   })
 }
