@@ -86,6 +86,8 @@ There's one to 10: changing `state_folder` itself may forget an unfinished chang
 - A mode is put right by chmod, so the file's other hard links get it too. A file that's about to be
   replaced first loses any access that its new mode doesn't give. Both need the right to chmod it.
 - A mode that can't be set, as on a disk that ignores modes, is trouble that's tried again.
+- A new mode is put right even after trouble that kept its contents from being tried, so a later
+  rollback goes back to it.
 - `modes` is part of a service's config, so a new mode gives rejected files another try. Writing
   "600" for "0600", or the entries in another order, doesn't.
 - A rollback gives each file that has an entry its previous mode, less any set-ID or sticky bit.

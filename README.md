@@ -39,6 +39,7 @@ Paths and commands are relative to the working folder. Times are written as in `
 | `sources.NAME.poll`, `.timeout`, `.max_bytes` | `poll`, 10s, 64 MiB | How it's read |
 | `services.NAME.folder` | | Where its files go. The config can't be inside it |
 | `services.NAME.files` | | The template for each file, by its path in that folder |
+| `services.NAME.modes` | | A mode for any of those paths, as in `{"db.conf": "0600", "bin/start": "755"}` |
 | `services.NAME.check` | | The checker. `{staged}` is a folder that holds just the new files, laid out the same way |
 | `services.NAME.reload` | | The command that reloads it |
 | `services.NAME.timeout` | 1m | The time limit for each of those two |
@@ -47,6 +48,22 @@ Paths and commands are relative to the working folder. Times are written as in `
 
 A command is a list of a program and its arguments, and is run without a shell. For an https URL
 whose certificate comes from your own authority, put that authority's file in `SSL_CERT_FILE`.
+
+## Modes
+
+A mode is a text of three octal digits that begins with 6 or 7, with or without a 0 before it. The
+file is installed with exactly that mode, whatever the umask, and the checker's copy has it too. A
+replaced file keeps its owner, its group and any ACL, which the mode's middle digit limits. With no
+entry, a new file follows the umask and a replaced one keeps its mode.
+
+An installed file with another mode is put right by `once`, and by `run` at every poll, unless a
+change is about to be tried. The log names it. If only the mode differs, there's no check and no
+reload, so **make sure that the service can still read the file.** It's put right even while a
+source is unreachable or the new files are rejected, with two exceptions, which last until a change
+is accepted:
+
+- A rollback brings back the previous modes, and a new mode that it took back stays so.
+- A new mode doesn't let more users read or write the older contents.
 
 ## The state folder
 
@@ -129,6 +146,11 @@ does, and may be empty.
     {{ zone }}: {{ hosts | pick(it.address) | join(" ") }}
     {% endfor %}
 
+**The lists that filters make have no limit of their own, and can take a lot of memory.** Take care
+with a `pick` that makes a list for each item. On 20,000 items, `pool | pick(pool | reverse)` takes
+about 4 GB before the limit on texts stops it. A text that `pick` gives counts toward that limit
+even if nothing uses it.
+
 A filter reads only what it needs, so a change to the port of a host that `where` dropped does
 nothing. In the log, an item keeps its position in the source. After `by` its identity replaces
 that, as in `pool.hosts[name="beta"].port`, and a host that comes or goes is logged as `pool.hosts`.
@@ -153,11 +175,9 @@ takes the disk, the clock, the network and other programs at their word.
   the latest fetch of each, and renders again unless all are the same as before. The JSON parser,
   and that a fetch is labeled with the time when it really began, are only tested.
 - **The right file (2 and 13).** A source's or a template's contents come from a read of its own
-  path: by that path, or by the same names from the root or the working folder. If a path enters a
-  service's folder or the state folder, and has a link, a `..` or a stray `.` or `/`, they may
-  instead come from the place where it leads. With no link, that place is checked against the
-  system's answer at every read. With one, it's the end of the route that was checked for a way out,
-  and working out that route is only tested.
+  path: by that path, by the same names from the root or the working folder, or at the place where
+  the system says that it leads, which is checked at each such read. Only if the path was found to
+  have a link may they instead come from the end of its route. Finding that route is only tested.
 - **Inputs (3, 6 and 12).** A rendering's inputs hold the service's config, and an outline of each
   value that its templates read, even in a filter, under that value's name. No two ways to a value,
   by keys, positions or identities, are spelled the same. Two values have the same outline exactly
@@ -171,9 +191,9 @@ takes the disk, the clock, the network and other programs at their word.
   missing one counts as empty. Surviving a real restart or a power cut is only tested.
 - **Checked first (4).** A trial only begins with the files that were staged, in an emptied folder,
   for a run of the service's checker that exited with 0. They're only written after the record has
-  been saved, and nothing but a trial installs a file: a check only stages into one folder, and a
-  save only writes the record. That those and the commands' output are in the state folder, and the
-  startup check that no rendered file is, are only tested.
+  been saved, and nothing but a trial installs a file: a check only stages into one folder, a save
+  only writes the record, and putting a mode right writes no contents. That those and the commands'
+  output are in the state folder, and the startup check that no rendered file is, are only tested.
 - **Rollback (5).** The previous files are those that were read after the checker had ended. After a
   failed reload or health check, they're written back and the service's reload command is asked for,
   which is owed until one works. If a write fails, the rollback is kept to be resumed. Every record
@@ -211,6 +231,18 @@ takes the disk, the clock, the network and other programs at their word.
   no link, or its route was found to have no way out. That's so exactly if each link on it that's in
   a service's folder or the state folder ends in that folder, and the route does too. Finding the
   links and the folders, and telling what's in one, are only tested.
+- **Private contents (14).** A file that has a mode only gets its contents by way of a draft, staged
+  or installed, with the config's mode, or else the one that its trial began with. It's checked on
+  every write that the draft gave its group and others no more than that while it was empty, and has
+  exactly that mode before it gets any contents. The record is only saved as a private file. That
+  the draft is the file which then takes the name, and what a kill leaves behind, are only tested.
+- **Exact modes (15).** A deploy only counts as done if each file that has an entry was found to
+  have exactly that mode, or to be missing. In a trial that's checked after the health check. A
+  rollback is given the modes that were read when its trial began. Outside a trial, only an
+  installed file with an entry has its mode set, and to no more than the entry gives. It gets no new
+  readers or writers unless the record has that entry as accepted. Reading a mode from the config or
+  the previous ones from the disk, which entries are recorded as accepted or rolled back, that a
+  mode is put right at any other time, and the log are only tested.
 
 Everything else is tested too, including the template language. The list filters are compared with a
 model, and it's only proved that sorting loses and doubles no position. The tests run the whole
@@ -218,6 +250,6 @@ program on a simulated machine, through kills, power cuts, bad disks and command
 they time health checks with generated delays. They compare it with a model of the rules, on drawn
 stories that have hand edits, outages, restarts and changes during a trial. The scripts in test/ use
 real processes, real http and https endpoints, 100,000 hosts in one file and through all seven list
-filters, 100 services at once, links that are swapped during a read, a rollback beside a slow
-rendering, and keys of 400 KB, whose memory they measure. The https one needs the `openssl` command,
-and is skipped without it.
+filters, 100 services at once, links that are swapped during a read, real modes and umasks, a
+rollback beside a slow rendering, and keys of 400 KB, whose memory they measure. The https one needs
+the `openssl` command, and is skipped without it.
