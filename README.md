@@ -162,87 +162,92 @@ quiet spell, and gives rejected files another try.
 
 ## What's proved
 
-The numbers are those of the rules in NOTES.md. Each proof is about one run of the program, and
-takes the disk, the clock, the network and other programs at their word.
+The numbers are those of the rules in NOTES.md. Most rules are proved only in part, so each item
+also says what's only tested. A *deploy* brings one service up to date. If its files have changed,
+that includes a *trial*: the install, the reload, the health check and any rollback. A service's
+*inputs* are its templates, the values that they read and its config, and its *record* is what's
+saved about it in the state folder.
 
-- **No needless reload (1).** Deploying a rendering runs no command unless its files differ from
-  those that were just read from the service's folder. A file that can't be read isn't taken for a
-  missing one. Outside a deploy, a command only runs to finish a trial or a reload that's owed.
-- **Unreachable isn't empty (2).** A source has contents only if a read of its path gave them or its
-  own URL answered 200, and a value only if those parse as a JSON list or object. A failed fetch
-  replaces the last answer that the services share. `run` and `once` only deploy files that were
-  rendered from the values of such fetches, for every source that a template opened. Each poll takes
-  the latest fetch of each, and renders again unless all are the same as before. The JSON parser,
-  and that a fetch is labeled with the time when it really began, are only tested.
+Each proof is about one run of the program, and takes the disk, the clock, the network and other
+programs at their word. These are only tested, for every rule:
+
+- what a real kill, restart or power cut leaves behind, and that unfinished work is taken up again
+  at startup and after `retry`
+- that sources are polled on time, that each fetch is labeled with the time when it began, and that
+  `run` wakes in time to deploy
+- reading JSON and the config, and printing the log
+- following links to find where a path leads, and telling whether that's inside a folder
+
+The rules:
+
+- **No needless reload (1).** A deploy runs no command unless the new files differ from those that
+  it just read from the service's folder. A file that can't be read isn't taken for a missing one.
+  Outside a deploy, a command only runs to finish a trial, or for a reload that a rollback owes.
+- **Unreachable isn't empty (2).** A source has a value only if its file was read or its URL
+  answered 200, and that gave a JSON list or object. A failed fetch replaces the last answer. Files
+  are only deployed if every source that their templates used has a value. Each poll renders again
+  if any of those sources' latest fetches differs from before.
 - **The right file (2 and 13).** A source's or a template's contents come from a read of its own
-  path: by that path, by the same names from the root or the working folder, or at the place where
-  the system says that it leads, which is checked at each such read. Only if the path was found to
-  have a link may they instead come from the end of its route. Finding that route is only tested.
-- **Inputs (3, 6 and 12).** A rendering's inputs hold the service's config, and an outline of each
-  value that its templates read, even in a filter, under that value's name. No two ways to a value,
-  by keys, positions or identities, are spelled the same. Two values have the same outline exactly
-  if reading them tells a template the same. That the rest of the template language learns nothing
-  in another way, so that equal inputs give equal files, is only tested. So is that it reads no more
-  than it needs, and which settings count as the config. So is all else about `by`: that it gives
-  each item its own identity, and that no reordering changes the inputs.
-- **Rejected files wait (3).** A checker's refusal or a rollback is noted with the rendering's
-  inputs. Deploying with the noted inputs runs no command, installs nothing and keeps the note. The
-  note is saved before the files count as settled. A record reads back as it was saved, and only a
-  missing one counts as empty. Surviving a real restart or a power cut is only tested.
-- **Checked first (4).** A trial only begins with the files that were staged, in an emptied folder,
-  for a run of the service's checker that exited with 0. They're only written after the record has
-  been saved, and nothing but a trial installs a file: a check only stages into one folder, a save
-  only writes the record, and putting a mode right writes no contents. That those and the commands'
-  output are in the state folder, and the startup check that no rendered file is, are only tested.
-- **Rollback (5).** The previous files are those that were read after the checker had ended. After a
-  failed reload or health check, they're written back and the service's reload command is asked for,
-  which is owed until one works. If a write fails, the rollback is kept to be resumed. Every record
-  that's saved has the previous files until they're back or the service is healthy. A resumed trial
-  goes on from its recorded step, but if it had installed its files and they're no longer all in
-  place, it rolls back. That the program does resume at startup and after `retry`, and that a trial
-  ends, are only tested.
-- **The changes (5).** The names worked out for the log are exactly those that both renderings read
-  and found different, with a list's identities under the list's name, and a rollback has them
-  worked out for its files. Finding that name, and printing them, are only tested.
-- **Quiet (6).** A change to the inputs starts the spell again, from when it's seen and for as long
-  as the config says. The same inputs don't. `run` only deploys the rendering whose spell is over,
-  with every input read again since. It then does deploy it, unless an earlier trial is unfinished,
-  and it stays due until that has settled it. A deploy checks any files that are neither installed
-  nor rejected, unless it can't read or stage them, and begins their trial if they pass and a second
-  read finds that they still aren't installed. That the watch wakes in time to poll and to deploy is
-  only tested.
+  path. Only if a link was found on that path may they come from where it was found to lead.
+- **Inputs (3, 6 and 12).** The inputs include the service's config and every value that its
+  templates read, even in a filter. No two values share a name. A value counts as changed exactly if
+  reading it would tell a template something different. It's only tested that equal inputs give
+  equal files, that a template reads no more than it needs, and which settings count as the config.
+  So is rule 12 itself: that `by` gives each item its own identity, and ignores a reordering.
+- **Rejected files wait (3).** When the checker refuses files or they're rolled back, their inputs
+  are noted as rejected. A deploy with the same inputs runs no command, installs nothing and keeps
+  that note. The note is saved before the deploy counts as done. A record reads back as it was
+  saved, and only a missing one counts as empty. Telling a refusal from a checker that couldn't run,
+  which is tried again, is only tested.
+- **Checked first (4).** Only a trial installs files. They're the ones that were staged, in an
+  emptied folder, for a run of the checker that exited with 0, and the record is saved before they
+  are written. It's only tested that the staged files, the record and the commands' output go in the
+  state folder, and that no rendered file does.
+- **Rollback (5).** After a failed reload or health check, the files are put back as they were when
+  the checker ended. The service is then owed a reload until one works. If a write fails, the
+  rollback is kept to be resumed. Every saved record has the previous files until they're back or
+  the service is healthy. A resumed trial goes on from its saved step, but rolls back if the files
+  that it had installed are no longer all in place. That a trial always ends is only tested.
+- **The changes (5).** The values that a rollback names are exactly those that both the new and the
+  last accepted rendering read, and found different. That a list's identities go under the list's
+  name is only tested.
+- **Quiet (6).** A change to the inputs starts the quiet spell again, for as long as the config
+  says, and the same inputs don't. `run` only deploys once the spell is over and every input has
+  been read again. It then does deploy, after any unfinished trial, and the deploy stays due until
+  it's done. Files that are neither installed nor rejected are checked, and tried if they pass,
+  unless they can't be staged, or the installed files or their modes can't be read.
 - **Health (7 and 8).** A probe passes exactly if its command exits with 0 or its URL answers 2xx.
-  One that passes is the check's last, and the trial's files are then kept. Nothing else makes a
-  trial succeed. A check only fails after the clock has moved on by its whole timeout, and one more
-  probe, which had over half a second, hasn't passed. A rollback doesn't wait for the record to be
-  saved. Sources are only parsed, and templates rendered, in the function that hands work to other
+  The first that passes ends the check and keeps the new files, and nothing else does. A check only
+  fails after its whole timeout, and then one more probe that was given over half a second. A
+  rollback doesn't wait for the record to be saved, and parsing and rendering are handed to other
   threads. The delay, the pauses and the two-second limit are only tested.
-- **Startup (9 and 10).** No service is taken up until the checks of paths and of former services
-  have passed. The second only passes if each record that it looked for was missing, or had neither
-  a trial nor an owed reload. Which folders it looks in, what the first refuses, and the check of
-  an unfinished change's files are only tested.
-- **Long keys (11).** The limit is checked each time that a value is read. The count is of each name
-  in the inputs, once, and a read fails exactly if its name is new and would take that over 256 MiB.
-  That only a template's own name is left out, and the memory that it all takes, are only tested.
-- **Size (11).** A rendering's files come to 256 MiB at most, together. That's checked each time
-  that they grow, and an addition is refused exactly if it would take them over. What counts toward
-  a filter's limit is only tested.
-- **Links (13).** A source's or a template's file is only used if it was read by a call that follows
-  no link, or its route was found to have no way out. That's so exactly if each link on it that's in
-  a service's folder or the state folder ends in that folder, and the route does too. Finding the
-  links and the folders, and telling what's in one, are only tested.
-- **Private contents (14).** A file that has a mode only gets its contents by way of a draft, staged
-  or installed, with the config's mode, or else the one that its trial began with. It's checked on
-  every write that the draft gave its group and others no more than that while it was empty, and has
-  exactly that mode before it gets any contents. The record is only saved as a private file. That
-  the draft is the file which then takes the name, and what a kill leaves behind, are only tested.
-- **Exact modes (15).** A deploy only counts as done if each file that has an entry was found to
-  have exactly that mode, or to be missing. In a trial that's checked after the health check. A
-  rollback is given the modes that were read when its trial began. Outside a trial, only an
-  installed file with an entry has its mode set, and to no more than the entry gives. It gets no new
-  readers or writers unless the record has that entry as accepted. Reading a mode from the config or
-  the previous ones from the disk, which entries are recorded as accepted or rolled back, that a
-  mode is put right at any other time, and the log are only tested.
+- **Startup (9 and 10).** No service is taken up until its paths and the former services have been
+  checked. No former service that was found may have an unfinished change or an owed reload. Finding
+  them is only tested. So is rule 9 itself, which is what the check of paths refuses, and so are the
+  checks of an unfinished change's folder and files.
+- **Long keys (11).** Reading a value fails exactly if its name is new, and would take the names
+  that were read over 256 MiB. That only a template's own name is left out of that count is only
+  tested. Nothing is proved about memory.
+- **Size (11).** A service's files come to 256 MiB at most, together, and are only refused for size
+  if they would go over. What counts toward a filter's limit is only tested.
+- **Links (13).** A source or a template is only used if it's read without following any link, or
+  its links were found not to lead out. That means that for each link in a service's folder or the
+  state folder, both the link and the whole path end in that folder.
+- **Private contents (14).** A file that has a mode is written to a temporary file, whether it's
+  staged or installed. It's checked on every write that this gave its group and others no more than
+  the mode while it was empty, and has exactly the mode before it gets any contents. That it's the
+  same file which then takes the name is only tested. The record is always saved as a private file.
+- **Which mode (14).** Previous files are put back with the modes that they had when the trial
+  began. New ones get the config's mode, or the trial's if the entry has gone. Outside a trial, a
+  file's mode is only changed if it has an entry, and to no more than that gives. It gets no new
+  readers or writers unless that entry is recorded as accepted. **It isn't proved that contents keep
+  the mode that they were rendered for.** If you widen a mode while a change is unfinished, that
+  change's contents get the wider mode (see REVIEWS.md).
+- **Exact modes (15).** A deploy only succeeds if each file that has an entry was seen to have
+  exactly that mode, or to be missing. In a trial that's after the health check. The files are
+  looked at one by one, so this doesn't cover two that are hard links of each other. It's only
+  tested that a mode is put right at any other time, which entries are recorded as accepted or
+  rolled back, and that the previous modes are read correctly.
 
 Everything else is tested too, including the template language. The list filters are compared with a
 model, and it's only proved that sorting loses and doubles no position. The tests run the whole
