@@ -76,3 +76,86 @@ Each was seen, and looks deliberate or follows from NOTES.md.
   `s.p[s.k] | default("none")` gives `none`, with no warning.
 - **A shell script's `${#a[@]}` begins a comment.** If `#}` comes later, as in `${#}`, the lines
   between them are dropped, with no warning.
+
+## 2027-01-07, of a4e8846
+
+This looked where the review above didn't. The code is the same, so its bugs are still open. I tried
+refusals by the disk; owners and set-ID bits; limits on open files and file size; a chmod after a
+rollback; links among the commands' logs; a link swapped in during a chmod; odd URLs and HTTP
+answers; secrets in bad JSON; 16,000 files in one service; 1,500 changes in a row; and health checks
+beside large or linked services. There was no panic, leak of memory, or write through a link.
+"Unprivileged" below means root without the capabilities that bypass permissions, not another user.
+
+### Bugs, worst first
+
+1. **After a new mode is rolled back, a chmod is never put right.**
+   - Input: a password is accepted with the mode "600". Change that to "640", together with a value
+     that fails the health check, and run `once`. Then `chmod 666` the file, and run `once` again.
+   - Right: 0600, the mode that the rollback brought back. The ticket says that a file is put right
+     when "someone ran chmod". README.md only excepts the new mode, and no setting ever gave 0666.
+   - Seen: "the mode of a stays 666 until a change is accepted", and anyone can read and write the
+     password. It's the same under `run`, going from "640" to "600".
+
+2. **With many services, a link or `..` in the templates' paths makes everything late.**
+   - Input: 1,000 services, each with its own template cur/tN, where cur is a link to a folder.
+     Under `run`, change a value that two of them read. One fails its health check, which has a
+     delay of 1s and a timeout of 2s.
+   - Right: as with no link, where the files are installed in 3s, and are back 3s after the reload.
+     Rule 8 allows 5s for that to begin, and README.md says that other links work.
+   - Seen: they're installed after 29s. The check fails 26s after the reload, and the files are back
+     after 31s. With 500 services it fails after 7.7s. With nothing changing, `run` takes a whole
+     core, against 5% with no link. So it does with ../templates/tN. 200 linked services take 42%.
+
+3. **Good files are rejected when the renderer uses up its own open files.**
+   - Input: `run` under `ulimit -n 1024` (soft and hard), with `retry` at 2s and 600 services that
+     all need a change. Each reload is `sleep 3`, and each checker and health command is `true`.
+   - Right: all get their files in the end (rule 6). NOTES.md counts any failed reload against the
+     files, but these were never run, and only because the renderer started too many at once.
+   - Seen: "the reload failed: sleep couldn't be started: too many files are open", for 15 to 31
+     services, in four of six runs (two of the four had 400 services and shorter commands). They're
+     rolled back, and stay rejected after a restart with a higher limit.
+
+4. **A checker that leaves a read-only folder in `{staged}` blocks every later change.**
+   - Input: unprivileged, with a checker that copies in the files that the config includes, by
+     `cp -r inc {staged}/`, where inc is 0555 and isn't empty. Run `once`, change a value, and run
+     it again.
+   - Right: the change is deployed. The folder is the renderer's user's own, in a part of the state
+     folder whose contents README.md says are replaced without warning.
+   - Seen: "can't check the files: state/web/staged: access is denied", at every later try.
+
+5. **A replaced file can lose its owner or its set-ID bit, and a rollback doesn't bring them back.**
+   - Input: unprivileged, replace a 0660 file of another user in the renderer's group, with or
+     without an entry in `modes`. Or, as root, replace a 2755 or 4750 file that has no entry.
+   - Right: README.md says that a replaced file keeps its owner, and with no entry its mode. If it
+     can't, the install should fail, as it does when the group can't be kept.
+   - Seen: the file becomes the renderer's, which locks out an owner who isn't in that group. The
+     others become 0755 and 0750. Nothing is logged about either.
+
+6. **The reason for a failed reload is replaced by the running service's output.**
+   - Input: a reload command leaves a daemon that prints a line ten times a second. A few seconds
+     later, the next reload prints "port in use", and exits with 1 after half a second.
+   - Right: "the reload failed: sh exited with 1: port in use". NOTES.md says that the log has the
+     end of the failed command's output.
+   - Seen: about 300 of `\x00`, and then the daemon's lines, such as `GET /?token=abc 200`.
+
+7. **If a service's part of the state folder is deleted under `run`, it can retry without end.**
+   - Input: delete state/web, and then add a comment to the template.
+   - Right: the folder is made again, as it is when the files change.
+   - Seen: "the files are unchanged" and "can't save its record", at every `retry`.
+
+### For the owner to decide
+
+Each was seen, and looks deliberate or follows from NOTES.md.
+
+- **A rollback can bring a private file back as 0644.** A file with no entry was 0600 and belonged
+  to the service's user. It went missing during the trial, and its previous contents came back as
+  0644 and the renderer's. With "600" it's private, but still the renderer's, so the service can't
+  read it.
+- **A repair by hand after a kill is lost.** If you edit a file that was on trial, the next run
+  overwrites it with the previous file, and keeps no copy.
+- **A health command that can't start rejects good files.** Installing the missing program gives
+  them no new try. A checker that can't start is tried again.
+- **Two harmless edits load rejected files again.** One is a new, unread member of `s.db`, under
+  `{% if s.db %}`. The other is sorting the config's keys, which reorders `files`.
+- **`{{ s.name or "x" }}` prints `true`,** where someone who knows Jinja expects the name. And
+  `s.list[-1]` is missing, so `default` hides it. Neither gives a warning.
