@@ -318,6 +318,23 @@ test "run undoes a chmod at its next poll, and logs one that it can't undo just 
   })
 }
 
+test "the log says that a file which has a mode is a link, or a folder" {
+  with_web("600", () => {
+    remove_file(conf)
+    kind = each<Str>("link", "folder")
+    if kind == "link" {
+      file_details.make_symlink("parts/more.conf", "etc/web/main.conf")
+    } else {
+      io.make_folders("etc/web/main.conf")
+    }
+
+    set_words(each("a", "b"))
+    result = run_command("once")
+    expect result.exit_code == 1 and mode(unset) == "644"
+    expect result.stderr.contains(kind) and not result.stderr.contains("a pipe")
+  })
+}
+
 test "a mode that can't be set is trouble" {
   with_services(["web"], () => {
     main_host().edit_disk(disk => disk.fixed_mode = 0o700)
