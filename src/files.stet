@@ -110,7 +110,7 @@ pub fn stage(folder: Path, files: FileSet, modes: Modes) -> Text {
 pub fn read_modes(folder: Path, names: [Text]) -> Modes {
   var found = Modes()
   for name in names {
-    mode = mode_of(folder, name) catch io.Error { reason: :not_file, .. } { none }
+    mode = mode_of(folder, name) catch io.Error { reason: :link | :not_file, .. } { none }
     if mode is some(bits) { found[name] = bits & 0o777 }
   }
 
@@ -127,8 +127,12 @@ pub fn mode_of(folder: Path, name: Str) -> Int? {
 
   path = path_in(folder, name)
   found = try file_details.metadata(path, follow: false)
-  if found.kind is not :file { fail io.error(path, :not_file) }
-  found.mode
+  match found.kind {
+    :file => found.mode
+    :link => fail io.error(path, :link)
+    :folder => fail io.error(path, :is_folder)
+    else => fail io.error(path, :not_file)
+  }
 }
 
 pub fn set_mode(folder: Path, name: Str, mode: Mode) {
