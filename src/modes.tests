@@ -289,6 +289,24 @@ test "while its contents are held up, a new mode lets no more users read the old
   })
 }
 
+test "an accepted mode doesn't open a file that's found after a move, or is linked in" {
+  with_web("644", () => {
+    write_file("other/main.conf", each("private", "b"))
+    chmod("other/main.conf", 0o600)
+    if each(true, false) {
+      edit_config(`"folder": "etc/web"`, `"folder": "other"`)
+    } else {
+      remove_file(conf)
+      file_details.make_hard_link("other/main.conf", "etc/web/main.conf")
+    }
+
+    if each(true, false) { set_words("invalid") } else { remove_file("app.json") }
+    result = run_command("once")
+    expect result.exit_code == 1 and mode("other/main.conf") == "600"
+    expect result.stderr.contains("the mode of main.conf stays 600")
+  })
+}
+
 test "a mode that was rolled back waits with its files, until a change is accepted" {
   with_web("755", () => {
     set_mode("600")
