@@ -7,32 +7,16 @@ import server/scenarios {
   CommandResult, becomes_true, consistently, kill, main_host, power_loss, read_file,
   read_file_bytes, remove_file, run_command, set_disk_fault, start_command, wait, write_file,
 }
-import ./world { Services, World, edit_config, installed, set_words, with_services }
+import ./world {
+  Services, World, chmod, conf, edit_config, installed, mode_bits, set_mode, set_modes, set_words,
+  with_services,
+}
 
 with scenarios, Services = World {}
 
-const conf = "etc/web/main.conf"
 const unset = "etc/web/parts/more.conf"
 
-fn mode(path: Str) -> Text {
-  found = file_details.metadata(system.any_path(path), follow: false) else return "missing"
-  found.mode.to_radix(8, 3)
-}
-
-fn chmod(path: Str, to: Int) { file_details.chmod(system.any_path(path), to) }
-
-// Replaces the whole setting.
-fn set_modes(modes: Str) {
-  text = read_file("confrender.json") else panic("there's a config")
-  (before, some(rest)) = text.cut_text(`"folder": "etc/web",`) else panic("it has web")
-  (_, some(after)) = rest.cut_text(`"files"`) else panic("web has files")
-  write_file(
-    "confrender.json",
-    before + `"folder": "etc/web", "modes": ` + modes + `, "files"` + after,
-  )
-}
-
-fn set_mode(text: Str) { set_modes("\{\"main.conf\": \"{text}\"\}") }
+fn mode(path: Str) -> Text { spelled(mode_bits(path)) }
 
 fn once() -> Int { run_command("once").exit_code }
 

@@ -3,8 +3,10 @@
 // Each has two files, which hold the same word from the source app. The checker refuses the word
 // "invalid", a reload fails on "unloadable", and a service that runs on "sick" is unhealthy. The
 // rules that must never be broken are checked here, at every reload.
+import file_details
 import io
 import sockets
+import system
 import tasks
 import server/scenarios {
   FakeResponse, PeerRequest, Peers, main_host, peer_address, read_file, write_file,
@@ -138,6 +140,27 @@ pub fn edit_config(from: Str, to: Str) {
   expect text.contains(from)
   write_file("confrender.json", text.replace(from, to))
 }
+
+pub const conf = "etc/web/main.conf"
+
+pub fn mode_bits(path: Str) -> Int {
+  file_details.metadata(system.any_path(path), follow: false)?.mode else panic("there's a file")
+}
+
+pub fn chmod(path: Str, to: Int) { file_details.chmod(system.any_path(path), to) }
+
+// Replaces web's whole setting.
+pub fn set_modes(modes: Str) {
+  text = read_file("confrender.json") else panic("there's a config")
+  (before, some(rest)) = text.cut_text(`"folder": "etc/web",`) else panic("it has web")
+  (_, some(after)) = rest.cut_text(`"files"`) else panic("web has files")
+  write_file(
+    "confrender.json",
+    before + `"folder": "etc/web", "modes": ` + modes + `, "files"` + after,
+  )
+}
+
+pub fn set_mode(text: Str) { set_modes("\{\"main.conf\": \"{text}\"\}") }
 
 pub shared type Registry { pub word: Text = "r" }
 
