@@ -1,11 +1,7 @@
 # Notes
 
 ## Open questions about the spec
-- **Should a change of mode alone be checked?** Rule 1 forbids a reload for it, so here it's a
-  chmod, with no checker and no health check. A mode that locks the service out isn't noticed.
-- **Should a new mode wait for the new contents that it came with?** Here it does in two cases. If
-  it was rolled back with them, it stays rolled back (rules 3 and 5). And it doesn't let more users
-  read or write the older contents, which may hold a password that the new ones don't (rule 14).
+None.
 
 ## Rules that must always hold
 1. My service is never reloaded when its rendered files are byte for byte those that are installed.
@@ -31,10 +27,14 @@
 14. New contents are never open to more users than their mode allows, even for a moment, and even if
     the renderer is killed.
 15. Once a service's change is accepted, each of its files that I gave a mode has exactly that mode.
+16. A mode never gives new readers or writers to contents that weren't rendered with it, even after
+    a kill. A rollback still brings back the previous modes.
 
 There's one exception to 1 and 3: an outcome that couldn't be saved may be repeated after a restart.
 There's one to 6: a text that `pick` gives counts toward its limit even if nothing uses it, so a
 value that's otherwise unread can hold its service by growing until the results are over 256 MiB.
+There's one to 15: a file that something else has replaced or edited by then gains no access.
+There's one to 16: a file that even its owner can't read is 0400 for a moment, to be opened.
 There's one to 10: changing `state_folder` itself may forget an unfinished change.
 
 ## Other rules
@@ -85,6 +85,9 @@ There's one to 10: changing `state_folder` itself may forget an unfinished chang
 - A file that's a symbolic link isn't replaced, and the install fails. Nor is it given a mode.
 - A mode is put right by chmod, so the file's other hard links get it too. A file that's about to be
   replaced first loses any access that its new mode doesn't give. Both need the right to chmod it.
+- A file holds the accepted contents if it has the same bytes, wherever it came from. If it does, a
+  chmod is undone even while a wider mode is waiting. Other contents don't even gain their owner as
+  a reader or a writer, but do get the right to run that their entry gives.
 - A mode that can't be set, as on a disk that ignores modes, is trouble that's tried again.
 - A new mode is put right even after trouble that kept its contents from being tried, so a later
   rollback goes back to it.

@@ -273,7 +273,7 @@ pub fn Deployer.deploy(edit self, rendering: Rendering) -> Outcome {
 
   installed = @installed(rendering) else return :trouble
   match @record.decide(rendering, installed) {
-    :unchanged => return @keep_installed(rendering.inputs)
+    :unchanged => return @keep_installed(rendering)
     :already_rejected => {
       log.note(@name, "these files were rejected, and no input has changed since")
       return @conclude(:rejected)
@@ -296,7 +296,7 @@ pub fn Deployer.deploy(edit self, rendering: Rendering) -> Outcome {
 
   // Someone may have edited the files while the checker ran.
   previous = @installed(rendering) else return :trouble
-  if previous == rendering.files { return @keep_installed(rendering.inputs) }
+  if previous == rendering.files { return @keep_installed(rendering) }
   previous_modes = @installed_modes(rendering) else return :trouble
   trial = Trial { rendering, previous, modes: @service.file_modes(), previous_modes }
   changed_modes = trial.changed_modes(trial.modes).map((name, _) => "the mode of {name}")
@@ -305,9 +305,9 @@ pub fn Deployer.deploy(edit self, rendering: Rendering) -> Outcome {
   @run_trial()
 }
 
-fn Deployer.keep_installed(edit self, inputs: Inputs) -> Outcome {
+fn Deployer.keep_installed(edit self, rendering: Rendering) -> Outcome {
   log.note(@name, "the files are unchanged")
-  @record.accept(inputs)
+  @record.accept(rendering, @service.file_modes())
   @conclude_accepted()
 }
 
@@ -325,14 +325,15 @@ pub fn Deployer.mend_modes(edit self) -> Bool {
   claim identical(@record, old @record) and identical(@service, old @service)
 
   // It changes nothing but the modes of files that have an entry, and leaves a trial's alone.
-  claim never uses files except [files.mode_of, files.set_mode]
-  claim before files.set_mode(folder, name, mode) {
+  claim never uses files except [files.mode_of, files.hold, files.Held.has, files.set_mode]
+  claim before files.set_mode(folder, name, held, mode) {
     not (old self).has_trial()
       and identical(folder, (old self).service.folder)
       and (old self).service.file_modes().get(name) is some(given)
-      and any files.mode_of(_, file) returned some(found) {
-        file == name and (old self).record.modes.due(name, given, found) == mode
-      }
+      and (mode == (old self).record.modes.due(name, given, held.mode, false)
+        or mode == (old self).record.modes.due(name, given, held.mode, true)
+          and (old self).record.modes.contents.get(name) is some(contents)
+          and files.was_seen_to_have(held, contents))
   }
 
   if @has_trial() { return false }
@@ -348,15 +349,20 @@ pub fn Deployer.mend_modes(edit self) -> Bool {
 }
 
 fn Deployer.mend_mode(self, name: Str, given: Mode) -> Text? {
-  found = try files.mode_of(@service.folder, name)
-  var mode = found
-  if @record.modes.due(name, given, found) is some(due) and due != found {
-    files.set_mode(@service.folder, name, due)
-    log.note(
-      @name,
-      "the mode of {name} was {modes.spelled(found)}, and is now {modes.spelled(due)}",
-    )
-    mode = due
+  var mode = try files.mode_of(@service.folder, name)
+
+  // A mode that's right for the accepted contents is right for any, so the file needn't be read.
+  if @record.modes.due(name, given, mode, is_accepted: true) != mode {
+    held = files.hold(@service.folder, name)
+    is_accepted = @record.modes.contents.get(name) is some(contents) and held.has(contents)
+    mode = @record.modes.due(name, given, held.mode, is_accepted)
+    if mode != held.mode {
+      files.set_mode(@service.folder, name, held, mode)
+      log.note(
+        @name,
+        "the mode of {name} was {modes.spelled(held.mode)}, and is now {modes.spelled(mode)}",
+      )
+    }
   }
 
   if mode == given { return none }

@@ -3,7 +3,7 @@ import file_changes { PendingFile, SaveOptions }
 import file_details
 import io
 import system { FsError, OpenFile }
-import ./modes { Mode, Modes, is_wider }
+import ./modes { Fingerprint, Mode, Modes, fingerprint, is_wider }
 import ./render { FileSet }
 
 // Returns those of the named files that exist.
@@ -32,7 +32,15 @@ pub fn read(folder: Path, names: [Text]) -> FileSet {
 // already right isn't written, so this can be repeated, and can undo a write that was refused.
 pub fn put(folder: Path, names: [Text], wanted: FileSet, modes: Modes) {
   // It touches only the named files, and gives each only its wanted contents.
-  claim never uses files except [files.read, save, set_mode, io.remove, io.make_folders, io.sync]
+  claim never uses files except [
+    files.read,
+    save,
+    hold,
+    set_mode,
+    io.remove,
+    io.make_folders,
+    io.sync,
+  ]
   claim before save(place, name, contents, mode, durable) {
     identical(place, folder)
       and names.has(name)
@@ -41,7 +49,7 @@ pub fn put(folder: Path, names: [Text], wanted: FileSet, modes: Modes) {
       and modes.get(name) == mode
   }
 
-  claim before set_mode(place, name, mode) {
+  claim before set_mode(place, name, _, mode) {
     identical(place, folder)
       and names.has(name)
       and modes.get(name) == mode
@@ -65,7 +73,9 @@ pub fn put(folder: Path, names: [Text], wanted: FileSet, modes: Modes) {
     path = path_in(folder, name)
     if read_one(folder, name) == wanted.get(name) {
       if modes.get(name) is some(mode) and mode_of(folder, name) is some(found) and found != mode {
-        set_mode(folder, name, mode)
+        held = hold(folder, name)
+        if held.file.read_all() != wanted.get(name) { fail io.error(path, :changed) }
+        set_mode(folder, name, held, mode)
       }
 
       // An earlier attempt may have been cut off between its rename and its sync.
@@ -135,15 +145,41 @@ pub fn mode_of(folder: Path, name: Str) -> Int? {
   }
 }
 
-pub fn set_mode(folder: Path, name: Str, mode: Mode) {
-  claim never uses files except [files.read, file_details.chmod, io.sync]
-  claim before file_details.chmod(path, given) { is_at(path, folder, name) and given == mode }
+// An open file. Its mode is changed through this, since another file may take its name at any time.
+pub type Held { file: io.File, pub readonly mode: Int }
+
+pub fn hold(folder: Path, name: Str) -> Held {
+  parent = io.Folder.open_to_edit(parent_in(folder, name))
+  file = parent.open(last_name(name)) catch e {
+    closed = file_details.metadata_in(parent, last_name(name)) else fail e
+    if e.reason is not :denied or (closed.mode & 0o400) != 0 { fail e }
+
+    // Not even its owner may read it, but the owner can change that for long enough to open it.
+    file_details.set_metadata(parent, last_name(name), mode: 0o400)
+    opened = parent.open(last_name(name))
+    if opened.stat().inode != closed.inode { fail opened.error(:changed) }
+    file_details.set_metadata(opened, mode: closed.mode)
+    opened
+  }
+
+  mode = file_details.metadata_of(file).mode
+  Held { file, mode }
+}
+
+pub fn Held.has(self, contents: Fingerprint) -> Bool {
+  @file.size() == contents.size and fingerprint(@file.read_all(contents.size)) == contents
+}
+
+// `held` is the file of this name.
+pub fn set_mode(folder: Path, name: Str, held: Held, mode: Int) {
   claim if succeeds { has_mode(folder, name, mode) }
 
-  path = path_in(folder, name)
-  file_details.chmod(path, mode)
-  if mode_of(folder, name) != mode { fail io.error(path, :unsupported) }  // Some disks ignore it.
-  io.sync(path)
+  file_details.set_metadata(held.file, mode: mode)
+  if mode_of(folder, name) != mode {
+    fail io.error(path_in(folder, name), :unsupported)  // Some disks ignore it.
+  }
+
+  held.file.sync()
 }
 
 fn save(folder: Path, name: Str, contents: [u8], mode: Mode?, durable: Bool) {
@@ -174,9 +210,8 @@ fn save(folder: Path, name: Str, contents: [u8], mode: Mode?, durable: Bool) {
 // opens it while it's empty can read it later, so the old file has to lose any wider access first.
 fn save_with_mode(folder: Path, name: Str, contents: [u8], mode: Mode, durable: Bool) {
   // The old file only ever loses access.
-  claim before file_details.chmod(path, narrowed) {
-    is_at(path, folder, name)
-      and any mode_of(_, _) returned some(found) { narrowed == (found & mode) }
+  claim before set_mode(place, file, held, narrowed) {
+    identical(place, folder) and file == name and narrowed == (held.mode & mode)
   }
 
   // The draft is for this name, and is only put in place once it has these contents and this mode.
@@ -188,8 +223,8 @@ fn save_with_mode(folder: Path, name: Str, contents: [u8], mode: Mode, durable: 
     }
   }
 
-  claim before file_changes.with_uncommitted_file_in(parent, last_name, _, _) {
-    last_name == (name.cut_last('/').1 else name)
+  claim before file_changes.with_uncommitted_file_in(parent, file, _, _) {
+    file == (name.cut_last('/').1 else name)
       and any io.Folder.open_to_edit(_) returned opened { identical(opened, parent) }
   }
 
@@ -202,13 +237,13 @@ fn save_with_mode(folder: Path, name: Str, contents: [u8], mode: Mode, durable: 
 
   path = path_in(folder, name)
   if mode_of(folder, name) is some(found) and is_wider(found, mode) {
-    file_details.chmod(path, found & mode)
+    held = hold(folder, name)
+    set_mode(folder, name, held, held.mode & mode)
   }
 
   parent = io.Folder.open_to_edit(parent_in(folder, name))
-  last_name = name.cut_last('/').1 else name
   options = SaveOptions { mode: 0o600, overwrite: :read_only }
-  file_changes.with_uncommitted_file_in(parent, last_name, options, draft => {
+  file_changes.with_uncommitted_file_in(parent, last_name(name), options, draft => {
     fill(draft.file, contents, mode) catch FsError(reason) { fail io.error(path, reason) }
     if durable { draft.commit() } else { draft.commit_unsynced() }
   })
@@ -255,6 +290,8 @@ fn path_in(folder: Path, name: Str) -> Path {
   folder.inside(name) else fail io.error(folder, :invalid)
 }
 
+fn last_name(name: Str) -> Str { name.cut_last('/').1 else name }
+
 fn parent_in(folder: Path, name: Str) -> Path {
   if name.cut_last('/') is (parent, some(_)) { path_in(folder, parent) } else { folder }
 }
@@ -276,8 +313,12 @@ spec fn was_changed(folder: Path, name: Str) -> Bool {
 }
 
 // The file was found to have exactly this mode, or to be missing.
-pub spec fn has_mode(folder: Path, name: Str, mode: Mode) -> Bool {
+pub spec fn has_mode(folder: Path, name: Str, mode: Int) -> Bool {
   any mode_of(place, file) returned found {
     identical(place, folder) and file == name and (found is none or found == mode)
   }
+}
+
+pub spec fn was_seen_to_have(held: Held, contents: Fingerprint) -> Bool {
+  any Held.has(file, asked) returned true { identical(file, held) and asked == contents }
 }

@@ -1,4 +1,6 @@
 // The permissions that the operator gives to rendered files.
+import sha256
+import ./render { FileSet }
 
 pub type Mode = Int where 0 <= it <= 0o777
 
@@ -14,25 +16,46 @@ pub fn parse(text: Str) -> Mode? {
 
 pub fn spelled(mode: Int) -> Text { mode.to_radix(8, 3) }
 
-// The entries that the installed contents were accepted with, and any that were rolled back since.
-pub data ModeHistory { accepted: Modes = Map(), rolled_back: Modes = Map() }
+// Enough to know some contents again, without keeping them.
+pub data Fingerprint { size: Size, digest: [u8; 32] }
 
-// The mode for an installed file that has `found`, and is given `given`, or none to leave it alone.
-pub fn ModeHistory.due(self, name: Str, given: Mode, found: Int) -> Mode? {
-  claim if @accepted.get(name) == given { result == given }
+pub fn fingerprint(contents: [u8]) -> Fingerprint {
+  Fingerprint { size: contents.size, digest: sha256.sha256(contents) }
+}
 
-  // No file gets more than it's given, and older contents get no new readers or writers.
-  claim if result is some(mode) {
-    (mode & ~given) == 0 and (@accepted.get(name) == given or (mode & ~found & 0o066) == 0)
+pub data ModeHistory {
+  accepted: Modes = Map(),
+  // What was accepted with each of those modes. An older record has none.
+  contents: Map<Text, Fingerprint> = Map(),
+  // The entries that were rolled back since.
+  rolled_back: Modes = Map(),
+}
+
+// The history that begins when these files are accepted with these modes.
+pub fn ModeHistory.of(files: FileSet, take accepted: Modes) -> ModeHistory {
+  var contents = Map<Text, Fingerprint>()
+  for name, file in files {
+    if accepted.has(name) { contents[name] = fingerprint(file) }
   }
 
-  // Short of that, only a rollback keeps a file from its mode.
-  claim (result is none) == (@accepted.get(name) != given and @rolled_back.get(name) == given)
-  claim if result is some(mode) and (given & ~found & 0o066) == 0 { mode == given }
+  ModeHistory { accepted, contents }
+}
 
-  if @accepted.get(name) == given { return given }
-  if @rolled_back.get(name) == given { return none }
-  given & (found | 0o711)
+// The mode for an installed file that has `found`, and is given `given`. `is_accepted` says whether
+// it holds the accepted contents.
+pub fn ModeHistory.due(self, name: Str, given: Mode, found: Int, is_accepted: Bool) -> Int {
+  // Contents get no new readers or writers, except those that they were accepted with.
+  claim (result & ~found & ~(if is_accepted { @accepted.get(name) else 0 } else { 0 }) & 0o666) == 0
+
+  // Accepted contents get exactly their mode,
+  claim if is_accepted and @accepted.get(name) == given { result == given }
+
+  // and no file is left with more than it's given, unless that was rolled back.
+  claim @rolled_back.get(name) == given or (result & ~given) == 0
+
+  rendered = if is_accepted { @accepted.get(name) } else { none }
+  if @accepted.get(name) != given and @rolled_back.get(name) == given { return found }
+  given & ((rendered else found) | 0o111)
 }
 
 // Whether `mode` lets a file's group, or others, do something that `limit` doesn't.

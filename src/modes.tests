@@ -391,14 +391,39 @@ const old_record = """
   InRpbWVzIjpbIjYwcyIsIjFzIiwiM3MiXX1HZXRjL3dlYg==
   """
 
+fn write_record(base64: Str) {
+  write_file("state/web/record", codec.from_base64(base64.replace("\n", "")) else panic("base64"))
+}
+
 test "files that an older release rejected are still rejected" {
   with_web(none, () => {
-    write_file(
-      "state/web/record",
-      codec.from_base64(old_record.replace("\n", "")) else panic("base64"),
-    )
+    write_record(old_record)
     set_words("sick")
     expect run_command("once").stderr
       == "web: these files were rejected, and no input has changed since\n"
+  })
+}
+
+// Written before there were fingerprints, when web had accepted "640" and rolled back "600".
+const record_of_modes = """
+  gvwBs2yFgCiAKqREOJ44qwCBCbZkSnRlbXBsYXRlIHRDImEiVHRoZSBzZXJ2aWNlJ3MgY29uZmlnWLN7ImZvbGRlciI6
+  ImV0Yy93ZWIiLCJmaWxlcyI6eyJtYWluLmNvbmYiOiJ0In0sImNoZWNrIjpbInRydWUiXSwicmVsb2FkIjpbInRydWUi
+  XSwiaGVhbHRoX2NvbW1hbmQiOlsidHJ1ZSJdLCJoZWFsdGhfdXJsIjpudWxsLCJ0aW1lcyI6WyI2MHMiLCIxbXMiLCIx
+  bXMiXSwibW9kZXMiOnsibWFpbi5jb25mIjo0MTZ9feCBCbZkSnRlbXBsYXRlIHRGInNpY2siVHRoZSBzZXJ2aWNlJ3Mg
+  Y29uZmlnWLR7ImZvbGRlciI6ImV0Yy93ZWIiLCJmaWxlcyI6eyJtYWluLmNvbmYiOiJ0In0sImNoZWNrIjpbInRydWUi
+  XSwicmVsb2FkIjpbInRydWUiXSwiaGVhbHRoX2NvbW1hbmQiOlsiZmFsc2UiXSwiaGVhbHRoX3VybCI6bnVsbCwidGlt
+  ZXMiOlsiNjBzIiwiMW1zIiwiMW1zIl0sIm1vZGVzIjp7Im1haW4uY29uZiI6Mzg0fX2CgCp/6mJJbWFpbi5jb25mGaAB
+  YkltYWluLmNvbmYZgAFHZXRjL3dlYg==
+  """
+
+test "with an older record, a file gains no access until it has been found unchanged" {
+  with_web("640", () => {
+    write_record(record_of_modes)
+    for (is_down, expected) in [(true, "600"), (false, "640"), (true, "640")] {
+      if is_down { remove_file("app.json") } else { set_words("a") }
+      chmod(conf, 0o604)
+      _ = once()
+      expect mode(conf) == expected and Services.events.is_empty()
+    }
   })
 }

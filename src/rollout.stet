@@ -97,14 +97,15 @@ pub fn Record.decide(self, rendering: Rendering, installed: FileSet) -> Decision
 
 // Notes that the installed files are what these inputs give. If they were rejected, then someone
 // put them there by hand, which changes no input.
-pub fn Record.accept(edit self, inputs: Inputs) {
+pub fn Record.accept(edit self, rendering: Rendering, given: Modes) {
   require @trial is none
 
-  @accepted = inputs
-  if @rejected != inputs { @rejected = none }
+  @accepted = rendering.inputs
+  @modes = ModeHistory.of(rendering.files, given)
+  if @rejected != rendering.inputs { @rejected = none }
 }
 
-pub fn Record.accept_modes(edit self, given: Modes) { @modes = ModeHistory { accepted: given } }
+pub fn Record.accept_modes(edit self, given: Modes) { @modes.accepted = given }
 
 pub fn Record.reject_modes(edit self, tried: Modes) { @modes.rolled_back = tried }
 
@@ -169,7 +170,10 @@ pub fn Record.advance(edit self, verdict: Verdict) -> Progress {
       trial.phase = phase
       if phase is :restoring { @rejected = trial.rendering.inputs }
     }
-    :accepted => self = Record { accepted: trial.rendering.inputs }
+    :accepted => self = Record {
+      accepted: trial.rendering.inputs,
+      modes: ModeHistory.of(trial.rendering.files, trial.modes),
+    }
     :withdrawn => @trial = none
     :restored => {
       @trial = none

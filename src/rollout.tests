@@ -35,6 +35,6 @@ test "files that couldn't be written aren't rejected" {
 test "a rejection is forgotten once the inputs have been something else" {
   var record = Record.new()
   record.reject(rendering("new", "1").inputs)
-  record.accept(rendering("old", "0").inputs)
+  record.accept(rendering("old", "0"), Modes())
   expect record.decide(rendering("new", "1"), FileSet()) == :attempt
 }

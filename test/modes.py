@@ -4,6 +4,7 @@ import json
 import os
 import subprocess
 import threading
+import time
 from pathlib import Path
 
 modes = {"db.conf": "0600", "bin/start": "755", "shared.conf": "0666"}
@@ -87,3 +88,26 @@ finally:
     is_done.set()
     looker.join()
 assert draft_modes <= {0o600}, draft_modes
+
+# A private file keeps changing places with the accepted one, which run gives its mode each time.
+modes["db.conf"] = "644"
+assert once("one").returncode == 0
+config = json.loads(Path("confrender.json").read_text())
+Path("confrender.json").write_text(json.dumps({**config, "poll": "1ms"}))
+os.remove("app.json")
+Path("private").write_text("password two\n")
+os.chmod("private", 0o600)
+os.rename("etc/db.conf", "accepted")
+with open("log", "w") as log:
+    renderer = subprocess.Popen([os.environ["PROGRAM"], "run"], stderr=log)
+try:
+    deadline = time.monotonic() + 30
+    while Path("log").read_text().count("is now 644") < 100:
+        assert time.monotonic() < deadline, "the accepted file didn't get its mode"
+        for name in ["accepted", "private"] * 100:
+            os.chmod("accepted", 0o600)
+            os.link(name, "new")
+            os.replace("new", "etc/db.conf")
+            assert mode("private") == 0o600
+finally:
+    renderer.kill()
