@@ -187,6 +187,45 @@ test "an install that's resumed has the config's mode, or its own if the entry h
   })
 }
 
+test "wherever a kill comes, a wider mode waits for its own contents" {
+  (before, after, expected) =
+    each<(Str?, Str, Str)>(("600", "644", "600"), ("640", "604", "600"), (none, "644", "600"))
+  with_web(before, () => {
+    chmod(conf, 0o600)
+    if each(true, false) {
+      kill_before_install("password")
+    } else {
+      set_words("password")
+      _ = start_command("once")
+      wait(500ms)
+      kill()
+    }
+
+    set_mode(after)
+    if each(true, false) { set_words("invalid") } else { remove_file("app.json") }
+    process = start_command("once")
+    expect consistently(5s, () => mode(conf) == expected or mode(conf) == before)
+    expect process.exit_code() == 1 and installed("web") == "password" and mode(conf) == expected
+    expect once() == 1 and mode(conf) == expected
+
+    set_words("b")
+    expect once() == 0 and mode(conf) == after
+  })
+}
+
+test "a new file that had no entry is resumed with what both the umask and its new entry give" {
+  (umask, given, expected) =
+    each<(Int, Str, Str)>((0o022, "660", "640"), (0o077, "644", "600"), (0o022, "600", "600"))
+  with_web(none, () => {
+    main_host().edit_disk(disk => disk.default_umask = umask)
+    remove_file(conf)
+    kill_before_install("b")
+    set_mode(given)
+    remove_file("app.json")
+    expect once() == 1 and installed("web") == "b" and mode(conf) == expected
+  })
+}
+
 test "another mode is put right and named, and no command is run for it" {
   (before, found, after) = each<(Str?, Int, Str)>(
     (none, 0o644, "600"),
