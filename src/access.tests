@@ -1,5 +1,7 @@
 // Tests of who may read and write web's main.conf, on drawn stories. Each word is a secret.
-import server/scenarios { read_file, remove_file, run_command }
+import server/scenarios {
+  kill, read_file, remove_file, run_command, set_disk_fault, start_command, wait,
+}
 import ./modes
 import ./world {
   Services, World, chmod, conf, edit_by_hand, mode_bits, set_mode, set_words, with_services,
@@ -27,8 +29,12 @@ table Chmod | bits: Int {
 // With `down`, the source is unreachable.
 type Word = a | b | invalid | sick | down
 
+// When a run is killed, in tenths of a second. On a slow disk, that spans the longest trial.
+type Lateness = Int where 0 <= it <= 70
+
 type Step =
   | once(Word, Entry)
+  | killed(Word, Entry, Lateness)
   | chmod(Chmod)
   | swap_in(Chmod)  // Someone else's file takes the name.
 
@@ -54,16 +60,30 @@ fn Rights.expect_no_gain(self) {
 
 fn play(story: [Step]) {
   with_services(["web"], () => {
-    var rights = Rights {}
+    var rights = Rights {}, is_settled = true
     rights.configure(:a, :group)
     expect run_command("once").exit_code == 0
     for index, step in story {
+      // An unfinished change may still go back to the mode that it found.
+      if is_settled { rights.left.clear() }
+      rights.left[word_in_file()] = (rights.left.get(word_in_file()) else 0) | mode_bits(conf)
       match step {
         :once(word, entry) => {
-          rights.left[word_in_file()] = mode_bits(conf)
           rights.configure(word, entry)
-          _ = run_command("once")
+          process = start_command("once")
+          while process.wait_for_exit(250ms) is none { rights.expect_no_gain() }
           rights.expect_no_gain()
+          is_settled = true
+        }
+        :killed(word, entry, lateness) => {
+          rights.configure(word, entry)
+          set_disk_fault(:slow(100ms), optional: true)
+          _ = start_command("once")
+          wait(100ms * lateness)
+          kill()
+          set_disk_fault(:ok)
+          rights.expect_no_gain()
+          is_settled = false
         }
         :chmod(to) => chmod(conf, to.bits)
         :swap_in(with_mode) => {
@@ -81,4 +101,8 @@ test "no contents gain a reader or a writer by a mode that they weren't rendered
 ) {
   set_time_limit(120s)
   play(story)
+}
+
+test "that holds wherever a private change is killed, if the mode is then widened" {
+  play([:killed(each(:b, :sick), :owner, each(0..=70)), :once(each(:invalid, :down), :everyone)])
 }
