@@ -33,7 +33,8 @@ None.
 There's one exception to 1 and 3: an outcome that couldn't be saved may be repeated after a restart.
 There's one to 6: a text that `pick` gives counts toward its limit even if nothing uses it, so a
 value that's otherwise unread can hold its service by growing until the results are over 256 MiB.
-There's one to 15: a file that something else has replaced or edited by then gains no access.
+Rule 16 comes before 15, so a file gains no access if something has replaced or edited it by then,
+or if its mode was widened while its change was unfinished.
 There's one to 16: a file that even its owner can't read is 0400 for a moment, to be opened.
 There's one to 10: changing `state_folder` itself may forget an unfinished change.
 
@@ -94,7 +95,8 @@ There's one to 10: changing `state_folder` itself may forget an unfinished chang
 - `modes` is part of a service's config, so a new mode gives rejected files another try. Writing
   "600" for "0600", or the entries in another order, doesn't.
 - A rollback gives each file that has an entry its previous mode, less any set-ID or sticky bit.
-- An unfinished change is resumed with the config's modes, and its own where an entry has gone.
+- An unfinished change is resumed with its own modes, less any access that the config has taken
+  away. A file that had no entry starts from the mode that it would get with none.
 - A file that's dropped from the config stays where it is.
 - The state folder holds the values and the files, so it's made private to the renderer's user. So
   is each record, even in a folder that was there already.

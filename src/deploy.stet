@@ -311,9 +311,9 @@ fn Deployer.keep_installed(edit self, rendering: Rendering) -> Outcome {
   @conclude_accepted()
 }
 
-// The modes are looked at last, since a command may have changed one, or the config may have.
+// The modes are looked at last, since a command may have changed one, or the config may have. One
+// that the config has widened has to wait for the next change, so it's trouble too.
 fn Deployer.conclude_accepted(edit self) -> Outcome {
-  @record.accept_modes(@service.file_modes())
   is_mended = @mend_modes()
   @conclude(if is_mended { :in_place } else { :trouble })
 }
@@ -400,7 +400,7 @@ fn Deployer.run_trial(edit self) -> Outcome {
   claim before files.put(_, _, wanted, with_modes) {
     given = (old self).service.file_modes()
     identical(wanted, start.previous) and with_modes == start.modes_to_restore(given)
-      or identical(wanted, start.rendering.files) and with_modes == start.modes_to_install(given)
+      or identical(wanted, start.rendering.files) and are_modes_of(start, given, with_modes)
   }
 
   // The service isn't asked to load them until a restart would know that they had been installed,
@@ -460,6 +460,7 @@ fn Deployer.run_trial(edit self) -> Outcome {
   claim if result is :trouble {
     start.phase is :withdrawing
       or Deployer.save failed _
+      or files.usual_modes failed _
       or files.put failed _
       or @record.owes_reload
       or Deployer.mend_modes returned false
@@ -482,7 +483,10 @@ fn Deployer.run_trial(edit self) -> Outcome {
     }
 
     invariant if @record.trial?.phase == :withdrawing {
-      start.phase is :withdrawing or Deployer.save failed _ or files.put failed _
+      start.phase is :withdrawing
+        or Deployer.save failed _
+        or files.usual_modes failed _
+        or files.put failed _
     }
 
     invariant if start.phase is :installing
@@ -554,7 +558,7 @@ fn Deployer.take_step(self, trial: Trial, last_step_ended: MonotonicTime) -> Ver
     if trial.phase is :installing {
       wanted == trial.rendering.files
         and Deployer.save returned _
-        and with_modes == trial.modes_to_install(@service.file_modes())
+        and are_modes_of(trial, @service.file_modes(), with_modes)
     } else {
       wanted == trial.previous and with_modes == trial.modes_to_restore(@service.file_modes())
     }
@@ -578,7 +582,9 @@ fn Deployer.take_step(self, trial: Trial, last_step_ended: MonotonicTime) -> Ver
     match trial.phase {
       :installing => {
         @save()  // No file is replaced until its previous contents are safe.
-        files.put(@service.folder, names, trial.rendering.files, trial.modes_to_install(given))
+        usual = files.usual_modes(@service.folder, trial.added_entries(given))
+        with_modes = trial.modes_to_install(given, usual)
+        files.put(@service.folder, names, trial.rendering.files, with_modes)
       }
       :withdrawing | :restoring =>
         files.put(@service.folder, names, trial.previous, trial.modes_to_restore(given))
@@ -649,6 +655,13 @@ spec fn was_saved_at(phase: Phase) -> Bool {
 
 spec fn is_installed(rendering: Rendering) -> Bool {
   any files.read(_, _) returned found { found == rendering.files }
+}
+
+// These are the modes that the trial's files were rendered for, less any access that's gone since.
+spec fn are_modes_of(trial: Trial, given: Modes, with_modes: Modes) -> Bool {
+  any files.usual_modes(_, names) returned usual {
+    names == trial.added_entries(given) and with_modes == trial.modes_to_install(given, usual)
+  }
 }
 
 spec fn are_modes_right(service: Service) -> Bool {

@@ -127,6 +127,31 @@ pub fn read_modes(folder: Path, names: [Text]) -> Modes {
   found
 }
 
+// Returns the modes that these files would get from a write that gives them none.
+pub fn usual_modes(folder: Path, names: [Text]) -> Modes {
+  claim PendingFile.commit never called and PendingFile.commit_unsynced never called
+  claim if succeeds {
+    every name in names { result.has(name) }
+  }
+
+  var usual = read_modes(folder, names)
+  for name in names {
+    if usual.has(name) { continue }
+
+    // The umask or the folder's ACL decides, which an empty draft shows.
+    io.make_folders(parent_in(folder, name))
+    parent = io.Folder.open_to_edit(parent_in(folder, name))
+    usual[name] = file_changes.with_uncommitted_file_in(
+      parent,
+      last_name(name),
+      SaveOptions { mode: 0o666 },
+      draft => draft_mode(draft.file) & 0o777,
+    )
+  }
+
+  usual
+}
+
 // Returns none for a missing file. It has any set-ID or sticky bit too, and follows no link.
 pub fn mode_of(folder: Path, name: Str) -> Int? {
   claim if succeeds {

@@ -170,7 +170,7 @@ fn kill_before_install(word: Str) {
   expect read_file(conf) != word
 }
 
-test "an install that's resumed has the config's mode, or its own if the entry has gone" {
+test "an install that's resumed has a narrower mode from the config, or its own if that has gone" {
   (before, after, expected) =
     each<(Str?, Str?, Str)>((none, "600", "600"), ("640", "600", "600"), ("640", none, "640"))
   with_web(before, () => {
@@ -256,19 +256,17 @@ test "a mode that changes with the contents is named too" {
 }
 
 test "a mode that changes during a trial is right when the change is accepted" {
-  with_web("600", () => {
+  with_web("640", () => {
     set_words("b")
     process = start_command("once")
     wait(500ms)
-    expected = if each(true, false) {
-      chmod(conf, 0o644)
-      "600"
-    } else {
+    if each<Int?>(none, 0o666, 0o600) is some(found) { chmod(conf, found) }
+    (entry, expected) = each<(Str?, Str)>((none, "640"), ("600", "600"), ("666", "640"))
+    if entry is some(text) {
       kill()
-      set_mode("640")
+      set_mode(text)
       remove_file("app.json")
       expect once() == 1
-      "640"
     }
 
     _ = process.wait_for_exit(1m)

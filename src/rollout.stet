@@ -22,20 +22,37 @@ pub data Trial {
   previous_modes: Modes = Map(),
 }
 
-// The modes to install that an existing file didn't have already.
+// The entries that an existing file didn't have already.
 pub fn Trial.changed_modes(self, given: Modes) -> Modes {
-  var changed = @modes_to_install(given)
+  var changed = given
   changed.retain((name, mode) => @previous_modes.get(name) is some(earlier) and earlier != mode)
   changed
 }
 
-// The config may have been edited since the trial began, and then its entries come first.
-pub fn Trial.modes_to_install(self, given: Modes) -> Modes {
-  claim every name: Text { result.get(name) == (given.get(name) else @modes.get(name)) }
+// The files that were given an entry after the trial began.
+pub fn Trial.added_entries(self, given: Modes) -> List<Text> {
+  given.keys().filter(name => @rendering.files.has(name) and not @modes.has(name))
+}
 
-  var both = @modes
-  for name, mode in given { both[name] = mode }
-  both
+// The config may have been edited since the trial began, and then it can only take access away.
+// `usual` has the modes that the added entries' files would get with no entry.
+pub fn Trial.modes_to_install(self, given: Modes, usual: Modes) -> Modes {
+  claim every name: Text {
+    result.get(name)
+      == if (@modes.get(name) else usual.get(name)) is some(rendered) {
+        rendered & (given.get(name) else 0o777)
+      } else {
+        none
+      }
+  }
+
+  var kept = usual
+  for name, mode in @modes { kept[name] = mode }
+  for name, limit in given {
+    if kept.get(name) is some(mode) { kept[name] = mode & limit }
+  }
+
+  kept
 }
 
 // A file with no entry keeps whatever mode it has.
@@ -104,8 +121,6 @@ pub fn Record.accept(edit self, rendering: Rendering, given: Modes) {
   @modes = ModeHistory.of(rendering.files, given)
   if @rejected != rendering.inputs { @rejected = none }
 }
-
-pub fn Record.accept_modes(edit self, given: Modes) { @modes.accepted = given }
 
 pub fn Record.reject_modes(edit self, tried: Modes) { @modes.rolled_back = tried }
 
