@@ -342,6 +342,22 @@ test "a mode that was rolled back waits with its files, until a change is accept
   })
 }
 
+test "after a new mode is rolled back, a chmod goes back to the mode that was brought back" {
+  (before, after, expected) =
+    each<(Str?, Str, Str)>(("600", "640", "600"), ("640", "600", "640"), (none, "600", "644"))
+  with_web(before, () => {
+    set_mode(after)
+    set_words("sick")
+    expect once() == 1
+    if each(true, false) { remove_file("app.json") }
+    chmod(conf, 0o666)
+    process = start_command(each("once", "run"))
+    wait(5s)
+    expect mode(conf) == expected
+    expect process.stderr().contains("the mode of main.conf was 666, and is now {expected}")
+  })
+}
+
 test "run undoes a chmod at its next poll, and logs one that it can't undo just once" {
   with_web("600", () => {
     process = start_command("run")
@@ -462,5 +478,14 @@ test "with an older record, a file gains no access until it has been found uncha
       _ = once()
       expect mode(conf) == expected and Services.events.is_empty()
     }
+  })
+}
+
+test "with an older record of a rollback, a chmod goes back to the accepted mode" {
+  with_web("600", () => {
+    write_record(record_of_modes)
+    remove_file("app.json")
+    chmod(conf, 0o666)
+    expect once() == 1 and mode(conf) == "640"
   })
 }
