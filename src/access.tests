@@ -106,3 +106,24 @@ test "no contents gain a reader or a writer by a mode that they weren't rendered
 test "that holds wherever a private change is killed, if the mode is then widened" {
   play([:killed(each(:b, :sick), :owner, each(0..=70)), :once(each(:invalid, :down), :everyone)])
 }
+
+type Changes = List<(Word, Entry)> where it.size <= 5
+
+test "whatever became of the changes so far, a chmod is undone and logged" (
+  changes: Changes,
+  to: Chmod,
+) {
+  set_time_limit(120s)
+  with_services(["web"], () => {
+    var rights = Rights {}
+    for (word, entry) in [(Word.a, Entry.group)] + changes {
+      rights.configure(word, entry)
+      _ = run_command("once")
+      settled = mode_bits(conf)
+      chmod(conf, to.bits)
+      log = run_command("once").stderr
+      expect mode_bits(conf) == settled
+      expect log.contains("main.conf was {modes.spelled(to.bits)}") == (to.bits != settled)
+    }
+  })
+}
