@@ -1,7 +1,9 @@
 # Notes
 
 ## Open questions about the spec
-None.
+- **Should a rollback of a new mode undo a chmod from before the change?** Here it doesn't. If a file
+  was 0666 when the new mode was first tried, that's the mode that comes back, and it's kept until a
+  change is accepted. The log says so.
 
 ## Rules that must always hold
 1. My service is never reloaded when its rendered files are byte for byte those that are installed.
@@ -95,6 +97,8 @@ There's one to 10: changing `state_folder` itself may forget an unfinished chang
 - `modes` is part of a service's config, so a new mode gives rejected files another try. Writing
   "600" for "0600", or the entries in another order, doesn't.
 - A rollback gives each file that has an entry its previous mode, less any set-ID or sticky bit.
+- After a new mode is rolled back, a file only regains access that its contents were accepted with.
+  An older record doesn't say which mode came back, so the accepted one counts, if there is one.
 - An unfinished change is resumed with its own modes, less any access that the config has taken
   away. A file that had no entry starts from the mode that it would get with none.
 - A file that's dropped from the config stays where it is.

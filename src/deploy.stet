@@ -502,6 +502,7 @@ fn Deployer.run_trial(edit self) -> Outcome {
     }
 
     new_modes = trial.changed_modes(@service.file_modes())
+    previous_modes = copy trial.previous_modes
     match @record.advance(verdict) {
       // A large record is slow to save, so a rollback doesn't wait for it. See `resume_trial`.
       :go_to(:restoring) => {}
@@ -518,7 +519,7 @@ fn Deployer.run_trial(edit self) -> Outcome {
       }
       :restored => {
         log.note(@name, "restored the previous files")
-        @record.reject_modes(new_modes)
+        @record.reject_modes(new_modes, previous_modes)
         @note_changes("rolled back", @record.rejected else panic("restored files were rejected"))
         _ = @try_save()
         @reload_previous()

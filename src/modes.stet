@@ -27,8 +27,9 @@ pub data ModeHistory {
   accepted: Modes = Map(),
   // What was accepted with each of those modes. An older record has none.
   contents: Map<Text, Fingerprint> = Map(),
-  // The entries that were rolled back since.
+  // The entries that were rolled back since, and the modes that came back in their place.
   rolled_back: Modes = Map(),
+  restored: Modes = Map(),
 }
 
 // The history that begins when these files are accepted with these modes.
@@ -41,21 +42,45 @@ pub fn ModeHistory.of(files: FileSet, take accepted: Modes) -> ModeHistory {
   ModeHistory { accepted, contents }
 }
 
+// If an entry is rolled back again, any chmod that came between the two is still undone.
+pub fn ModeHistory.roll_back(edit self, take tried: Modes, previous: Modes) {
+  var restored = previous
+  for name, mode in @restored {
+    if @rolled_back.get(name) == tried.get(name) { restored[name] = mode }
+  }
+
+  restored.retain((name, _) => tried.has(name))
+  @restored = restored
+  @rolled_back = tried
+}
+
 // The mode for an installed file that has `found`, and is given `given`. `is_accepted` says whether
 // it holds the accepted contents.
 pub fn ModeHistory.due(self, name: Str, given: Mode, found: Int, is_accepted: Bool) -> Int {
+  spec rendered = if is_accepted { @accepted.get(name) else 0 } else { 0 }
+
   // Contents get no new readers or writers, except those that they were accepted with.
-  claim (result & ~found & ~(if is_accepted { @accepted.get(name) else 0 } else { 0 }) & 0o666) == 0
+  claim (result & ~found & ~rendered & 0o666) == 0
 
   // Accepted contents get exactly their mode,
   claim if is_accepted and @accepted.get(name) == given { result == given }
 
-  // and no file is left with more than it's given, unless that was rolled back.
-  claim @rolled_back.get(name) == given or (result & ~given) == 0
+  // and no file is left with more than it's given, or than a rollback of that brought back.
+  claim if not @is_rolled_back(name, given) { (result & ~given) == 0 }
+  claim if @is_rolled_back(name, given) and @restored.get(name) is some(restored) {
+    (result & ~restored) == 0 and if (restored & ~found & ~rendered) == 0 { result == restored }
+  }
 
-  rendered = if is_accepted { @accepted.get(name) } else { none }
-  if @accepted.get(name) != given and @rolled_back.get(name) == given { return found }
-  given & ((rendered else found) | 0o111)
+  accepted = if is_accepted { @accepted.get(name) } else { none }
+  if not @is_rolled_back(name, given) { return given & ((accepted else found) | 0o111) }
+
+  // An older record doesn't say what came back.
+  restored = (@restored.get(name) else @accepted.get(name)) else return found
+  restored & (found | (accepted else 0) | 0o111)
+}
+
+fn ModeHistory.is_rolled_back(self, name: Str, given: Mode) -> Bool {
+  @rolled_back.get(name) == given and @accepted.get(name) != given
 }
 
 // Whether `mode` lets a file's group, or others, do something that `limit` doesn't.

@@ -358,6 +358,17 @@ test "after a new mode is rolled back, a chmod goes back to the mode that was br
   })
 }
 
+test "a chmod between two rollbacks of a new mode is undone too" {
+  with_web("600", () => {
+    set_mode("640")
+    for word in ["sick", "unloadable"] {
+      set_words(word)
+      expect once() == 1 and mode(conf) == "600"
+      chmod(conf, 0o666)
+    }
+  })
+}
+
 test "run undoes a chmod at its next poll, and logs one that it can't undo just once" {
   with_web("600", () => {
     process = start_command("run")

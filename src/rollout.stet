@@ -122,7 +122,9 @@ pub fn Record.accept(edit self, rendering: Rendering, given: Modes) {
   if @rejected != rendering.inputs { @rejected = none }
 }
 
-pub fn Record.reject_modes(edit self, tried: Modes) { @modes.rolled_back = tried }
+pub fn Record.reject_modes(edit self, tried: Modes, previous: Modes) {
+  @modes.roll_back(tried, previous)
+}
 
 pub fn Record.reject(edit self, inputs: Inputs) {
   require @trial is none
