@@ -369,6 +369,22 @@ test "a chmod between two rollbacks of a new mode is undone too" {
   })
 }
 
+test "a mode is put right while a value keeps changing, and the contents still wait" {
+  is_added = each(true, false)
+  with_web(if is_added { none } else { "600" }, () => {
+    set_mode("600")
+    _ = start_command("run")
+    for second in 0..20 {
+      if second == 6 and not is_added { chmod(conf, 0o644) }
+      set_words("x{second}")
+      wait(1s)
+      if second >= (if is_added { 3 } else { 9 }) { expect mode(conf) == "600" }
+    }
+
+    expect installed("web") == "a" and Services.events.is_empty()
+  })
+}
+
 test "run undoes a chmod at its next poll, and logs one that it can't undo just once" {
   with_web("600", () => {
     process = start_command("run")
