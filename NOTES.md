@@ -92,8 +92,8 @@ There's one to 10: changing `state_folder` itself may forget an unfinished chang
   chmod is undone even while a wider mode is waiting. Other contents don't even gain their owner as
   a reader or a writer, but do get the right to run that their entry gives.
 - A mode that can't be set, as on a disk that ignores modes, is trouble that's tried again.
-- A new mode is put right even after trouble that kept its contents from being tried, so a later
-  rollback goes back to it.
+- A new mode is put right even after trouble that kept its contents from being tried, or if they
+  haven't gone quiet by `quiet` and a poll and a half after startup. A later rollback goes back to it.
 - `modes` is part of a service's config, so a new mode gives rejected files another try. Writing
   "600" for "0600", or the entries in another order, doesn't.
 - A rollback gives each file that has an entry its previous mode, less any set-ID or sticky bit.

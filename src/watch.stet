@@ -9,7 +9,10 @@ import ./survey { Outlook, Survey }
 type Watcher {
   deployer: Deployer,
   quiet: Quiet,
+  poll: Duration,
   retry_delay: Duration,
+  // The modes are put right by then, whatever the inputs are doing.
+  modes_due: MonotonicTime = MonotonicTime.distant_past(),
   // When to go on with a change that a fault interrupted, if there may be one.
   retry: MonotonicTime? = none,
   // Why the service is held, so that it's logged once and not at every poll.
@@ -26,23 +29,47 @@ pub fn watch(config: Config, take deployer: Deployer) -> never {
   var watcher = Watcher {
     deployer,
     quiet: Quiet(config.quiet.length),
+    poll: config.poll.length,
     retry_delay: config.retry.length,
   }
 
   watcher.catch_up()
-  var survey = Survey(config, watcher.deployer.service)
+
+  // The first change may bring new modes, and have to take them back. So it has time to be tried
+  // before they're put right, but not quite the two polls that the rule allows.
+  watcher.modes_due = Clock.monotonic() + watcher.quiet.spell + watcher.poll * 3 / 2
+  service = copy watcher.deployer.service
+  var survey = watcher.mend_during(() => Survey(config, service))
   watcher.observe(survey.outlook)
   loop {
-    alarms = [survey.next_poll(), watcher.quiet.due, watcher.retry].filter_map(alarm => alarm)
-    next_alarm = alarms.min() else panic("there's always a poll")
-    if tasks.sleep(max(next_alarm - Clock.monotonic(), 0s)) is not :woke { fail NoAnswer {} }
+    alarms = [survey.next_poll(), watcher.quiet.due, watcher.retry, watcher.modes_due]
+    next_alarm = alarms.filter_map(alarm => alarm).min() else panic("there's always a poll")
+    if tasks.sleep(time_until(next_alarm)) is not :woke { fail NoAnswer {} }
     watcher.take_turn(edit survey)
-
-    // A change that's about to be tried brings its own modes, and may have to take them back.
-    if watcher.quiet.due is none or watcher.retry is not none {
-      _ = tasks.uncanceled(forever, () => watcher.deployer.mend_modes())
+    is_change_near = watcher.quiet.due is not none and watcher.retry is none
+    if not is_change_near or watcher.modes_due <= Clock.monotonic() {
+      mend_modes(edit watcher.deployer)
+      watcher.modes_due = Clock.monotonic() + watcher.poll
     }
   }
+}
+
+fn time_until(time: MonotonicTime) -> Duration { max(time - Clock.monotonic(), 0s) }
+
+fn mend_modes(edit deployer: Deployer) {
+  _ = tasks.uncanceled(forever, () => deployer.mend_modes())
+}
+
+// Keeps the modes right while `read` waits for a slow source or a slow rendering.
+fn Watcher.mend_during<R>(edit self, read: fn() -> R fails NoAnswer) -> R {
+  (due, poll) = (@modes_due, @poll)
+  tasks.cancel_when_with(edit @deployer, read, deployer => {
+    var pause = time_until(due)
+    while tasks.sleep(pause) is :woke {
+      mend_modes(edit deployer)
+      pause = poll
+    }
+  })
 }
 
 // The quiet spell that's being timed is this outlook's.
@@ -94,7 +121,7 @@ fn Watcher.take_turn(edit self, edit survey: Survey) {
     MonotonicTime.distant_past()
   }
 
-  if survey.refresh(since) { @observe(survey.outlook) }
+  if @mend_during(() => survey.refresh(since)) { @observe(survey.outlook) }
   :rendered(rendering) = survey.outlook else return
   if not @quiet.is_over(survey.oldest_reading()) { return }
 
