@@ -1,0 +1,77 @@
+// Tests of reloads and probes that can't start, for lack of open files, processes or memory.
+import system { FsError }
+import server/scenarios { becomes_true, kill, run_command, start_command, wait }
+import ./world { Services, World, edit_config, installed, set_words, use_health_url, with_services }
+
+with scenarios, Services = World {}
+
+// Runs a scene in which web is running on "a", and the next run will try "b". It's checked for a
+// second, and then has a second before its first probe.
+fn with_change(scene: fn()) {
+  with_services(["web"], () => {
+    expect run_command("once").exit_code == 0
+    edit_config(`"sources"`, `"retry": "5s", "sources"`)
+    Services.events.clear()
+    Services.delays["check web"] = 1s
+    set_words("b")
+    scene()
+  })
+}
+
+fn refuse_starts(count: Int, cause: FsError) {
+  for _ in 0..count { Exec.spawn.answer_next(:failed(cause)) }
+}
+
+// That's for open files, processes and memory.
+const shortages: List<FsError> = [:too_many, :busy, :other]
+
+test "a reload that can't start for lack of resources is tried again, even after a restart" {
+  with_change(() => {
+    command = each("once", "run")
+    process = start_command(command)
+    wait(if command == "run" { 2500ms } else { 500ms })
+    refuse_starts(1, each(shortages))
+    wait(2s)
+    expect process.stderr().contains("reload couldn't be started")
+    if command == "once" {
+      expect process.exit_code() == 1 and run_command("once").exit_code == 0
+    }
+
+    wait(10s)
+    expect installed("web") == "b" and Services.events == ["check web b", "reload web b"]
+  })
+}
+
+// A check of three seconds has seven probes.
+const probes = 7
+
+test "if its probes can't start, a change is undone in time, and tried again" {
+  with_change(() => {
+    process = start_command("once")
+    wait(1500ms)
+    refuse_starts(probes, each(shortages))
+    expect process.wait_for_exit(3500ms + 2s) == 1
+    expect installed("web") == "a" and Services.running["web"] == "a"
+    expect run_command("once").exit_code == 0 and Services.running["web"] == "b"
+  })
+}
+
+test "so it is if there's no socket for a URL" {
+  with_change(() => {
+    use_health_url()
+    for _ in 0..probes { Net.connect.answer_next(:too_many) }
+    expect run_command("once").exit_code == 1 and Services.running["web"] == "a"
+    expect run_command("once").exit_code == 0 and Services.running["web"] == "b"
+  })
+}
+
+test "a program that's missing, or may not be run, still counts as a failure" {
+  with_change(() => {
+    process = start_command("once")
+    (time, count) = each((500ms, 1), (1500ms, probes))
+    wait(time)
+    refuse_starts(count, each<FsError>(:missing, :denied))
+    expect process.wait_for_exit(1m) == 1 and Services.running["web"] == "a"
+    expect run_command("once").stderr.contains("these files were rejected")
+  })
+}
