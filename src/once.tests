@@ -459,14 +459,21 @@ test "whatever fails, the next run leaves the service on a whole set of healthy 
     faulty = simulate(() => run_command("once"))
     _ = run_command("once")
 
-    // Even good files are rolled back if a fault hit their reload, or every probe of their health.
+    // Even good files are rolled back if a fault hit their reload, or every probe of their health,
+    // unless it was a lack of resources that kept those from starting.
     excuses: [Str] = [
       "the reload failed: reload ",
       "the health check failed: health was killed",
       "the health check failed: health couldn't be started",
       "the health check failed: health didn't answer",
     ]
-    is_kept = word == "b" and not excuses.any(excuse => faulty.stderr.contains(excuse))
+    shortages: [Str] = ["too many files are open", "it's busy", "the system reported an error"]
+    is_excused = faulty.stderr.lines().any(line => {
+      excuses.any(excuse => line.contains(excuse))
+        and not shortages.any(cause => line.contains("couldn't be started: {cause}"))
+    })
+
+    is_kept = word == "b" and not is_excused
     expect installed("web") == if is_kept { "b" } else { "a" }
     expect Services.running["web"] == installed("web")
 

@@ -1,6 +1,6 @@
 // Tests of reloads and probes that can't start, for lack of open files, processes or memory.
 import system { FsError }
-import server/scenarios { becomes_true, kill, run_command, start_command, wait }
+import server/scenarios { becomes_true, kill, run_command, set_disk_fault, start_command, wait }
 import ./world { Services, World, edit_config, installed, set_words, use_health_url, with_services }
 
 with scenarios, Services = World {}
@@ -73,5 +73,54 @@ test "a program that's missing, or may not be run, still counts as a failure" {
     refuse_starts(count, each<FsError>(:missing, :denied))
     expect process.wait_for_exit(1m) == 1 and Services.running["web"] == "a"
     expect run_command("once").stderr.contains("these files were rejected")
+  })
+}
+
+// In half seconds, which spans a trial.
+type Lateness = Int where 0 <= it <= 10
+type Count = Int where 1 <= it <= 9
+type Cause = FsError where shortages.has(it)
+
+// So many starts are refused from some time in a run, which may be killed some time after that.
+data Shortage { begins: Lateness, starts: Count, cause: Cause, kill: Lateness? }
+type Shortages = List<Shortage> where it.size <= 3
+
+test "whenever resources run short, good files are never rejected" (
+  runs: Shortages,
+  warm_up: Lateness,
+) {
+  with_change(() => {
+    Services.warm_up = 400ms * warm_up  // So some probes may really fail.
+    for shortage in runs {
+      process = start_command("once")
+      wait(500ms * shortage.begins)
+      refuse_starts(shortage.starts, shortage.cause)
+      if shortage.kill is some(lateness) { wait(500ms * lateness) } else { wait(10s) }
+      kill()
+      expect not process.stderr().contains("rolled back")
+    }
+
+    // Each run that fails uses up a refusal.
+    var left = runs.sum(shortage => shortage.starts)
+    while run_command("once").exit_code != 0 {
+      expect left > 0
+      left -= 1
+    }
+
+    expect installed("web") == "b" and Services.running["web"] == "b"
+  })
+}
+
+test "a kill while a change is being undone rejects nothing" {
+  with_change(() => {
+    set_disk_fault(:slow(50ms))
+    process = start_command("once")
+    expect becomes_true(1m, () => Services.running["web"] == "b")
+    refuse_starts(probes, :too_many)
+    expect becomes_true(1m, () => process.stderr().contains("couldn't be started"))
+    wait(50ms * each(0..20))
+    kill()
+    _ = run_command("once")
+    expect installed("web") == "b" and Services.running["web"] == "b"
   })
 }
