@@ -31,6 +31,8 @@
 15. Once a service's change is accepted, each of its files that I gave a mode has exactly that mode.
 16. A mode never gives new readers or writers to contents that weren't rendered with it, even after
     a kill. A rollback still brings back the previous modes.
+17. Files are never rejected because the renderer couldn't start a reload or a probe for lack of
+    resources.
 
 There's one exception to 1 and 3: an outcome that couldn't be saved may be repeated after a restart.
 There's one to 6: a text that `pick` gives counts toward its limit even if nothing uses it, so a
@@ -38,6 +40,8 @@ value that's otherwise unread can hold its service by growing until the results 
 Rule 16 comes before 15, so a file gains no access if something has replaced or edited it by then,
 or if its mode was widened while its change was unfinished.
 There's one to 16: a file that even its owner can't read is 0400 for a moment, to be opened.
+Rule 8 comes before 17, so an unprobed change is undone even if the disk refuses its record, or takes
+over half a second. If the renderer then ends before any later save, the restart rejects the files.
 There's one to 10: changing `state_folder` itself may forget an unfinished change.
 
 ## Other rules
@@ -62,7 +66,12 @@ There's one to 10: changing `state_folder` itself may forget an unfinished chang
   without the record. A check, or a reload of files that are still in place, is made again after a
   restart if its outcome couldn't be saved.
 - A command whose output can't be written to the state folder is run anyway, and its output is lost.
-- A reload command that fails in any way counts as a failed health check.
+- A reload command that fails in any other way than by rule 17 counts as a failed health check.
+- If a reload can't start for lack of resources, the new files stay in place, and the change is
+  resumed after `retry` or by the next run. Any cause that the system doesn't name counts as one.
+- If the last probe can't start, or gets no answer and one since the latest answer couldn't, the
+  change is undone, with a reload, and is tried again. So it is if TLS is unavailable for any reason.
+- A command that does start, and then fails for lack of resources, has failed.
 - A health command that runs out of time gets SIGTERM, and SIGKILL 100 ms later.
 - A health check that's resumed after a kill starts again, with its whole delay and timeout.
 - A rollback goes back to the files as they were when the checker ended, with any edits by hand.

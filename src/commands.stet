@@ -5,7 +5,11 @@ import ./config { Words }
 
 // A command that couldn't be started says nothing about the files. Nor does one that got SIGKILL
 // or SIGTERM from outside, as when memory runs out or the machine shuts down.
-pub type Verdict = passed | failed(reason: Text) | undecided(reason: Text)
+pub type Verdict =
+  | passed
+  | failed(reason: Text)
+  | undecided(reason: Text)
+  | starved(reason: Text)  // The renderer lacked the open files, processes or memory to ask.
 
 // How much of the end of a failed command's output goes in the log.
 const excerpt_bytes = 400
@@ -14,6 +18,14 @@ const excerpt_bytes = 400
 pub spec fn has_succeeded() -> Bool {
   (any exec.run(_, _, _, _, _, _) returned ending { ending.status is :exited(0) })
     or any exec.run(_, _, _, _, _, _) failed error { error.result.status is :exited(0) }
+}
+
+// Whether a command couldn't start for lack of resources. The system says `busy` if it's out of
+// processes, and `other` if it's out of memory.
+pub spec fn was_starved() -> Bool {
+  any exec.run(_, _, _, _, _, _) failed error {
+    error.result.status is :failed(:too_many | :busy | :full | :other)
+  }
 }
 
 // Runs a command that only looks at something. Whatever it leaves running is killed, and if it
@@ -25,6 +37,7 @@ pub fn ask(
   stop: StopOptions = StopOptions {},
 ) -> Verdict {
   claim (result is :passed) == has_succeeded()
+  claim (result is :starved(_)) == was_starved()
   claim before run(given, time, _, _, _) { given == words and time == timeout }
 
   kept = if_writable(output)
@@ -36,6 +49,7 @@ pub fn ask(
 // Runs a reload command, which may leave a restarted service running.
 pub fn reload(words: Words, timeout: Duration, output: Path) -> Verdict {
   claim (result is :passed) == has_succeeded()
+  claim (result is :starved(_)) == was_starved()
   claim before run(given, time, _, _, _) { given == words and time == timeout }
 
   kept = if_writable(output)
@@ -80,7 +94,11 @@ fn judge(program: Str, status: exec.ExitStatus, output: Path?) -> Verdict {
     :too_large => panic("the output has no limit")
     :canceled => return :undecided("{program} was interrupted")
     :not_runnable => return :undecided("{program} isn't a program")
-    :failed(cause) => return :undecided("{program} couldn't be started: {cause}")
+    :failed(cause) => {
+      reason = "{program} couldn't be started: {cause}"
+      is_shortage = cause is :too_many | :busy | :full | :other
+      return if is_shortage { :starved(reason) } else { :undecided(reason) }
+    }
   }
 
   path = output else return :failed("{program} {ending} (its output couldn't be kept)")

@@ -3,6 +3,7 @@ import bytes { Bytes }
 import error
 import exec
 import io
+import tasks
 import ./commands { Verdict }
 import ./config { Config, Service }
 import ./files
@@ -288,7 +289,7 @@ pub fn Deployer.deploy(edit self, rendering: Rendering) -> Outcome {
       @record.reject(rendering.inputs)
       return @conclude(:rejected)
     }
-    :undecided(reason) => {
+    :undecided(reason) | :starved(reason) => {
       log.note(@name, "can't check the files: {reason}")
       return :trouble
     }
@@ -427,6 +428,16 @@ fn Deployer.run_trial(edit self) -> Outcome {
 
   // A failure is followed by a rollback.
   claim not has_failed(start) or (result is not :in_place and is_rolled_back(@record, start))
+
+  // So is a health check that couldn't be made, unless a write fails, which leaves it to resume.
+  claim not has_retreated(start)
+    or result is :trouble
+      and if @record.trial is some(left) {
+        left.phase is :retreating and (Deployer.save failed _ or files.put failed _)
+      } else {
+        Deployer.reload_previous called
+      }
+
   claim before Deployer.reload_previous(_) { was_written(start.previous) }
   claim before Deployer.note_changes(deployer, _, inputs) {
     inputs == start.rendering.inputs and deployer.record.accepted == (old @record).accepted
@@ -454,11 +465,15 @@ fn Deployer.run_trial(edit self) -> Outcome {
     @record.owes_reload or commands.reload returned :passed
   }
 
-  // Files are only rejected for a failure, and there's only trouble if a write, a reload or a
-  // change of mode failed.
+  // Files are only rejected for a failure, and never for a lack of resources.
   claim if result is :rejected { has_failed(start) }
+  claim has_failed(start) or @record.rejected is none or @record.rejected == (old @record).rejected
+  claim if Deployer.take_step returned :starved(_) { not has_failed(start) }
+
+  // There's only trouble for that, or if a write, a reload or a change of mode failed.
   claim if result is :trouble {
-    start.phase is :withdrawing
+    start.phase is :withdrawing | :retreating
+      or Deployer.take_step returned :starved(_)
       or Deployer.save failed _
       or files.usual_modes failed _
       or files.put failed _
@@ -474,6 +489,9 @@ fn Deployer.run_trial(edit self) -> Outcome {
     invariant @record.owes_reload == (old @record).owes_reload
     invariant health.await never returned :passed
     invariant has_failed(start) == (@record.trial?.phase == :restoring)
+    invariant has_retreated(start) == (@record.trial?.phase == :retreating)
+    invariant has_failed(start) or @record.rejected == (old @record).rejected
+    invariant if Deployer.take_step returned :starved(_) { has_retreated(start) }
     invariant if @record.trial?.phase == :installing {
       start.phase is :installing and Deployer.take_step never returned _
     }
@@ -490,22 +508,23 @@ fn Deployer.run_trial(edit self) -> Outcome {
     }
 
     invariant if start.phase is :installing
-        and @record.trial is some(Trial { phase: :reloading | :probing | :restoring, .. }) {
+        and @record.trial
+          is some(Trial { phase: :reloading | :probing | :restoring | :retreating, .. }) {
       was_written(start.rendering.files) and was_saved_at(:reloading)
     }
 
     trial = @record.trial else panic("a trial lasts until it has an outcome")
     verdict = @take_step(trial, last_step_ended)
     last_step_ended = Clock.monotonic()
-    if verdict is :failed(reason) | :undecided(reason) {
-      log.note(@name, "{failure_words(trial.phase)}: {reason}")
+    if verdict is :failed(reason) | :undecided(reason) | :starved(reason) {
+      log.note(@name, "{failure_words(trial.phase, verdict)}: {reason}")
     }
 
     new_modes = trial.changed_modes(@service.file_modes())
     previous_modes = copy trial.previous_modes
     match @record.advance(verdict) {
       // A large record is slow to save, so a rollback doesn't wait for it. See `resume_trial`.
-      :go_to(:restoring) => {}
+      :go_to(:restoring | :retreating) => {}
       // If the saved record still said to install them, a restart would bring back rejected files.
       :go_to(:reloading) => if not @try_save() {
         log.note(@name, "taking the files out again, without a reload")
@@ -525,6 +544,12 @@ fn Deployer.run_trial(edit self) -> Outcome {
         @reload_previous()
         return @conclude(:rejected)
       }
+      :retreated => {
+        log.note(@name, "restored the previous files, until the change can be tried again")
+        _ = @try_save()
+        @reload_previous()
+        return @conclude(:trouble)
+      }
       :withdrawn | :stuck => return @conclude(:trouble)
     }
   }
@@ -541,16 +566,18 @@ fn Deployer.reload_previous(edit self) {
       log.note(@name, "reloaded the previous files")
       @record.note_reload()
     }
-    :failed(reason) | :undecided(reason) =>
+    :failed(reason) | :undecided(reason) | :starved(reason) =>
       log.note(@name, "can't reload the previous files: {reason}")
   }
 }
 
-table failure_words(phase: Phase) -> Str {
-  :installing                => "can't install the files"
-  :reloading                 => "the reload failed"
-  :probing                   => "the health check failed"
-  :withdrawing or :restoring => "can't restore the previous files"
+table failure_words(phase: Phase, verdict: Verdict) -> Str {
+  :installing                               | _           => "can't install the files"
+  :reloading                                | :starved(_) => "can't reload the service yet"
+  :reloading                                | _           => "the reload failed"
+  :probing                                  | :starved(_) => "can't check the service's health"
+  :probing                                  | _           => "the health check failed"
+  :withdrawing or :restoring or :retreating | _           => "can't restore the previous files"
 }
 
 fn Deployer.take_step(self, trial: Trial, last_step_ended: MonotonicTime) -> Verdict {
@@ -571,11 +598,14 @@ fn Deployer.take_step(self, trial: Trial, last_step_ended: MonotonicTime) -> Ver
   // A step passes only if its work was done.
   claim if result is :passed {
     match trial.phase {
-      :installing | :withdrawing | :restoring => files.put returned _
+      :installing | :withdrawing | :restoring | :retreating => files.put returned _
       :reloading => commands.reload returned :passed
       :probing => health.await returned :passed
     }
   }
+
+  claim (result is :starved(_))
+    == (commands.reload returned :starved(_) or health.await returned :starved(_))
 
   names = trial.rendering.files.keys()
   given = @service.file_modes()
@@ -587,8 +617,10 @@ fn Deployer.take_step(self, trial: Trial, last_step_ended: MonotonicTime) -> Ver
         with_modes = trial.modes_to_install(given, usual)
         files.put(@service.folder, names, trial.rendering.files, with_modes)
       }
-      :withdrawing | :restoring =>
+      :withdrawing | :restoring | :retreating => {
+        if trial.phase is :retreating { @save_retreat() }
         files.put(@service.folder, names, trial.previous, trial.modes_to_restore(given))
+      }
       :reloading => return @reload()
       :probing => return health.await(@service.health, last_step_ended, "{@workspace}/health.log")
     }
@@ -597,6 +629,15 @@ fn Deployer.take_step(self, trial: Trial, last_step_ended: MonotonicTime) -> Ver
   }
 
   :passed
+}
+
+// A restart would take a retreat that it has no record of for a rollback, and reject the files. But
+// they have to go back in time, even on a slow or full disk. With no open files to spare they
+// can't.
+fn Deployer.save_retreat(self) {
+  tasks.limit_waits(500ms, () => @save()) catch e {
+    if e.reason is :too_many { fail e }
+  }
 }
 
 fn Deployer.check(self, candidate: FileSet) -> Verdict {
@@ -637,8 +678,13 @@ fn Deployer.reload(self) -> Verdict {
 spec fn has_failed(start: Trial) -> Bool {
   start.phase is :restoring
     or any Deployer.take_step(_, trial, _) returned verdict {
-      trial.phase is :reloading | :probing and verdict is not :passed
+      trial.phase is :reloading | :probing and verdict is :failed(_) | :undecided(_)
     }
+}
+
+// Its probes couldn't start.
+spec fn has_retreated(start: Trial) -> Bool {
+  start.phase is :retreating or health.await returned :starved(_)
 }
 
 // These are the rendering's files, in the service's folder.

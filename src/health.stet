@@ -31,6 +31,9 @@ pub fn await(health: Health, reloaded: MonotonicTime, output: Path) -> Verdict {
   claim if probe returned :passed { result is :passed }
   claim before probe(_, _, _) { not (probe returned :passed) }
 
+  // A service doesn't fail a check whose last probe couldn't start.
+  claim if last probe returned :starved(_) { result is :starved(_) }
+
   // Straight after the reload command, the old settings may still be the ones that answer.
   _ = tasks.sleep(max(reloaded + health.delay.length - now(), 0s))
   earlier = probe_for_timeout(health, output)
@@ -44,8 +47,8 @@ pub fn await(health: Health, reloaded: MonotonicTime, output: Path) -> Verdict {
   }
 }
 
-// Probes until one passes or the timeout ends. Returns the latest answer, or else why the first
-// probe got none, since a later one may have had next to no time.
+// Probes until one passes or the timeout ends. Returns the latest answer or shortage, or else why
+// the first probe got none, since a later one may have had next to no time.
 fn probe_for_timeout(health: Health, output: Path) -> Verdict {
   // It doesn't give up until the clock has moved on by the whole timeout.
   claim if result is not :passed {
@@ -73,6 +76,9 @@ fn probe(health: Health, timeout: Duration, output: Path) -> Verdict {
   // A probe passes if its command exits with 0 or its URL answers 2xx, and only then.
   claim (result is :passed) == (commands.has_succeeded() or was_answered_well())
 
+  claim (result is :starved(_))
+    == (commands.was_starved() or web.send returned :not_sent(:too_many | :tls_unavailable))
+
   // It asks what the config names, and waits as long as it was told to.
   claim before commands.ask(words, time, _, _) { health.command == words and time == timeout }
   claim before web.send(url, request) {
@@ -89,6 +95,8 @@ fn probe(health: Health, timeout: Duration, output: Path) -> Verdict {
     :response(response) if response.ok() => :passed
     :response(response) => :failed("it answered with status {response.status}")
     :timed_out | :not_sent(:timed_out) => :undecided(result.describe())
+    // TLS is unavailable if its helper couldn't be started, as when there are too few open files.
+    :not_sent(:too_many | :tls_unavailable) => :starved(result.describe())
     else => :failed(result.describe())
   }
 }

@@ -12,6 +12,7 @@ pub type Phase =
   | probing
   | withdrawing  // The install failed, so the previous files go back and no reload is needed.
   | restoring    // The service was asked to load the files, and failed or became unhealthy.
+  | retreating   // Its probes couldn't start, so the previous files go back, but none is rejected.
 
 // A change that has begun and isn't settled. `previous` lacks the files that didn't exist.
 pub data Trial {
@@ -67,17 +68,20 @@ pub fn Trial.modes_to_restore(self, given: Modes) -> Modes {
   restored
 }
 
-pub type Progress = go_to(Phase) | accepted | withdrawn | restored | stuck
+pub type Progress = go_to(Phase) | accepted | withdrawn | restored | retreated | stuck
 
 table progress(phase: Phase, verdict: Verdict) -> Progress {
-  :installing                | :passed => :go_to(:reloading)
-  :installing                | _       => :go_to(:withdrawing)
-  :reloading                 | :passed => :go_to(:probing)
-  :probing                   | :passed => :accepted
-  :reloading or :probing     | _       => :go_to(:restoring)
-  :withdrawing               | :passed => :withdrawn
-  :restoring                 | :passed => :restored
-  :withdrawing or :restoring | _       => :stuck
+  :installing                               | :passed     => :go_to(:reloading)
+  :installing                               | _           => :go_to(:withdrawing)
+  :reloading                                | :passed     => :go_to(:probing)
+  :reloading                                | :starved(_) => :stuck
+  :probing                                  | :passed     => :accepted
+  :probing                                  | :starved(_) => :go_to(:retreating)
+  :reloading or :probing                    | _           => :go_to(:restoring)
+  :withdrawing                              | :passed     => :withdrawn
+  :restoring                                | :passed     => :restored
+  :retreating                               | :passed     => :retreated
+  :withdrawing or :restoring or :retreating | _           => :stuck
 }
 
 pub type Decision = unchanged | already_rejected | attempt
@@ -161,7 +165,7 @@ pub fn Record.advance(edit self, verdict: Verdict) -> Progress {
 
   // A failed reload or health check starts a rollback,
   claim if old @trial is some(Trial { phase: :reloading | :probing, .. })
-      and verdict is not :passed {
+      and verdict is :failed(_) | :undecided(_) {
     @trial is some(Trial { phase: :restoring, .. })
   }
 
@@ -174,6 +178,9 @@ pub fn Record.advance(edit self, verdict: Verdict) -> Progress {
         identical(@trial, old @trial)
       }
   }
+
+  // A lack of resources rejects nothing.
+  claim if verdict is :starved(_) { identical(@rejected, old @rejected) }
 
   // No step changes which files there are to go back to.
   claim if old @trial is some(before) and @trial is some(after) {
@@ -192,7 +199,7 @@ pub fn Record.advance(edit self, verdict: Verdict) -> Progress {
       modes: ModeHistory.of(trial.rendering.files, trial.modes),
     }
     :withdrawn => @trial = none
-    :restored => {
+    :restored | :retreated => {
       @trial = none
       @owes_reload = true
     }

@@ -1,6 +1,8 @@
 // Tests of reloads and probes that can't start, for lack of open files, processes or memory.
 import system { FsError }
-import server/scenarios { becomes_true, kill, run_command, set_disk_fault, start_command, wait }
+import server/scenarios {
+  becomes_true, kill, main_host, read_file, run_command, set_disk_fault, start_command, wait,
+}
 import ./world { Services, World, edit_config, installed, set_words, use_health_url, with_services }
 
 with scenarios, Services = World {}
@@ -122,5 +124,35 @@ test "a kill while a change is being undone rejects nothing" {
     kill()
     _ = run_command("once")
     expect installed("web") == "b" and Services.running["web"] == "b"
+  })
+}
+
+test "a change isn't undone while there's no open file to record that with" {
+  with_change(() => {
+    process = start_command("once")
+    wait(1500ms)
+    refuse_starts(probes, :too_many)
+    for _ in 0..2 { Disk.draft.answer_next(:failed(:too_many)) }
+    expect process.wait_for_exit(1m) == 1
+    expect process.stderr().count("state/web/record: too many files are open") == 2
+    expect run_command("once").exit_code == 0
+    expect Services.events == ["check web b", "reload web b"]
+  })
+}
+
+test "it's undone in time on a disk that refuses the record, or is slow" {
+  with_change(() => {
+    process = start_command("once")
+    wait(1500ms)
+    refuse_starts(probes, :busy)
+    if each(true, false) {
+      main_host().edit_disk(disk => disk.denied = ["state/web/record"])
+    } else {
+      set_disk_fault(:slow(200ms))
+    }
+
+    wait(Services.reloaded["web"] + 4s + 2s - Clock.monotonic())
+    expect read_file("etc/web/main.conf") == "a"
+    expect process.wait_for_exit(1m) == 1
   })
 }
