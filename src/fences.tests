@@ -137,3 +137,50 @@ test "a path with no link leads to its own file, however it's spelled" {
     expect run_command("once").exit_code == 0 and installed("web") == "a"
   })
 }
+
+// How many places an idle run looks up in five polls, if each template's path begins like this.
+fn idle_lookups(prefix: Str, services: Size) -> Int {
+  names = List.filled_by(services, number => "s{number}")
+  var lookups = 0
+  with_services(names, () => {
+    link("cur", "real")
+    link("app/cur", "../real")
+    link("etc/s0/cur", "real")
+    for name in names {
+      for folder in ["real", "etc/s0/real"] { write_file("{folder}/{name}.tmpl", "a") }
+      edit_config("{name}.tmpl", "{prefix}/{name}.tmpl")
+    }
+
+    _ = start_command("run")
+    wait(5500ms)
+    expect names.all(name => installed(name) == "a")
+    before = Disk.real_path.calls.size
+    wait(5s)
+    lookups = Disk.real_path.calls.size - before
+  })
+
+  lookups
+}
+
+test "however its template is reached, a service costs no more for having others beside it" {
+  set_time_limit(120s)
+  prefix = each<Str>("real", "cur", "app/cur", "app/../real", "/here/cur", "etc/s0/cur")
+  expect idle_lookups(prefix, 20) <= 5 * idle_lookups(prefix, 4) * 5 / 4
+}
+
+test "a service's folder counts from the first read after it has been pointed somewhere else" {
+  with_services(["web", "mail"], () => {
+    write_file("private/key", secret)
+    for folder in ["first", "second"] { write_file("{folder}/x", "a") }
+    link("first/t", "x")
+    link("second/t", "../private/key")
+    link("etc/mail", "../first")
+    edit_config("web.tmpl", "etc/mail/t")
+    edit_config(`"sources"`, `"poll": "10ms", "quiet": "1ms", "sources"`)
+    process = start_command("run")
+    wait(2s + 1ms * each(0..12))
+    link("etc/mail", "../second")
+    wait(100ms)
+    expect installed("web") == "a" and process.stderr().contains("leads out of /here/second")
+  })
+}
