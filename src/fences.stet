@@ -4,6 +4,7 @@
 // never checked and then read: what's read is the place that was checked, by no link at all.
 import io
 import system
+import ./lookout
 import ./routes { Route, is_within }
 
 pub data Escape { link: Text, folder: Text }
@@ -36,8 +37,8 @@ fn read_by_route(path: Path, fenced: [Path], max_bytes: Int) -> List<u8> {
   // There are only contents if this path's route was found to have no way out of any folder.
   claim if succeeds {
     any routes.follow(followed) returned route {
-      identical(followed, path) and any escape_from(checked, folders) returned none {
-        identical(checked, route) and folders.size == fenced.size
+      identical(followed, path) and any lookout.find(asked) returned sighting {
+        identical(asked, fenced) and stays_in(route, sighting.folders)
       }
     }
   }
@@ -45,8 +46,7 @@ fn read_by_route(path: Path, fenced: [Path], max_bytes: Int) -> List<u8> {
   // The system only follows the links if none of the route is in those folders.
   claim before io.read(given, _) { identical(given, path) and enters returned false }
 
-  route = routes.follow(path)
-  folders = fenced.map(folder => real_place(folder))
+  (route, folders) = sight(path, fenced)
   if escape_from(route, folders) is some(escape) { fail escape }
   if route.is_partial { fail io.error(path, :denied) }
 
@@ -70,10 +70,45 @@ fn read_by_route(path: Path, fenced: [Path], max_bytes: Int) -> List<u8> {
   }
 }
 
-fn escape_from(route: Route, folders: [Text]) -> Escape? {
-  // A route is refused exactly if one of its links is in a folder and it, or the route, ends
-  // outside.
-  claim (result is none) == every folder in folders {
+// A path that's different every time is being swapped without pause.
+const max_tries = 3
+
+// Returns the path's route and the folders' places, as they were at one moment. That takes a wait,
+// so the route has to be the same before and after it.
+fn sight(path: Path, fenced: [Path]) -> (Route, Frozen<Set<Text>>) {
+  var earlier = routes.follow(path)
+  for _ in 0..max_tries {
+    folders = lookout.find(fenced).folders
+    route = routes.follow(path)
+    if route == earlier { return (route, folders) }
+    earlier = route
+  }
+
+  fail io.error(path, :changed)
+}
+
+fn escape_from(route: Route, folders: Set<Text>) -> Escape? {
+  claim (result is none) == stays_in(route, folders)
+
+  for landing in route.landings {
+    for folder in around(landing.link, folders) {
+      if not is_within(landing.end, folder) { return Escape { link: landing.link, folder } }
+    }
+  }
+
+  // A link that stays inside still chooses where a `..` after it leads.
+  for link in route.links {
+    for folder in around(link, folders) {
+      if not is_within(route.end, folder) { return Escape { link, folder } }
+    }
+  }
+
+  none
+}
+
+// If one of the route's links is in a folder, then neither it nor the route ends outside.
+spec fn stays_in(route: Route, folders: Set<Text>) -> Bool {
+  every folder in folders {
     (every landing in route.landings {
       if is_within(landing.link, folder) { is_within(landing.end, folder) }
     })
@@ -81,36 +116,27 @@ fn escape_from(route: Route, folders: [Text]) -> Escape? {
         if is_within(link, folder) { is_within(route.end, folder) }
       }
   }
+}
 
-  for folder in folders {
-    for landing in route.landings {
-      if is_within(landing.link, folder) and not is_within(landing.end, folder) {
-        return Escape { link: landing.link, folder }
-      }
-    }
+fn enters(route: Route, folders: Set<Text>) -> Bool {
+  route.places.any(place => not around(place, folders).is_empty())
+}
 
-    // A link that stays inside still chooses where a `..` after it leads.
-    for link in route.links {
-      if is_within(link, folder) and not is_within(route.end, folder) {
-        return Escape { link, folder }
-      }
+// The folders that a place is in. This takes no longer for there being many.
+fn around(place: Str, folders: Set<Text>) -> List<Text> {
+  claim every folder in result { folders.has(folder) and is_within(place, folder) }
+  claim every folder in folders {
+    if is_within(place, folder) { result.has(folder) }
+  }
+
+  var found = List<Text>()
+  for end in 0..=place.size {
+    if (end == place.size or place[end] == '/') and folders.has(place[..end]) {
+      found.push(place[..end])
     }
   }
 
-  none
-}
-
-fn enters(route: Route, folders: [Text]) -> Bool {
-  route.places.any(place => folders.any(folder => is_within(place, folder)))
-}
-
-// Where a folder is, or would be. The first way is the quicker.
-fn real_place(folder: Path) -> Text {
-  real = io.real_path(folder) catch e {
-    if routes.is_dead_end(e) { routes.follow(folder).end } else { fail e }
-  }
-
-  real.trim_suffix("/")
+  found
 }
 
 // Returns the folder that a path starts from, which follows no link, and the rest of the path.
