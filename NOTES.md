@@ -136,6 +136,6 @@ There's one to 10: changing `state_folder` itself may forget an unfinished chang
 - A source or a template is unreachable if a link on its way is in any service's folder or the state
   folder, and either that link or the whole path ends outside that folder. With one such folder
   inside another, both count. It's checked at every read, even by `preview`. A hard link isn't.
-- A read of a path that has a link or `..` waits 50 µs for each service, which counts toward its
-  timeout. It's unreachable if its links change during three such waits in a row.
+- A read of a path that has a link or `..` waits about 50 µs for each service, which counts
+  toward its source's timeout.
 - Tags and brackets can be nested 199 deep, and a source's JSON 100 deep.

@@ -36,9 +36,9 @@ fn read_by_route(path: Path, fenced: [Path], max_bytes: Int) -> List<u8> {
 
   // There are only contents if this path's route was found to have no way out of any folder.
   claim if succeeds {
-    any routes.follow(followed) returned route {
-      identical(followed, path) and any lookout.find(asked) returned sighting {
-        identical(asked, fenced) and stays_in(route, sighting.folders)
+    any routes.follow(followed, _) returned route {
+      identical(followed, path) and any lookout.view(_, asked) returned view {
+        identical(asked, fenced) and stays_in(route, view.folders)
       }
     }
   }
@@ -46,7 +46,9 @@ fn read_by_route(path: Path, fenced: [Path], max_bytes: Int) -> List<u8> {
   // The system only follows the links if none of the route is in those folders.
   claim before io.read(given, _) { identical(given, path) and enters returned false }
 
-  (route, folders) = sight(path, fenced)
+  view = lookout.view(path, fenced)
+  route = routes.follow(path, view.sights)
+  folders = view.folders
   if escape_from(route, folders) is some(escape) { fail escape }
   if route.is_partial { fail io.error(path, :denied) }
 
@@ -68,23 +70,6 @@ fn read_by_route(path: Path, fenced: [Path], max_bytes: Int) -> List<u8> {
     if not pipe.stat().is_same_file(checked) { fail io.error(path, :changed) }
     pipe.read_all(max_bytes)
   }
-}
-
-// A path that's different every time is being swapped without pause.
-const max_tries = 3
-
-// Returns the path's route and the folders' places, as they were at one moment. That takes a wait,
-// so the route has to be the same before and after it.
-fn sight(path: Path, fenced: [Path]) -> (Route, Frozen<Set<Text>>) {
-  var earlier = routes.follow(path)
-  for _ in 0..max_tries {
-    folders = lookout.find(fenced).folders
-    route = routes.follow(path)
-    if route == earlier { return (route, folders) }
-    earlier = route
-  }
-
-  fail io.error(path, :changed)
 }
 
 fn escape_from(route: Route, folders: Set<Text>) -> Escape? {
@@ -119,7 +104,7 @@ spec fn stays_in(route: Route, folders: Set<Text>) -> Bool {
 }
 
 fn enters(route: Route, folders: Set<Text>) -> Bool {
-  route.places.any(place => not around(place, folders).is_empty())
+  route.sights.any((place, _) => not around(place, folders).is_empty())
 }
 
 // The folders that a place is in. This takes no longer for there being many.
@@ -153,7 +138,7 @@ pub spec fn is_from(path: Path, contents: [u8]) -> Bool {
     or (any io.real_path(asked) returned real {
       identical(asked, path) and was_read_at_real(real, contents)
     })
-    or any routes.follow(followed) returned route {
+    or any routes.follow(followed, _) returned route {
       identical(followed, path)
         and not route.links.is_empty()
         and was_read_at_real(route.end, contents)

@@ -4,7 +4,7 @@ import server/scenarios {
   CommandResult, becomes_true, consistently, main_host, run_command, start_command, wait,
   write_file,
 }
-import ./world { Services, World, edit_config, installed, with_services }
+import ./world { Services, World, edit_config, installed, set_words, with_services }
 
 with scenarios, Services = World {}
 
@@ -182,5 +182,27 @@ test "a service's folder counts from the first read after it has been pointed so
     link("etc/mail", "../second")
     wait(100ms)
     expect installed("web") == "a" and process.stderr().contains("leads out of /here/second")
+  })
+}
+
+test "whatever fails while linked templates are read at once, none leads out, and the rest recover" {
+  set_time_limit(120s)
+  with_services(["web", "mail", "news"], () => {
+    write_file("private/key", secret)
+    link("etc/news/t", "../../private/key")
+    link("cur", ".")
+    edit_config("news.tmpl", "etc/news/t")
+    for name in ["web", "mail"] { edit_config("{name}.tmpl", "cur/{name}.tmpl") }
+    process = start_command("run")
+    wait(4500ms)
+    simulate(() => wait(1s))
+    wait(5s)
+    if process.exit_code() is not none { _ = start_command("run") }
+    set_words("b", mail: "n")
+    expect becomes_true(
+      1m,
+      () => Services.running["web"] == "b" and Services.running["mail"] == "n",
+    )
+    expect installed("news") == "(none)"
   })
 }

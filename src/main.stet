@@ -46,7 +46,7 @@ claim before Deployer.open(_, _, _) { targets.prepare returned _ and former.chec
 
 // Every sample on the shelf comes from a fetch, and every sighting from a look at the folders.
 claim never uses Samples.publish except [samples.get]
-claim never uses Sightings.publish except [lookout.find]
+claim never uses Sightings.publish except [lookout.view]
 
 // Parsing a source or rendering may take seconds, so it's never on the core that times the checks.
 claim before values.parse(_) inside background.compute { true }

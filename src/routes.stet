@@ -9,7 +9,7 @@ pub data Route {
   links: List<Text> = [],
   end: Text,
   // Every place on the way, link or not.
-  places: List<Text> = [],
+  sights: Sights = Map(),
   // Where each link ends, by way of any others.
   landings: List<Landing> = [],
   // This user may not look at one of the places, so there could be more links.
@@ -21,7 +21,8 @@ pub data Landing { link: Text, end: Text }
 // Linux follows no more, so a longer route leads nowhere.
 const max_links = 40
 
-pub fn follow(path: Path) -> Route {
+// It doesn't look again at a place that's `known`.
+pub fn follow(path: Path, known: Sights = Map()) -> Route {
   // It may look at any name on the machine, so it reads no file's contents.
   claim never uses files except [io.real_path, file_details.link_target]
 
@@ -45,9 +46,10 @@ pub fn follow(path: Path) -> Route {
 
     // The folders above the working one may be closed to this user.
     place = "{route.end}/{name}"
-    route.places.push(place)
     shortest = if start.is_empty() { place } else { place.trim_prefix("{start}/") }
-    match look_at(shortest, route.end) {
+    sight = known.get(place) else look_at(shortest, route.end)
+    route.sights[place] = sight
+    match sight {
       :link(target) => {
         route.links.push(place)
         unfinished.push((place, ahead.size))
@@ -79,7 +81,10 @@ fn names_backward(path: Str) -> List<Text> {
 }
 
 // `real` has the disk's own spelling, since some disks ignore case.
-type Sight = link(target: Text) | real(Text) | nothing | hidden
+pub type Sight = link(target: Text) | real(Text) | nothing | hidden
+
+// By place.
+pub type Sights = Map<Text, Sight>
 
 fn look_at(place: Str, parent: Str) -> Sight {
   path = system.any_path(place)

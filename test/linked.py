@@ -57,6 +57,8 @@ def measure(templates):
 Path("releases/1").mkdir(parents=True)
 Path("app").mkdir()
 os.symlink("../releases/1", "app/cur")
+Path("srv/site/shared/config").mkdir(parents=True)
+os.symlink(Path("releases/1").resolve(), "srv/site/shared/config/cur")
 for name in names:
     Path("releases/1", name).write_text("{{ app.word }}" if name == "s0" else "a")
     Path("etc", name).mkdir(parents=True)
@@ -64,6 +66,6 @@ for name in names:
 
 # A change is first seen at any time in a poll, which is a second.
 _, plain_arrival, plain_rollback = measure("releases/1")
-for templates in ["app/cur", "app/../releases/1"]:
+for templates in ["app/cur", "app/../releases/1", f"{Path.cwd()}/srv/site/shared/config/cur"]:
     share, arrival, rollback = measure(templates)
     assert share < 0.5 and arrival < plain_arrival + 2 and rollback < plain_rollback + 1
