@@ -216,6 +216,11 @@ pub fn Deployer.deploy(edit self, rendering: Rendering) -> Outcome {
 
   claim before files.put(_, _, _, _) { Deployer.check returned :passed }
 
+  // Files that need no trial are accepted with the modes that they were just rendered for.
+  claim before Record.accept(_, accepted, given) {
+    identical(accepted, rendering) and given == (old self).service.file_modes()
+  }
+
   // The checker's refusal is remembered.
   claim if Deployer.check returned :failed(_) { @record.rejected == rendering.inputs }
 
@@ -337,6 +342,18 @@ pub fn Deployer.mend_modes(edit self) -> Bool {
           and files.was_seen_to_have(held, contents))
   }
 
+  // A file only gains a reader or a writer if it was seen to hold the contents that were accepted,
+  // and they were accepted with that access.
+  claim before files.set_mode(_, name, held, mode) {
+    history = (old self).record.modes
+    gained = mode & ~held.mode & 0o666
+    gained == 0
+      or history.contents.get(name) is some(contents)
+        and files.was_seen_to_have(held, contents)
+        and history.accepted.get(name) is some(rendered)
+        and (gained & ~rendered) == 0
+  }
+
   if @has_trial() { return false }
   var problems = Set<Text>()
   for name, given in @service.file_modes() {
@@ -356,13 +373,14 @@ fn Deployer.mend_mode(self, name: Str, given: Mode) -> Text? {
   if @record.modes.due(name, given, mode, is_accepted: true) != mode {
     held = files.hold(@service.folder, name)
     is_accepted = @record.modes.contents.get(name) is some(contents) and held.has(contents)
-    mode = @record.modes.due(name, given, held.mode, is_accepted)
-    if mode != held.mode {
-      files.set_mode(@service.folder, name, held, mode)
+    due = @record.modes.due(name, given, held.mode, is_accepted)
+    if due != held.mode {
+      files.set_mode(@service.folder, name, held, due)
       log.note(
         @name,
-        "the mode of {name} was {modes.spelled(held.mode)}, and is now {modes.spelled(mode)}",
+        "the mode of {name} was {modes.spelled(held.mode)}, and is now {modes.spelled(due)}",
       )
+      mode = due
     }
   }
 
@@ -472,7 +490,8 @@ fn Deployer.run_trial(edit self) -> Outcome {
 
   // There's only trouble for that, or if a write, a reload or a change of mode failed.
   claim if result is :trouble {
-    start.phase is :withdrawing | :retreating
+    start.phase is :withdrawing
+      or has_retreated(start)
       or Deployer.take_step returned :starved(_)
       or Deployer.save failed _
       or files.usual_modes failed _

@@ -49,11 +49,12 @@ pub fn put(folder: Path, names: [Text], wanted: FileSet, modes: Modes) {
       and modes.get(name) == mode
   }
 
-  claim before set_mode(place, name, _, mode) {
+  // Only a file that was seen to hold those contents can gain access by a change of mode.
+  claim before set_mode(place, name, held, mode) {
     identical(place, folder)
       and names.has(name)
-      and modes.get(name) == mode
-      and was_found(folder, name, wanted.get(name))
+      and modes.get(name) is some(given)
+      and (mode == (held.mode & given) or mode == given and was_read_from(held, wanted.get(name)))
   }
 
   claim before io.remove(path, durable) {
@@ -174,6 +175,10 @@ pub fn mode_of(folder: Path, name: Str) -> Int? {
 pub type Held { file: io.File, pub readonly mode: Int }
 
 pub fn hold(folder: Path, name: Str) -> Held {
+  // It opens the file of this name, and gives the mode that it finds on that.
+  claim before io.Folder.open_to_edit(path) { is_parent(path, folder, name) }
+  claim before io.Folder.open(_, file) { file == last_name(name) }
+
   parent = io.Folder.open_to_edit(parent_in(folder, name))
   file = parent.open(last_name(name)) catch e {
     closed = file_details.metadata_in(parent, last_name(name)) else fail e
@@ -192,11 +197,22 @@ pub fn hold(folder: Path, name: Str) -> Held {
 }
 
 pub fn Held.has(self, contents: Fingerprint) -> Bool {
+  claim if succeeds and result {
+    any io.File.read_all(file, _) returned whole {
+      identical(file, @file) and fingerprint(whole) == contents
+    }
+  }
+
   @file.size() == contents.size and fingerprint(@file.read_all(contents.size)) == contents
 }
 
 // `held` is the file of this name.
 pub fn set_mode(folder: Path, name: Str, held: Held, mode: Int) {
+  claim never uses files except [files.read, file_details.set_metadata, io.File.sync]
+  claim before file_details.set_metadata<io.File>(file, below, given, _, _, _, _) {
+    identical(file, held.file) and below == "" and given == mode
+  }
+
   claim if succeeds { has_mode(folder, name, mode) }
 
   file_details.set_metadata(held.file, mode: mode)
@@ -240,14 +256,7 @@ fn save_with_mode(folder: Path, name: Str, contents: [u8], mode: Mode, durable: 
   }
 
   // The draft is for this name, and is only put in place once it has these contents and this mode.
-  claim before io.Folder.open_to_edit(path) {
-    if name.cut_last('/') is (parent, some(_)) {
-      is_at(path, folder, parent)
-    } else {
-      identical(path, folder)
-    }
-  }
-
+  claim before io.Folder.open_to_edit(path) { is_parent(path, folder, name) }
   claim before file_changes.with_uncommitted_file_in(parent, file, _, _) {
     file == (name.cut_last('/').1 else name)
       and any io.Folder.open_to_edit(_) returned opened { identical(opened, parent) }
@@ -323,6 +332,18 @@ fn parent_in(folder: Path, name: Str) -> Path {
 
 spec fn is_at(path: Path, folder: Path, name: Str) -> Bool {
   folder.inside(name) is some(inside) and identical(inside, path)
+}
+
+spec fn is_parent(path: Path, folder: Path, name: Str) -> Bool {
+  if name.cut_last('/') is (parent, some(_)) {
+    is_at(path, folder, parent)
+  } else {
+    identical(path, folder)
+  }
+}
+
+spec fn was_read_from(held: Held, contents: List<u8>?) -> Bool {
+  any io.File.read_all(file, _) returned whole { identical(file, held.file) and contents == whole }
 }
 
 // `contents` is none for a missing file.

@@ -34,6 +34,11 @@ pub data ModeHistory {
 
 // The history that begins when these files are accepted with these modes.
 pub fn ModeHistory.of(files: FileSet, take accepted: Modes) -> ModeHistory {
+  claim identical(result.accepted, old accepted)
+  claim every name, known in result.contents {
+    files.get(name) is some(file) and known == fingerprint(file)
+  }
+
   var contents = Map<Text, Fingerprint>()
   for name, file in files {
     if accepted.has(name) { contents[name] = fingerprint(file) }
@@ -81,6 +86,12 @@ pub fn ModeHistory.due(self, name: Str, given: Mode, found: Int, is_accepted: Bo
 
 fn ModeHistory.is_rolled_back(self, name: Str, given: Mode) -> Bool {
   @rolled_back.get(name) == given and @accepted.get(name) != given
+}
+
+pub fn narrowed(mode: Mode, limit: Mode?) -> Mode {
+  claim (result & ~mode) == 0 and result == if limit is some(bits) { mode & bits } else { mode }
+
+  mode & (limit else 0o777)
 }
 
 // Whether `mode` lets a file's group, or others, do something that `limit` doesn't.

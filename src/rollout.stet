@@ -2,7 +2,7 @@
 import bytes { Bytes }
 import ./commands { Verdict }
 import ./inputs { Inputs }
-import ./modes { ModeHistory, Modes }
+import ./modes { ModeHistory, Modes, narrowed }
 import ./render { FileSet, Rendering }
 
 // The next step of a trial.
@@ -38,21 +38,17 @@ pub fn Trial.added_entries(self, given: Modes) -> List<Text> {
 // The config may have been edited since the trial began, and then it can only take access away.
 // `usual` has the modes that the added entries' files would get with no entry.
 pub fn Trial.modes_to_install(self, given: Modes, usual: Modes) -> Modes {
-  claim every name: Text {
-    result.get(name)
-      == if (@modes.get(name) else usual.get(name)) is some(rendered) {
-        rendered & (given.get(name) else 0o777)
-      } else {
-        none
-      }
+  claim every name: Text { result.has(name) == (@modes.has(name) or usual.has(name)) }
+  claim every name, mode in result {
+    (@modes.get(name) else usual.get(name)) is some(rendered)
+      and mode == narrowed(rendered, given.get(name))
   }
 
-  var kept = usual
-  for name, mode in @modes { kept[name] = mode }
-  for name, limit in given {
-    if kept.get(name) is some(mode) { kept[name] = mode & limit }
-  }
-
+  var both = usual
+  for name, mode in @modes { both[name] = mode }
+  prove every name: Text { both.get(name) == (@modes.get(name) else usual.get(name)) }
+  var kept = Modes()
+  for name, mode in both { kept[name] = narrowed(mode, given.get(name)) }
   kept
 }
 
@@ -177,6 +173,11 @@ pub fn Record.advance(edit self, verdict: Verdict) -> Progress {
       } else {
         identical(@trial, old @trial)
       }
+  }
+
+  // They're accepted with the modes that they were rendered for, whatever the config says by now.
+  claim if result is :accepted and old @trial is some(trial) {
+    identical(@modes, ModeHistory.of(trial.rendering.files, trial.modes))
   }
 
   // A lack of resources rejects nothing.
