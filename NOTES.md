@@ -1,9 +1,9 @@
 # Notes
 
 ## Open questions about the spec
-- **Should a rollback of a new mode undo a chmod from before the change?** Here it doesn't. If a file
-  was 0666 when the new mode was first tried, that's the mode that comes back, and it's kept until a
-  change is accepted. The log says so.
+- **Should a rollback of a new mode undo a chmod from before the change?** Here it doesn't. If a
+  file was 0666 when the new mode was first tried, that's the mode that comes back, and it's kept
+  until a change is accepted. The log says so.
 
 ## Rules that must always hold
 1. My service is never reloaded when its rendered files are byte for byte those that are installed.
@@ -40,8 +40,9 @@ value that's otherwise unread can hold its service by growing until the results 
 Rule 16 comes before 15, so a file gains no access if something has replaced or edited it by then,
 or if its mode was widened while its change was unfinished.
 There's one to 16: a file that even its owner can't read is 0400 for a moment, to be opened.
-Rule 8 comes before 17, so an unprobed change is undone even if the disk refuses its record, or takes
-over half a second. If the renderer then ends before any later save, the restart rejects the files.
+Rule 8 comes before 17, so an unprobed change is undone even if the disk refuses its record, or
+takes over half a second. If the renderer then ends before any later save, the restart rejects the
+files.
 There's one to 10: changing `state_folder` itself may forget an unfinished change.
 
 ## Other rules
@@ -70,7 +71,8 @@ There's one to 10: changing `state_folder` itself may forget an unfinished chang
 - If a reload can't start for lack of resources, the new files stay in place, and the change is
   resumed after `retry` or by the next run. Any cause that the system doesn't name counts as one.
 - If the last probe can't start, or gets no answer and one since the latest answer couldn't, the
-  change is undone, with a reload, and is tried again. So it is if TLS is unavailable for any reason.
+  change is undone, with a reload, and is tried again. So it is if TLS is unavailable for any
+  reason.
 - A command that does start, and then fails for lack of resources, has failed.
 - A health command that runs out of time gets SIGTERM, and SIGKILL 100 ms later.
 - A health check that's resumed after a kill starts again, with its whole delay and timeout.
@@ -102,7 +104,8 @@ There's one to 10: changing `state_folder` itself may forget an unfinished chang
   a reader or a writer, but do get the right to run that their entry gives.
 - A mode that can't be set, as on a disk that ignores modes, is trouble that's tried again.
 - A new mode is put right even after trouble that kept its contents from being tried, or if they
-  haven't gone quiet by `quiet` and a poll and a half after startup. A later rollback goes back to it.
+  haven't gone quiet by `quiet` and a poll and a half after startup. A later rollback goes back to
+  it.
 - `modes` is part of a service's config, so a new mode gives rejected files another try. Writing
   "600" for "0600", or the entries in another order, doesn't.
 - A rollback gives each file that has an entry its previous mode, less any set-ID or sticky bit.
@@ -110,6 +113,16 @@ There's one to 10: changing `state_folder` itself may forget an unfinished chang
   An older record doesn't say which mode came back, so the accepted one counts, if there is one.
 - An unfinished change is resumed with its own modes, less any access that the config has taken
   away. A file that had no entry starts from the mode that it would get with none.
+- A file with no entry that goes missing during a trial is rolled back as a new file, by the umask.
+- If the files on trial are edited or lost while the renderer is down, the next run puts the
+  previous ones back over them, and counts the change as rejected.
+- `run` doesn't notice a deleted file until an input changes, and it stays missing while the current
+  inputs are rejected.
+- Deleting the state folder under `run` loses its lock.
+- In a template, a number never finds an object's member, nor a negative one an item. `or` gives
+  true or false, and `{#` always begins a comment, even in a shell's `${#a[@]}`.
+- Reordering `files` counts as a change of the config, and a new key of an object that's tested by
+  `if` counts as a change of that object.
 - A file that's dropped from the config stays where it is.
 - The state folder holds the values and the files, so it's made private to the renderer's user. So
   is each record, even in a folder that was there already.

@@ -34,7 +34,7 @@ Paths and commands are relative to the working folder. Times are written as in `
 | `state_folder` | | Where it keeps its records, staged files and each command's latest output |
 | `poll` | 1s | How often templates and sources are read |
 | `quiet` | 2s | How long a service's inputs have to stay the same |
-| `retry` | 30s | The wait after trouble that's no fault of the files, such as a full disk |
+| `retry` | 30s | The wait after trouble that's no fault of the files, such as a full disk or too few open files |
 | `sources.NAME.file` or `.url` | | Where to get a JSON object or list, which templates call NAME |
 | `sources.NAME.poll`, `.timeout`, `.max_bytes` | `poll`, 10s, 64 MiB | How it's read |
 | `services.NAME.folder` | | Where its files go. The config can't be inside it |
@@ -57,13 +57,20 @@ replaced file keeps its owner, its group and any ACL, which the mode's middle di
 entry, a new file follows the umask and a replaced one keeps its mode.
 
 An installed file with another mode is put right by `once`, and by `run` at every poll, unless a
-change is about to be tried. The log names it. If only the mode differs, there's no check and no
-reload, so **make sure that the service can still read the file.** It's put right even while a
-source is unreachable or the new files are rejected, with two exceptions, which last until a change
-is accepted:
+change is being checked or tried. Just after startup that may take up to `quiet` and two polls. The
+log names it. If only the mode differs, there's no check and no reload, so **make sure that the
+service can still read the file.** It's put right even while a source is unreachable or the new
+files are rejected, with two exceptions, which last until a change is accepted:
 
-- A rollback brings back the previous modes, and a new mode that it took back stays so.
-- A new mode doesn't let more users read or write the older contents.
+- A rollback brings back the previous modes. A new mode that it took back stays so, and a chmod is
+  put back to the one that it brought back.
+- A mode gives no new readers or writers to contents that weren't rendered with it. So a wider mode
+  waits for its own contents, even after a kill, and a file that was edited or put there by someone
+  else can only lose them. The accepted contents do get their own mode back.
+
+A record from an earlier release doesn't say which contents were accepted, so a file gains no access
+until its service's files are next accepted or found unchanged. That release can't read a new
+record.
 
 ## The state folder
 
@@ -81,7 +88,8 @@ as new. If you change `state_folder`, move the folder too, or an unfinished chan
 
 A source or a template is unreachable if a symbolic link on its way leads out of a service's folder,
 or the state folder, that the link is in. That's checked at every read, so it includes a link that's
-made while the renderer runs. Other links work, and the startup check may look at any link.
+made while the renderer runs. Other links work, and the startup check may look at any link. With
+1,000 services whose templates are behind links, an idle `run` takes about 15% of a core.
 
 ## Health checks
 
@@ -96,6 +104,10 @@ These limits are the same for a command and a URL.
 - A check overruns its timeout by two seconds at most, even if its probes hang. If none has passed,
   the previous files have begun to come back by then.
 - The log gives the service's latest answer as the reason, and says if the last probe got none.
+
+A reload or a probe that can't start for lack of open files, processes or memory rejects nothing.
+The change is tried again after `retry`, or by the next `once`. If it was the probes, the previous
+files come back meanwhile. A missing program does count as a failure.
 
 Sources are parsed and templates are rendered on other threads, so a slow one doesn't delay a check.
 The rest shares one core. So a check can run late if the disk stalls, or if nothing is reading the
@@ -232,29 +244,41 @@ The rules:
   if they would go over. What counts toward a filter's limit is only tested.
 - **Links (13).** A source or a template is only used if it's read without following any link, or
   its links were found not to lead out. That means that for each link in a service's folder or the
-  state folder, both the link and the whole path end in that folder.
+  state folder, both the link and the whole path end in that folder. Reads that come together share
+  one look at the folders. It's only tested that this is never older than the read, and is cheap.
 - **Private contents (14).** A file that has a mode is written to a temporary file, whether it's
   staged or installed. It's checked on every write that this gave its group and others no more than
   the mode while it was empty, and has exactly the mode before it gets any contents. That it's the
   same file which then takes the name is only tested. The record is always saved as a private file.
 - **Which mode (14).** Previous files are put back with the modes that they had when the trial
-  began. New ones get the config's mode, or the trial's if the entry has gone. Outside a trial, a
-  file's mode is only changed if it has an entry, and to no more than that gives. It gets no new
-  readers or writers unless that entry is recorded as accepted. **It isn't proved that contents keep
-  the mode that they were rendered for.** If you widen a mode while a change is unfinished, that
-  change's contents get the wider mode (see REVIEWS.md).
+  began. New ones get the mode that they were rendered for, less any access that the config has
+  since taken away. It's only tested which mode that is for a file that had no entry then. Outside a
+  trial, a file's mode is only changed if it has an entry, and to no more than that gives, or than a
+  rollback of it brought back.
+- **No new readers (16).** Outside a trial, a file only gains a reader or a writer if it was read,
+  through the handle that's then changed, and had the size and SHA-256 of the contents that were
+  accepted with that access. Those are recorded with the modes that they were rendered for. In a
+  trial, a file that's already there only gains access if it has the very bytes that were to be
+  written. Opening a file that even its owner can't read is only tested.
+- **Shortages (17).** A command counts as starved exactly if the system wouldn't start it for lack
+  of resources, or for a reason that it doesn't name. So does a URL's probe that had no socket or no
+  TLS. A trial whose reload or last probe was starved doesn't reject its files, and after such a
+  probe the previous ones are put back, unless a write fails. It's only tested that the change is
+  tried again, and that a kill meanwhile rejects nothing.
 - **Exact modes (15).** A deploy only succeeds if each file that has an entry was seen to have
   exactly that mode, or to be missing. In a trial that's after the health check. The files are
   looked at one by one, so this doesn't cover two that are hard links of each other. It's only
-  tested that a mode is put right at any other time, which entries are recorded as accepted or
-  rolled back, and that the previous modes are read correctly.
+  tested that a mode is put right at any other time, and how soon, what's recorded of a rollback,
+  and that the previous modes are read correctly.
 
 Everything else is tested too, including the template language. The list filters are compared with a
 model, and it's only proved that sorting loses and doubles no position. The tests run the whole
 program on a simulated machine, through kills, power cuts, bad disks and commands that hang, and
 they time health checks with generated delays. They compare it with a model of the rules, on drawn
-stories that have hand edits, outages, restarts and changes during a trial. The scripts in test/ use
+stories that have hand edits, outages, restarts and changes during a trial. Other drawn stories
+have modes, kills, strangers' files and commands that can't start. The scripts in test/ use
 real processes, real http and https endpoints, 100,000 hosts in one file and through all seven list
-filters, 100 services at once, links that are swapped during a read, real modes and umasks, a
+filters, 600 services with too few open files, 1,000 behind links, links that are swapped during a
+read, real modes and umasks, a file that's swapped during a chmod, a
 rollback beside a slow rendering, and keys of 400 KB, whose memory they measure. The https one needs
 the `openssl` command, and is skipped without it.
