@@ -335,6 +335,7 @@ pub fn Deployer.mend_modes(edit self) -> Bool {
   claim before files.set_mode(folder, name, held, mode) {
     not (old self).has_trial()
       and identical(folder, (old self).service.folder)
+      and files.was_held(folder, name, held)
       and (old self).service.file_modes().get(name) is some(given)
       and (mode == (old self).record.modes.due(name, given, held.mode, false)
         or mode == (old self).record.modes.due(name, given, held.mode, true)

@@ -53,6 +53,7 @@ pub fn put(folder: Path, names: [Text], wanted: FileSet, modes: Modes) {
   claim before set_mode(place, name, held, mode) {
     identical(place, folder)
       and names.has(name)
+      and was_held(folder, name, held)
       and modes.get(name) is some(given)
       and (mode == (held.mode & given) or mode == given and was_read_from(held, wanted.get(name)))
   }
@@ -175,9 +176,12 @@ pub fn mode_of(folder: Path, name: Str) -> Int? {
 pub type Held { file: io.File, pub readonly mode: Int }
 
 pub fn hold(folder: Path, name: Str) -> Held {
-  // It opens the file of this name, and gives the mode that it finds on that.
+  // It holds the file of this name.
   claim before io.Folder.open_to_edit(path) { is_parent(path, folder, name) }
   claim before io.Folder.open(_, file) { file == last_name(name) }
+  claim if succeeds {
+    any io.Folder.open(_, _) returned opened { identical(opened, result.file) }
+  }
 
   parent = io.Folder.open_to_edit(parent_in(folder, name))
   file = parent.open(last_name(name)) catch e {
@@ -252,7 +256,10 @@ fn save(folder: Path, name: Str, contents: [u8], mode: Mode?, durable: Bool) {
 fn save_with_mode(folder: Path, name: Str, contents: [u8], mode: Mode, durable: Bool) {
   // The old file only ever loses access.
   claim before set_mode(place, file, held, narrowed) {
-    identical(place, folder) and file == name and narrowed == (held.mode & mode)
+    identical(place, folder)
+      and file == name
+      and was_held(folder, name, held)
+      and narrowed == (held.mode & mode)
   }
 
   // The draft is for this name, and is only put in place once it has these contents and this mode.
@@ -339,6 +346,12 @@ spec fn is_parent(path: Path, folder: Path, name: Str) -> Bool {
     is_at(path, folder, parent)
   } else {
     identical(path, folder)
+  }
+}
+
+pub spec fn was_held(folder: Path, name: Str, held: Held) -> Bool {
+  any hold(place, file) returned found {
+    identical(place, folder) and file == name and identical(found, held)
   }
 }
 

@@ -76,6 +76,10 @@ pub fn ModeHistory.due(self, name: Str, given: Mode, found: Int, is_accepted: Bo
     (result & ~restored) == 0 and if (restored & ~found & ~rendered) == 0 { result == restored }
   }
 
+  // Short of that, only a rollback keeps a file from its mode.
+  spec allowed = if is_accepted { @accepted.get(name) else found } else { found }
+  claim if not @is_rolled_back(name, given) and (given & ~allowed & 0o666) == 0 { result == given }
+
   accepted = if is_accepted { @accepted.get(name) } else { none }
   if not @is_rolled_back(name, given) { return given & ((accepted else found) | 0o111) }
 
