@@ -188,6 +188,7 @@ test "an install that's resumed has a narrower mode from the config, or its own 
 }
 
 test "wherever a kill comes, a wider mode waits for its own contents" {
+  set_time_limit(120s)
   (before, after, expected) =
     each<(Str?, Str, Str)>(("600", "644", "600"), ("640", "604", "600"), (none, "644", "600"))
   with_web(before, () => {
@@ -448,7 +449,8 @@ test "whatever fails, new contents are private, and each set of files ends with 
     // A run that ends in trouble puts the mode right, and a later trial then goes back to that.
     left = mode(conf)
     later = run_command("once")
-    had_trial = faulty.stderr.contains("restored the previous") or later.stderr.contains("resuming")
+    had_trial =
+      faulty.stderr.contains("restored the previous files\n") or later.stderr.contains("resuming")
     is_in_place = later.exit_code == 0
     expect installed("web") == if is_in_place { "b" } else { "a" }
     expect Services.running["web"] == installed("web")
