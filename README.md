@@ -275,10 +275,11 @@ Everything else is tested too, including the template language. The list filters
 model, and it's only proved that sorting loses and doubles no position. The tests run the whole
 program on a simulated machine, through kills, power cuts, bad disks and commands that hang, and
 they time health checks with generated delays. They compare it with a model of the rules, on drawn
-stories that have hand edits, outages, restarts and changes during a trial. Other drawn stories
-have modes, kills, strangers' files and commands that can't start. The scripts in test/ use
-real processes, real http and https endpoints, 100,000 hosts in one file and through all seven list
-filters, 600 services with too few open files, 1,000 behind links, links that are swapped during a
-read, real modes and umasks, a file that's swapped during a chmod, a
-rollback beside a slow rendering, and keys of 400 KB, whose memory they measure. The https one needs
-the `openssl` command, and is skipped without it.
+stories that have hand edits, outages, restarts and changes during a trial. Other drawn stories have
+modes, kills, strangers' files and commands that can't start. The scripts in test/ use real
+processes, real http and https endpoints, 100,000 hosts in one file and through all seven list
+filters, 600 services with too few open files, links that are swapped during a read, real modes and
+umasks, a file that's swapped during a chmod, a rollback beside a slow rendering, and keys of 400
+KB, whose memory they measure. The https one needs the `openssl` command, and is skipped without it.
+slow/linked.py times 1,000 services behind links. It takes a minute, so run it by hand, in an empty
+folder, with `PROGRAM` set.
