@@ -89,7 +89,7 @@ as new. If you change `state_folder`, move the folder too, or an unfinished chan
 A source or a template is unreachable if a symbolic link on its way leads out of a service's folder,
 or the state folder, that the link is in. That's checked at every read, so it includes a link that's
 made while the renderer runs. Other links work, and the startup check may look at any link. With
-1,000 services whose templates are behind links, an idle `run` takes about 15% of a core.
+1,000 services whose templates are behind links, an idle `run` takes 15% to 35% of a core.
 
 ## Health checks
 
