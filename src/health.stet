@@ -17,8 +17,8 @@ pub fn await(health: Health, reloaded: MonotonicTime, output: Path) -> Verdict {
   claim if result is :passed { last probe returned :passed }
   claim before probe(asked, _, _) { identical(asked, health) }
 
-  // A check only fails after one more probe, once the timeout is over. Rule 7 lets a service take
-  // half a second to answer that.
+  // A check only fails after one more probe, once the timeout is over. A service may take half a
+  // second to answer that.
   claim if result is not :passed {
     after probe_for_timeout(_, _) returned _ {
       any probe(_, time, _) returned _ { time > 500ms }
