@@ -1,20 +1,15 @@
 #!/usr/bin/env python3
 # Times the built program, $PROGRAM, on 1,000 services whose templates' paths have a link or a `..`.
-import json
 import os
-import subprocess
+import sys
 import time
 from pathlib import Path
 
+sys.path.insert(0, str(Path(__file__).resolve().parent.parent / "test"))
+from harness import clear_log, log, service, start, wait_for, write_config
+
 names = [f"s{number}" for number in range(1000)]
-
-
-def wait_for(condition, failure):
-    began = time.monotonic()
-    while not condition():
-        assert time.monotonic() < began + 120, failure
-        time.sleep(0.02)
-    return time.monotonic() - began
+conf = Path("etc/s0/conf")
 
 
 def cpu_seconds(process):
@@ -25,28 +20,22 @@ def cpu_seconds(process):
 def measure(templates):
     """Returns the share of a core when idle, and the times that a change and its rollback take."""
     Path("app.json").write_text('{"word": "a"}')
-    Path("confrender.json").write_text(json.dumps({
-        "state_folder": "state",
-        "sources": {"app": {"file": "app.json"}},
-        "services": {name: {
-            "folder": f"etc/{name}",
-            "files": {"conf": f"{templates}/{name}"},
-            "check": ["true"],
-            "reload": ["true"],
-            "health": {"command": ["false"], "delay": "1s", "timeout": "2s"},
-        } for name in names},
-    }))
-    with open("log", "w") as output:
-        renderer = subprocess.Popen([os.environ["PROGRAM"], "run"], stderr=output)
+    write_config({name: service(
+        folder=f"etc/{name}",
+        files={"conf": f"{templates}/{name}"},
+        health={"command": ["false"], "delay": "1s", "timeout": "2s"},
+    ) for name in names})
+    clear_log()
+    renderer = start("run")
     try:
-        wait_for(lambda: Path("log").read_text().count("unchanged") == len(names), "it didn't start")
+        wait_for(lambda: log().count("unchanged") == len(names), "it didn't start", 120)
         time.sleep(2)
         before = cpu_seconds(renderer)
         time.sleep(4)
         share = (cpu_seconds(renderer) - before) / 4
         Path("app.json").write_text('{"word": "b"}')
-        arrival = wait_for(lambda: Path("etc/s0/conf").read_text() == "b", "there was no change")
-        rollback = wait_for(lambda: Path("etc/s0/conf").read_text() == "a", "there was no rollback")
+        arrival = wait_for(lambda: conf.read_text() == "b", "there was no change", 120)
+        rollback = wait_for(lambda: conf.read_text() == "a", "there was no rollback", 120)
     finally:
         renderer.terminate()
         renderer.wait()

@@ -1,23 +1,12 @@
 #!/usr/bin/env python3
 # Puts 100,000 hosts through all seven list filters of the built program, $PROGRAM.
-import json
-import os
 import random
 import resource
-import subprocess
 from pathlib import Path
 
-Path("confrender.json").write_text(json.dumps({
-    "state_folder": "state",
-    "sources": {"pool": {"file": "pool.json"}},
-    "services": {"web": {
-        "folder": "etc",
-        "files": {"conf": "web.tmpl"},
-        "check": ["true"],
-        "reload": ["true"],
-        "health": {"command": ["true"], "delay": "1ms"},
-    }},
-}))
+from harness import run, service, write_config, write_json
+
+write_config({"web": service()}, sources={"pool": {"file": "pool.json"}})
 Path("web.tmpl").write_text("""\
 {% for zone, members in pool | by(it.name) | where(it.up) | sort(it.weight) | reverse
     | unique(it.port) | group(it.zone) %}
@@ -48,8 +37,8 @@ def expected():
 def deploy():
     """Shuffles the hosts, runs the program and returns its log."""
     random.shuffle(hosts)
-    Path("pool.json").write_text(json.dumps(hosts))
-    result = subprocess.run([os.environ["PROGRAM"], "once"], capture_output=True, text=True)
+    write_json("pool.json", hosts)
+    result = run("once")
     assert result.returncode == 0 and Path("etc/conf").read_text() == expected(), result.stderr
     return result.stderr
 

@@ -2,12 +2,12 @@
 # Times the health checks of the built program, $PROGRAM, with real commands and a real endpoint.
 # Each case is a service, and they're all checked at once.
 import http.server
-import json
-import os
 import subprocess
 import threading
 import time
 from pathlib import Path
+
+from harness import PROGRAM, service, write_config
 
 
 def reloads(name):
@@ -64,22 +64,15 @@ for name, (delay, timeout, command, _) in cases.items():
     reload = f"date +%s.%N >> {name}.reloads"
     if name in warm_ups:
         reload += f"; (sleep {warm_ups[name]}; touch {name}.up) &"
-    services[name] = {
-        "folder": name,
-        "files": {"conf": "conf.tmpl"},
-        "check": ["true"],
-        "reload": ["sh", "-c", reload],
-        "health": health,
-    }
+    services[name] = service(folder=name, reload=["sh", "-c", reload], health=health)
     Path(name).mkdir()
     Path(name, "conf").write_text("old")
 
-config = {"state_folder": "state", "sources": {}, "services": services}
-Path("confrender.json").write_text(json.dumps(config))
-Path("conf.tmpl").write_text("new")
+write_config(services, sources={})
+Path("web.tmpl").write_text("new")
 
 # The log says that a check has failed just before its rollback begins.
-renderer = subprocess.Popen([os.environ["PROGRAM"], "once"], stderr=subprocess.PIPE, text=True)
+renderer = subprocess.Popen([PROGRAM, "once"], stderr=subprocess.PIPE, text=True)
 logged = {line.rstrip(): time.time() for line in renderer.stderr}
 assert renderer.wait() == 1, logged
 

@@ -10,6 +10,8 @@ import sys
 import threading
 from pathlib import Path
 
+from harness import run, service, write_config
+
 if not shutil.which("openssl"):
     Path(os.environ["SKIP_FILE"]).write_text("there's no openssl command to make certificates with")
     sys.exit()
@@ -73,29 +75,15 @@ def takes_new_port(source, health, line):
     global port
     port += 1
     asked.clear()
-    Path("confrender.json").write_text(json.dumps({
-        "state_folder": "state",
-        "sources": {"app": {"url": source}},
-        "services": {"web": {
-            "folder": "etc",
-            "files": {"web.conf": "web.tmpl"},
-            "check": ["true"],
-            "reload": ["true"],
-            "health": {"url": health, "delay": "10ms", "timeout": "1s"},
-        }},
-    }))
-    run = subprocess.run(
-        [os.environ["PROGRAM"], "once"],
-        env={**os.environ, "SSL_CERT_FILE": os.path.abspath("trusted.pem")},
-        capture_output=True,
-        text=True,
-        timeout=60,
-    )
-    print(run.stderr)
-    assert line in run.stderr, (source, health, run.stderr)
-    outcome = (run.returncode, Path("etc/web.conf").read_text())
+    web = service(health={"url": health, "delay": "10ms", "timeout": "1s"})
+    write_config({"web": web}, sources={"app": {"url": source}})
+    environment = {**os.environ, "SSL_CERT_FILE": os.path.abspath("trusted.pem")}
+    result = run("once", env=environment, timeout=60)
+    print(result.stderr)
+    assert line in result.stderr, (source, health, result.stderr)
+    outcome = (result.returncode, Path("etc/conf").read_text())
     assert outcome in [(0, f"listen {port}"), (1, "listen 81")], (source, health, outcome)
-    return run.returncode == 0
+    return result.returncode == 0
 
 
 assert takes_new_port(f"{good}/app", f"{good}/up", "reloaded, and healthy")

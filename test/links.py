@@ -1,32 +1,21 @@
 #!/usr/bin/env python3
 # Runs the built program, $PROGRAM, on real links and pipes, while links are swapped under it.
-import json
 import os
-import subprocess
 import threading
 from pathlib import Path
 
+from harness import run, service, write_config, write_json
+
 
 def preview(source, stdin=""):
-    Path("confrender.json").write_text(json.dumps({
-        "state_folder": "state",
-        "sources": {"app": {"file": source, "timeout": "2s"}},
-        "services": {"web": {
-            "folder": "etc",
-            "files": {"conf": "web.tmpl"},
-            "check": ["true"],
-            "reload": ["true"],
-            "health": {"command": ["true"]},
-        }},
-    }))
-    command = [os.environ["PROGRAM"], "preview", "web"]
-    return subprocess.run(command, input=stdin, capture_output=True, text=True, timeout=30)
+    write_config({"web": service()}, sources={"app": {"file": source, "timeout": "2s"}})
+    return run("preview web", input=stdin, timeout=30)
 
 
 Path("web.tmpl").write_text("{{ app[0] }}")
 for folder, word in [("etc/real", "plain"), ("private", "secret")]:
     Path(folder).mkdir(parents=True)
-    Path(folder, "x").write_text(json.dumps([word]))
+    write_json(f"{folder}/x", [word])
 
 # A source may be a pipe, inside a service's folder or not.
 assert preview("/dev/stdin", '["piped"]').stdout == "piped"

@@ -1,48 +1,39 @@
 #!/usr/bin/env python3
 # Measures the memory that the built program, $PROGRAM, takes for a source with a long key.
-import json
 import os
-import subprocess
 from pathlib import Path
+
+from harness import clear_log, log, service, start, write_config, write_json
 
 MB = 10**6
 LOOP = "{% for key, numbers in app %}{% for n in numbers %}BODY{% endfor %}{% endfor %}"
 
 
-def run(command, source, template):
+def measure(command, source, template):
     """Returns the exit code, the log and the most bytes that were in use."""
-    Path("app.json").write_text(json.dumps(source))
+    write_json("app.json", source)
     Path("web.tmpl").write_text(template)
-    with open("log", "w") as log:
-        child = subprocess.Popen([os.environ["PROGRAM"], *command.split()], stderr=log)
+    clear_log()
+    child = start(command)
     _, status, usage = os.wait4(child.pid, 0)
     unit = 1 if os.uname().sysname == "Darwin" else 1024
-    return os.waitstatus_to_exitcode(status), Path("log").read_text(), usage.ru_maxrss * unit
+    return os.waitstatus_to_exitcode(status), log(), usage.ru_maxrss * unit
 
 
 def expect_error(command, source, template):
-    code, log, peak = run(command, source, template)
+    code, logged, peak = measure(command, source, template)
     assert peak < 1000 * MB, f"{template} took {peak // MB} MB"
-    assert code == 1 and "256 MiB" in log and log.count("\n") == 1 and len(log) < 120, log[:200]
+    assert code == 1 and "256 MiB" in logged, logged[:200]
+    assert logged.count("\n") == 1 and len(logged) < 120, logged[:200]
 
 
 def expect_output(source, template, output, most=100 * MB):
-    code, log, peak = run("once", source, template)
+    code, logged, peak = measure("once", source, template)
     assert peak < most, f"{template} took {peak // MB} MB"
-    assert code == 0 and Path("etc/conf").read_text() == output, log[:200]
+    assert code == 0 and Path("etc/conf").read_text() == output, logged[:200]
 
 
-Path("confrender.json").write_text(json.dumps({
-    "state_folder": "state",
-    "sources": {"app": {"file": "app.json"}},
-    "services": {"web": {
-        "folder": "etc",
-        "files": {"conf": "web.tmpl"},
-        "check": ["true"],
-        "reload": ["true"],
-        "health": {"command": ["true"], "delay": "1ms"},
-    }},
-}))
+write_config({"web": service()})
 
 # Every way of reading the values under a long key.
 READERS = [

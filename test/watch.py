@@ -4,10 +4,11 @@ import http.server
 import json
 import os
 import signal
-import subprocess
 import threading
 import time
 from pathlib import Path
+
+from harness import log, mode, service, start, wait_for, write_config
 
 hosts = ["a"]
 is_cut_off = False
@@ -35,69 +36,49 @@ def loads():
     return Path("loads").read_text().splitlines()
 
 
-def log():
-    return Path("log").read_text()
-
-
-def wait_for(condition):
-    deadline = time.monotonic() + 30
-    while not condition():
-        assert time.monotonic() < deadline, f"gave up waiting, after {loads()}\n{log()}"
-        time.sleep(0.02)
-
-
-def start():
-    return subprocess.Popen([os.environ["PROGRAM"], "run"], stderr=open("log", "a"))
-
-
 server = http.server.ThreadingHTTPServer(("127.0.0.1", 0), Handler)
 threading.Thread(target=server.serve_forever, daemon=True).start()
 address = f"http://127.0.0.1:{server.server_port}"
 
 # The reload leaves a process behind, as one that restarts a service does.
 reload = "cat etc/hosts >> loads; (sleep 1; touch survived) &"
-Path("confrender.json").write_text(json.dumps({
-    "state_folder": "state",
-    "poll": "50ms",
-    "quiet": "200ms",
-    "sources": {"pool": {"url": f"{address}/pool"}},
-    "services": {"proxy": {
-        "folder": "etc",
-        "files": {"hosts": "hosts.tmpl"},
-        "check": ["test", "-s", "{staged}/hosts"],
-        "reload": ["sh", "-c", reload],
-        "health": {"url": f"{address}/health", "delay": "50ms", "timeout": "3s"},
-    }},
-}))
+proxy = service(
+    files={"hosts": "hosts.tmpl"},
+    check=["test", "-s", "{staged}/hosts"],
+    reload=["sh", "-c", reload],
+    health={"url": f"{address}/health", "delay": "50ms", "timeout": "3s"},
+)
+sources = {"pool": {"url": f"{address}/pool"}}
+write_config({"proxy": proxy}, sources=sources, poll="50ms", quiet="200ms")
 Path("hosts.tmpl").write_text('{{ pool.hosts | join(" ") }}\n')
 Path("loads").touch()
 
-renderer = start()
+renderer = start("run")
 try:
-    wait_for(lambda: "healthy" in log())
-    wait_for(Path("survived").exists)
+    wait_for(lambda: "healthy" in log(), "the first files weren't accepted")
+    wait_for(Path("survived").exists, "the reload's process was killed")
     os.chmod("etc/hosts", 0o640)
 
     is_cut_off = True
-    wait_for(lambda: "source pool is unreachable" in log())
+    wait_for(lambda: "source pool is unreachable" in log(), "a cut-off answer was used")
     is_cut_off = False
-    wait_for(lambda: "unchanged" in log())
+    wait_for(lambda: "unchanged" in log(), "the source didn't come back")
 
     hosts = ["a", "b"]
-    wait_for(lambda: log().count("healthy") == 2)
+    wait_for(lambda: log().count("healthy") == 2, "the new host wasn't accepted")
 
     # It's killed in the middle of a health check, and the next run rolls back.
     probes = 0
     hosts = ["a", "sick"]
-    wait_for(lambda: probes > 0)
+    wait_for(lambda: probes > 0, "there was no health check")
     renderer.kill()
     renderer.wait()
-    renderer = start()
-    wait_for(lambda: "no input has changed" in log())
+    renderer = start("run")
+    wait_for(lambda: "no input has changed" in log(), "the files weren't rejected")
     assert "proxy: rolled back: pool.hosts[1]\n" in log(), log()
     assert loads() == ["a", "a b", "a sick", "a b"], loads()
     assert Path("etc/hosts").read_text() == "a b\n"
-    assert os.stat("etc/hosts").st_mode & 0o777 == 0o640
+    assert mode("etc/hosts") == 0o640
 
     renderer.terminate()
     assert renderer.wait(30) == -signal.SIGTERM
