@@ -42,6 +42,54 @@ test "preview prints the files, and needs only the sources that they read" {
   })
 }
 
+test "preview sorts keys, keeps a number's spelling, and leaves out the lines of tags" {
+  with_tool(() => {
+    write_file(
+      "app.json",
+      `{"pools": {"west": {"weight": 1.50}, "east": {"weight": 0}, "north": {"weight": 2, "spare": true}}}`,
+    )
+    lines: [Str] = [
+      `{# Keys come sorted. #}`,
+      `{% for name, pool in app.pools %}`,
+      `  {% if pool.spare %}`,
+      `{{ loop.index }} {{ name }} spare`,
+      `  {% elif pool.weight %}`,
+      `{{ loop.index }} {{ name }} {{ pool.weight }}`,
+      `  {% else %}`,
+      `{{ loop.index }} {{ name }} off`,
+      `  {% endif %}`,
+      `{% endfor %}`,
+      `{{ "{{" }} {{ app.port | default(80) }}`,
+    ]
+    write_file("web.tmpl", lines.join("\n") + "\n")
+    expect run_command("preview web")
+      == CommandResult { stdout: "1 east off\n2 north spare\n3 west 1.50\n\{\{ 80\n" }
+  })
+}
+
+test "a source that's only in a branch that isn't taken may be missing" {
+  with_tool(() => {
+    files = `"main.conf": "web.tmpl", "parts/more.conf": "more.tmpl"`
+    write_file("confrender.json", config_text.replace(`"web.conf": "web.tmpl"`, files))
+    write_file("app.json", `{"port": 81, "use_spare": false}`)
+    write_file("web.tmpl", `listen {{ app.port }}` + "\n")
+    write_file(
+      "more.tmpl",
+      `{% if app.use_spare %}{{ unused.host }}{% else %}alone{% endif %}` + "\n",
+    )
+    expect run_command("preview web")
+      == CommandResult { stdout: "==> main.conf <==\nlisten 81\n==> parts/more.conf <==\nalone\n" }
+  })
+}
+
+test "preview prints nothing if a value is missing partway through" {
+  with_tool(() => {
+    write_file("web.tmpl", `listen {{ app.port }}` + "\n" + `root {{ app.root }}` + "\n")
+    result = run_command("preview web")
+    expect result.exit_code == 1 and result.stdout == "" and result.stderr.contains("web.tmpl:2")
+  })
+}
+
 test "a file that's missing, blank or cut off is unreachable" {
   with_tool(() => {
     write_file("web.tmpl", `{{ app.port | default(1) }}`)
