@@ -7,7 +7,7 @@ import server/scenarios {
 import ./modes
 import ./world {
   Registry, Services, World, add_registry, edit_config, installed, chmod, conf, edit_by_hand,
-  mode_bits, set_mode, set_words, with_services,
+  mode_bits, set_mode, set_words, settle, with_services,
 }
 
 with scenarios, Services = World {}, Peers = Registry {}
@@ -65,7 +65,7 @@ fn play(story: [Step]) {
   with_services(["web"], () => {
     var rights = Rights {}, is_settled = true
     rights.configure(:a, :group)
-    expect run_command("once").exit_code == 0
+    settle()
     for index, step in story {
       // An unfinished change may still go back to the mode that it found.
       if is_settled { rights.left.clear() }
@@ -155,7 +155,7 @@ test "whatever its sources do, run puts a mode right within the quiet spell and 
   with_services(["web"], () => {
     add_registry()
     set_words("remote")
-    expect run_command("once").exit_code == 0
+    settle()
     set_mode("600")
     write_file("web.tmpl", `{% if registry.word %}r{% endif %}`)  // So there's never a trial.
     edit_config(

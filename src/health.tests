@@ -4,7 +4,7 @@ import server/scenarios {
   FakeResponse, PeerRequest, Peers, becomes_true, read_file, run_command, set_disk_fault,
   start_command, wait,
 }
-import ./world { Services, World, edit_config, installed, set_words, use_health_url, with_services }
+import ./world { Services, World, edit_config, installed, set_words, use_health_url, with_settled }
 
 shared type HealthEndpoint {}
 
@@ -25,11 +25,10 @@ table Probe        | unhealthy: Str {
 }
 
 // Runs a scene for each kind of probe. In it web is running on "a", and the next run will try "b".
-fn with_change(delay: Duration, timeout: Duration, scene: fn(Probe)) {
+fn with_each_probe(delay: Duration, timeout: Duration, scene: fn(Probe)) {
   sim.set_max_delay(0ms)
   probe = each(Probe.all)
-  with_services(["web"], () => {
-    expect run_command("once").exit_code == 0
+  with_settled(["web"], () => {
     edit_config(`"timeout": "3s"`, "\"delay\": \"{delay}\", \"timeout\": \"{timeout}\"")
     match probe {
       :command => {}
@@ -74,7 +73,7 @@ test "a service that's healthy late in its timeout keeps its new files" {
     (100ms, 400ms, 200ms),
     (1s, 10s, 10400ms),
   )
-  with_change(delay, timeout, _ => {
+  with_each_probe(delay, timeout, _ => {
     Services.warm_up = warm_up
     Services.delays["health web"] = 1ms  // No real probe is instant.
     expect_kept(delay + timeout + overrun)
@@ -83,21 +82,21 @@ test "a service that's healthy late in its timeout keeps its new files" {
 }
 
 test "a slow probe that passes within the timeout counts" {
-  with_change(100ms, 3s, _ => {
+  with_each_probe(100ms, 3s, _ => {
     Services.delays["health web"] = each(2s, 2990ms)
     expect_kept(3100ms)
   })
 }
 
 test "the first probe that passes ends the check" {
-  with_change(1s, 1m, _ => {
+  with_each_probe(1s, 1m, _ => {
     Services.warm_up = 1200ms
     expect_kept(2s)
   })
 }
 
 test "no probe counts until the delay is over, since the old settings may be answering" {
-  with_change(5s, 1s, _ => {
+  with_each_probe(5s, 1s, _ => {
     expect_kept(5100ms)
     expect Clock.monotonic() - Services.reloaded["web"] >= 5s
   })
@@ -114,7 +113,7 @@ test "a service that's healthy by the end of the timeout, and answers promptly, 
   first: List<Prompt>,
   later: Prompt,
 ) {
-  with_change(Duration.from_ms(delay), Duration.from_ms(timeout), _ => {
+  with_each_probe(Duration.from_ms(delay), Duration.from_ms(timeout), _ => {
     Services.warm_up = Duration.from_ms(delay + timeout - to_spare)
     Services.probe_delays = first.map(ms => Duration.from_ms(ms))
     Services.delays["health web"] = Duration.from_ms(later)
@@ -127,7 +126,7 @@ test "whenever the probes begin to hang, the previous files are back in time" (
   timeout: Span,
   first: List<Span>,
 ) {
-  with_change(Duration.from_ms(delay), Duration.from_ms(timeout), _ => {
+  with_each_probe(Duration.from_ms(delay), Duration.from_ms(timeout), _ => {
     set_words("sick")
     Services.probe_delays = first.map(ms => Duration.from_ms(ms))
     Services.delays["health web"] = 1h
@@ -139,7 +138,7 @@ test "a service that keeps answering promptly that it's unhealthy has just that 
   timeout: Span,
   answer_time: Prompt,
 ) {
-  with_change(100ms, Duration.from_ms(timeout), probe => {
+  with_each_probe(100ms, Duration.from_ms(timeout), probe => {
     set_words("sick")
     Services.delays["health web"] = Duration.from_ms(answer_time)
     expect expect_rollback(Duration.from_ms(100 + timeout) + overrun) == probe.unhealthy
@@ -151,7 +150,7 @@ test "an unhealthy answer is the reason, however slow the service is to give it"
   to_spare: Span,
 ) {
   timeout = 10ms + Duration.from_ms(answer_time + to_spare)  // It takes a moment to connect.
-  with_change(100ms, timeout, probe => {
+  with_each_probe(100ms, timeout, probe => {
     set_words("sick")
     Services.delays["health web"] = Duration.from_ms(answer_time)
     expect expect_rollback(100ms + timeout + overrun).starts_with(probe.unhealthy)
@@ -160,7 +159,7 @@ test "an unhealthy answer is the reason, however slow the service is to give it"
 
 // In these two, the second probe begins about 10 ms before the timeout ends.
 test "a late answer from just before the end of the timeout isn't the last word" {
-  with_change(1s, 1010ms, _ => {
+  with_each_probe(1s, 1010ms, _ => {
     Services.warm_up = 2010ms
     Services.delays["health web"] = 500ms
     expect_kept(2010ms + overrun)
@@ -168,7 +167,7 @@ test "a late answer from just before the end of the timeout isn't the last word"
 }
 
 test "probes that hang from just before the end of the timeout don't overrun it by much" {
-  with_change(1s, 1010ms, _ => {
+  with_each_probe(1s, 1010ms, _ => {
     set_words("sick")
     Services.probe_delays = [500ms]
     Services.delays["health web"] = 1h
@@ -177,7 +176,7 @@ test "probes that hang from just before the end of the timeout don't overrun it 
 }
 
 test "a probe that hung before the service was healthy doesn't use up its last chance" {
-  with_change(1s, 2s, _ => {
+  with_each_probe(1s, 2s, _ => {
     Services.warm_up = 3s
     Services.probe_delays = [1h]
     Services.delays["health web"] = 500ms
@@ -186,7 +185,7 @@ test "a probe that hung before the service was healthy doesn't use up its last c
 }
 
 test "the log says that a service stopped answering, or never did" {
-  with_change(1s, 3s, probe => {
+  with_each_probe(1s, 3s, probe => {
     set_words("sick")
     Services.delays["health web"] = 1h
     if each(true, false) {
@@ -207,7 +206,7 @@ table silence(probe: Probe, waited: Duration) -> Text {
 // A slow disk stands in for a large record. At this speed there's time to write one file, but not
 // to wait for the record as well.
 test "saving the record doesn't make a rollback late" {
-  with_change(1s, 1s, _ => {
+  with_each_probe(1s, 1s, _ => {
     set_words("sick")
     Services.delays["health web"] = 1h
     set_disk_fault(:slow(300ms))

@@ -9,7 +9,7 @@ import server/scenarios {
 }
 import ./world {
   Services, World, chmod, conf, edit_config, installed, mode_bits, set_mode, set_modes, set_words,
-  with_services,
+  settle, with_services, with_settled,
 }
 
 with scenarios, Services = World {}
@@ -21,11 +21,10 @@ fn mode(path: Str) -> Text { spelled(mode_bits(path)) }
 fn once() -> Int { run_command("once").exit_code }
 
 // Runs a scene in which web is already running on the word "a", with this mode.
-fn with_web(given: Str?, scene: fn()) {
+fn with_mode(given: Str?, scene: fn()) {
   with_services(["web"], () => {
     if given is some(text) { set_mode(text) }
-    expect once() == 0
-    Services.events.clear()
+    settle()
     scene()
   })
 }
@@ -81,7 +80,7 @@ test "a file and the checker's copy have exactly their mode, whatever the umask 
 }
 
 test "a deleted file comes back with its mode, and one with no entry keeps its own" {
-  with_web("600", () => {
+  with_mode("600", () => {
     expect mode(unset) == "644"
     chmod(unset, 0o604)
     remove_file(conf)
@@ -91,7 +90,7 @@ test "a deleted file comes back with its mode, and one with no entry keeps its o
 }
 
 test "the record is private, even in a folder that isn't" {
-  with_web("600", () => {
+  with_mode("600", () => {
     for folder in ["state", "state/web"] { chmod(folder, 0o755) }
     chmod("state/web/record", 0o644)
     set_words("b")
@@ -100,7 +99,7 @@ test "the record is private, even in a folder that isn't" {
 }
 
 test "preview prints the same, and changes no mode" {
-  with_web(none, () => {
+  with_settled(["web"], () => {
     before = run_command("preview web")
     set_mode("0700")
     expect run_command("preview web") == before and mode(conf) == "644"
@@ -108,7 +107,7 @@ test "preview prints the same, and changes no mode" {
 }
 
 test "a new mode gives rejected files another try, and a new spelling doesn't" {
-  with_web(none, () => {
+  with_settled(["web"], () => {
     set_words("invalid")
     for (modes, checks) in [
       (`{}`, 1),
@@ -124,7 +123,7 @@ test "a new mode gives rejected files another try, and a new spelling doesn't" {
 
 test "a rollback brings back the previous mode, even after a kill" {
   (earlier, later) = each<(Int, Str)>((0o600, "644"), (0o644, "600"), (0o440, "755"))
-  with_web(none, () => {
+  with_settled(["web"], () => {
     chmod(conf, earlier)
     set_mode(later)
     set_words("sick")
@@ -145,7 +144,7 @@ test "a rollback brings back the previous mode, even after a kill" {
 }
 
 test "a file whose contents stay the same changes its mode with the rest, and goes back with them" {
-  with_web("755", () => {
+  with_mode("755", () => {
     write_file("same.tmpl", "same")
     edit_config(`"files": {`, `"files": {"start": "same.tmpl", `)
     set_modes(`{"start": "755"}`)
@@ -173,7 +172,7 @@ fn kill_before_install(word: Str) {
 test "an install that's resumed has a narrower mode from the config, or its own if that has gone" {
   (before, after, expected) =
     each<(Str?, Str?, Str)>((none, "600", "600"), ("640", "600", "600"), ("640", none, "640"))
-  with_web(before, () => {
+  with_mode(before, () => {
     chmod(conf, 0o604)
     word = each("b", "sick")
     kill_before_install(word)
@@ -191,7 +190,7 @@ test "wherever a kill comes, a wider mode waits for its own contents" {
   set_time_limit(120s)
   (before, after, expected) =
     each<(Str?, Str, Str)>(("600", "644", "600"), ("640", "604", "600"), (none, "644", "600"))
-  with_web(before, () => {
+  with_mode(before, () => {
     chmod(conf, 0o600)
     if each(true, false) {
       kill_before_install("password")
@@ -217,7 +216,7 @@ test "wherever a kill comes, a wider mode waits for its own contents" {
 test "a new file that had no entry is resumed with what both the umask and its new entry give" {
   (umask, given, expected) =
     each<(Int, Str, Str)>((0o022, "660", "640"), (0o077, "644", "600"), (0o022, "600", "600"))
-  with_web(none, () => {
+  with_settled(["web"], () => {
     main_host().edit_disk(disk => disk.default_umask = umask)
     remove_file(conf)
     kill_before_install("b")
@@ -234,7 +233,7 @@ test "another mode is put right and named, and no command is run for it" {
     ("600", 0o644, "600"),
     ("755", 0o4755, "755"),
   )
-  with_web(before, () => {
+  with_mode(before, () => {
     chmod(conf, found)
     set_mode(after)
     expect run_command("once") == CommandResult {
@@ -248,7 +247,7 @@ test "another mode is put right and named, and no command is run for it" {
 }
 
 test "a mode that changes with the contents is named too" {
-  with_web("600", () => {
+  with_mode("600", () => {
     chmod(conf, 0o644)
     set_words("b")
     expect run_command("once").stderr
@@ -257,7 +256,7 @@ test "a mode that changes with the contents is named too" {
 }
 
 test "a mode that changes during a trial is right when the change is accepted" {
-  with_web("640", () => {
+  with_mode("640", () => {
     set_words("b")
     process = start_command("once")
     wait(500ms)
@@ -276,7 +275,7 @@ test "a mode that changes during a trial is right when the change is accepted" {
 }
 
 test "a chmod is undone even if the new files are rejected, or the source is unreachable" {
-  with_web("750", () => {
+  with_mode("750", () => {
     if each<Str?>(none, "invalid", "sick") is some(word) {
       set_words(word)
     } else {
@@ -297,7 +296,7 @@ test "while its contents are held up, a new mode lets no more users read the old
     ("600", "644", "600"),
     ("640", "604", "600"),
   )
-  with_web(before, () => {
+  with_mode(before, () => {
     set_mode(after)
     if each(true, false) { set_words("invalid") } else { remove_file("app.json") }
     for _ in 0..2 {
@@ -312,7 +311,7 @@ test "while its contents are held up, a new mode lets no more users read the old
 }
 
 test "an accepted mode doesn't open a file that's found after a move, or is linked in" {
-  with_web("644", () => {
+  with_mode("644", () => {
     write_file("other/main.conf", each("private", "b"))
     chmod("other/main.conf", 0o600)
     if each(true, false) {
@@ -330,7 +329,7 @@ test "an accepted mode doesn't open a file that's found after a move, or is link
 }
 
 test "a mode that was rolled back waits with its files, until a change is accepted" {
-  with_web("755", () => {
+  with_mode("755", () => {
     set_mode("600")
     set_words("sick")
     _ = start_command("run")
@@ -346,7 +345,7 @@ test "a mode that was rolled back waits with its files, until a change is accept
 test "after a new mode is rolled back, a chmod goes back to the mode that was brought back" {
   (before, after, expected) =
     each<(Str?, Str, Str)>(("600", "640", "600"), ("640", "600", "640"), (none, "600", "644"))
-  with_web(before, () => {
+  with_mode(before, () => {
     set_mode(after)
     set_words("sick")
     expect once() == 1
@@ -360,7 +359,7 @@ test "after a new mode is rolled back, a chmod goes back to the mode that was br
 }
 
 test "a chmod between two rollbacks of a new mode is undone too" {
-  with_web("600", () => {
+  with_mode("600", () => {
     set_mode("640")
     for word in ["sick", "unloadable"] {
       set_words(word)
@@ -372,7 +371,7 @@ test "a chmod between two rollbacks of a new mode is undone too" {
 
 test "a mode is put right while a value keeps changing, and the contents still wait" {
   is_added = each(true, false)
-  with_web(if is_added { none } else { "600" }, () => {
+  with_mode(if is_added { none } else { "600" }, () => {
     set_mode("600")
     _ = start_command("run")
     for second in 0..20 {
@@ -387,7 +386,7 @@ test "a mode is put right while a value keeps changing, and the contents still w
 }
 
 test "run undoes a chmod at its next poll, and logs one that it can't undo just once" {
-  with_web("600", () => {
+  with_mode("600", () => {
     process = start_command("run")
     wait(5s)
     if each(true, false) { remove_file("app.json") }
@@ -402,7 +401,7 @@ test "run undoes a chmod at its next poll, and logs one that it can't undo just 
 }
 
 test "the log says that a file which has a mode is a link, or a folder" {
-  with_web("600", () => {
+  with_mode("600", () => {
     remove_file(conf)
     kind = each<Str>("link", "folder")
     if kind == "link" {
@@ -421,8 +420,7 @@ test "the log says that a file which has a mode is a link, or a folder" {
 test "a mode that can't be set is trouble" {
   with_services(["web"], () => {
     main_host().edit_disk(disk => disk.fixed_mode = 0o700)
-    expect once() == 0
-    Services.events.clear()
+    settle()
     set_mode("600")
     result = run_command("once")
     expect result.exit_code == 1 and result.stderr.contains("the mode of main.conf can't be set")
@@ -432,7 +430,7 @@ test "a mode that can't be set is trouble" {
 
 test "whatever fails, new contents are private, and each set of files ends with its own mode" {
   set_time_limit(120s)
-  with_web(none, () => {
+  with_settled(["web"], () => {
     word = each("b", "sick")
     set_mode("600")
     set_words(word)
@@ -478,7 +476,7 @@ fn write_record(base64: Str) {
 }
 
 test "files that an older release rejected are still rejected" {
-  with_web(none, () => {
+  with_settled(["web"], () => {
     write_record(old_record)
     set_words("sick")
     expect run_command("once").stderr
@@ -499,7 +497,7 @@ const record_of_modes = """
   """
 
 test "with an older record, a file gains no access until it has been found unchanged" {
-  with_web("640", () => {
+  with_mode("640", () => {
     write_record(record_of_modes)
     for (is_down, expected) in [(true, "600"), (false, "640"), (true, "640")] {
       if is_down { remove_file("app.json") } else { set_words("a") }
@@ -511,7 +509,7 @@ test "with an older record, a file gains no access until it has been found uncha
 }
 
 test "with an older record of a rollback, a chmod goes back to the accepted mode" {
-  with_web("600", () => {
+  with_mode("600", () => {
     write_record(record_of_modes)
     remove_file("app.json")
     chmod(conf, 0o666)

@@ -7,21 +7,13 @@ import server/scenarios {
 }
 import ./world {
   Services, World, edit_by_hand, edit_config, installed, set_words, use_health_url, with_services,
+  with_settled,
 }
 
 with scenarios, Services = World {}
 
-// Runs a scene in which web is already running on the word "a".
-fn with_web(scene: fn()) {
-  with_services(["web"], () => {
-    expect run_command("once").exit_code == 0
-    Services.events.clear()
-    scene()
-  })
-}
-
 test "new files are checked, installed and loaded" {
-  with_web(() => {
+  with_settled(["web"], () => {
     set_words("b")
     expect run_command("once").exit_code == 0
     expect Services.events == ["check web b", "reload web b"] and installed("web") == "b"
@@ -29,7 +21,7 @@ test "new files are checked, installed and loaded" {
 }
 
 test "the same files cause no reload, even from changed inputs" {
-  with_web(() => {
+  with_settled(["web"], () => {
     write_file("web.tmpl", `{% if app.mail %}a{% endif %}`)
     expect run_command("once").exit_code == 0
     expect Services.events.is_empty()
@@ -37,7 +29,7 @@ test "the same files cause no reload, even from changed inputs" {
 }
 
 test "a file that was edited or removed by hand is put back" {
-  with_web(() => {
+  with_settled(["web"], () => {
     if each(true, false) {
       write_file("etc/web/main.conf", "x")
     } else {
@@ -50,7 +42,7 @@ test "a file that was edited or removed by hand is put back" {
 }
 
 test "files that the checker refuses aren't installed" {
-  with_web(() => {
+  with_settled(["web"], () => {
     set_words("invalid")
     result = run_command("once")
     expect result.exit_code == 1 and result.stderr.contains("check exited with 1: bad word")
@@ -59,7 +51,7 @@ test "files that the checker refuses aren't installed" {
 }
 
 test "a checker that hangs is stopped, and has neither passed nor rejected the files" {
-  with_web(() => {
+  with_settled(["web"], () => {
     set_words("b")
     Services.delays["check web"] = 1h
     expect run_command("once").stderr.contains("check didn't answer in 60s")
@@ -70,7 +62,7 @@ test "a checker that hangs is stopped, and has neither passed nor rejected the f
 }
 
 test "an unreachable source leaves the files alone" {
-  with_web(() => {
+  with_settled(["web"], () => {
     write_file("web.tmpl", `{{ app.web | default("empty") }}`)
     remove_file("app.json")
     expect run_command("once").exit_code == 1
@@ -88,7 +80,7 @@ test "a service that's slow or refused doesn't hold up another" {
 }
 
 test "a failed reload or health check brings the previous files back" {
-  with_web(() => {
+  with_settled(["web"], () => {
     word = each("sick", "unloadable")
     set_words(word)
     expect run_command("once").exit_code == 1
@@ -98,7 +90,7 @@ test "a failed reload or health check brings the previous files back" {
 }
 
 test "the log names the values that changed, and only those" {
-  with_web(() => {
+  with_settled(["web"], () => {
     set_words("sick", mail: "other", unread: 1)
     expect run_command("once").stderr == """
       web: changed: app.web
@@ -118,7 +110,7 @@ test "the log names the values that changed, and only those" {
 }
 
 test "the log shows a key that came from another value, and not the value under it" {
-  with_web(() => {
+  with_settled(["web"], () => {
     write_file("web.tmpl", `{{ app.users[app.token] }}`)
     for word in ["b", "c"] {
       write_file("app.json", `{"token": "t0k3n", "users": {"t0k3n": "WORD"}}`.replace("WORD", word))
@@ -131,7 +123,7 @@ test "the log shows a key that came from another value, and not the value under 
 }
 
 test "every changed value is named, however many there are" {
-  with_web(() => {
+  with_settled(["web"], () => {
     write_file("web.tmpl", `{{ app | join("") }}`)
     write_file("app.json", "[{List.filled(45, "0").join(",")}]")
     expect run_command("once").exit_code == 0
@@ -142,7 +134,7 @@ test "every changed value is named, however many there are" {
 }
 
 test "a health check that hangs has failed" {
-  with_web(() => {
+  with_settled(["web"], () => {
     set_words("b")
     Services.delays["health web"] = 1h
     expect run_command("once").exit_code == 1 and installed("web") == "a"
@@ -157,7 +149,7 @@ test "a rollback removes files that weren't there before" {
 }
 
 test "if one file can't be written, the others go back and there's no reload" {
-  with_web(() => {
+  with_settled(["web"], () => {
     set_words("b")
     Services.delays["check web"] = 2s
     _ = tasks.all(
@@ -184,14 +176,14 @@ fn edit_during_check(word: Str, edited: Str) -> Int {
 }
 
 test "a rollback brings back the files that were replaced, even if edited during the check" {
-  with_web(() => {
+  with_settled(["web"], () => {
     expect edit_during_check("sick", "mended") == 1
     expect installed("web") == "mended" and Services.running["web"] == "mended"
   })
 }
 
 test "files that are put in place by hand during their check cause no reload" {
-  with_web(() => {
+  with_settled(["web"], () => {
     expect edit_during_check("b", "b") == 0
     expect Services.events == ["check web b"] and installed("web") == "b"
   })
@@ -214,7 +206,7 @@ test "services that read the same endpoint share one call" {
 }
 
 test "a health URL has to answer with success" {
-  with_web(() => {
+  with_settled(["web"], () => {
     use_health_url()
     set_peer("web", each<PeerResponse>(:down, :stall, :status(302), :status(503)))
     set_words("b")
@@ -223,7 +215,7 @@ test "a health URL has to answer with success" {
 }
 
 test "a service may take a while to become healthy" {
-  with_web(() => {
+  with_settled(["web"], () => {
     use_health_url()
     set_peer("web", :down)
     set_words("b")
@@ -240,7 +232,7 @@ test "a service may take a while to become healthy" {
 }
 
 test "rejected files aren't tried again until a value that they read changes" {
-  with_web(() => {
+  with_settled(["web"], () => {
     word = each("invalid", "unloadable", "sick")
     set_words(word)
     expect run_command("once").exit_code == 1
@@ -254,7 +246,7 @@ test "rejected files aren't tried again until a value that they read changes" {
 }
 
 test "rejected files are still rejected after they've been put in place by hand" {
-  with_web(() => {
+  with_settled(["web"], () => {
     word = each("invalid", "sick")
     set_words(word)
     expect run_command("once").exit_code == 1
@@ -268,7 +260,7 @@ test "rejected files are still rejected after they've been put in place by hand"
 }
 
 test "a template and the service's config are inputs too" {
-  with_web(() => {
+  with_settled(["web"], () => {
     set_words("invalid")
     expect run_command("once").exit_code == 1
     if each(true, false) {
@@ -283,7 +275,7 @@ test "a template and the service's config are inputs too" {
 }
 
 test "a checker that can't be started rejects nothing" {
-  with_web(() => {
+  with_settled(["web"], () => {
     set_words("b")
     Exec.only_scripts = true
     expect run_command("once").exit_code == 1 and installed("web") == "a"
@@ -302,7 +294,7 @@ fn start_trial(word: Str) -> scenarios.HostProcess {
 }
 
 test "a trial that's cut off is finished by the next run, with no source and no second reload" {
-  with_web(() => {
+  with_settled(["web"], () => {
     word = each("b", "sick")
     _ = start_trial(word)
     power_loss()
@@ -315,7 +307,7 @@ test "a trial that's cut off is finished by the next run, with no source and no 
 }
 
 test "a trial whose files were changed meanwhile is rolled back" {
-  with_web(() => {
+  with_settled(["web"], () => {
     _ = start_trial("b")
     kill()
     write_file("etc/web/main.conf", "a")
@@ -325,7 +317,7 @@ test "a trial whose files were changed meanwhile is rolled back" {
 }
 
 test "a rollback's reload is owed until it works" {
-  with_web(() => {
+  with_settled(["web"], () => {
     process = start_trial("sick")
     Services.delays["reload web"] = 1h
     expect process.wait_for_exit(5m) == 1
@@ -339,7 +331,7 @@ test "a rollback's reload is owed until it works" {
 }
 
 test "a record that can't be saved doesn't stop a rollback" {
-  with_web(() => {
+  with_settled(["web"], () => {
     process = start_trial("sick")
     main_host().edit_disk(disk => disk.denied = ["state/web/record"])
     expect process.wait_for_exit(1m) == 1
@@ -348,7 +340,7 @@ test "a record that can't be saved doesn't stop a rollback" {
 }
 
 test "a state folder that can't be written to stops neither a health check nor a reload" {
-  with_web(() => {
+  with_settled(["web"], () => {
     word = each("b", "sick")
     process = start_trial(word)
     main_host().edit_disk(disk => {
@@ -364,7 +356,7 @@ test "a state folder that can't be written to stops neither a health check nor a
 type Damage = refused | made_a_folder | removed_with_its_folder
 
 test "whatever befalls the state folder after a reload, the service's health alone decides" {
-  with_web(() => {
+  with_settled(["web"], () => {
     word = each("b", "sick")
     Services.warm_up = 2s
     process = start_trial(word)
@@ -398,7 +390,7 @@ fn lose_record_during_install(word: Str) {
 }
 
 test "files are loaded just once, even if the record stops being saved as they're installed" {
-  with_web(() => {
+  with_settled(["web"], () => {
     word = each("b", "sick")
     lose_record_during_install(word)
     expect Services.events == ["check web {word}"] and installed("web") == "a"
@@ -410,7 +402,7 @@ test "files are loaded just once, even if the record stops being saved as they'r
 }
 
 test "it won't start beside another run, on a damaged record, or with a trial in another folder" {
-  with_web(() => {
+  with_settled(["web"], () => {
     _ = start_trial("b")
     expect run_command("once").stderr.contains("another confrender")
     kill()
@@ -445,7 +437,7 @@ test "it won't start if a file would overwrite an input, the state or another se
 }
 
 test "it won't start if a service's folder holds the config" {
-  with_web(() => {
+  with_settled(["web"], () => {
     edit_config(`"folder": "etc/web"`, `"folder": "."`)
     expect run_command("once").exit_code == 2
   })
@@ -453,7 +445,7 @@ test "it won't start if a service's folder holds the config" {
 
 test "whatever fails, the next run leaves the service on a whole set of healthy files" {
   set_time_limit(120s)
-  with_web(() => {
+  with_settled(["web"], () => {
     word = each("b", "invalid", "unloadable", "sick")
     set_words(word)
     faulty = simulate(() => run_command("once"))

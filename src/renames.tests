@@ -5,17 +5,9 @@ import system
 import server/scenarios {
   kill, read_file, remove_file, run_command, start_command, wait, write_file,
 }
-import ./world { Services, World, edit_config, installed, set_words, with_services }
+import ./world { Services, World, edit_config, installed, set_words, with_settled }
 
 with scenarios, Services = World {}
-
-// Runs a scene in which web and mail are already running on the words "a" and "m".
-fn with_both(scene: fn()) {
-  with_services(["web", "mail"], () => {
-    expect run_command("once").exit_code == 0
-    scene()
-  })
-}
 
 fn kill_after(time: Duration, word: Str) {
   set_words(word)
@@ -38,7 +30,7 @@ fn expect_refusal(command: Str) {
 }
 
 test "a service can't be renamed until the health check that a kill cut off is settled" {
-  with_both(() => {
+  with_settled(["web", "mail"], () => {
     kill_after(2s, "sick")
     rename("web", "site")
     expect_refusal(each("once", "run"))
@@ -53,7 +45,7 @@ test "a service can't be renamed until the health check that a kill cut off is s
 }
 
 test "a service can't be renamed while a rollback's reload is owed" {
-  with_both(() => {
+  with_settled(["web", "mail"], () => {
     set_words("sick")
     process = start_command("once")
     wait(500ms)
@@ -101,7 +93,7 @@ fn Edit.make(self) {
 
 test "wherever a kill comes, an edited config is either refused or sees the change through" {
   (stage, change) = (each(Stage.all), each(Edit.all))
-  with_both(() => {
+  with_settled(["web", "mail"], () => {
     for command in ["check web", "reload web"] { Services.delays[command] = 1s }
     kill_after(stage.time, "sick")
     config = read_file("confrender.json") else panic("there's a config")
@@ -126,7 +118,7 @@ test "wherever a kill comes, an edited config is either refused or sees the chan
 }
 
 test "a former service's record that can't be read is refused, until its folder is deleted" {
-  with_both(() => {
+  with_settled(["web", "mail"], () => {
     Edit.drop.make()
     remove_file("state/web/record")
     write_file(each("state/web/record", "state/web/record/x"), each("", "junk"))
@@ -138,7 +130,7 @@ test "a former service's record that can't be read is refused, until its folder 
 }
 
 test "anything else in the state folder is ignored" {
-  with_both(() => {
+  with_settled(["web", "mail"], () => {
     kill_after(2s, "sick")
     io.make_folders("state/empty")
     io.make_folders("state/web.bak")
@@ -158,7 +150,7 @@ test "anything else in the state folder is ignored" {
 }
 
 test "a service's part of the state folder counts even if it's a link" {
-  with_both(() => {
+  with_settled(["web", "mail"], () => {
     io.make_folders("state/all")
     io.rename("state/web", "state/all/web")
     file_details.make_symlink("all/web", "state/web")
@@ -169,7 +161,7 @@ test "a service's part of the state folder counts even if it's a link" {
 }
 
 test "a failing disk hides no former service" {
-  with_both(() => {
+  with_settled(["web", "mail"], () => {
     kill_after(2s, "sick")
     rename("web", "site")
     set_words("b")

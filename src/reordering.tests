@@ -1,6 +1,6 @@
 // Tests that reordering a list that's read through `by` does nothing, in the whole program.
 import server/scenarios { becomes_true, power_loss, run_command, start_command, wait, write_file }
-import ./world { Services, World, installed, with_services }
+import ./world { Services, World, installed, settle, with_services }
 
 with scenarios, Services = World {}
 
@@ -32,8 +32,8 @@ fn with_pool(scene: fn()) {
   with_services(["web"], () => {
     write_file("web.tmpl", template)
     set_hosts(pool("a", "b"))
-    expect run_command("once").exit_code == 0 and installed("web") == "ab"
-    Services.events.clear()
+    settle()
+    expect installed("web") == "ab"
     scene()
   })
 }

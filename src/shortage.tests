@@ -3,17 +3,15 @@ import system { FsError }
 import server/scenarios {
   becomes_true, kill, main_host, read_file, run_command, set_disk_fault, start_command, wait,
 }
-import ./world { Services, World, edit_config, installed, set_words, use_health_url, with_services }
+import ./world { Services, World, edit_config, installed, set_words, use_health_url, with_settled }
 
 with scenarios, Services = World {}
 
 // Runs a scene in which web is running on "a", and the next run will try "b". It's checked for a
 // second, and then has a second before its first probe.
-fn with_change(scene: fn()) {
-  with_services(["web"], () => {
-    expect run_command("once").exit_code == 0
+fn with_timed_check(scene: fn()) {
+  with_settled(["web"], () => {
     edit_config(`"sources"`, `"retry": "5s", "sources"`)
-    Services.events.clear()
     Services.delays["check web"] = 1s
     set_words("b")
     scene()
@@ -28,7 +26,7 @@ fn refuse_starts(count: Int, cause: FsError) {
 const shortages: List<FsError> = [:too_many, :busy, :other]
 
 test "a reload that can't start for lack of resources is tried again, even after a restart" {
-  with_change(() => {
+  with_timed_check(() => {
     command = each("once", "run")
     process = start_command(command)
     wait(if command == "run" { 2500ms } else { 500ms })
@@ -48,7 +46,7 @@ test "a reload that can't start for lack of resources is tried again, even after
 const probes = 7
 
 test "if its probes can't start, a change is undone in time, and tried again" {
-  with_change(() => {
+  with_timed_check(() => {
     process = start_command("once")
     wait(1500ms)
     refuse_starts(probes, each(shortages))
@@ -59,7 +57,7 @@ test "if its probes can't start, a change is undone in time, and tried again" {
 }
 
 test "so it is if there's no socket for a URL" {
-  with_change(() => {
+  with_timed_check(() => {
     use_health_url()
     for _ in 0..probes { Net.connect.answer_next(:too_many) }
     expect run_command("once").exit_code == 1 and Services.running["web"] == "a"
@@ -68,7 +66,7 @@ test "so it is if there's no socket for a URL" {
 }
 
 test "a program that's missing, or may not be run, still counts as a failure" {
-  with_change(() => {
+  with_timed_check(() => {
     process = start_command("once")
     (time, count) = each((500ms, 1), (1500ms, probes))
     wait(time)
@@ -91,7 +89,7 @@ test "whenever resources run short, good files are never rejected" (
   runs: Shortages,
   warm_up: Lateness,
 ) {
-  with_change(() => {
+  with_timed_check(() => {
     Services.warm_up = 400ms * warm_up  // So some probes may really fail.
     for shortage in runs {
       process = start_command("once")
@@ -114,7 +112,7 @@ test "whenever resources run short, good files are never rejected" (
 }
 
 test "a kill while a change is being undone rejects nothing" {
-  with_change(() => {
+  with_timed_check(() => {
     set_disk_fault(:slow(50ms))
     process = start_command("once")
     expect becomes_true(1m, () => Services.running["web"] == "b")
@@ -128,7 +126,7 @@ test "a kill while a change is being undone rejects nothing" {
 }
 
 test "a change isn't undone while there's no open file to record that with" {
-  with_change(() => {
+  with_timed_check(() => {
     process = start_command("once")
     wait(1500ms)
     refuse_starts(probes, :too_many)
@@ -141,7 +139,7 @@ test "a change isn't undone while there's no open file to record that with" {
 }
 
 test "it's undone in time on a disk that refuses the record, or is slow" {
-  with_change(() => {
+  with_timed_check(() => {
     process = start_command("once")
     wait(1500ms)
     refuse_starts(probes, :busy)

@@ -9,7 +9,7 @@ import sockets
 import system
 import tasks
 import server/scenarios {
-  FakeResponse, PeerRequest, Peers, main_host, peer_address, read_file, write_file,
+  FakeResponse, PeerRequest, Peers, main_host, peer_address, read_file, run_command, write_file,
 }
 import ./main
 
@@ -37,6 +37,7 @@ pub port Services {
   reload(service: Str, first: Str, second: Str) -> Bool
   probe(service: Str) -> Answer
   vouch_for(service: Str, word: Str)
+  forget_events()
 }
 
 pub World is Services {
@@ -74,6 +75,7 @@ pub World is Services {
   }
 
   fn vouch_for(edit self, service: Str, word: Str) { @approved.add("{service} {word}") }
+  fn forget_events(edit self) { @events.clear() }
 }
 
 fn word_in(folder: Str, name: Str) -> Text { read_file("{folder}/{name}") else "(none)" }
@@ -192,6 +194,20 @@ pub fn with_services(names: [Str], scene: fn()) {
     }
 
     set_words("a")
+    scene()
+  })
+}
+
+// Brings the services up to date, and forgets the commands that this ran.
+pub fn settle() {
+  expect run_command("once").exit_code == 0
+  Services.forget_events()
+}
+
+// Runs a scene in which these services are already running, web on "a" and any mail on "m".
+pub fn with_settled(names: [Str], scene: fn()) {
+  with_services(names, () => {
+    settle()
     scene()
   })
 }
