@@ -166,7 +166,7 @@ test "whatever its sources do, run puts a mode right within the quiet spell and 
     _ = start_command("run")
     limit = quiet + 2 * poll
     for tenth in 1..=2 * limit + chmod_time {
-      if weather.changes[tenth % weather.changes.size] { Peers.word = "w{tenth}" }
+      if weather.changes[tenth % weather.changes.size] { Peers.set_word("w{tenth}") }
       wait(100ms)
       if tenth == limit or tenth == 2 * limit + chmod_time { expect mode_bits(conf) == 0o600 }
       if tenth == limit + chmod_time { chmod(conf, 0o644) }

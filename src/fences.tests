@@ -1,19 +1,13 @@
 // Tests that no link brings a file from outside a service's folder or the state folder.
-import file_details
 import server/scenarios {
   CommandResult, becomes_true, consistently, main_host, run_command, start_command, wait,
   write_file,
 }
-import ./world { Services, World, edit_config, installed, set_words, with_services }
+import ./world {
+  Services, World, edit_config, installed, link, link_pairs, set_words, with_services,
+}
 
 with scenarios, Services = World {}
-
-// Makes a link in one step, in place of any file that's there.
-fn link(at: Str, target: Str) {
-  if at.cut_last('/') is (parent, some(_)) { io.make_folders(system.any_path(parent)) }
-  file_details.make_symlink(system.any_path(target), "new_link")
-  io.rename("new_link", system.any_path(at))
-}
 
 // Both of these work as a source and as a template.
 const secret = `{"web": "secret"}`
@@ -51,10 +45,7 @@ test "an input is unreachable exactly if a link on its way leads out of a fenced
     edit_config(`"state"`, `"var/state"`)
     for path in ["{folder}/real/x", "outside/x"] { write_file(path, harmless) }
     for path in ["private/key", "{folder}2/key"] { write_file(path, secret) }
-    for pair in layout.links.replace("F", folder).split(',') {
-      if pair.trim().cut(' ') is (at, some(target)) { link(at, target) }
-    }
-
+    link_pairs(layout.links.replace("F", folder))
     edit_config(if is_template { "web.tmpl" } else { "app.json" }, layout.path.replace("F", folder))
     result = run_command("preview web")
     if layout.is_read {

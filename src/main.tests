@@ -1,16 +1,10 @@
 // These tests run the real main on a simulated machine.
 import server/scenarios {
-  CommandResult, FakeResponse, PeerRequest, PeerResponse, Peers, peer_address, remove_file,
-  run_command, set_peer, write_file,
+  CommandResult, PeerResponse, Peers, peer_address, remove_file, run_command, set_peer, write_file,
 }
+import ./world { Registry }
 
-shared type Registry { body: Text = `{"hosts": ["a", "b"]}` }
-
-Registry is Peers {
-  fn respond(edit self, _request: PeerRequest) -> FakeResponse { FakeResponse { body: @body } }
-}
-
-with scenarios, Peers = Registry {}
+with scenarios, Peers = Registry { body: `{"hosts": ["a", "b"]}` }
 
 const config_text = `
   {

@@ -1,11 +1,11 @@
 // Tests that no edit to the config abandons a change that's unfinished.
-import file_details
 import io
-import system
 import server/scenarios {
   kill, read_file, remove_file, run_command, start_command, wait, write_file,
 }
-import ./world { Services, World, edit_config, installed, set_words, with_settled }
+import ./world {
+  Services, World, edit_config, expect_refusal, installed, link, set_words, with_settled,
+}
 
 with scenarios, Services = World {}
 
@@ -19,21 +19,17 @@ fn kill_after(time: Duration, word: Str) {
 fn rename(from: Str, to: Str) { edit_config("\"{from}\": \{", "\"{to}\": \{") }
 
 // Mail has a change waiting, which mustn't begin either.
-fn expect_refusal(command: Str) {
+fn expect_web_is_missed() {
   set_words("a", mail: "n")
-  Services.events.clear()
-  result = run_command(command)
-  expect result.exit_code == 2 and Services.events.is_empty() and installed("mail") == "m"
-  for part in ["service web", "back in the config", "delete state/web"] {
-    expect result.stderr.contains(part)
-  }
+  expect_refusal(["service web", "back in the config", "delete state/web"])
+  expect installed("mail") == "m"
 }
 
 test "a service can't be renamed until the health check that a kill cut off is settled" {
   with_settled(["web", "mail"], () => {
     kill_after(2s, "sick")
     rename("web", "site")
-    expect_refusal(each("once", "run"))
+    expect_web_is_missed()
     expect installed("web") == "sick"
 
     rename("site", "web")
@@ -53,7 +49,7 @@ test "a service can't be renamed while a rollback's reload is owed" {
     expect process.wait_for_exit(5m) == 1
     Services.delays.clear()
     rename("web", "site")
-    expect_refusal(each("once", "run"))
+    expect_web_is_missed()
 
     rename("site", "web")
     expect run_command("once").exit_code == 0 and Services.running["web"] == "a"
@@ -122,7 +118,7 @@ test "a former service's record that can't be read is refused, until its folder 
     Edit.drop.make()
     remove_file("state/web/record")
     write_file(each("state/web/record", "state/web/record/x"), each("", "junk"))
-    expect_refusal("once")
+    expect_web_is_missed()
     expect run_command("preview mail").stdout == "==> main.conf <==\nn==> parts/more.conf <==\nn"
     io.remove_tree("state/web")
     expect run_command("once").exit_code == 0 and installed("mail") == "n"
@@ -140,7 +136,7 @@ test "anything else in the state folder is ignored" {
     }
 
     for name, target in ["web", "../out", "nowhere", "link3", "file"] {
-      file_details.make_symlink(system.any_path(target), "state/link{name}")
+      link("state/link{name}", target)
     }
 
     write_file("state/data/record", `{"web": "a", "mail": "m"}`)
@@ -153,10 +149,10 @@ test "a service's part of the state folder counts even if it's a link" {
   with_settled(["web", "mail"], () => {
     io.make_folders("state/all")
     io.rename("state/web", "state/all/web")
-    file_details.make_symlink("all/web", "state/web")
+    link("state/web", "all/web")
     kill_after(2s, "sick")
     rename("web", "site")
-    expect_refusal("once")
+    expect_web_is_missed()
   })
 }
 

@@ -83,13 +83,13 @@ test "a source is watched only while a template reads it" {
 
     set_words("remote")
     expect comes_to_run_on("r")
-    Peers.word = "s"
+    Peers.set_word("s")
     expect comes_to_run_on("s")
 
     set_words("a")
     expect comes_to_run_on("a")
     since = checkpoint()
-    Peers.word = "t"
+    Peers.set_word("t")
     wait(10s)
     expect since.outgoing_calls("GET").is_empty()
 
@@ -115,7 +115,7 @@ test "an outage holds only the service that reads the source, and is logged once
     set_peer("registry", :ok)
     Services.events.clear()
     expect stays_idle(30s)
-    Peers.word = "s"
+    Peers.set_word("s")
     expect comes_to_run_on("s")
   })
 }
@@ -213,7 +213,7 @@ test "whatever fails while two services change at once, both end up on the lates
 
     var is_first_run = process.exit_code() is none
     if not is_first_run { _ = start_command("run") }
-    Peers.word = "s"
+    Peers.set_word("s")
     set_words("remote", mail: "n")
     expect becomes_true(5m, () => {
       // After a SIGTERM it settles its trials, so it may end well after the faults have.

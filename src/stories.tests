@@ -77,7 +77,7 @@ fn Sources.apply(edit self, change: Change) {
     }
     :answer(word) => {
       @answer = word
-      Peers.word = word.name
+      Peers.set_word(word.name)
       set_peer("registry", :ok, optional: true)
     }
     :outage(outage) => {

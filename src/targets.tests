@@ -1,16 +1,18 @@
 // Tests that no file with another use is overwritten or deleted, however its path is spelled.
 import file_details
 import io
-import system
 import server/scenarios { kill, main_host, read_file, run_command, start_command, wait, write_file }
-import ./world { Services, World, edit_config, installed, set_words, with_services }
+import ./world {
+  Services, World, edit_config, expect_refusal, installed, link, link_pairs, set_words,
+  with_services,
+}
 
 with scenarios, Services = World {}
 
 // Makes etc/web/link a second name for the folder etc/web/real.
 fn add_link() {
   io.make_folders("etc/web/real")
-  file_details.make_symlink("real", "etc/web/link")
+  link("etc/web/link", "real")
 }
 
 fn add_file(service: Str, name: Str) {
@@ -41,27 +43,21 @@ test "it won't start if a file would overwrite a source through a linked folder"
   })
 }
 
-fn expect_refusal(path: Str) {
-  Services.events.clear()
-  result = run_command(each("once", "run"))
-  expect result.exit_code == 2 and result.stderr.contains(path) and Services.events.is_empty()
-}
-
 test "it won't start with a source in a service's part of the state folder" {
   with_services(["web"], () => {
     path = each("state/web/staged/app.json", "state/web/check.log")
     write_file(path, `{"web": "a"}`)
     edit_config("app.json", path)
-    expect_refusal(path)
+    expect_refusal([path])
     expect read_file(path) == `{"web": "a"}` and installed("web") == "(none)"
   })
 }
 
 test "it won't start if a source is a link to a file that it has yet to render" {
   with_services(["web"], () => {
-    file_details.make_symlink("etc/web/main.conf", "link.json")
+    link("link.json", "etc/web/main.conf")
     add_source("link.json")
-    expect_refusal("link.json")
+    expect_refusal(["link.json"])
     expect installed("web") == "(none)"
   })
 }
@@ -72,7 +68,7 @@ test "it won't start if a command's output would go to a hard link to an input" 
     contents = read_file(path.display())
     io.make_private_folders("state/web")
     file_details.make_hard_link(path, "state/web/check.log")
-    expect_refusal(path.display())
+    expect_refusal([path.display()])
     expect read_file(path.display()) == contents
   })
 }
@@ -87,7 +83,7 @@ test "it won't start if an unfinished change would roll back a file that's now a
     edit_config(`, "old.json": "web.tmpl"`, "")
     write_file("etc/web/old.json", "[]")
     add_source("etc/web/old.json")
-    expect_refusal("etc/web/old.json")
+    expect_refusal(["etc/web/old.json"])
     expect read_file("etc/web/old.json") == "[]"
   })
 }
@@ -157,28 +153,26 @@ table Place      | folder: Str            | name: Str   | is_taken: Bool {
   elsewhere      | "data"                 | "main.conf" | false
 }
 
-type Way = direct | roundabout | absolute | link | absolute_link | two_links | linked_folder | up
+// Ways to reach FOLDER/NAME. `links` has pairs of a link and its target.
+table Way       | path: Str              | links: Str {
+  direct        | "FOLDER/NAME"          | ""
+  roundabout    | "./in/..//FOLDER/NAME" | ""
+  absolute      | "/here/FOLDER/NAME"    | ""
+  link          | "in/a"                 | "in/a ../FOLDER/NAME"
+  absolute_link | "in/a"                 | "in/a /here/FOLDER/NAME"
+  two_links     | "a"                    | "a in/b, in/b ../FOLDER/NAME"
+  linked_folder | "in/a/NAME"            | "in/a ../FOLDER"
+  up            | "a/../../FOLDER/NAME"  | "a in/sub"
+}
 
 // Makes the links that this way needs, and returns a path that leads to the place.
 fn Way.path_to(self, place: Place) -> Text {
-  real = "{place.folder}/{place.name}"
   io.make_folders("in/sub")
-  match self {
-    :direct => real
-    :roundabout => "./in/..//{real}"
-    :absolute => "/here/{real}"
-    :link => link("in/a", "../{real}")
-    :absolute_link => link("in/a", "/here/{real}")
-    :two_links => link("a", link("in/b", "../{real}"))
-    :linked_folder => link("in/a", "../{place.folder}") + "/{place.name}"
-    :up => link("a", "in/sub") + "/../../{real}"
-  }
+  link_pairs(place.fill_in(@links))
+  place.fill_in(@path)
 }
 
-fn link(at: Str, target: Str) -> Text {
-  file_details.make_symlink(system.any_path(target), system.any_path(at))
-  at
-}
+fn Place.fill_in(self, text: Str) -> Text { text.replace("FOLDER", @folder).replace("NAME", @name) }
 
 test "an input is never touched, and it starts exactly if the input's place is free" {
   set_time_limit(120s)
@@ -207,8 +201,9 @@ test "an input is never touched, and it starts exactly if the input's place is f
 test "a link on the way to an input is as safe as the input" {
   with_services(["web"], () => {
     place = each(Place.all.filter(place => place is not :workspace))
-    io.make_folders(system.any_path(place.folder))
-    add_source(link("a", link("{place.folder}/{place.name}", "/here/app.json")))
+    link(place.fill_in("FOLDER/NAME"), "/here/app.json")
+    link("a", place.fill_in("FOLDER/NAME"))
+    add_source("a")
     result = run_command("once")
     expect (result.exit_code == 2 and result.stderr.contains("the source other")) == place.is_taken
     expect io.read_text("a") == read_file("app.json")
@@ -218,11 +213,11 @@ test "a link on the way to an input is as safe as the input" {
 test "the state folder and a service's part of it count wherever they really are" {
   with_services(["web"], () => {
     write_file("real/part/staged/app.json", `{"web": "a"}`)
-    _ = link("state", "real")
-    _ = link("real/web", "part")
+    link("state", "real")
+    link("real/web", "part")
     path = "{each("real", "state")}/{each("part", "web")}/staged/app.json"
     edit_config("app.json", path)
-    expect_refusal(path)
+    expect_refusal([path])
   })
 }
 
@@ -232,7 +227,7 @@ test "on a disk that ignores case, so does the check" {
     path = each("state/web/check.log", "etc/web/main.conf")
     write_file(path, "[]")
     add_source(path.upper_ascii())
-    expect_refusal(path.upper_ascii())
+    expect_refusal([path.upper_ascii()])
   })
 }
 
@@ -248,7 +243,8 @@ test "it won't start with its config in a service's part of the state folder" {
 
 test "links that go round in a circle are harmless" {
   with_services(["web"], () => {
-    add_source(link("a", link("b", "a")) + each("", "/x"))
+    link_pairs("a b, b a")
+    add_source(each("a", "a/x"))
     expect run_command("once").exit_code == 0
   })
 }

@@ -37,7 +37,7 @@ pub port Services {
   reload(service: Str, first: Str, second: Str) -> Bool
   probe(service: Str) -> Answer
   vouch_for(service: Str, word: Str)
-  forget_events()
+  take_events() -> List<Text>
 }
 
 pub World is Services {
@@ -75,7 +75,7 @@ pub World is Services {
   }
 
   fn vouch_for(edit self, service: Str, word: Str) { @approved.add("{service} {word}") }
-  fn forget_events(edit self) { @events.clear() }
+  fn take_events(edit self) -> List<Text> { replace(edit @events, []) }
 }
 
 fn word_in(folder: Str, name: Str) -> Text { read_file("{folder}/{name}") else "(none)" }
@@ -151,6 +151,20 @@ pub fn mode_bits(path: Str) -> Int {
 
 pub fn chmod(path: Str, to: Int) { file_details.chmod(system.any_path(path), to) }
 
+// Makes a link in one step, in place of any file that's there.
+pub fn link(at: Str, target: Str) {
+  if at.cut_last('/') is (parent, some(_)) { io.make_folders(system.any_path(parent)) }
+  file_details.make_symlink(system.any_path(target), "new_link")
+  io.rename("new_link", system.any_path(at))
+}
+
+// Takes pairs of a link and its target, as in "a b, b c".
+pub fn link_pairs(pairs: Str) {
+  for pair in pairs.split(',') {
+    if pair.trim().cut(' ') is (at, some(target)) { link(at, target) }
+  }
+}
+
 // Replaces web's whole setting.
 pub fn set_modes(modes: Str) {
   text = read_file("confrender.json") else panic("there's a config")
@@ -164,13 +178,14 @@ pub fn set_modes(modes: Str) {
 
 pub fn set_mode(text: Str) { set_modes("\{\"main.conf\": \"{text}\"\}") }
 
-pub shared type Registry { pub word: Text = "r" }
+// The endpoint of a source.
+pub shared type Registry { pub body: Text = `{"word": "r"}` }
 
 pub Registry is Peers {
-  fn respond(edit self, _request: PeerRequest) -> FakeResponse {
-    FakeResponse { body: "\{\"word\": \"{@word}\"\}" }
-  }
+  fn respond(edit self, _request: PeerRequest) -> FakeResponse { FakeResponse { body: @body } }
 }
+
+pub fn Registry.set_word(edit self, word: Str) { @body = "\{\"word\": \"{word}\"\}" }
 
 // Has these services' templates read the source registry, if their word in app is "remote".
 pub fn add_registry(names: [Str] = ["web"]) {
@@ -201,7 +216,7 @@ pub fn with_services(names: [Str], scene: fn()) {
 // Brings the services up to date, and forgets the commands that this ran.
 pub fn settle() {
   expect run_command("once").exit_code == 0
-  Services.forget_events()
+  _ = Services.take_events()
 }
 
 // Runs a scene in which these services are already running, web on "a" and any mail on "m".
@@ -210,4 +225,12 @@ pub fn with_settled(names: [Str], scene: fn()) {
     settle()
     scene()
   })
+}
+
+// Expects that neither `once` nor `run` will start, and that their message has each of these parts.
+pub fn expect_refusal(parts: [Str]) {
+  _ = Services.take_events()
+  result = run_command(each("once", "run"))
+  expect result.exit_code == 2 and Services.take_events().is_empty()
+  for part in parts { expect result.stderr.contains(part) }
 }
