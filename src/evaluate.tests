@@ -1,15 +1,10 @@
 import scan
-import ./reader { Lacking, Origin, Reading }
+import ./offline { reader_of }
+import ./reader { Lacking }
 
 const app = `{"port": 80, "tls": false, "note": null, "hosts": ["a", "b"], "x-y": {"q": "\"é"}}`
 
-// The source app can be read, and down can't.
-fn new_reader() -> Reader {
-  var readings = Map<Origin, Reading>()
-  readings[:source("app")] = :value(values.parse(app))
-  readings[:source("down")] = :unreachable("it's down")
-  Reader.new(readings)
-}
+fn new_reader() -> Reader { reader_of([("app", app)]) }
 
 fn print_with(text: Str, edit reader: Reader) -> Text {
   var input = scan.new(text)

@@ -1,7 +1,7 @@
 import random
-import ./reader { Lacking, Origin, Reading }
-import ./render { BadTemplate, Rendering }
-import ./values
+import ./offline { Sources, rendered, rendering }
+import ./reader { Lacking }
+import ./render { BadTemplate }
 
 const hosts = `
   {"hosts": [
@@ -20,22 +20,10 @@ const local = `
   }
   `
 
-// The sources local and it both hold `local`, and down can't be read.
-fn rendering(template: Str, pool: Str = hosts) -> Rendering {
-  var readings = Map<Origin, Reading>()
-  readings[:template("t")] = :value(:text(template))
-  readings[:source("pool")] = :value(values.parse(pool))
-  for name in ["local", "it"] { readings[:source(name)] = :value(values.parse(local)) }
-  var reader = Reader.new(readings)
-  render.render(Map.of_pairs([("out", "t")]), Set.of(["pool", "local", "it", "down"]), edit reader)
-}
-
-fn rendered(template: Str, pool: Str = hosts) -> Text {
-  rendering(template, pool).files["out"].utf8_lossy()
-}
+fn as_pool(json: Str) -> Sources { [("pool", json), ("local", local), ("it", local)] }
 
 fn tag(expression: Str) -> Text { `{{ ` + expression + ` | json }}` }
-fn json_of(expression: Str, pool: Str = hosts) -> Text { rendered(tag(expression), pool) }
+fn json_of(expression: Str, pool: Str = hosts) -> Text { rendered(tag(expression), as_pool(pool)) }
 
 fn mistake_in(expression: Str, pool: Str = hosts) -> Text {
   _ = json_of(expression, pool) catch BadTemplate(bad) { return bad.mistake.message }
@@ -43,7 +31,7 @@ fn mistake_in(expression: Str, pool: Str = hosts) -> Text {
 }
 
 fn names_read(expression: Str, pool: Str = hosts) -> Text {
-  rendering(tag(expression), pool).inputs.outlines.keys()[1..].join(" ")
+  rendering(tag(expression), as_pool(pool)).inputs.outlines.keys()[1..].join(" ")
 }
 
 test "where keeps the items or the members that pass" {
@@ -94,7 +82,7 @@ test "what can't be compared is a mistake, even for a single item" {
 
 test "group gives an object, by the results as they're printed" {
   template = `{% for zone, members in pool.hosts | group(it.zone) %}{{ zone }} ({{ members | length }}): {{ members | pick(it.port) | join(",") }};{% endfor %}`
-  expect rendered(template) == "east (3): 82,83,85;west (2): 84,81;"
+  expect rendered(template, as_pool(hosts)) == "east (3): 82,83,85;west (2): 84,81;"
   expect json_of("pool.hosts | pick(it.weight) | group(it)")
     == `{"10":[10,10,10],"100":[100],"9":[9]}`
   expect json_of("pool | group(it)", `[1, true, "1", 1.0]`)
@@ -106,7 +94,7 @@ test "group gives an object, by the results as they're printed" {
 
 test "by sorts as sort does" {
   template = `{% for h in pool.hosts | by(it.name) | where(it.up and it.zone == local.zone) %}{{ loop.index }} {{ h.name }}:{{ h.port }}{% if not loop.last %},{% endif %}{% endfor %}`
-  expect rendered(template) == "1 beta:82,2 eps:85"
+  expect rendered(template, as_pool(hosts)) == "1 beta:82,2 eps:85"
   expect json_of("(pool.hosts | by(it.zone, it.port))[1].name") == `"gamma"`
   expect json_of("pool | by(it)", "[10, 9]") == "[9,10]"
 }
@@ -152,7 +140,9 @@ test "a mistake in the identities names the list, and is the same in any order" 
 }
 
 fn changes(template: Str, pool: Str) -> Text {
-  rendering(template, pool).inputs.changed_since(rendering(template).inputs).join(", ")
+  rendering(template, as_pool(pool)).inputs
+    .changed_since(rendering(template, as_pool(hosts)).inputs)
+    .join(", ")
 }
 
 test "when a host comes or goes, the list is named once, and no host that's unchanged" {
@@ -179,8 +169,8 @@ test "a result works wherever a list or an object does" {
   expect json_of("(not {list} or not {object})") == "false"
 
   template = `{% for k, v in LIST %}{{ k }}={{ v }} {{ loop.last }};{% endfor %}`
-  expect rendered(template.replace("LIST", list)) == "0=84 false;1=85 true;"
-  expect rendered(template.replace("LIST", object)) == "a=true false;b=2 true;"
+  expect rendered(template.replace("LIST", list), as_pool(hosts)) == "0=84 false;1=85 true;"
+  expect rendered(template.replace("LIST", object), as_pool(hosts)) == "a=true false;b=2 true;"
 }
 
 test "a result may be empty, and is then false" {
@@ -200,10 +190,10 @@ test "a result may be empty, and is then false" {
 test "it hides a source or a variable only in a filter's expressions" {
   expect json_of("it.mixed | where(it == 1) | join(it.zone)") == `"1east1.0"`
   template = `{% for it in pool %}{{ it | pick(it | where(it > 1) | join(it[0])) | json }}{{ it | length }}{% endfor %}`
-  expect rendered(template, "[[[1, 2, 3], [4]]]") == `["213","4"]2`
+  expect rendered(template, as_pool("[[[1, 2, 3], [4]]]")) == `["213","4"]2`
   expect rendered(
     `{% for n in pool %}{{ pool | where(it > loop.index) | length }}{% endfor %}`,
-    "[2, 3]",
+    as_pool("[2, 3]"),
   ) == "21"
 }
 
@@ -229,8 +219,10 @@ test "a filter reads only what it needs, and items keep their names" {
 }
 
 test "no filter takes an unreachable source for an empty one" {
-  expression = each("down | reverse", "pool.hosts | where(down.x)", "pool.hosts | pick(down.x)")
-  expect json_of(expression) fails Lacking { origin: :source("down") }
+  source = each<Str>("down", "unread")
+  expression = each<Str>("S | reverse", "pool.hosts | where(S.x)", "pool.hosts | pick(S.x)")
+  expect json_of(expression.replace("S", source)) fails Lacking { origin: :source(lacking) }
+    and lacking == source
 }
 
 test "the texts that a filter works out may come to 256 MiB exactly" {
@@ -244,7 +236,7 @@ test "the texts that a filter works out may come to 256 MiB exactly" {
     }
 }
 
-// A plain model of the filters, from the ticket's words, on hosts that often tie.
+// A plain model of the filters, as README.md describes them, on hosts that often tie.
 type Small = Int where 0 <= it <= 3
 
 data Host { zone: Small, weight: Small, is_spelled_long: Bool }
@@ -324,7 +316,8 @@ test "after by, no order changes the files or the inputs" (
   var shuffled = copy entries, rng = random.new(seed)
   rng.shuffle(edit shuffled)
   template = tag("pool | by(it.weight, it.id)" + ids_through(stages))
-  expect rendering(template, pool_of(shuffled)) == rendering(template, pool_of(entries))
-  expect rendered(template, pool_of(shuffled))
+  expect rendering(template, as_pool(pool_of(shuffled)))
+    == rendering(template, as_pool(pool_of(entries)))
+  expect rendered(template, as_pool(pool_of(shuffled)))
     == expected_ids(Stage.sort_weight.applied(entries), stages)
 }

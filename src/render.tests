@@ -1,42 +1,32 @@
-import ./reader { Reading }
+import ./offline { Sources, reader_of, rendered, rendering }
 
-// The source app can be read, and down can't.
-fn rendering(template: Str, app: Str) -> Rendering {
-  var readings = Map<Origin, Reading>()
-  readings[:template("t")] = :value(:text(template))
-  readings[:source("app")] = :value(values.parse(app))
-  readings[:source("down")] = :unreachable("it's down")
-  var reader = Reader.new(readings)
-  render(Map.of_pairs([("out", "t")]), Set.of(["app", "down"]), edit reader)
-}
-
-fn rendered(template: Str, app: Str) -> Text { rendering(template, app).files["out"].utf8_lossy() }
+fn as_app(json: Str) -> Sources { [("app", json)] }
 
 test "a loop goes through a list in order, and an object by its sorted keys" {
   template = `{% for k, v in app %}{{ loop.index }}:{{ k }}={{ v }}{% if not loop.last %} {% endif %}{% endfor %}`
-  expect rendered(template, `["x", "y"]`) == "1:0=x 2:1=y"
-  expect rendered(template, `{"b": 1.50, "a": true}`) == "1:a=true 2:b=1.50"
-  expect rendered(template, each("[]", `{}`)) == ""
+  expect rendered(template, as_app(`["x", "y"]`)) == "1:0=x 2:1=y"
+  expect rendered(template, as_app(`{"b": 1.50, "a": true}`)) == "1:a=true 2:b=1.50"
+  expect rendered(template, as_app(each("[]", `{}`))) == ""
 }
 
 test "an inner variable hides an outer one until its loop ends" {
   template = `{% for x in app %}{% for x in x %}{{ x }}{% endfor %}{{ x | length }}{{ loop.first }} {% endfor %}`
-  expect rendered(template, `[["a", "b"], ["c"]]`) == "ab2true c1false "
+  expect rendered(template, as_app(`[["a", "b"], ["c"]]`)) == "ab2true c1false "
 }
 
 test "the first branch that's true is taken" {
   template = `{% if app.a %}A{% elif app.b %}B{% else %}C{% endif %}`
-  expect rendered(template, `{"a": 1, "b": 1}`) == "A"
-  expect rendered(template, `{"b": 1}`) == "B"
-  expect rendered(template, `{}`) == "C"
+  expect rendered(template, as_app(`{"a": 1, "b": 1}`)) == "A"
+  expect rendered(template, as_app(`{"b": 1}`)) == "B"
+  expect rendered(template, as_app(`{}`)) == "C"
 }
 
 test "a value is never read as a template" {
-  expect rendered(`{{ app[0] }}`, `["{{ down }}"]`) == `{{ down }}`
+  expect rendered(`{{ app[0] }}`, as_app(`["{{ down }}"]`)) == `{{ down }}`
 }
 
 test "a loop over a missing list is a mistake, and not an empty loop" {
-  expect rendered("\n" + `{% for x in app.hosts %}{% endfor %}`, `{}`) fails BadTemplate {
+  expect rendered("\n" + `{% for x in app.hosts %}{% endfor %}`, as_app(`{}`)) fails BadTemplate {
     template: "t",
     mistake: Mistake { line: 2, message: "expected a list or an object, but app.hosts is missing" },
   }
@@ -44,12 +34,15 @@ test "a loop over a missing list is a mistake, and not an empty loop" {
 
 test "an unreachable source stops the rendering, but only if it's read" {
   template = `{% if app.on %}{% for x in down.hosts %}{% endfor %}{% endif %}`
-  expect rendered(template, `{"on": true}`) fails Lacking { origin: :source("down") }
-  expect rendered(template, `{"on": false}`) == ""
+  expect rendered(template, as_app(`{"on": true}`)) fails Lacking { origin: :source("down") }
+  expect rendered(template, as_app(`{"on": false}`)) == ""
 }
 
 test "a branch that isn't taken isn't read" {
-  inputs = rendering(`{% if app.a %}{{ app.b }}{% else %}{{ app.c }}{% endif %}`, `{"c": 1}`).inputs
+  inputs = rendering(
+    `{% if app.a %}{{ app.b }}{% else %}{{ app.c }}{% endif %}`,
+    as_app(`{"c": 1}`),
+  ).inputs
   expect inputs.outlines.keys() == ["template t", "app.a", "app.c"]
 }
 
@@ -62,9 +55,9 @@ test "the names of the values that are read may come to 256 MiB exactly, each co
   app = "\{\"{key}\": [{List.filled(1000, "1").join(",")}], \"{padding}\": 2\}"
   template = `{{ app | json == "" }}` + "\n" + `{{ app | json == "" }}`
   if excess == 0 {
-    expect rendered(template, app) == "false\nfalse"
+    expect rendered(template, as_app(app)) == "false\nfalse"
   } else {
-    expect rendered(template, app) fails BadTemplate {
+    expect rendered(template, as_app(app)) fails BadTemplate {
       template: "t",
       mistake: Mistake {
         line: 1,
@@ -81,11 +74,8 @@ fn with_long_text(size: Int) -> Text {
 
 test "a service's files may come to 256 MiB exactly, all together" {
   (last, line) = each(("", 0), ("x", 1), (`{# a` + "\n" + `#}{{ 1 }}`, 2))
-  var readings = Map<Origin, Reading>()
-  readings[:template("t")] = :value(:text(`{% for n in app.items %}{{ app.long }}{% endfor %}`))
-  readings[:template("u")] = :value(:text(last))
-  readings[:source("app")] = :value(values.parse(with_long_text(512 * 1024)))
-  var reader = Reader.new(readings)
+  first = `{% for n in app.items %}{{ app.long }}{% endfor %}`
+  var reader = reader_of(as_app(with_long_text(512 * 1024)), [("t", first), ("u", last)])
   layout = Map<Text, Text>.of_pairs([("a", "t"), ("b", "t"), ("c", "u")])
   if last.is_empty() {
     expect render(layout, Set.of(["app"]), edit reader).files["b"].size == 128 * 1024 * 1024
@@ -98,7 +88,7 @@ test "a service's files may come to 256 MiB exactly, all together" {
 }
 
 fn expect_too_much_text(template: Str, app: Str) {
-  expect rendered(template, app) fails BadTemplate {
+  expect rendered(template, as_app(app)) fails BadTemplate {
     mistake: Mistake { line: 1, message: "the texts that a filter works out exceed 256 MiB" },
     ..,
   }
@@ -108,7 +98,7 @@ test "the text that join or json gives has the same limit, even if it isn't prin
   size = 1_052_687
   expect 271 + 255 * size == 256 * 1024 * 1024
   template = `{% if app.items | join(app.long) %}yes{% endif %}`
-  expect rendered(template, with_long_text(size)) == "yes"
+  expect rendered(template, as_app(with_long_text(size))) == "yes"
   expect_too_much_text(template, with_long_text(size + 1))
   expect_too_much_text(template.replace(")", ") | json"), with_long_text(size))
 }
@@ -142,7 +132,9 @@ table Use | template: Str {
 // Renders the template from every pair of samples that suits it.
 fn renderings_of(template: Str) -> List<Rendering> {
   Sample.all.flat_map(x => Sample.all.filter_map(y => {
-    rendering(template, "\{\"x\": {x.json}, \"y\": {y.json}\}") catch BadTemplate(_) { none }
+    rendering(template, as_app("\{\"x\": {x.json}, \"y\": {y.json}\}")) catch BadTemplate(_) {
+      none
+    }
   }))
 }
 
