@@ -1,4 +1,4 @@
-// Tests of who may read and write web's main.conf, on drawn stories. Each word is a secret.
+// Tests of the mode of web's main.conf, on drawn stories. Each word is a secret.
 import sim
 import server/scenarios {
   PeerResponse, Peers, kill, read_file, set_peer, write_file, remove_file, run_command,
