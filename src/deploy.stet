@@ -1,5 +1,4 @@
 // Takes one service from a rendering to running on its files.
-import bytes { Bytes }
 import error
 import exec
 import io
@@ -13,6 +12,7 @@ import ./log
 import ./modes { Mode, Modes }
 import ./render { FileSet, Rendering }
 import ./rollout { Phase, Progress, Record, Trial }
+import ./records
 
 // After `:trouble`, which is no fault of the files, the same rendering is worth trying again.
 pub type Outcome = in_place | rejected | trouble
@@ -27,15 +27,11 @@ pub type Deployer {
   mode_problems: Set<Text> = Set(),
 }
 
-pub data Saved { folder: Text, record: Record }
-
-pub Saved is Bytes { is_saved = true }
-
 // The caller has to hold the state folder's lock.
 pub fn Deployer.open(config: Config, name: Str, service: Service) -> Deployer {
   // It starts from the record that's in the place where it saves.
   claim if succeeds {
-    any load(workspace) returned found {
+    any records.load(workspace) returned found {
       identical(workspace, result.workspace)
         and identical(found?.record else Record.new(), result.record)
     }
@@ -45,7 +41,8 @@ pub fn Deployer.open(config: Config, name: Str, service: Service) -> Deployer {
 
   workspace = config.workspace(name)
   io.make_private_folders(workspace)
-  saved = load(workspace) else return Deployer { name, service, workspace, record: Record.new() }
+  saved = records.load(workspace)
+    else return Deployer { name, service, workspace, record: Record.new() }
   if saved.folder != service.folder.display() {
     // A reload can be made after a move, unless it's another service that now has this name.
     is_renamed = config.services.any((_, other) => other.folder.display() == saved.folder)
@@ -57,44 +54,18 @@ pub fn Deployer.open(config: Config, name: Str, service: Service) -> Deployer {
   Deployer { name, service, workspace, record: saved.record }
 }
 
-pub fn record_path(workspace: Path) -> Path { "{workspace}/record" }
 fn staging_path(workspace: Path) -> Path { "{workspace}/staged" }
 
-pub fn load(workspace: Path) -> Saved? {
-  // Only a missing record counts as none. Any other is read back as it was saved.
-  claim before io.read(path, _) { identical(path, record_path(workspace)) }
-  claim if succeeds {
-    if result is some(saved) {
-      any io.read(_, _) returned contents { identical(bytes.try_decode<Saved>(contents), saved) }
-    } else {
-      io.read failed io.Error { reason: :missing, .. }
-    }
-  }
-
-  path = record_path(workspace)
-  contents = io.read(path) catch io.Error { reason: :missing, .. } { return none }
-  saved = bytes.try_decode<Saved>(contents) else fail error.other("{path} is damaged")
-  saved
-}
-
 fn Deployer.save(self) {
-  // What it writes is durable, and reads back as the whole record. That's private, since a file's
-  // contents may be.
-  claim if succeeds {
-    any io.save_private(path, contents) returned _ {
-      identical(path, record_path(@workspace))
-        and bytes.spells(contents, Saved { folder: @service.folder.display(), record: @record })
-    }
+  // It saves this service's record, and does nothing else.
+  claim if succeeds { records.save returned _ }
+  claim before records.save(workspace, folder, record) {
+    identical((workspace, folder, record), (@workspace, @service.folder, @record))
   }
 
-  // It writes nothing else.
-  claim before io.save_private(path, _) { identical(path, record_path(@workspace)) }
-  claim never uses files except [io.save_private]
+  claim never uses files except [records.save]
 
-  io.save_private(
-    record_path(@workspace),
-    bytes.encode(Saved { folder: @service.folder.display(), record: @record }),
-  )
+  records.save(@workspace, @service.folder, @record)
 }
 
 // Saves the record if it can. A full disk mustn't stop a rollback, so the caller goes on anyway.

@@ -6,6 +6,7 @@ import ./config { Config, ServiceName }
 import ./deploy
 import ./routes
 import ./targets { Uses }
+import ./records
 
 // Fails if the state folder has an unfinished change, an owed reload or a damaged record of a
 // service that isn't in the config. The caller has to hold the folder's lock.
@@ -29,14 +30,14 @@ pub fn check(config: Config, uses: Uses) {
 
 // Its record was read, and was either missing or had nothing left to do.
 spec fn was_settled(workspace: Path) -> Bool {
-  any deploy.load(place) returned found {
+  any records.load(place) returned found {
     identical(place, workspace)
       and if found is some(saved) { saved.record.trial is none and not saved.record.owes_reload }
   }
 }
 
 fn unfinished_work(workspace: Path) -> Text? {
-  saved = deploy.load(workspace) catch e { return "its record can't be used ({e})" }
+  saved = records.load(workspace) catch e { return "its record can't be used ({e})" }
   record = try saved?.record
   if record.trial is not none { return "it has an unfinished change" }
   if record.owes_reload { "it's owed a reload" } else { none }
@@ -54,7 +55,7 @@ fn services(config: Config, uses: Uses) -> List<Text> {
     workspace = config.workspace(name)
     place = routes.follow(workspace).end
     if current.has(place) or not routes.is_within(place, state) { continue }
-    if uses.has(deploy.record_path(workspace)) { continue }
+    if uses.has(records.record_path(workspace)) { continue }
     found = io.stat(workspace) catch io.Error { reason: :invalid, .. } { none }
     if found?.kind == :folder { names.push(name) }
   }
