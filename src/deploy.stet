@@ -3,6 +3,7 @@ import error
 import exec
 import io
 import tasks
+import ./checker
 import ./commands { Verdict }
 import ./config { Config, Service }
 import ./files
@@ -53,8 +54,6 @@ pub fn Deployer.open(config: Config, name: Str, service: Service) -> Deployer {
 
   Deployer { name, service, workspace, record: saved.record }
 }
-
-fn staging_path(workspace: Path) -> Path { "{workspace}/staged" }
 
 fn Deployer.save(self) {
   // It saves this service's record, and does nothing else.
@@ -182,10 +181,13 @@ pub fn Deployer.deploy(edit self, rendering: Rendering) -> Outcome {
 
   // A trial is only ever of the files that the checker passed.
   claim before Record.begin(_, tried) {
-    any Deployer.check(_, checked) returned :passed { checked == tried.rendering.files }
+    any checker.check(_, _, checked) returned :passed { checked == tried.rendering.files }
   }
 
-  claim before files.put(_, _, _, _) { Deployer.check returned :passed }
+  claim before files.put(_, _, _, _) { checker.check returned :passed }
+  claim before checker.check(service, workspace, _) {
+    identical(service, (old self).service) and identical(workspace, (old self).workspace)
+  }
 
   // Files that need no trial are accepted with the modes that they were just rendered for.
   claim before Record.accept(_, accepted, given) {
@@ -193,16 +195,16 @@ pub fn Deployer.deploy(edit self, rendering: Rendering) -> Outcome {
   }
 
   // The checker's refusal is remembered.
-  claim if Deployer.check returned :failed(_) { @record.rejected == rendering.inputs }
+  claim if checker.check returned :failed(_) { @record.rejected == rendering.inputs }
 
   // Any other change is tried: it's checked, and if it passes, a trial begins that can go back to
   // the files that were found.
   claim before files.read(folder, names) { is_about(folder, names, old self, rendering) }
-  claim Deployer.check called
+  claim checker.check called
     or old @record.rejected == rendering.inputs
     or is_installed(rendering)
     or (files.read failed _ and result is :trouble)
-  claim after Deployer.check(_, _) returned :passed {
+  claim after checker.check(_, _, _) returned :passed {
     Deployer.run_trial called
       or is_installed(rendering)
       or ((files.read failed _ or files.read_modes failed _) and result is :trouble)
@@ -223,7 +225,7 @@ pub fn Deployer.deploy(edit self, rendering: Rendering) -> Outcome {
 
   // A checker may be slow, so those were found after it had ended, and differ from the new ones.
   claim before Deployer.run_trial(deployer) {
-    after Deployer.check(_, _) returned _ {
+    after checker.check(_, _, _) returned _ {
       any files.read(_, _) returned found {
         found != rendering.files and identical(deployer.record.trial?.previous, found)
       }
@@ -238,7 +240,7 @@ pub fn Deployer.deploy(edit self, rendering: Rendering) -> Outcome {
   claim if result is :rejected {
     @record.rejected == rendering.inputs
       and (old @record.rejected == rendering.inputs
-        or Deployer.check returned :failed(_)
+        or checker.check returned :failed(_)
         or Deployer.run_trial returned :rejected)
   }
 
@@ -258,7 +260,7 @@ pub fn Deployer.deploy(edit self, rendering: Rendering) -> Outcome {
     :attempt => @note_changes("changed", rendering.inputs)
   }
 
-  match @check(rendering.files) {
+  match checker.check(@service, @workspace, rendering.files) {
     :passed => {}
     :failed(reason) => {
       log.note(@name, "the checker rejected the files: {reason}")
@@ -629,34 +631,6 @@ fn Deployer.save_retreat(self) {
   tasks.limit_waits(500ms, () => @save()) catch e {
     if e.reason is :too_many { fail e }
   }
-}
-
-fn Deployer.check(self, candidate: FileSet) -> Verdict {
-  // It passes only if the service's checker exited with 0, when given a folder of these files.
-  claim (result is :passed) == commands.has_succeeded()
-  claim before commands.ask(words, _, _, _) {
-    any files.stage(_, given, _) returned folder {
-      identical(given, candidate)
-        and words == @service.check.map(word => word.replace(`{staged}`, folder))
-    }
-  }
-
-  // Unchecked files go nowhere but the state folder.
-  claim before files.stage(folder, _, _) { identical(folder, staging_path(@workspace)) }
-  claim before files.stage(_, _, with_modes) { with_modes == @service.file_modes() }
-  claim never uses files except [io.make_private_folders, files.stage, commands.ask]
-
-  claim commands.ask called or io.make_private_folders failed _ or files.stage failed _
-
-  staged = {
-    io.make_private_folders(@workspace)  // It may have been removed since the program started.
-    files.stage(staging_path(@workspace), candidate, @service.file_modes())
-  } catch e {
-    return :undecided(e.unquoted())
-  }
-
-  words = @service.check.map(word => word.replace(`{staged}`, staged))
-  commands.ask(words, @service.timeout.length, "{@workspace}/check.log")
 }
 
 fn Deployer.reload(self) -> Verdict {

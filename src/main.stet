@@ -9,6 +9,8 @@ import settings
 import sockets
 import tasks
 import ./background
+import ./checker
+import ./commands
 import ./config { Config }
 import ./deploy { Deployer }
 import ./former
@@ -20,7 +22,6 @@ import ./survey { Survey }
 import ./targets
 import ./values
 import ./watch
-import ./commands
 
 // No code goes around the claims in deploy and watch. Only a trial writes a service's files,
 claim never uses files except [
@@ -28,7 +29,7 @@ claim never uses files except [
   Deployer.mend_modes,
   Deployer.run_trial,
   Deployer.save,
-  Deployer.check,
+  checker.check,
   commands.run,
   commands.if_writable,
   io.make_folders,
