@@ -278,7 +278,7 @@ pub fn Deployer.deploy(edit self, rendering: Rendering) -> Outcome {
   if previous == rendering.files { return @keep_installed(rendering) }
   previous_modes = @installed_modes(rendering) else return :trouble
   trial = Trial { rendering, previous, modes: @service.file_modes(), previous_modes }
-  changed_modes = trial.changed_modes(trial.modes).map((name, _) => "the mode of {name}")
+  changed_modes = modes.changed(previous_modes, trial.modes).map((name, _) => "the mode of {name}")
   log.note_names(@name, "changed", changed_modes)
   @record.begin(trial)
   @run_trial()
@@ -310,8 +310,8 @@ pub fn Deployer.mend_modes(edit self) -> Bool {
       and identical(folder, (old self).service.folder)
       and files.was_held(folder, name, held)
       and (old self).service.file_modes().get(name) is some(given)
-      and (mode == (old self).record.modes.due(name, given, held.mode, false)
-        or mode == (old self).record.modes.due(name, given, held.mode, true)
+      and (mode == (old self).record.modes.due_to_other(name, given, held.mode)
+        or mode == (old self).record.modes.due_to_accepted(name, given, held.mode)
           and (old self).record.modes.contents.get(name) is some(contents)
           and files.was_seen_to_have(held, contents))
   }
@@ -320,7 +320,7 @@ pub fn Deployer.mend_modes(edit self) -> Bool {
   // and they were accepted with that access.
   claim before files.set_mode(_, name, held, mode) {
     history = (old self).record.modes
-    gained = mode & ~held.mode & 0o666
+    gained = mode & ~held.mode & modes.read_write_bits
     gained == 0
       or history.contents.get(name) is some(contents)
         and files.was_seen_to_have(held, contents)
@@ -344,10 +344,15 @@ fn Deployer.mend_mode(self, name: Str, given: Mode) -> Text? {
   var mode = try files.mode_of(@service.folder, name)
 
   // A mode that's right for the accepted contents is right for any, so the file needn't be read.
-  if @record.modes.due(name, given, mode, is_accepted: true) != mode {
+  if @record.modes.due_to_accepted(name, given, mode) != mode {
     held = files.hold(@service.folder, name)
     is_accepted = @record.modes.contents.get(name) is some(contents) and held.has(contents)
-    due = @record.modes.due(name, given, held.mode, is_accepted)
+    due = if is_accepted {
+      @record.modes.due_to_accepted(name, given, held.mode)
+    } else {
+      @record.modes.due_to_other(name, given, held.mode)
+    }
+
     if due != held.mode {
       files.set_mode(@service.folder, name, held, due)
       log.note(
@@ -392,7 +397,8 @@ fn Deployer.run_trial(edit self) -> Outcome {
 
   claim before files.put(_, _, wanted, with_modes) {
     given = (old self).service.file_modes()
-    identical(wanted, start.previous) and with_modes == start.modes_to_restore(given)
+    identical(wanted, start.previous)
+        and with_modes == modes.to_restore(start.previous_modes, start.modes, given)
       or identical(wanted, start.rendering.files) and are_modes_of(start, given, with_modes)
   }
 
@@ -513,7 +519,7 @@ fn Deployer.run_trial(edit self) -> Outcome {
       log.note(@name, "{failure_words(trial.phase, verdict)}: {reason}")
     }
 
-    new_modes = trial.changed_modes(@service.file_modes())
+    new_modes = modes.changed(trial.previous_modes, @service.file_modes())
     previous_modes = copy trial.previous_modes
     match @record.advance(verdict) {
       // A large record is slow to save, so a rollback doesn't wait for it. See `resume_trial`.
@@ -581,7 +587,8 @@ fn Deployer.take_step(self, trial: Trial, last_step_ended: MonotonicTime) -> Ver
         and Deployer.save returned _
         and are_modes_of(trial, @service.file_modes(), with_modes)
     } else {
-      wanted == trial.previous and with_modes == trial.modes_to_restore(@service.file_modes())
+      wanted == trial.previous
+        and with_modes == modes.to_restore(trial.previous_modes, trial.modes, @service.file_modes())
     }
   }
 
@@ -606,13 +613,15 @@ fn Deployer.take_step(self, trial: Trial, last_step_ended: MonotonicTime) -> Ver
     match trial.phase {
       :installing => {
         @save()  // No file is replaced until its previous contents are safe.
-        usual = files.usual_modes(@service.folder, trial.added_entries(given))
-        with_modes = trial.modes_to_install(given, usual)
+        usual =
+          files.usual_modes(@service.folder, modes.added(trial.rendering.files, trial.modes, given))
+        with_modes = modes.to_install(trial.modes, given, usual)
         files.put(@service.folder, names, trial.rendering.files, with_modes)
       }
       :withdrawing | :restoring | :retreating => {
         if trial.phase is :retreating { @save_retreat() }
-        files.put(@service.folder, names, trial.previous, trial.modes_to_restore(given))
+        with_modes = modes.to_restore(trial.previous_modes, trial.modes, given)
+        files.put(@service.folder, names, trial.previous, with_modes)
       }
       :reloading => return @reload()
       :probing => return health.await(@service.health, last_step_ended, "{@workspace}/health.log")
@@ -672,7 +681,8 @@ spec fn is_installed(rendering: Rendering) -> Bool {
 // These are the modes that the trial's files were rendered for, less any access that's gone since.
 spec fn are_modes_of(trial: Trial, given: Modes, with_modes: Modes) -> Bool {
   any files.usual_modes(_, names) returned usual {
-    names == trial.added_entries(given) and with_modes == trial.modes_to_install(given, usual)
+    names == modes.added(trial.rendering.files, trial.modes, given)
+      and with_modes == modes.to_install(trial.modes, given, usual)
   }
 }
 

@@ -2,7 +2,7 @@
 import bytes { Bytes }
 import ./commands { Verdict }
 import ./inputs { Inputs }
-import ./modes { ModeHistory, Modes, narrowed }
+import ./modes { ModeHistory, Modes }
 import ./render { FileSet, Rendering }
 
 // The next step of a trial.
@@ -21,47 +21,6 @@ pub data Trial {
   phase: Phase = :installing,
   modes: Modes = Map(),  // as the config had them when it began
   previous_modes: Modes = Map(),
-}
-
-// The entries that an existing file didn't have already.
-pub fn Trial.changed_modes(self, given: Modes) -> Modes {
-  var changed = given
-  changed.retain((name, mode) => @previous_modes.get(name) is some(earlier) and earlier != mode)
-  changed
-}
-
-// The files that were given an entry after the trial began.
-pub fn Trial.added_entries(self, given: Modes) -> List<Text> {
-  given.keys().filter(name => @rendering.files.has(name) and not @modes.has(name))
-}
-
-// The config may have been edited since the trial began, and then it can only take access away.
-// `usual` has the modes that the added entries' files would get with no entry.
-pub fn Trial.modes_to_install(self, given: Modes, usual: Modes) -> Modes {
-  claim every name: Text { result.has(name) == (@modes.has(name) or usual.has(name)) }
-  claim every name, mode in result {
-    (@modes.get(name) else usual.get(name)) is some(rendered)
-      and mode == narrowed(rendered, given.get(name))
-  }
-
-  var both = usual
-  for name, mode in @modes { both[name] = mode }
-  prove every name: Text { both.get(name) == (@modes.get(name) else usual.get(name)) }
-  var kept = Modes()
-  for name, mode in both { kept[name] = narrowed(mode, given.get(name)) }
-  kept
-}
-
-// A file with no entry keeps whatever mode it has.
-pub fn Trial.modes_to_restore(self, given: Modes) -> Modes {
-  claim every name: Text {
-    result.get(name)
-      == if @modes.has(name) or given.has(name) { @previous_modes.get(name) } else { none }
-  }
-
-  var restored = @previous_modes
-  restored.retain((name, _) => @modes.has(name) or given.has(name))
-  restored
 }
 
 pub type Progress = go_to(Phase) | accepted | withdrawn | restored | retreated | stuck
