@@ -10,7 +10,8 @@ import ./files
 import ./health
 import ./inputs { Inputs }
 import ./log
-import ./modes { Mode, Modes }
+import ./mending { Mender, are_modes_right }
+import ./modes { Modes }
 import ./render { FileSet, Rendering }
 import ./rollout { Phase, Progress, Record, Trial }
 import ./records
@@ -24,8 +25,7 @@ pub type Deployer {
   pub readonly service: Service,
   workspace: Path,
   record: Record,
-  // What's still wrong with the modes, so that it's logged once and not at every poll.
-  mode_problems: Set<Text> = Set(),
+  mender: Mender,
 }
 
 // The caller has to hold the state folder's lock.
@@ -42,9 +42,8 @@ pub fn Deployer.open(config: Config, name: Str, service: Service) -> Deployer {
 
   workspace = config.workspace(name)
   io.make_private_folders(workspace)
-  saved = records.load(workspace)
-    else return Deployer { name, service, workspace, record: Record.new() }
-  if saved.folder != service.folder.display() {
+  found = records.load(workspace)
+  if found is some(saved) and saved.folder != service.folder.display() {
     // A reload can be made after a move, unless it's another service that now has this name.
     is_renamed = config.services.any((_, other) => other.folder.display() == saved.folder)
     if saved.record.trial is not none or (saved.record.owes_reload and is_renamed) {
@@ -52,7 +51,13 @@ pub fn Deployer.open(config: Config, name: Str, service: Service) -> Deployer {
     }
   }
 
-  Deployer { name, service, workspace, record: saved.record }
+  Deployer {
+    name,
+    service,
+    workspace,
+    record: found?.record else Record.new(),
+    mender: Mender(name),
+  }
 }
 
 fn Deployer.save(self) {
@@ -297,74 +302,20 @@ fn Deployer.conclude_accepted(edit self) -> Outcome {
   @conclude(if is_mended { :in_place } else { :trouble })
 }
 
-// Puts the installed files' modes right, and returns false if any is left wrong. Their bytes stay
-// the same, so there's no reload.
+// Returns false if any mode is left wrong.
 pub fn Deployer.mend_modes(edit self) -> Bool {
   claim if result { are_modes_right(@service) }
   claim identical(@record, old @record) and identical(@service, old @service)
 
-  // It changes nothing but the modes of files that have an entry, and leaves a trial's alone.
-  claim never uses files except [files.mode_of, files.hold, files.Held.has, files.set_mode]
-  claim before files.set_mode(folder, name, held, mode) {
+  // It goes by this service's config and record, and leaves a trial's files alone.
+  claim never uses files except [Mender.mend]
+  claim before Mender.mend(_, service, history) {
     not (old self).has_trial()
-      and identical(folder, (old self).service.folder)
-      and files.was_held(folder, name, held)
-      and (old self).service.file_modes().get(name) is some(given)
-      and (mode == (old self).record.modes.due_to_other(name, given, held.mode)
-        or mode == (old self).record.modes.due_to_accepted(name, given, held.mode)
-          and (old self).record.modes.contents.get(name) is some(contents)
-          and files.was_seen_to_have(held, contents))
+      and identical(service, (old self).service)
+      and identical(history, (old self).record.modes)
   }
 
-  // A file only gains a reader or a writer if it was seen to hold the contents that were accepted,
-  // and they were accepted with that access.
-  claim before files.set_mode(_, name, held, mode) {
-    history = (old self).record.modes
-    gained = mode & ~held.mode & modes.read_write_bits
-    gained == 0
-      or history.contents.get(name) is some(contents)
-        and files.was_seen_to_have(held, contents)
-        and history.accepted.get(name) is some(rendered)
-        and (gained & ~rendered) == 0
-  }
-
-  if @has_trial() { return false }
-  var problems = Set<Text>()
-  for name, given in @service.file_modes() {
-    problem = @mend_mode(name, given) catch e { "can't be set: {e.unquoted()}" }
-    if problem is some(words) { _ = problems.add("the mode of {name} {words}") }
-  }
-
-  for problem in problems.difference(@mode_problems) { log.note(@name, problem) }
-  @mode_problems = problems
-  @mode_problems.is_empty()
-}
-
-fn Deployer.mend_mode(self, name: Str, given: Mode) -> Text? {
-  var mode = try files.mode_of(@service.folder, name)
-
-  // A mode that's right for the accepted contents is right for any, so the file needn't be read.
-  if @record.modes.due_to_accepted(name, given, mode) != mode {
-    held = files.hold(@service.folder, name)
-    is_accepted = @record.modes.contents.get(name) is some(contents) and held.has(contents)
-    due = if is_accepted {
-      @record.modes.due_to_accepted(name, given, held.mode)
-    } else {
-      @record.modes.due_to_other(name, given, held.mode)
-    }
-
-    if due != held.mode {
-      files.set_mode(@service.folder, name, held, due)
-      log.note(
-        @name,
-        "the mode of {name} was {modes.spelled(held.mode)}, and is now {modes.spelled(due)}",
-      )
-      mode = due
-    }
-  }
-
-  if mode == given { return none }
-  "stays {modes.spelled(mode)} until a change is accepted"
+  not @has_trial() and @mender.mend(@service, @record.modes)
 }
 
 // Logs only the names of the values, since some may be secrets.
@@ -684,10 +635,6 @@ spec fn are_modes_of(trial: Trial, given: Modes, with_modes: Modes) -> Bool {
     names == modes.added(trial.rendering.files, trial.modes, given)
       and with_modes == modes.to_install(trial.modes, given, usual)
   }
-}
-
-spec fn are_modes_right(service: Service) -> Bool {
-  every name, mode in service.file_modes() { files.has_mode(service.folder, name, mode) }
 }
 
 // Nothing is left to do, and the record has been saved.

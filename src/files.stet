@@ -1,8 +1,12 @@
-// Reads and writes a set of files in a folder.
+// Reads and writes a set of files in a folder, and their modes. The rule for which mode a file gets
+// is in modes.stet.
+part permissions
+
 import file_changes { PendingFile, SaveOptions }
 import file_details
 import io
 import system { FsError, OpenFile }
+import unix { Metadata }
 import ./modes { Fingerprint, Mode, Modes, fingerprint, is_wider }
 import ./render { FileSet }
 
@@ -35,7 +39,7 @@ pub fn put(folder: Path, names: [Text], wanted: FileSet, modes: Modes) {
   claim never uses files except [
     files.read,
     save,
-    hold,
+    force_open,
     set_mode,
     io.remove,
     io.make_folders,
@@ -50,12 +54,13 @@ pub fn put(folder: Path, names: [Text], wanted: FileSet, modes: Modes) {
   }
 
   // Only a file that was seen to hold those contents can gain access by a change of mode.
-  claim before set_mode(place, name, held, mode) {
+  claim before set_mode(place, name, handle, mode) {
     identical(place, folder)
       and names.has(name)
-      and was_held(folder, name, held)
+      and was_opened(folder, name, handle)
       and modes.get(name) is some(given)
-      and (mode == (held.mode & given) or mode == given and was_read_from(held, wanted.get(name)))
+      and (mode == (handle.mode & given)
+        or mode == given and was_read_from(handle, wanted.get(name)))
   }
 
   claim before io.remove(path, durable) {
@@ -75,9 +80,9 @@ pub fn put(folder: Path, names: [Text], wanted: FileSet, modes: Modes) {
     path = path_in(folder, name)
     if read_one(folder, name) == wanted.get(name) {
       if modes.get(name) is some(mode) and mode_of(folder, name) is some(found) and found != mode {
-        held = hold(folder, name)
-        if held.file.read_all() != wanted.get(name) { fail io.error(path, :changed) }
-        set_mode(folder, name, held, mode)
+        handle = force_open(folder, name)
+        if handle.file.read_all() != wanted.get(name) { fail io.error(path, :changed) }
+        set_mode(folder, name, handle, mode)
       }
 
       // An earlier attempt may have been cut off between its rename and its sync.
@@ -118,115 +123,6 @@ pub fn stage(folder: Path, files: FileSet, modes: Modes) -> Text {
   io.real_path(folder)
 }
 
-// Returns the modes of those of the named files that exist, and aren't links.
-pub fn read_modes(folder: Path, names: [Text]) -> Modes {
-  var found = Modes()
-  for name in names {
-    mode = mode_of(folder, name) catch io.Error { reason: :link | :not_file, .. } { none }
-    if mode is some(bits) { found[name] = bits & 0o777 }
-  }
-
-  found
-}
-
-// Returns the modes that these files would get from a write that gives them none.
-pub fn usual_modes(folder: Path, names: [Text]) -> Modes {
-  claim PendingFile.commit never called and PendingFile.commit_unsynced never called
-  claim if succeeds {
-    every name in names { result.has(name) }
-  }
-
-  var usual = read_modes(folder, names)
-  for name in names {
-    if usual.has(name) { continue }
-
-    // The umask or the folder's ACL decides, which an empty draft shows.
-    io.make_folders(parent_in(folder, name))
-    parent = io.Folder.open_to_edit(parent_in(folder, name))
-    usual[name] = file_changes.with_uncommitted_file_in(
-      parent,
-      last_name(name),
-      SaveOptions { mode: 0o666 },
-      draft => draft_mode(draft.file) & 0o777,
-    )
-  }
-
-  usual
-}
-
-// Returns none for a missing file. It has any set-ID or sticky bit too, and follows no link.
-pub fn mode_of(folder: Path, name: Str) -> Int? {
-  claim if succeeds {
-    any file_details.metadata(path, _) returned found {
-      is_at(path, folder, name) and result == found?.mode
-    }
-  }
-
-  path = path_in(folder, name)
-  found = try file_details.metadata(path, follow: false)
-  match found.kind {
-    :file => found.mode
-    :link => fail io.error(path, :link)
-    :folder => fail io.error(path, :is_folder)
-    else => fail io.error(path, :not_file)
-  }
-}
-
-// An open file. Its mode is changed through this, since another file may take its name at any time.
-pub type Held { file: io.File, pub readonly mode: Int }
-
-pub fn hold(folder: Path, name: Str) -> Held {
-  // It holds the file of this name.
-  claim before io.Folder.open_to_edit(path) { is_parent(path, folder, name) }
-  claim before io.Folder.open(_, file) { file == last_name(name) }
-  claim if succeeds {
-    any io.Folder.open(_, _) returned opened { identical(opened, result.file) }
-  }
-
-  parent = io.Folder.open_to_edit(parent_in(folder, name))
-  file = parent.open(last_name(name)) catch e {
-    closed = file_details.metadata_in(parent, last_name(name)) else fail e
-    if e.reason is not :denied or (closed.mode & 0o400) != 0 { fail e }
-
-    // Not even its owner may read it, but the owner can change that for long enough to open it.
-    file_details.set_metadata(parent, last_name(name), mode: 0o400)
-    opened = parent.open(last_name(name))
-    if opened.stat().inode != closed.inode { fail opened.error(:changed) }
-    file_details.set_metadata(opened, mode: closed.mode)
-    opened
-  }
-
-  mode = file_details.metadata_of(file).mode
-  Held { file, mode }
-}
-
-pub fn Held.has(self, contents: Fingerprint) -> Bool {
-  claim if succeeds and result {
-    any io.File.read_all(file, _) returned whole {
-      identical(file, @file) and fingerprint(whole) == contents
-    }
-  }
-
-  @file.size() == contents.size and fingerprint(@file.read_all(contents.size)) == contents
-}
-
-// `held` is the file of this name.
-pub fn set_mode(folder: Path, name: Str, held: Held, mode: Int) {
-  claim never uses files except [files.read, file_details.set_metadata, io.File.sync]
-  claim before file_details.set_metadata<io.File>(file, below, given, _, _, _, _) {
-    identical(file, held.file) and below == "" and given == mode
-  }
-
-  claim if succeeds { has_mode(folder, name, mode) }
-
-  file_details.set_metadata(held.file, mode: mode)
-  if mode_of(folder, name) != mode {
-    fail io.error(path_in(folder, name), :unsupported)  // Some disks ignore it.
-  }
-
-  held.file.sync()
-}
-
 fn save(folder: Path, name: Str, contents: [u8], mode: Mode?, durable: Bool) {
   // A file that has a mode is only written in the way that keeps to it.
   claim never uses files except [io.save, save_with_mode]
@@ -255,11 +151,11 @@ fn save(folder: Path, name: Str, contents: [u8], mode: Mode?, durable: Bool) {
 // opens it while it's empty can read it later, so the old file has to lose any wider access first.
 fn save_with_mode(folder: Path, name: Str, contents: [u8], mode: Mode, durable: Bool) {
   // The old file only ever loses access.
-  claim before set_mode(place, file, held, narrowed) {
+  claim before set_mode(place, file, handle, narrowed) {
     identical(place, folder)
       and file == name
-      and was_held(folder, name, held)
-      and narrowed == (held.mode & mode)
+      and was_opened(folder, name, handle)
+      and narrowed == (handle.mode & mode)
   }
 
   // The draft is for this name, and is only put in place once it has these contents and this mode.
@@ -278,8 +174,8 @@ fn save_with_mode(folder: Path, name: Str, contents: [u8], mode: Mode, durable: 
 
   path = path_in(folder, name)
   if mode_of(folder, name) is some(found) and is_wider(found, mode) {
-    held = hold(folder, name)
-    set_mode(folder, name, held, held.mode & mode)
+    handle = force_open(folder, name)
+    set_mode(folder, name, handle, handle.mode & mode)
   }
 
   parent = io.Folder.open_to_edit(parent_in(folder, name))
@@ -349,14 +245,10 @@ spec fn is_parent(path: Path, folder: Path, name: Str) -> Bool {
   }
 }
 
-pub spec fn was_held(folder: Path, name: Str, held: Held) -> Bool {
-  any hold(place, file) returned found {
-    identical(place, folder) and file == name and identical(found, held)
+spec fn was_read_from(handle: Handle, contents: List<u8>?) -> Bool {
+  any io.File.read_all(file, _) returned whole {
+    identical(file, handle.file) and contents == whole
   }
-}
-
-spec fn was_read_from(held: Held, contents: List<u8>?) -> Bool {
-  any io.File.read_all(file, _) returned whole { identical(file, held.file) and contents == whole }
 }
 
 // `contents` is none for a missing file.
@@ -369,15 +261,4 @@ spec fn was_found(folder: Path, name: Str, contents: List<u8>?) -> Bool {
 spec fn was_changed(folder: Path, name: Str) -> Bool {
   (any save(place, file, _, _, _) returned _ { identical(place, folder) and file == name })
     or any io.remove(path, _) returned _ { is_at(path, folder, name) }
-}
-
-// The file was found to have exactly this mode, or to be missing.
-pub spec fn has_mode(folder: Path, name: Str, mode: Int) -> Bool {
-  any mode_of(place, file) returned found {
-    identical(place, folder) and file == name and (found is none or found == mode)
-  }
-}
-
-pub spec fn was_seen_to_have(held: Held, contents: Fingerprint) -> Bool {
-  any Held.has(file, asked) returned true { identical(file, held) and asked == contents }
 }

@@ -6,7 +6,7 @@
 //
 // In a trial that comes to `to_install` and `to_restore`. At any other time it comes to
 // `ModeHistory.due_to_accepted` or `due_to_other`, by what the file holds. Nothing here touches the
-// disk.
+// disk: a trial applies the first two, and mending.stet applies the others.
 import sha256
 import ./render { FileSet }
 
