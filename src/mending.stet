@@ -1,4 +1,5 @@
 // Puts the modes of a service's installed files right, between trials, by the rule in modes.stet.
+// upkeep.stet says when `run` does that.
 import ./config { Service }
 import ./files { Handle }
 import ./log

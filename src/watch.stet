@@ -5,14 +5,12 @@ import ./deploy { Deployer }
 import ./log
 import ./quiet { Quiet }
 import ./survey { Outlook, Survey }
+import ./upkeep { Upkeep }
 
 type Watcher {
-  deployer: Deployer,
+  upkeep: Upkeep,
   quiet: Quiet,
-  poll: Duration,
   retry_delay: Duration,
-  // The modes are put right by then, whatever the inputs are doing.
-  modes_due: MonotonicTime = MonotonicTime.distant_past(),
   // When to go on with a change that a fault interrupted, if there may be one.
   retry: MonotonicTime? = none,
   // Why the service is held, so that it's logged once and not at every poll.
@@ -27,50 +25,27 @@ pub fn watch(config: Config, take deployer: Deployer) -> never {
   claim never uses Quiet.observe except [Watcher.observe]
 
   var watcher = Watcher {
-    deployer,
+    upkeep: Upkeep(deployer, config.poll.length),
     quiet: Quiet(config.quiet.length),
-    poll: config.poll.length,
     retry_delay: config.retry.length,
   }
 
   watcher.catch_up()
-
-  // The first change may bring new modes, and have to take them back. So it has time to be tried
-  // before they're put right, but not quite the two polls that the rule allows.
-  watcher.modes_due = Clock.monotonic() + watcher.quiet.spell + watcher.poll * 3 / 2
-  service = copy watcher.deployer.service
-  var survey = watcher.mend_during(() => Survey(config, service))
+  watcher.upkeep.allow_for_first_change(config.quiet.length)
+  service = copy watcher.upkeep.deployer.service
+  var survey = watcher.upkeep.during(() => Survey(config, service))
   watcher.observe(survey.outlook)
   loop {
-    alarms = [survey.next_poll(), watcher.quiet.due, watcher.retry, watcher.modes_due]
+    alarms = [survey.next_poll(), watcher.quiet.due, watcher.retry, watcher.upkeep.due]
     next_alarm = alarms.filter_map(alarm => alarm).min() else panic("there's always a poll")
-    if tasks.sleep(time_until(next_alarm)) is not :woke { fail NoAnswer {} }
+    if tasks.sleep(max(next_alarm - Clock.monotonic(), 0s)) is not :woke { fail NoAnswer {} }
     watcher.take_turn(edit survey)
-    is_change_near = watcher.quiet.due is not none and watcher.retry is none
-    if not is_change_near or watcher.modes_due <= Clock.monotonic() {
-      mend_modes(edit watcher.deployer)
-      watcher.modes_due = Clock.monotonic() + watcher.poll
-    }
+    watcher.upkeep.after_turn(watcher.is_change_waiting())
   }
 }
 
-fn time_until(time: MonotonicTime) -> Duration { max(time - Clock.monotonic(), 0s) }
-
-fn mend_modes(edit deployer: Deployer) {
-  _ = tasks.uncanceled(forever, () => deployer.mend_modes())
-}
-
-// Keeps the modes right while `read` waits for a slow source or a slow rendering.
-fn Watcher.mend_during<R>(edit self, read: fn() -> R fails NoAnswer) -> R {
-  (due, poll) = (@modes_due, @poll)
-  tasks.cancel_when_with(edit @deployer, read, deployer => {
-    var pause = time_until(due)
-    while tasks.sleep(pause) is :woke {
-      mend_modes(edit deployer)
-      pause = poll
-    }
-  })
-}
+// A change is waiting for its quiet spell to end, and not for a retry.
+fn Watcher.is_change_waiting(self) -> Bool { @quiet.due is not none and @retry is none }
 
 // The quiet spell that's being timed is this outlook's.
 spec fn Watcher.has_seen(self, outlook: Outlook) -> Bool {
@@ -103,7 +78,10 @@ fn Watcher.take_turn(edit self, edit survey: Survey) {
   }
 
   // When the spell is over it's deployed, and it's due again unless that settled it.
-  claim after Quiet.is_over(_, _) returned true { Deployer.deploy called or @deployer.has_trial() }
+  claim after Quiet.is_over(_, _) returned true {
+    Deployer.deploy called or @upkeep.deployer.has_trial()
+  }
+
   claim if succeeds and survey.outlook is :rendered(_) { Quiet.is_over called }
   claim if succeeds and @quiet.due is none and survey.outlook is :rendered(_) {
     Deployer.deploy returned :in_place | :rejected
@@ -121,19 +99,19 @@ fn Watcher.take_turn(edit self, edit survey: Survey) {
     MonotonicTime.distant_past()
   }
 
-  if @mend_during(() => survey.refresh(since)) { @observe(survey.outlook) }
+  if @upkeep.during(() => survey.refresh(since)) { @observe(survey.outlook) }
   :rendered(rendering) = survey.outlook else return
   if not @quiet.is_over(survey.oldest_reading()) { return }
 
   // A signal lets a change that has begun finish, so that it's never left without its health check.
-  is_settled = not @deployer.has_trial()
-    and tasks.uncanceled(forever, () => @deployer.deploy(rendering)) is not :trouble
+  is_settled = not @upkeep.deployer.has_trial()
+    and tasks.uncanceled(forever, () => @upkeep.deployer.deploy(rendering)) is not :trouble
   if not is_settled and @retry is none { @retry = Clock.monotonic() + @retry_delay }
   @quiet.settle(if is_settled { none } else { @retry })
 }
 
 fn Watcher.catch_up(edit self) {
-  is_done = tasks.uncanceled(forever, () => @deployer.catch_up())
+  is_done = tasks.uncanceled(forever, () => @upkeep.deployer.catch_up())
   @retry = if is_done { none } else { Clock.monotonic() + @retry_delay }
 }
 
@@ -143,11 +121,11 @@ fn Watcher.observe(edit self, outlook: Outlook) {
 
   match outlook {
     :rendered(rendering) => {
-      if @hold.take() is not none { log.note(@deployer.name, "it can be rendered again") }
+      if @hold.take() is not none { log.note(@upkeep.deployer.name, "it can be rendered again") }
       @quiet.observe(rendering.inputs, Clock.monotonic())
     }
     :held(reason) => {
-      if @hold != reason { log.note(@deployer.name, reason) }
+      if @hold != reason { log.note(@upkeep.deployer.name, reason) }
       @hold = reason
       @quiet.observe(none, Clock.monotonic())
     }
