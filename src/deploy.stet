@@ -132,7 +132,7 @@ fn Deployer.resume_trial(edit self) -> Outcome {
         any files.read(folder, names) returned found {
           is_about(folder, names, old self, start.rendering)
             and deployer.record.trial?.phase
-              == if found == start.rendering.files { start.phase } else { :restoring }
+              == if found == start.rendering.files { start.phase } else { :undoing_rejected }
         }
       } else {
         deployer.record.trial?.phase == start.phase
@@ -379,10 +379,10 @@ fn Deployer.run_trial(edit self) -> Outcome {
   claim not has_failed(start) or (result is not :in_place and is_rolled_back(@record, start))
 
   // So is a health check that couldn't be made, unless a write fails, which leaves it to resume.
-  claim not has_retreated(start)
+  claim not is_unprobed(start)
     or result is :trouble
       and if @record.trial is some(left) {
-        left.phase is :retreating and (Deployer.save failed _ or files.put failed _)
+        left.phase is :undoing_unprobed and (Deployer.save failed _ or files.put failed _)
       } else {
         Deployer.reload_previous called
       }
@@ -401,7 +401,7 @@ fn Deployer.run_trial(edit self) -> Outcome {
   // owed.
   claim before Deployer.save(saved) {
     if has_failed(start) {
-      (any Deployer.take_step(_, trial, _) returned _ { trial.phase is :restoring })
+      (any Deployer.take_step(_, trial, _) returned _ { trial.phase is :undoing_rejected })
         and saved.record.rejected == start.rendering.inputs
         and (saved.record.trial is not none
           or saved.record.owes_reload
@@ -421,8 +421,8 @@ fn Deployer.run_trial(edit self) -> Outcome {
 
   // There's only trouble for that, or if a write, a reload or a change of mode failed.
   claim if result is :trouble {
-    start.phase is :withdrawing
-      or has_retreated(start)
+    start.phase is :undoing_unloaded
+      or is_unprobed(start)
       or Deployer.take_step returned :starved(_)
       or Deployer.save failed _
       or files.usual_modes failed _
@@ -438,10 +438,10 @@ fn Deployer.run_trial(edit self) -> Outcome {
     invariant @record.accepted == (old @record).accepted
     invariant @record.owes_reload == (old @record).owes_reload
     invariant health.await never returned :passed
-    invariant has_failed(start) == (@record.trial?.phase == :restoring)
-    invariant has_retreated(start) == (@record.trial?.phase == :retreating)
+    invariant has_failed(start) == (@record.trial?.phase == :undoing_rejected)
+    invariant is_unprobed(start) == (@record.trial?.phase == :undoing_unprobed)
     invariant has_failed(start) or @record.rejected == (old @record).rejected
-    invariant if Deployer.take_step returned :starved(_) { has_retreated(start) }
+    invariant if Deployer.take_step returned :starved(_) { is_unprobed(start) }
     invariant if @record.trial?.phase == :installing {
       start.phase is :installing and Deployer.take_step never returned _
     }
@@ -450,16 +450,18 @@ fn Deployer.run_trial(edit self) -> Outcome {
       start.phase is :probing or commands.reload returned :passed
     }
 
-    invariant if @record.trial?.phase == :withdrawing {
-      start.phase is :withdrawing
+    invariant if @record.trial?.phase == :undoing_unloaded {
+      start.phase is :undoing_unloaded
         or Deployer.save failed _
         or files.usual_modes failed _
         or files.put failed _
     }
 
     invariant if start.phase is :installing
-        and @record.trial
-          is some(Trial { phase: :reloading | :probing | :restoring | :retreating, .. }) {
+        and @record.trial is some(Trial {
+          phase: :reloading | :probing | :undoing_rejected | :undoing_unprobed,
+          ..,
+        }) {
       was_written(start.rendering.files) and was_saved_at(:reloading)
     }
 
@@ -474,11 +476,11 @@ fn Deployer.run_trial(edit self) -> Outcome {
     previous_modes = copy trial.previous_modes
     match @record.advance(verdict) {
       // A large record is slow to save, so a rollback doesn't wait for it. See `resume_trial`.
-      :go_to(:restoring | :retreating) => {}
+      :go_to(:undoing_rejected | :undoing_unprobed) => {}
       // If the saved record still said to install them, a restart would bring back rejected files.
       :go_to(:reloading) => if not @try_save() {
         log.note(@name, "taking the files out again, without a reload")
-        @record.withdraw()
+        @record.give_up_unloaded()
         _ = @try_save()
       }
       :go_to(_) => _ = @try_save()
@@ -486,7 +488,7 @@ fn Deployer.run_trial(edit self) -> Outcome {
         log.note(@name, "reloaded, and healthy")
         return @conclude_accepted()
       }
-      :restored => {
+      :undone_rejected => {
         log.note(@name, "restored the previous files")
         @record.reject_modes(new_modes, previous_modes)
         @note_changes("rolled back", @record.rejected else panic("restored files were rejected"))
@@ -494,13 +496,13 @@ fn Deployer.run_trial(edit self) -> Outcome {
         @reload_previous()
         return @conclude(:rejected)
       }
-      :retreated => {
+      :undone_unprobed => {
         log.note(@name, "restored the previous files, until the change can be tried again")
         _ = @try_save()
         @reload_previous()
         return @conclude(:trouble)
       }
-      :withdrawn | :stuck => return @conclude(:trouble)
+      :undone_unloaded | :stuck => return @conclude(:trouble)
     }
   }
 }
@@ -522,12 +524,12 @@ fn Deployer.reload_previous(edit self) {
 }
 
 table failure_words(phase: Phase, verdict: Verdict) -> Str {
-  :installing                               | _           => "can't install the files"
-  :reloading                                | :starved(_) => "can't reload the service yet"
-  :reloading                                | _           => "the reload failed"
-  :probing                                  | :starved(_) => "can't check the service's health"
-  :probing                                  | _           => "the health check failed"
-  :withdrawing or :restoring or :retreating | _           => "can't restore the previous files"
+  :installing | _           => "can't install the files"
+  :reloading  | :starved(_) => "can't reload the service yet"
+  :reloading  | _           => "the reload failed"
+  :probing    | :starved(_) => "can't check the service's health"
+  :probing    | _           => "the health check failed"
+  _           | _           => "can't restore the previous files"
 }
 
 fn Deployer.take_step(self, trial: Trial, last_step_ended: MonotonicTime) -> Verdict {
@@ -549,7 +551,8 @@ fn Deployer.take_step(self, trial: Trial, last_step_ended: MonotonicTime) -> Ver
   // A step passes only if its work was done.
   claim if result is :passed {
     match trial.phase {
-      :installing | :withdrawing | :restoring | :retreating => files.put returned _
+      :installing | :undoing_unloaded | :undoing_rejected | :undoing_unprobed =>
+        files.put returned _
       :reloading => commands.reload returned :passed
       :probing => health.await returned :passed
     }
@@ -569,8 +572,8 @@ fn Deployer.take_step(self, trial: Trial, last_step_ended: MonotonicTime) -> Ver
         with_modes = modes.to_install(trial.modes, given, usual)
         files.put(@service.folder, names, trial.rendering.files, with_modes)
       }
-      :withdrawing | :restoring | :retreating => {
-        if trial.phase is :retreating { @save_retreat() }
+      :undoing_unloaded | :undoing_rejected | :undoing_unprobed => {
+        if trial.phase is :undoing_unprobed { @save_before_undoing() }
         with_modes = modes.to_restore(trial.previous_modes, trial.modes, given)
         files.put(@service.folder, names, trial.previous, with_modes)
       }
@@ -584,10 +587,10 @@ fn Deployer.take_step(self, trial: Trial, last_step_ended: MonotonicTime) -> Ver
   :passed
 }
 
-// A restart would take a retreat that it has no record of for a rollback, and reject the files. But
-// they have to go back in time, even on a slow or full disk. With no open files to spare they
-// can't.
-fn Deployer.save_retreat(self) {
+// If a restart found unprobed files gone, and no record of why, it would reject them. But the
+// previous ones have to go back in time, even on a slow or full disk. With no open files to spare
+// they can't.
+fn Deployer.save_before_undoing(self) {
   tasks.limit_waits(500ms, () => @save()) catch e {
     if e.reason is :too_many { fail e }
   }
@@ -601,15 +604,15 @@ fn Deployer.reload(self) -> Verdict {
 
 // The service was asked to load the files on trial, and failed or didn't become healthy.
 spec fn has_failed(start: Trial) -> Bool {
-  start.phase is :restoring
+  start.phase is :undoing_rejected
     or any Deployer.take_step(_, trial, _) returned verdict {
       trial.phase is :reloading | :probing and verdict is :failed(_) | :undecided(_)
     }
 }
 
 // Its probes couldn't start.
-spec fn has_retreated(start: Trial) -> Bool {
-  start.phase is :retreating or health.await returned :starved(_)
+spec fn is_unprobed(start: Trial) -> Bool {
+  start.phase is :undoing_unprobed or health.await returned :starved(_)
 }
 
 // These are the rendering's files, in the service's folder.
@@ -655,7 +658,7 @@ spec fn is_trying(record: Record, start: Trial) -> Bool {
 spec fn is_rolled_back(record: Record, start: Trial) -> Bool {
   record.rejected == start.rendering.inputs
     and if record.trial is some(left) {
-      left.phase is :restoring and is_trying(record, start) and files.put failed _
+      left.phase is :undoing_rejected and is_trying(record, start) and files.put failed _
     } else {
       was_written(start.previous)
         and Deployer.note_changes called

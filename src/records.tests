@@ -14,12 +14,12 @@ const record_in_trial = """
   """
 
 table saved_bytes(phase: Phase) -> Str {
-  :installing  => "1371"
-  :reloading   => "4517"
-  :probing     => "a541"
-  :withdrawing => "f946"
-  :restoring   => "ee4c"
-  :retreating  => "02c3"
+  :installing       => "1371"
+  :reloading        => "4517"
+  :probing          => "a541"
+  :undoing_unloaded => "f946"
+  :undoing_rejected => "ee4c"
+  :undoing_unprobed => "02c3"
 }
 
 fn files_of(word: Str) -> FileSet { Map.of_pairs([("f", copy word.bytes)]) }

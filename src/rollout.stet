@@ -5,14 +5,22 @@ import ./inputs { Inputs }
 import ./modes { ModeHistory, Modes }
 import ./render { FileSet, Rendering }
 
-// The next step of a trial.
+// The next step of a trial. The last three all put the previous files back. They differ in how far
+// the new ones got, and so in what follows.
 pub type Phase =
   | installing
   | reloading
   | probing
-  | withdrawing  // The install failed, so the previous files go back and no reload is needed.
-  | restoring    // The service was asked to load the files, and failed or became unhealthy.
-  | retreating   // Its probes couldn't start, so the previous files go back, but none is rejected.
+  | undoing_unloaded  // The install failed. No reload follows, and they're tried again.
+  | undoing_rejected  // The reload or the health check failed. A reload follows, and no new try.
+  | undoing_unprobed  // The probes couldn't start. A reload follows, and they're tried again.
+
+// These are the names that records have always had.
+pub Phase is Bytes {
+  undoing_unloaded as "withdrawing"
+  undoing_rejected as "restoring"
+  undoing_unprobed as "retreating"
+}
 
 // A change that has begun and isn't settled. `previous` lacks the files that didn't exist.
 pub data Trial {
@@ -23,20 +31,26 @@ pub data Trial {
   previous_modes: Modes = Map(),
 }
 
-pub type Progress = go_to(Phase) | accepted | withdrawn | restored | retreated | stuck
+pub type Progress =
+  | go_to(Phase)
+  | accepted
+  | undone_unloaded
+  | undone_rejected
+  | undone_unprobed
+  | stuck
 
 table progress(phase: Phase, verdict: Verdict) -> Progress {
-  :installing                               | :passed     => :go_to(:reloading)
-  :installing                               | _           => :go_to(:withdrawing)
-  :reloading                                | :passed     => :go_to(:probing)
-  :reloading                                | :starved(_) => :stuck
-  :probing                                  | :passed     => :accepted
-  :probing                                  | :starved(_) => :go_to(:retreating)
-  :reloading or :probing                    | _           => :go_to(:restoring)
-  :withdrawing                              | :passed     => :withdrawn
-  :restoring                                | :passed     => :restored
-  :retreating                               | :passed     => :retreated
-  :withdrawing or :restoring or :retreating | _           => :stuck
+  :installing            | :passed     => :go_to(:reloading)
+  :installing            | _           => :go_to(:undoing_unloaded)
+  :reloading             | :passed     => :go_to(:probing)
+  :reloading             | :starved(_) => :stuck
+  :probing               | :passed     => :accepted
+  :probing               | :starved(_) => :go_to(:undoing_unprobed)
+  :reloading or :probing | _           => :go_to(:undoing_rejected)
+  :undoing_unloaded      | :passed     => :undone_unloaded
+  :undoing_rejected      | :passed     => :undone_rejected
+  :undoing_unprobed      | :passed     => :undone_unprobed
+  _                      | _           => :stuck
 }
 
 pub type Decision = unchanged | already_rejected | attempt
@@ -55,7 +69,7 @@ pub type Record {
   // There's never a trial, and so never a reload, of the files that a service already had.
   claim if @trial is some(trial) { trial.rendering.files != trial.previous }
   // Files that are being rolled back are already known as rejected.
-  claim if @trial is some(trial) and trial.phase is :restoring {
+  claim if @trial is some(trial) and trial.phase is :undoing_rejected {
     @rejected == trial.rendering.inputs
   }
 
@@ -101,11 +115,11 @@ pub fn Record.begin(edit self, trial: Trial) {
 }
 
 // Gives up on files that are installed, before the service has been asked to load them.
-pub fn Record.withdraw(edit self) {
+pub fn Record.give_up_unloaded(edit self) {
   proved require @trial is some(Trial { phase: :reloading, .. })
 
   edit trial = @trial else panic("there's a trial")
-  trial.phase = :withdrawing
+  trial.phase = :undoing_unloaded
 }
 
 pub fn Record.note_reload(edit self) { @owes_reload = false }
@@ -121,11 +135,11 @@ pub fn Record.advance(edit self, verdict: Verdict) -> Progress {
   // A failed reload or health check starts a rollback,
   claim if old @trial is some(Trial { phase: :reloading | :probing, .. })
       and verdict is :failed(_) | :undecided(_) {
-    @trial is some(Trial { phase: :restoring, .. })
+    @trial is some(Trial { phase: :undoing_rejected, .. })
   }
 
   // which goes on until the previous files are back, and then owes the service a reload.
-  claim if old @trial is some(Trial { phase: :restoring, .. }) {
+  claim if old @trial is some(Trial { phase: :undoing_rejected, .. }) {
     identical(@rejected, old @rejected)
       and if verdict is :passed {
         @trial is none and @owes_reload
@@ -152,14 +166,14 @@ pub fn Record.advance(edit self, verdict: Verdict) -> Progress {
   match next {
     :go_to(phase) => {
       trial.phase = phase
-      if phase is :restoring { @rejected = trial.rendering.inputs }
+      if phase is :undoing_rejected { @rejected = trial.rendering.inputs }
     }
     :accepted => self = Record {
       accepted: trial.rendering.inputs,
       modes: ModeHistory.of(trial.rendering.files, trial.modes),
     }
-    :withdrawn => @trial = none
-    :restored | :retreated => {
+    :undone_unloaded => @trial = none
+    :undone_rejected | :undone_unprobed => {
       @trial = none
       @owes_reload = true
     }

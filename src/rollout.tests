@@ -19,16 +19,18 @@ test "files that were rolled back wait for an input to change" {
   var record = on_trial()
   verdicts: List<Verdict> = [:passed, :passed, :failed("sick")]
   for verdict in verdicts { _ = record.advance(verdict) }
-  expect record.advance(:passed) == :restored and record.owes_reload and record.accepted is none
+  expect record.advance(:passed) == :undone_rejected
+    and record.owes_reload
+    and record.accepted is none
   expect record.decide(rendering("new", "1"), FileSet()) == :already_rejected
   expect record.decide(rendering("new", "2"), FileSet()) == :attempt
 }
 
 test "files that couldn't be written aren't rejected" {
   var record = on_trial()
-  expect record.advance(:undecided("full")) == :go_to(:withdrawing)
+  expect record.advance(:undecided("full")) == :go_to(:undoing_unloaded)
   expect record.advance(:undecided("full")) == :stuck
-  expect record.advance(:passed) == :withdrawn
+  expect record.advance(:passed) == :undone_unloaded
   expect record.decide(rendering("new", "1"), FileSet()) == :attempt
 }
 
