@@ -17,7 +17,7 @@ import ./mending { Mender, are_modes_right }
 import ./modes { Modes }
 import ./render { FileSet, Rendering }
 import ./records
-import ./rollout { Phase, Record, Trial }
+import ./rollout { Ending, Phase, Record, Trial }
 
 // After `:trouble`, which is no fault of the files, the same rendering is worth trying again.
 pub type Outcome = in_place | rejected | trouble

@@ -116,8 +116,10 @@ pub fn ModeHistory.of(files: FileSet, take accepted: Modes) -> ModeHistory {
   ModeHistory { accepted, contents }
 }
 
-// If an entry is rolled back again, any chmod that came between the two is still undone.
-pub fn ModeHistory.roll_back(edit self, take tried: Modes, previous: Modes) {
+// Notes a rollback to the `previous` modes. If an entry is rolled back again, any chmod that came
+// between the two is still undone.
+pub fn ModeHistory.roll_back(edit self, previous: Modes, given: Modes) {
+  tried = changed(previous, given)
   var restored = previous
   for name, mode in @restored {
     if @rolled_back.get(name) == tried.get(name) { restored[name] = mode }

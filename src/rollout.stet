@@ -31,26 +31,23 @@ pub data Trial {
   previous_modes: Modes = Map(),
 }
 
-pub type Progress =
-  | go_to(Phase)
-  | accepted
-  | undone_unloaded
-  | undone_rejected
-  | undone_unprobed
-  | stuck
+// After `:stuck`, the trial stays in the record, to be resumed.
+pub type Ending = accepted | undone_unloaded | undone_rejected | undone_unprobed | stuck
+
+pub type Progress = go_to(Phase) | ended(Ending)
 
 table progress(phase: Phase, verdict: Verdict) -> Progress {
   :installing            | :passed     => :go_to(:reloading)
   :installing            | _           => :go_to(:undoing_unloaded)
   :reloading             | :passed     => :go_to(:probing)
-  :reloading             | :starved(_) => :stuck
-  :probing               | :passed     => :accepted
+  :reloading             | :starved(_) => :ended(:stuck)
+  :probing               | :passed     => :ended(:accepted)
   :probing               | :starved(_) => :go_to(:undoing_unprobed)
   :reloading or :probing | _           => :go_to(:undoing_rejected)
-  :undoing_unloaded      | :passed     => :undone_unloaded
-  :undoing_rejected      | :passed     => :undone_rejected
-  :undoing_unprobed      | :passed     => :undone_unprobed
-  _                      | _           => :stuck
+  :undoing_unloaded      | :passed     => :ended(:undone_unloaded)
+  :undoing_rejected      | :passed     => :ended(:undone_rejected)
+  :undoing_unprobed      | :passed     => :ended(:undone_unprobed)
+  _                      | _           => :ended(:stuck)
 }
 
 pub type Decision = unchanged | already_rejected | attempt
@@ -95,10 +92,6 @@ pub fn Record.accept(edit self, rendering: Rendering, given: Modes) {
   if @rejected != rendering.inputs { @rejected = none }
 }
 
-pub fn Record.reject_modes(edit self, tried: Modes, previous: Modes) {
-  @modes.roll_back(tried, previous)
-}
-
 pub fn Record.reject(edit self, inputs: Inputs) {
   require @trial is none
 
@@ -124,12 +117,12 @@ pub fn Record.give_up_unloaded(edit self) {
 
 pub fn Record.note_reload(edit self) { @owes_reload = false }
 
-// Takes the trial on from a step that ended with this verdict.
-pub fn Record.advance(edit self, verdict: Verdict) -> Progress {
+// Takes the trial on from a step that ended with this verdict. `given` has the config's modes.
+pub fn Record.advance(edit self, verdict: Verdict, given: Modes) -> Progress {
   require @trial is not none
 
   // New files are only kept after a health check that passed.
-  claim (result is :accepted)
+  claim (result is :ended(:accepted))
     == (old @trial is some(Trial { phase: :probing, .. }) and verdict is :passed)
 
   // A failed reload or health check starts a rollback,
@@ -149,7 +142,7 @@ pub fn Record.advance(edit self, verdict: Verdict) -> Progress {
   }
 
   // They're accepted with the modes that they were rendered for, whatever the config says by now.
-  claim if result is :accepted and old @trial is some(trial) {
+  claim if result is :ended(:accepted) and old @trial is some(trial) {
     identical(@modes, ModeHistory.of(trial.rendering.files, trial.modes))
   }
 
@@ -168,16 +161,16 @@ pub fn Record.advance(edit self, verdict: Verdict) -> Progress {
       trial.phase = phase
       if phase is :undoing_rejected { @rejected = trial.rendering.inputs }
     }
-    :accepted => self = Record {
+    :ended(:accepted) => self = Record {
       accepted: trial.rendering.inputs,
       modes: ModeHistory.of(trial.rendering.files, trial.modes),
     }
-    :undone_unloaded => @trial = none
-    :undone_rejected | :undone_unprobed => {
+    :ended(:stuck) => {}
+    :ended(undone) => {
+      if undone is :undone_rejected { @modes.roll_back(trial.previous_modes, given) }
+      if undone is not :undone_unloaded { @owes_reload = true }
       @trial = none
-      @owes_reload = true
     }
-    :stuck => {}
   }
 
   next

@@ -18,8 +18,8 @@ test "a missing file isn't the same as an empty one" {
 test "files that were rolled back wait for an input to change" {
   var record = on_trial()
   verdicts: List<Verdict> = [:passed, :passed, :failed("sick")]
-  for verdict in verdicts { _ = record.advance(verdict) }
-  expect record.advance(:passed) == :undone_rejected
+  for verdict in verdicts { _ = record.advance(verdict, Modes()) }
+  expect record.advance(:passed, Modes()) == :ended(:undone_rejected)
     and record.owes_reload
     and record.accepted is none
   expect record.decide(rendering("new", "1"), FileSet()) == :already_rejected
@@ -28,9 +28,9 @@ test "files that were rolled back wait for an input to change" {
 
 test "files that couldn't be written aren't rejected" {
   var record = on_trial()
-  expect record.advance(:undecided("full")) == :go_to(:undoing_unloaded)
-  expect record.advance(:undecided("full")) == :stuck
-  expect record.advance(:passed) == :undone_unloaded
+  expect record.advance(:undecided("full"), Modes()) == :go_to(:undoing_unloaded)
+  expect record.advance(:undecided("full"), Modes()) == :ended(:stuck)
+  expect record.advance(:passed, Modes()) == :ended(:undone_unloaded)
   expect record.decide(rendering("new", "1"), FileSet()) == :attempt
 }
 

@@ -32,7 +32,7 @@ fn Deployer.resume_trial(edit self) -> Outcome {
     installed = @installed(trial.rendering) else return :trouble
     if installed != trial.rendering.files {
       log.note(@name, "the files on trial are no longer in place")
-      _ = @record.advance(:failed("they were replaced"))
+      _ = @record.advance(:failed("they were replaced"), @service.file_modes())
     }
   }
 
@@ -40,6 +40,76 @@ fn Deployer.resume_trial(edit self) -> Outcome {
 }
 
 fn Deployer.run_trial(edit self) -> Outcome {
+  proved require @has_trial()
+  spec start = (old @record).trial else never
+
+  // Its steps alone write files and probe the service.
+  claim never uses files.put except [Deployer.take_steps]
+  claim never uses health.await except [Deployer.take_steps]
+  claim Deployer.take_steps.calls.size == 1
+  claim before Deployer.take_steps(deployer) { identical(deployer, old self) }
+  claim before commands.reload(_, _, _) { may_reload(start) }
+  claim before Deployer.save(saved) { may_save(saved.record, start) }
+
+  // A healthy service keeps the new files, and no other does.
+  claim if result is :in_place { health.await returned :passed }
+  claim if health.await returned :passed {
+    @record.trial is none and @record.accepted == start.rendering.inputs
+  }
+
+  // They have their modes after the last command has run.
+  claim after health.await(_, _, _) returned :passed {
+    result is :trouble or are_modes_right((old self).service)
+  }
+
+  // A failure is followed by a rollback, and a health check that couldn't be made is undone too.
+  claim not has_failed(start) or (result is not :in_place and is_rolled_back(@record, start))
+  claim not is_unprobed(start) or (result is :trouble and is_undone_unprobed(@record))
+  claim before Deployer.reload_previous(_) { was_written(start.previous) }
+  claim before Deployer.note_changes(deployer, _, inputs) {
+    inputs == start.rendering.inputs and deployer.record.accepted == (old @record).accepted
+  }
+
+  claim result is :trouble or is_settled(@record)
+  claim if old @record.owes_reload and start.phase is not :probing {
+    @record.owes_reload or commands.reload returned :passed
+  }
+
+  // Files are only rejected for a failure, and never for a lack of resources.
+  claim if result is :rejected { has_failed(start) }
+  claim has_failed(start) or @record.rejected is none or @record.rejected == (old @record).rejected
+  claim if Deployer.take_step returned :starved(_) { not has_failed(start) }
+
+  claim if result is :trouble {
+    is_held_up(start) or @record.owes_reload or Deployer.mend_modes returned false
+  }
+
+  match @take_steps() {
+    :accepted => {
+      log.note(@name, "reloaded, and healthy")
+      @conclude_accepted()
+    }
+    :undone_rejected => {
+      log.note(@name, "restored the previous files")
+      @note_changes("rolled back", @record.rejected else panic("restored files were rejected"))
+      @conclude_with_reload(:rejected)
+    }
+    :undone_unprobed => {
+      log.note(@name, "restored the previous files, until the change can be tried again")
+      @conclude_with_reload(:trouble)
+    }
+    :undone_unloaded | :stuck => @conclude(:trouble)
+  }
+}
+
+// The record is saved first, so that a restart knows that the reload is owed.
+fn Deployer.conclude_with_reload(edit self, outcome: Outcome) -> Outcome {
+  _ = @try_save()
+  @reload_previous()
+  @conclude(outcome)
+}
+
+fn Deployer.take_steps(edit self) -> Ending {
   proved require @has_trial()
   spec start = (old @record).trial else never
 
@@ -53,90 +123,17 @@ fn Deployer.run_trial(edit self) -> Outcome {
   }
 
   claim before files.put(_, _, wanted, with_modes) {
-    given = (old self).service.file_modes()
+    entries = (old self).service.file_modes()
     identical(wanted, start.previous)
-        and with_modes == modes.to_restore(start.previous_modes, start.modes, given)
-      or identical(wanted, start.rendering.files) and are_modes_of(start, given, with_modes)
+        and with_modes == modes.to_restore(start.previous_modes, start.modes, entries)
+      or identical(wanted, start.rendering.files) and are_modes_of(start, entries, with_modes)
   }
 
-  // The service isn't asked to load them until a restart would know that they had been installed,
-  claim before commands.reload(_, _, _) {
-    if start.phase is :installing {
-      was_written(start.rendering.files) and was_saved_at(:reloading)
-    }
-  }
-
-  // and its health only counts after it has loaded them.
+  // The service's health only counts after it has loaded the files, and then they stay.
   claim before health.await(_, _, _) { start.phase is :probing or commands.reload returned :passed }
-
-  // A healthy service keeps the new files, and no other does.
-  claim if result is :in_place { health.await returned :passed }
   claim before files.put(_, _, _, _) { health.await never returned :passed }
-  claim if health.await returned :passed {
-    @record.trial is none and @record.accepted == start.rendering.inputs
-  }
 
-  // They have their modes after the last command has run.
-  claim after health.await(_, _, _) returned :passed {
-    result is :trouble or are_modes_right((old self).service)
-  }
-
-  // A failure is followed by a rollback.
-  claim not has_failed(start) or (result is not :in_place and is_rolled_back(@record, start))
-
-  // So is a health check that couldn't be made, unless a write fails, which leaves it to resume.
-  claim not is_unprobed(start)
-    or result is :trouble
-      and if @record.trial is some(left) {
-        left.phase is :undoing_unprobed and (Deployer.save failed _ or files.put failed _)
-      } else {
-        Deployer.reload_previous called
-      }
-
-  claim before Deployer.reload_previous(_) { was_written(start.previous) }
-  claim before Deployer.note_changes(deployer, _, inputs) {
-    inputs == start.rendering.inputs and deployer.record.accepted == (old @record).accepted
-  }
-
-  // Wherever a kill comes, the saved record has the previous files for as long as they're needed.
-  claim before Deployer.save(saved) {
-    is_trying(saved.record, start) or health.await returned :passed or was_written(start.previous)
-  }
-
-  // A rollback doesn't wait for a save. Each one after it has the rejection, and any reload that's
-  // owed.
-  claim before Deployer.save(saved) {
-    if has_failed(start) {
-      (any Deployer.take_step(_, trial, _) returned _ { trial.phase is :undoing_rejected })
-        and saved.record.rejected == start.rendering.inputs
-        and (saved.record.trial is not none
-          or saved.record.owes_reload
-          or Deployer.reload_previous called)
-    }
-  }
-
-  claim result is :trouble or is_settled(@record)
-  claim if old @record.owes_reload and start.phase is not :probing {
-    @record.owes_reload or commands.reload returned :passed
-  }
-
-  // Files are only rejected for a failure, and never for a lack of resources.
-  claim if result is :rejected { has_failed(start) }
-  claim has_failed(start) or @record.rejected is none or @record.rejected == (old @record).rejected
-  claim if Deployer.take_step returned :starved(_) { not has_failed(start) }
-
-  // There's only trouble for that, or if a write, a reload or a change of mode failed.
-  claim if result is :trouble {
-    start.phase is :undoing_unloaded
-      or is_unprobed(start)
-      or Deployer.take_step returned :starved(_)
-      or Deployer.save failed _
-      or files.usual_modes failed _
-      or files.put failed _
-      or @record.owes_reload
-      or Deployer.mend_modes returned false
-  }
-
+  given = @service.file_modes()
   var last_step_ended = Clock.monotonic()
   loop {
     invariant is_trying(@record, start)
@@ -156,20 +153,9 @@ fn Deployer.run_trial(edit self) -> Outcome {
       start.phase is :probing or commands.reload returned :passed
     }
 
-    invariant if @record.trial?.phase == :undoing_unloaded {
-      start.phase is :undoing_unloaded
-        or Deployer.save failed _
-        or files.usual_modes failed _
-        or files.put failed _
-    }
-
-    invariant if start.phase is :installing
-        and @record.trial is some(Trial {
-          phase: :reloading | :probing | :undoing_rejected | :undoing_unprobed,
-          ..,
-        }) {
-      was_written(start.rendering.files) and was_saved_at(:reloading)
-    }
+    invariant if @record.trial?.phase == :undoing_unloaded { has_failed_to_write(start) }
+    invariant @record.trial is some(Trial { phase: :installing | :undoing_unloaded, .. })
+      or may_reload(start)
 
     trial = @record.trial else panic("a trial lasts until it has an outcome")
     verdict = @take_step(trial, last_step_ended)
@@ -178,38 +164,24 @@ fn Deployer.run_trial(edit self) -> Outcome {
       log.note(@name, "{failure_words(trial.phase, verdict)}: {reason}")
     }
 
-    new_modes = modes.changed(trial.previous_modes, @service.file_modes())
-    previous_modes = copy trial.previous_modes
-    match @record.advance(verdict) {
-      // A large record is slow to save, so a rollback doesn't wait for it. See `resume_trial`.
-      :go_to(:undoing_rejected | :undoing_unprobed) => {}
-      // If the saved record still said to install them, a restart would bring back rejected files.
-      :go_to(:reloading) => if not @try_save() {
-        log.note(@name, "taking the files out again, without a reload")
-        @record.give_up_unloaded()
-        _ = @try_save()
-      }
-      :go_to(_) => _ = @try_save()
-      :accepted => {
-        log.note(@name, "reloaded, and healthy")
-        return @conclude_accepted()
-      }
-      :undone_rejected => {
-        log.note(@name, "restored the previous files")
-        @record.reject_modes(new_modes, previous_modes)
-        @note_changes("rolled back", @record.rejected else panic("restored files were rejected"))
-        _ = @try_save()
-        @reload_previous()
-        return @conclude(:rejected)
-      }
-      :undone_unprobed => {
-        log.note(@name, "restored the previous files, until the change can be tried again")
-        _ = @try_save()
-        @reload_previous()
-        return @conclude(:trouble)
-      }
-      :undone_unloaded | :stuck => return @conclude(:trouble)
+    match @record.advance(verdict, given) {
+      :go_to(phase) => @save_progress(phase)
+      :ended(ending) => return ending
     }
+  }
+}
+
+fn Deployer.save_progress(edit self, next: Phase) {
+  match next {
+    // A large record is slow to save, so a rollback doesn't wait for it. See `resume_trial`.
+    :undoing_rejected | :undoing_unprobed => {}
+    // If the saved record still said to install them, a restart would bring back rejected files.
+    :reloading => if not @try_save() {
+      log.note(@name, "taking the files out again, without a reload")
+      @record.give_up_unloaded()
+      _ = @try_save()
+    }
+    :installing | :probing | :undoing_unloaded => _ = @try_save()
   }
 }
 
@@ -321,6 +293,38 @@ spec fn is_unprobed(start: Trial) -> Bool {
   start.phase is :undoing_unprobed or health.await returned :starved(_)
 }
 
+// A write failed or resources ran short, now or before the trial was resumed.
+spec fn is_held_up(start: Trial) -> Bool {
+  has_failed_to_write(start) or is_unprobed(start) or Deployer.take_step returned :starved(_)
+}
+
+spec fn has_failed_to_write(start: Trial) -> Bool {
+  start.phase is :undoing_unloaded
+    or Deployer.save failed _
+    or files.usual_modes failed _
+    or files.put failed _
+}
+
+// The service isn't asked to load files until a restart would know that they had been installed.
+spec fn may_reload(start: Trial) -> Bool {
+  if start.phase is :installing {
+    was_written(start.rendering.files) and was_saved_at(:reloading)
+  } else {
+    true
+  }
+}
+
+// Wherever a kill comes, the saved record has the previous files for as long as they're needed. A
+// rollback doesn't wait for a save, and each one after it has the rejection and any owed reload.
+spec fn may_save(record: Record, start: Trial) -> Bool {
+  (is_trying(record, start) or health.await returned :passed or was_written(start.previous))
+    and if has_failed(start) {
+      (any Deployer.take_step(_, trial, _) returned _ { trial.phase is :undoing_rejected })
+        and record.rejected == start.rendering.inputs
+        and (record.trial is not none or record.owes_reload or Deployer.reload_previous called)
+    }
+}
+
 spec fn was_written(wanted: FileSet) -> Bool {
   any files.put(_, _, written, _) returned _ { identical(written, wanted) }
 }
@@ -353,4 +357,13 @@ spec fn is_rolled_back(record: Record, start: Trial) -> Bool {
         and Deployer.note_changes called
         and Deployer.reload_previous called
     }
+}
+
+// A reload was asked for, unless a write failed, which leaves the undoing to be resumed.
+spec fn is_undone_unprobed(record: Record) -> Bool {
+  if record.trial is some(left) {
+    left.phase is :undoing_unprobed and (Deployer.save failed _ or files.put failed _)
+  } else {
+    Deployer.reload_previous called
+  }
 }
