@@ -37,8 +37,8 @@ fn read_by_route(path: Path, fenced: [Path], max_bytes: Int) -> List<u8> {
   // There are only contents if this path's route was found to have no way out of any folder.
   claim if succeeds {
     any routes.follow(followed, _) returned route {
-      identical(followed, path) and any lookout.view(_, asked) returned view {
-        identical(asked, fenced) and stays_in(route, view.folders)
+      identical(followed, path) and any lookout.snapshot_for(_, asked) returned snapshot {
+        identical(asked, fenced) and stays_in(route, snapshot.folders)
       }
     }
   }
@@ -46,9 +46,9 @@ fn read_by_route(path: Path, fenced: [Path], max_bytes: Int) -> List<u8> {
   // The system only follows the links if none of the route is in those folders.
   claim before io.read(given, _) { identical(given, path) and enters returned false }
 
-  view = lookout.view(path, fenced)
-  route = routes.follow(path, view.sights)
-  folders = view.folders
+  snapshot = lookout.snapshot_for(path, fenced)
+  route = routes.follow(path, snapshot.entries)
+  folders = snapshot.folders
   if escape_from(route, folders) is some(escape) { fail escape }
   if route.is_partial { fail io.error(path, :denied) }
 
@@ -104,7 +104,7 @@ spec fn stays_in(route: Route, folders: Set<Text>) -> Bool {
 }
 
 fn enters(route: Route, folders: Set<Text>) -> Bool {
-  route.sights.any((place, _) => not around(place, folders).is_empty())
+  route.entries.any((place, _) => not around(place, folders).is_empty())
 }
 
 // The folders that a place is in. This takes no longer for there being many.

@@ -5,39 +5,43 @@
 // all.
 import io
 import tasks
-import ./routes { Sights }
+import ./routes { Entry }
 
-// Each place was looked at once, so the folders agree with any route that goes by `sights`.
-pub data View { folders: Set<Text> = Set(), sights: Sights = Map() }
+// Where the fenced folders really are, and what was at each place that was looked at. Each was
+// looked at once, so the folders agree with any route that goes by `entries`.
+pub data Snapshot { folders: Set<Text> = Set(), entries: Map<Text, Entry> = Map() }
 
-pub type Sighted = view(Frozen<View>) | failure(io.Error)
+// What came of one look at the disk.
+pub type Look = taken(Frozen<Snapshot>) | failed(io.Error)
 
-pub data Sighting { began: MonotonicTime, sighted: Sighted }
+pub type Turn = ready(Look) | look_now
 
-pub type Turn = ready(Sighting) | look
+pub type Lookout {
+  waiting: List<Path> = [],
+  is_looking: Bool = false,
+  latest: Look? = none,
+  latest_began: MonotonicTime = MonotonicTime.distant_past(),
+}
 
-pub type Lookout { waiting: List<Path> = [], is_looking: Bool = false, latest: Sighting? = none }
-
-pub shared port Sightings = Lookout { ask, take_turn, take_waiting, publish }
+pub shared port Looks = Lookout { ask, take_turn, take_waiting, publish }
 
 pub fn Lookout.new() -> Lookout { Lookout {} }
 
 fn Lookout.ask(edit self, path: Path) { @waiting.push(path) }
 
-// Returns none if the caller has to wait for another task's sighting.
+// Returns none if the caller has to wait for another task's look.
 fn Lookout.take_turn(edit self, asked: MonotonicTime) -> Turn? {
-  claim if result is some(:ready(sighting)) {
-    identical(@latest, sighting) and asked < sighting.began
-  }
+  claim if result is some(:ready(look)) { identical(@latest, look) and asked < @latest_began }
 
-  if @latest is some(sighting) and asked < sighting.began { return :ready(sighting) }
-  if replace(edit @is_looking, true) { none } else { :look }
+  if @latest is some(look) and asked < @latest_began { return :ready(look) }
+  if replace(edit @is_looking, true) { none } else { :look_now }
 }
 
 fn Lookout.take_waiting(edit self) -> List<Path> { replace(edit @waiting, []) }
 
-fn Lookout.publish(edit self, sighting: Sighting) {
-  @latest = sighting
+fn Lookout.publish(edit self, look: Look, began: MonotonicTime) {
+  @latest = look
+  @latest_began = began
   @is_looking = false
 }
 
@@ -46,53 +50,51 @@ const published = tasks.Notify.new()
 // That's several times as long as it takes to find a folder, so most of the core stays idle.
 const wait_per_folder = 50us
 
-// Returns a view for reading this path. Every caller has to give the same folders.
-pub fn view(path: Path, fenced: [Path]) -> Frozen<View> {
+// Returns a snapshot for reading this path. Every caller has to give the same folders.
+pub fn snapshot_for(path: Path, fenced: [Path]) -> Frozen<Snapshot> {
   // It's from this call's own look, or from one that began after this call had.
   claim if succeeds {
-    (any look(_, folders) returned own {
-      identical(folders, fenced) and identical(own, result.value)
-    })
-      or any Sightings.take_turn(time) returned some(:ready(sighting)) {
-        identical(sighting.sighted, :view(result)) and Clock.monotonic returned time
+    was_taken(result.value, fenced)
+      or any Looks.take_turn(time) returned some(:ready(look)) {
+        identical(look, :taken(result)) and Clock.monotonic returned time
       }
   }
 
   // Only such a look is shared.
-  claim before Sightings.publish(sighting) {
-    if sighting.sighted is :view(shared) {
-      any look(_, folders) returned own {
-        identical(folders, fenced) and identical(own, shared.value)
-      }
-    }
+  claim before Looks.publish(look, _) {
+    if look is :taken(shared) { was_taken(shared.value, fenced) }
   }
 
   asked = Clock.monotonic()
-  Sightings.ask(path)
-  :ok(turn) =
-    published.wait_for_item(() => Sightings.take_turn(asked)) else fail io.error(path, :busy)
-  sighting = match turn {
+  Looks.ask(path)
+  :ok(turn) = published.wait_for_item(() => Looks.take_turn(asked)) else fail io.error(path, :busy)
+  look = match turn {
     :ready(shared) => shared
-    :look => tasks.uncanceled(forever, () => look_for_all(fenced))  // The others are waiting.
+    :look_now => tasks.uncanceled(forever, () => look_for_all(fenced))  // The others are waiting.
   }
 
-  match sighting.sighted {
-    :view(found) => found
-    :failure(error) => fail error
+  match look {
+    :taken(snapshot) => snapshot
+    :failed(error) => fail error
   }
 }
 
-fn look_for_all(fenced: [Path]) -> Sighting {
+spec fn was_taken(snapshot: Snapshot, fenced: [Path]) -> Bool {
+  any take_snapshot(_, folders) returned own {
+    identical(folders, fenced) and identical(own, snapshot)
+  }
+}
+
+fn look_for_all(fenced: [Path]) -> Look {
   _ = tasks.sleep(wait_per_folder * fenced.size)
   began = Clock.monotonic()
-  sighted = Sighted.view(Frozen.of(look(Sightings.take_waiting(), fenced))) catch e { :failure(e) }
-  sighting = Sighting { began, sighted }
-  Sightings.publish(sighting)
+  look = Look.taken(Frozen.of(take_snapshot(Looks.take_waiting(), fenced))) catch e { :failed(e) }
+  Looks.publish(look, began)
   published.wake_all()
-  sighting
+  look
 }
 
-fn look(paths: [Path], fenced: [Path]) -> View {
+fn take_snapshot(paths: [Path], fenced: [Path]) -> Snapshot {
   // No folder is left out.
   claim if succeeds {
     every folder in fenced {
@@ -102,7 +104,7 @@ fn look(paths: [Path], fenced: [Path]) -> View {
     }
   }
 
-  var seen = View {}
+  var seen = Snapshot {}
   for folder in fenced { _ = seen.folders.add(seen.follow(folder)) }
 
   // A path that fails here is followed again by its own reader, who reports that.
@@ -114,8 +116,8 @@ fn look(paths: [Path], fenced: [Path]) -> View {
 }
 
 // Returns where the path ends.
-fn View.follow(edit self, path: Path) -> Text {
-  route = routes.follow(path, @sights)
-  for place, sight in route.sights { @sights[place] = sight }
+fn Snapshot.follow(edit self, path: Path) -> Text {
+  route = routes.follow(path, @entries)
+  for place, entry in route.entries { @entries[place] = entry }
   route.end
 }

@@ -15,7 +15,7 @@ import ./config { Config }
 import ./deploy { Deployer }
 import ./former
 import ./log
-import ./lookout { Lookout, Sightings }
+import ./lookout { Lookout, Looks }
 import ./render
 import ./samples { Samples, Shelf }
 import ./survey { Survey }
@@ -45,9 +45,9 @@ claim never uses Deployer.deploy except [watch.Watcher.take_turn, update_once]
 // No service is taken up until the startup checks have passed.
 claim before Deployer.open(_, _, _) { targets.prepare returned _ and former.check returned _ }
 
-// Every sample on the shelf comes from a fetch, and every sighting from a look at the folders.
+// Every sample on the shelf comes from a fetch, and every shared snapshot from a look at the disk.
 claim never uses Samples.publish except [samples.get]
-claim never uses Sightings.publish except [lookout.view]
+claim never uses Looks.publish except [lookout.snapshot_for]
 
 // Parsing a source or rendering may take seconds, so it's never on the core that times the checks.
 claim before values.parse(_) inside background.compute { true }
@@ -156,7 +156,7 @@ fn main() -> u8 {
   config = load_config() catch e { return io.report(2, "{e}") }
 
   // A source that's down is logged once, by the services that it holds up.
-  with Http = client.new_pool(quiet: true), Samples = Shelf.new(), Sightings = Lookout.new() {
+  with Http = client.new_pool(quiet: true), Samples = Shelf.new(), Looks = Lookout.new() {
     perform(options, config) catch e { io.report(2, "{e}") }
   }
 }

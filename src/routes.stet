@@ -8,13 +8,16 @@ import system
 pub data Route {
   links: List<Text> = [],
   end: Text,
-  // Every place on the way, link or not.
-  sights: Sights = Map(),
+  // What's at each place on the way, link or not.
+  entries: Map<Text, Entry> = Map(),
   // Where each link ends, by way of any others.
   landings: List<Landing> = [],
   // This user may not look at one of the places, so there could be more links.
   is_partial: Bool = false,
 }
+
+// What's at a place. `real` has the disk's own spelling, since some disks ignore case.
+pub type Entry = link(target: Text) | real(Text) | nothing | hidden
 
 pub data Landing { link: Text, end: Text }
 
@@ -22,7 +25,7 @@ pub data Landing { link: Text, end: Text }
 const max_links = 40
 
 // It doesn't look again at a place that's `known`.
-pub fn follow(path: Path, known: Sights = Map()) -> Route {
+pub fn follow(path: Path, known: Map<Text, Entry> = Map()) -> Route {
   // It may look at any name on the machine, so it reads no file's contents.
   claim never uses files except [io.real_path, file_details.link_target]
 
@@ -47,9 +50,9 @@ pub fn follow(path: Path, known: Sights = Map()) -> Route {
     // The folders above the working one may be closed to this user.
     place = "{route.end}/{name}"
     shortest = if start.is_empty() { place } else { place.trim_prefix("{start}/") }
-    sight = known.get(place) else look_at(shortest, route.end)
-    route.sights[place] = sight
-    match sight {
+    entry = known.get(place) else entry_at(shortest, route.end)
+    route.entries[place] = entry
+    match entry {
       :link(target) => {
         route.links.push(place)
         unfinished.push((place, ahead.size))
@@ -80,13 +83,7 @@ fn names_backward(path: Str) -> List<Text> {
   names.reversed()
 }
 
-// `real` has the disk's own spelling, since some disks ignore case.
-pub type Sight = link(target: Text) | real(Text) | nothing | hidden
-
-// By place.
-pub type Sights = Map<Text, Sight>
-
-fn look_at(place: Str, parent: Str) -> Sight {
+fn entry_at(place: Str, parent: Str) -> Entry {
   path = system.any_path(place)
   {
     target = file_details.link_target(path) catch e {
@@ -98,7 +95,7 @@ fn look_at(place: Str, parent: Str) -> Sight {
       return if real.cut_last('/').0 == parent { :real(real) } else { :link(real) }
     }
 
-    Sight.link(system.decode_file_name(target))
+    Entry.link(system.decode_file_name(target))
   } catch e {
     if is_dead_end(e) { :nothing } else { fail e }
   }
