@@ -48,13 +48,25 @@ fn read_by_route(path: Path, fenced: [Path], max_bytes: Int) -> List<u8> {
 
   snapshot = lookout.snapshot_for(path, fenced)
   route = routes.follow(path, snapshot.entries)
-  folders = snapshot.folders
+  check_route(path, route, snapshot.folders)
+
+  // Outside the folders it's left to the system, which can follow links that have no target to
+  // spell, such as /dev/stdin to a pipe.
+  if enters(route, snapshot.folders) {
+    read_at_end(path, route, max_bytes)
+  } else {
+    io.read(path, max_bytes)
+  }
+}
+
+// Fails if the route leads out of one of these folders, or may do so unseen.
+fn check_route(path: Path, route: Route, folders: Set<Text>) {
   if escape_from(route, folders) is some(escape) { fail escape }
   if route.is_partial { fail io.error(path, :denied) }
+}
 
-  // The system can follow links that have no target to spell, such as /dev/stdin to a pipe.
-  if not enters(route, folders) { return io.read(path, max_bytes) }
-
+// Reads the place where the route ends, by no link at all.
+fn read_at_end(path: Path, route: Route, max_bytes: Int) -> List<u8> {
   // A route goes on past a name that's missing, where this fails. A link may be swapped at any
   // time, but without one, the system has to agree on where the path leads.
   real = io.real_path(path)
@@ -63,13 +75,16 @@ fn read_by_route(path: Path, fenced: [Path], max_bytes: Int) -> List<u8> {
   (top, below) = from_top(route.end.trim_prefix("{io.real_path(here)}/"))
   top.read(below, max_bytes) catch e {
     if e.reason is not :not_file { fail io.error(path, e.reason) }
-
-    // A pipe can only be opened by its path, so it has to turn out to be the one that was checked.
-    pipe = io.open(path)
-    checked = top.stat(below) else fail io.error(path, :changed)
-    if not pipe.stat().is_same_file(checked) { fail io.error(path, :changed) }
-    pipe.read_all(max_bytes)
+    read_pipe(path, top, below, max_bytes)
   }
+}
+
+// A pipe can only be opened by its path, so it has to turn out to be the one that's below `top`.
+fn read_pipe(path: Path, top: io.Folder, below: Str, max_bytes: Int) -> List<u8> {
+  pipe = io.open(path)
+  checked = top.stat(below) else fail io.error(path, :changed)
+  if not pipe.stat().is_same_file(checked) { fail io.error(path, :changed) }
+  pipe.read_all(max_bytes)
 }
 
 fn escape_from(route: Route, folders: Set<Text>) -> Escape? {
