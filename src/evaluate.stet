@@ -2,7 +2,7 @@
 import ./expressions { Comparison, Expression, Step }
 import ./filters
 import ./reader { Found, Reader }
-import ./texts { Writer }
+import ./texts { Tally, Writer }
 import ./values { Value }
 
 // The names that an expression can use. A later variable hides an earlier one, or a source.
@@ -85,17 +85,17 @@ fn apply(step: Step, found: Found, edit scope: Scope, edit reader: Reader) -> Fo
     :join(expression) => {
       :list(size) = reader.read(found) else fail misuse(found, "a list", edit reader)
       separator = evaluate(expression, edit scope, edit reader)
-      var parts = List<Text>(), total = 0
+      var parts = List<Text>(), tally = Tally()
       for index in 0..size {
         invariant reader.has_noted_all(old reader)
 
         part = printed(found.item(index), edit reader)
-        total = texts.limited(total + part.size)
+        tally.add(part.size)
         parts.push(part)
       }
 
       between = printed(separator, edit reader)
-      _ = texts.limited(total + between.size * max(size - 1, 0))
+      tally.add(between.size * max(size - 1, 0))
       Found.computed(:text(parts.join(between)))
     }
     :length => match reader.read(found) {

@@ -3,7 +3,8 @@ import ./evaluate { Misuse, Scope, misuse }
 import ./expressions { Expression, ListFilter }
 import ./reader { Found, Reader }
 import ./sorting { Row }
-import ./texts
+import ./texts { Tally }
+import ./values { Value }
 
 pub fn apply(filter: ListFilter, input: Found, edit scope: Scope, edit reader: Reader) -> Found {
   claim if succeeds {
@@ -74,18 +75,39 @@ fn result_for(
   found
 }
 
+// Whether a filter only reads its results, or keeps them, with their names.
+type Usage = reading | keeping
+
+// Works out each expression for each item in turn, counts the result toward the filter's limit, and
+// passes it to `use` with the item's position. So the first mistake ends the filter.
+fn Items.each_result<E>(
+  self,
+  expressions: [Expression],
+  usage: Usage,
+  edit scope: Scope,
+  edit reader: Reader,
+  use: fn(Int, take Found, edit Reader) fails E,
+) {
+  var tally = Tally()
+  for at in 0..@size {
+    for expression in expressions {
+      found = result_for(@list.item(at), expression, edit scope, edit reader)
+      tally.add(if usage is :keeping { found.held_bytes() } else { found.text_bytes() })
+      use(at, found, edit reader)
+    }
+  }
+}
+
 // Returns the positions of the items that pass.
 fn passing(items: Items, test: Expression, edit scope: Scope, edit reader: Reader) -> List<Int> {
   claim if succeeds {
     Reader.open never failed and reader.has_noted_all(old reader)
   }
 
-  var positions = List<Int>(), total = 0
-  for at in 0..items.size {
-    found = result_for(items.list.item(at), test, edit scope, edit reader)
-    total = texts.limited(total + found.text_bytes())
-    if reader.is_true(found) { positions.push(at) }
-  }
+  var positions = List<Int>()
+  items.each_result([test], :reading, edit scope, edit reader, (at, found, edit lent) => {
+    if lent.is_true(found) { positions.push(at) }
+  })
 
   positions
 }
@@ -95,12 +117,10 @@ fn pick(items: Items, expression: Expression, edit scope: Scope, edit reader: Re
     Reader.open never failed and reader.has_noted_all(old reader)
   }
 
-  var results = List<Found>(), total = 0
-  for at in 0..items.size {
-    found = result_for(items.list.item(at), expression, edit scope, edit reader)
-    total = texts.limited(total + found.held_bytes())
+  var results = List<Found>()
+  items.each_result([expression], :keeping, edit scope, edit reader, (_, found, _) => {
     results.push(found)
-  }
+  })
 
   Found.list(results)
 }
@@ -119,30 +139,25 @@ fn rows_of(
     Reader.open never failed and reader.has_noted_all(old reader)
   }
 
-  var rows = List<Row>(), total = 0
-  for at in 0..items.size {
-    var row = Row()
-    for column, expression in expressions {
-      found = result_for(items.list.item(at), expression, edit scope, edit reader)
-      total = texts.limited(total + found.text_bytes())
-      :single(value) = reader.read(found) else fail misuse(found, "a single value", edit reader)
-      if purpose is :ordering {
-        if value is not :number(_) | :text(_) {
-          fail misuse(found, "a number or a text", edit reader)
-        }
-
-        if rows.first() is some(first) and first[column].kind() != value.kind() {
-          fail misuse(found, "{first[column].kind()}, as for the first item", edit reader)
-        }
-      }
-
-      row.push(value)
+  var rows = List.filled(items.size, Row())
+  items.each_result(expressions, :reading, edit scope, edit reader, (at, found, edit lent) => {
+    :single(value) = lent.read(found) else fail misuse(found, "a single value", edit lent)
+    if purpose is :ordering and wanted_instead(value, rows[0].get(rows[at].size)) is some(wanted) {
+      fail misuse(found, wanted, edit lent)
     }
 
-    rows.push(row)
-  }
+    rows[at].push(value)
+  })
 
   rows
+}
+
+// Says what's needed if `<` can't order this result with the first item's, which is none until
+// read.
+fn wanted_instead(value: Value, first: read Value?) -> Text? {
+  if value is not :number(_) | :text(_) { return "a number or a text" }
+  kind = try first?.kind()
+  if kind == value.kind() { none } else { "{kind}, as for the first item" }
 }
 
 fn group(items: Items, expression: Expression, edit scope: Scope, edit reader: Reader) -> Found {
@@ -150,13 +165,10 @@ fn group(items: Items, expression: Expression, edit scope: Scope, edit reader: R
     Reader.open never failed and reader.has_noted_all(old reader)
   }
 
-  var groups = Map<Text, List<Int>>(), total = 0
-  for at in 0..items.size {
-    found = result_for(items.list.item(at), expression, edit scope, edit reader)
-    total = texts.limited(total + found.text_bytes())
-    key = evaluate.printed(found, edit reader)
-    groups.get_or_insert(key, []).push(at)
-  }
+  var groups = Map<Text, List<Int>>()
+  items.each_result([expression], :reading, edit scope, edit reader, (at, found, edit lent) => {
+    groups.get_or_insert(evaluate.printed(found, edit lent), []).push(at)
+  })
 
   var entries = groups.into_list()
   entries.sort_with((a, b) => a.0 < b.0)

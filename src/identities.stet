@@ -4,7 +4,7 @@
 import ./evaluate { Misuse }
 import ./names { FixedPath, Mark }
 import ./sorting { Row }
-import ./texts
+import ./texts { Tally }
 import ./values { Value }
 
 // `step` is what follows the list's name in the item's, such as [name="beta"].
@@ -12,7 +12,7 @@ pub data Identified { item: Value, step: Text }
 
 // Returns the items in the order of their identities. `list` is the list's name.
 pub fn identify(list: Str, items: [Value], paths: [FixedPath]) -> List<Identified> {
-  rows = rows_of(items, paths)
+  rows = identities_of(items, paths)
   for column, path in paths {
     kinds = Set.of(rows.map(row => row[column].kind())).keys().sorted()
     if kinds is not [] | ["a number"] | ["a text"] {
@@ -40,20 +40,14 @@ pub fn identify(list: Str, items: [Value], paths: [FixedPath]) -> List<Identifie
   identified
 }
 
-fn rows_of(items: [Value], paths: [FixedPath]) -> List<Row> {
-  var rows = List<Row>(), total = 0
-  for item in items {
-    var row = Row()
-    for path in paths {
-      value = value_at(item, path)
-      total = texts.limited(total + value.text_bytes())
-      row.push(value)
-    }
-
-    rows.push(row)
-  }
-
-  rows
+// Returns the values at these paths, for each item.
+fn identities_of(items: [Value], paths: [FixedPath]) -> List<Row> {
+  var tally = Tally()
+  items.map(item => paths.map(path => {
+    value = value_at(item, path)
+    tally.add(value.text_bytes())
+    value
+  }))
 }
 
 fn value_at(item: Value, path: FixedPath) -> Value {

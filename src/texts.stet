@@ -14,6 +14,13 @@ pub fn limited(size: Int) -> Int {
   size
 }
 
+// Adds up the bytes that one use of a filter works out.
+pub type Tally { pub readonly bytes: Int = 0 }
+
+pub fn Tally.new() -> Tally { Tally {} }
+
+pub fn Tally.add(edit self, bytes: Int) { @bytes = limited(@bytes + bytes) }
+
 // Builds texts one after another. `finished` is the size of those before the current one.
 pub type Writer { pub readonly text: Text = "", pub readonly finished: Size = 0 }
   claim @finished + @text.size <= 256 * 1024 * 1024
