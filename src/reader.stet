@@ -112,7 +112,7 @@ pub data TooMuchRead {}
 
 // What a name counts for. A template isn't one of the values that it reads.
 fn counted_size(name: Str) -> Size {
-  if name.starts_with("template ") { 0 } else { name.size }
+  if inputs.kind_of(name) is :template { 0 } else { name.size }
 }
 
 pub type Reader {
@@ -162,8 +162,12 @@ pub fn Reader.open(edit self, origin: Origin) -> Found {
 
   @origins.add(origin)
   some(:value(value)) = @readings.get(origin) else fail Lacking { origin }
-  name = Name { rest: if origin is :source(source) { source } else { "{origin}" } }
-  Found { content: :plain(value), name }
+  rest = match origin {
+    :source(source) => source
+    :template(path) => inputs.template_name(path)
+  }
+
+  Found { content: :plain(value), name: Name { rest } }
 }
 
 pub fn Reader.read(edit self, found: Found) -> Seen {

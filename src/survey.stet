@@ -2,12 +2,11 @@
 import tasks
 import ./background
 import ./config { Config, Service }
+import ./inputs { config_name }
 import ./reader { Lacking, Origin, Reader }
 import ./render { BadTemplate, Rendering }
 import ./samples { Sample }
 import ./sources { Feed }
-
-const config_input = "the service's config"
 
 // A service that's held keeps the files that it has.
 pub type Outlook = rendered(Rendering) | held(reason: Text)
@@ -137,7 +136,7 @@ fn Subject.draft(self, watched: Map<Origin, Sample>) -> Draft {
 
 fn Subject.rendered(self, take rendering: Rendering) -> Outlook {
   // Mending a wrong checker or health check has to give rejected files another try.
-  rendering.inputs.outlines[config_input] = @service.outline()
+  rendering.inputs.outlines[config_name] = @service.outline()
   :rendered(rendering)
 }
 
@@ -197,9 +196,9 @@ spec fn is_made_from(outlook: Outlook, watched: Map<Origin, Sample>, service: Se
     any render.render(layout, _, reader) returned made {
       layout == service.layout()
         and identical(rendering.files, made.files)
-        and rendering.inputs.outlines.get(config_input) == service.outline()
+        and rendering.inputs.outlines.get(config_name) == service.outline()
         and (every name, outline in made.inputs.outlines {
-          name == config_input or rendering.inputs.outlines.get(name) == outline
+          name == config_name or rendering.inputs.outlines.get(name) == outline
         })
         and every origin in reader.origins {
           watched.get(origin) is some(sample)
