@@ -27,7 +27,8 @@ pub fn apply(filter: ListFilter, input: Found, edit scope: Scope, edit reader: R
     }
     :sort(expressions) => {
       items = items_of(input, edit reader)
-      items.at(sorting.ascending(rows_of(items, expressions, :ordering, edit scope, edit reader)))
+      columns = expressions.map<read Expression>(expression => expression)
+      items.at(sorting.ascending(rows_of(items, columns, :ordering, edit scope, edit reader)))
     }
     :reverse => {
       items = items_of(input, edit reader)
@@ -79,10 +80,11 @@ fn result_for(
 type Usage = reading | keeping
 
 // Works out each expression for each item in turn, counts the result toward the filter's limit, and
-// passes it to `use` with the item's position. So the first mistake ends the filter.
-fn Items.each_result<E>(
+// passes it to `use` with the item's position. So the first mistake ends the filter. It's inline so
+// that the prover can tell which of the reader's fields `use` leaves alone.
+inline fn Items.each_result<E>(
   self,
-  expressions: [Expression],
+  expressions: [read Expression],
   usage: Usage,
   edit scope: Scope,
   edit reader: Reader,
@@ -130,7 +132,7 @@ type Purpose = ordering | equality
 // Reads each item's results, which have to suit `<` or `==`.
 fn rows_of(
   items: Items,
-  expressions: [Expression],
+  expressions: [read Expression],
   purpose: Purpose,
   edit scope: Scope,
   edit reader: Reader,
@@ -141,23 +143,26 @@ fn rows_of(
 
   var rows = List.filled(items.size, Row())
   items.each_result(expressions, :reading, edit scope, edit reader, (at, found, edit lent) => {
-    :single(value) = lent.read(found) else fail misuse(found, "a single value", edit lent)
-    if purpose is :ordering and wanted_instead(value, rows[0].get(rows[at].size)) is some(wanted) {
-      fail misuse(found, wanted, edit lent)
-    }
-
+    value = comparable(found, purpose, rows[0].get(rows[at].size), edit lent)
     rows[at].push(value)
   })
 
   rows
 }
 
-// Says what's needed if `<` can't order this result with the first item's, which is none until
+// Reads one of those results. `first` is the first item's in the same column, once that's been
 // read.
-fn wanted_instead(value: Value, first: read Value?) -> Text? {
-  if value is not :number(_) | :text(_) { return "a number or a text" }
-  kind = try first?.kind()
-  if kind == value.kind() { none } else { "{kind}, as for the first item" }
+fn comparable(found: Found, purpose: Purpose, first: read Value?, edit reader: Reader) -> Value {
+  claim if succeeds { reader.has_noted_all(old reader) }
+
+  :single(value) = reader.read(found) else fail misuse(found, "a single value", edit reader)
+  if purpose is :equality { return value }
+  if value is not :number(_) | :text(_) { fail misuse(found, "a number or a text", edit reader) }
+  if first?.kind() is some(kind) and kind != value.kind() {
+    fail misuse(found, "{kind}, as for the first item", edit reader)
+  }
+
+  value
 }
 
 fn group(items: Items, expression: Expression, edit scope: Scope, edit reader: Reader) -> Found {
