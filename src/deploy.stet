@@ -15,8 +15,8 @@ import ./inputs { Inputs }
 import ./log
 import ./mending { Mender, are_modes_right }
 import ./modes { Modes }
-import ./render { FileSet, Rendering }
 import ./records
+import ./render { FileSet, Rendering }
 import ./rollout { Ending, Phase, Record, Trial }
 
 // After `:trouble`, which is no fault of the files, the same rendering is worth trying again.

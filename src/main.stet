@@ -39,6 +39,7 @@ claim never uses files except [
 
 // only a deploy or its resumption runs a trial or a command, and only a watch or `once` deploys.
 claim never uses Deployer.run_trial except [Deployer.deploy, Deployer.catch_up]
+claim never uses checker.check except [Deployer.deploy]
 claim never uses programs except [Deployer.deploy, Deployer.catch_up]
 claim never uses Deployer.deploy except [watch.Watcher.take_turn, update_once]
 

@@ -80,8 +80,9 @@ fn Deployer.run_trial(edit self) -> Outcome {
   claim has_failed(start) or @record.rejected is none or @record.rejected == (old @record).rejected
   claim if Deployer.take_step returned :starved(_) { not has_failed(start) }
 
+  // There's only trouble if it's interrupted, or if a reload or a change of mode failed.
   claim if result is :trouble {
-    is_held_up(start) or @record.owes_reload or Deployer.mend_modes returned false
+    is_interrupted(start) or @record.owes_reload or Deployer.mend_modes returned false
   }
 
   match @take_steps() {
@@ -109,6 +110,7 @@ fn Deployer.conclude_with_reload(edit self, outcome: Outcome) -> Outcome {
   @conclude(outcome)
 }
 
+// Takes steps until the trial ends, or can go no further for now.
 fn Deployer.take_steps(edit self) -> Ending {
   proved require @has_trial()
   spec start = (old @record).trial else never
@@ -172,6 +174,8 @@ fn Deployer.take_steps(edit self) -> Ending {
 }
 
 fn Deployer.save_progress(edit self, next: Phase) {
+  proved require @record.trial?.phase == next
+
   match next {
     // A large record is slow to save, so a rollback doesn't wait for it. See `resume_trial`.
     :undoing_rejected | :undoing_unprobed => {}
@@ -293,8 +297,8 @@ spec fn is_unprobed(start: Trial) -> Bool {
   start.phase is :undoing_unprobed or health.await returned :starved(_)
 }
 
-// A write failed or resources ran short, now or before the trial was resumed.
-spec fn is_held_up(start: Trial) -> Bool {
+// A write failed or resources ran short, either now or before the trial was resumed.
+spec fn is_interrupted(start: Trial) -> Bool {
   has_failed_to_write(start) or is_unprobed(start) or Deployer.take_step returned :starved(_)
 }
 
