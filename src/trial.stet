@@ -77,6 +77,10 @@ fn Deployer.run_trial(edit self) -> Outcome {
 
   // Files are only rejected for a failure, and never for a lack of resources.
   claim if result is :rejected { has_failed(start) }
+  claim if result is :rejected and start.phase is :installing {
+    identical(@record.rejected, start.rendering.inputs)
+  }
+
   claim has_failed(start) or @record.rejected is none or @record.rejected == (old @record).rejected
   claim if Deployer.take_step returned :starved(_) { not has_failed(start) }
 
@@ -146,6 +150,10 @@ fn Deployer.take_steps(edit self) -> Ending {
     invariant has_failed(start) == (@record.trial?.phase == :undoing_rejected)
     invariant is_unprobed(start) == (@record.trial?.phase == :undoing_unprobed)
     invariant has_failed(start) or @record.rejected == (old @record).rejected
+    invariant if has_failed(start) and start.phase is :installing {
+      identical(@record.rejected, start.rendering.inputs)
+    }
+
     invariant if Deployer.take_step returned :starved(_) { is_unprobed(start) }
     invariant if @record.trial?.phase == :installing {
       start.phase is :installing and Deployer.take_step never returned _
