@@ -60,8 +60,9 @@
   run, which finishes the change first. A command that was running at the kill is run again, and a
   health check starts again with its whole delay and timeout.
 - A file that was edited or deleted by hand counts as different, and is replaced, with a reload, by
-  the next `once`, or by `run` when an input changes. It isn't while the current inputs are
-  rejected, even if the rejected files have been put in place by hand meanwhile.
+  the next deploy. Under `run`, that waits for an input to change. It doesn't happen while the
+  current inputs are rejected. Rejected files that are put in place by hand are left there, but are
+  still rejected.
 - A file that's dropped from the config stays where it is.
 - A file that's a symbolic link is neither replaced nor given a mode, and the install fails.
 - An install that fails is undone without a reload, and is tried again. It has failed if the record

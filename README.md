@@ -96,9 +96,10 @@ that's built beside it.
 5. If a probe passes, the change is *accepted*. If the reload or the health check fails, the change
    is *rolled back*: the previous files return, and the service is reloaded again.
 
-Files that the checker refused or that were rolled back are *rejected*, and aren't tried again until
-an input changes. To give them another try, edit a comment in a template. The renderer saves a
-*record* for each service, so a restart remembers a rejection and finishes an interrupted trial.
+Steps 2 to 5 are called a *deploy*. Files that the checker refused or that were rolled back are
+*rejected*, and aren't tried again until an input changes. To give them another try, edit a comment
+in a template. The renderer saves a *record* for each service, so a restart remembers a rejection
+and finishes an interrupted trial.
 
 ## The config
 
@@ -279,15 +280,15 @@ and retries come on time.
 |-|-|-|
 | Reloads | No command is run for files that are the same as the installed ones, except to finish an earlier trial or rollback. | |
 | Unreachable sources | Nothing is deployed unless every source that its templates used was read, or answered 200, with a JSON list or object. A failed read replaces the last answer. | JSON and the config are parsed correctly. |
-| Inputs | Every value that a template reads counts as an input, and it counts as changed exactly if a template could tell. | A template reads no more than it needs, and `by` ignores a reordering. |
-| The quiet spell | Each change starts the spell again. `run` deploys once it's over and every input has been read again, and not before. | `run` wakes in time. |
+| Inputs | Every value that a template reads counts as an input, and it counts as changed exactly if a template could tell. | A template reads no more than it needs, `by` ignores a reordering, and the right settings count as the config. |
+| The quiet spell | Each change starts the spell again. `run` deploys once it's over, every input has been read again and any earlier trial has ended, and not before. | `run` wakes in time. |
 | The checker | New files are only installed after the checker exited with 0 on a folder of just those files. | Only the state folder gets the staged files. |
 | Rejected files | Files that were refused or rolled back are recorded as rejected, and aren't checked or installed again with the same inputs. | A checker that couldn't run has rejected nothing. |
-| Health checks | New files are kept exactly if a probe passes. A check only fails after its whole timeout and one more probe. | The delay, the pauses and the two-second limit are kept. |
-| Rollbacks | After a failed reload or health check, the previous files are put back, and a reload is owed until one works. If a write fails, the rollback is kept to be resumed. The values that it names are exactly those that differ. | A trial always ends, and the log is printed correctly. |
+| Health checks | A trial's files are accepted exactly if a probe passes. A check only fails after its whole timeout and one more probe. | The delay, the pauses and the two-second limit are kept. |
+| Rollbacks | After a failed reload or health check, the previous files are put back, and a reload is owed until one works. If a write fails, the rollback is kept to be resumed. It names exactly those values that both the new and the accepted rendering read, and found different. | A trial always ends, and the log is printed correctly. |
 | Shortages | A trial doesn't reject its files if the system wouldn't start its reload or last probe for lack of resources. | The change is tried again. |
-| Private contents | A file gets its mode before it gets any contents, and wasn't open to more users until then. This one is checked on every write. | The file that was checked is the one that's installed. |
-| Modes | A deploy only succeeds if each file with an entry was seen to have that mode, or to be missing. Outside a trial, a file only gains readers or writers if it was seen to hold the contents that were accepted with them. A rollback sets the modes that were read when the trial began. | A chmod is undone, and how soon. The previous modes are read correctly, and a file that its owner can't read is opened safely. |
+| Private contents | A file with an entry in `modes` gets that mode before it gets any contents, and wasn't open to more users until then. This one is checked on every write. | The file that was checked is the one that's installed. |
+| Modes | A deploy only succeeds if each file with an entry was seen to have that mode, or to be missing. Outside a trial, a file only gains readers or writers if it was seen to hold the contents that were accepted with them. A rollback gives each file with an entry the mode that was read when the trial began. | A chmod is undone, and how soon. The previous modes are read correctly, and a file that its owner can't read is opened safely. |
 | Startup | No service is taken up until the startup checks have passed, and they don't pass if a dropped service that they found has unfinished work. | They find every such service, and refuse every path that would overwrite an input. |
 | Links | A source or a template is only used if it was read without following a link, or its links were found not to lead out. | Links are followed correctly, and are looked at afresh for each read. |
 | Sizes | A service's files, and the names that are read, each come to 256 MiB at most. Neither is refused for size below that. | A filter's texts are counted correctly. Memory is measured for long keys. |
